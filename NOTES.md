@@ -1,0 +1,42 @@
+# Notes
+
+## Open questions for the owner
+1. **Should days in third countries count against the home country's limit?** The brief has one limit for each country, so each is counted by itself. Luxembourg's tax treaties generally add business trips elsewhere to the days worked at home. Someone can therefore be under every limit here and over their treaty's. The app shows the total of all days abroad beside the limits, but doesn't warn about it.
+2. **Is payroll's record on a day that only a usual week covers a disagreement?** We say no. It's an answer about a date, so it wins, and the employee sees it before she confirms. If it's wrong, she adds an exception, and then the two disagree.
+3. **Who has the last word on a disagreement?** The brief says only that the clerk reviews it. Here the clerk chooses which version is counted, and both stay on show.
+4. **Is a year ever final?** Here it isn't. An employee can always reopen her year, and payroll then sees it as in progress.
+
+## Rules that always hold
+### Who sees and does what
+- An **employee** sees her own years, with all that payroll has recorded about them, and the limits. She writes her usual weeks and exceptions, and confirms or reopens her year.
+- A **clerk** sees everyone's years, sets the limits, records leave and travel, reviews disagreements, and invites employees.
+- An **admin** is a clerk who can also give out roles.
+- Nobody joins without an invitation, and a visitor sees nothing.
+- No employee can see another's days.
+- Only a clerk sets a limit.
+- A clerk has a year of her own like anyone else, but can't keep payroll's records for it or review it.
+
+### The calendar
+- An answer about a date beats a usual week, whichever was entered first.
+- No date has two usual weeks.
+- Nobody but the employee changes her usual weeks, her exceptions or her confirmation.
+- Nobody but a clerk changes payroll's records or reviews.
+- Where an exception and a record differ, both are shown, even after the review.
+- A year isn't confirmed until every weekday has exactly one status in the employee's account.
+- Her entries don't change while her confirmation stands.
+- A disagreement never hides a crossed limit: until it's reviewed, the warning allows for either version being right.
+
+## Other rules that a user would notice
+- A day has one status: worked in one country, leave, sick, day off, public holiday or not employed. There are no half days.
+- Luxembourg's legal holidays are filled in. They beat a usual week, and an exception or a record beats them.
+- A weekend needs no status, but one that's worked is counted.
+- A range of dates skips weekends and holidays unless they're asked for. A single date never does.
+- A new usual week takes its dates over from any earlier one, which keeps the rest. Removing it doesn't give them back.
+- A usual week may leave a weekday open. Those days are unexplained until they're answered one by one.
+- A limit of 34 allows 34 days, and the 35th crosses it. With five days or fewer left, the app says that it's close. Crossing a limit doesn't stop a confirmation.
+- Limits belong to one year. A country without one is counted, and never warned about.
+- A year can be confirmed from 1 December, by Luxembourg's clock, or sooner if it has no working day still to come, as for someone who has left.
+- If payroll later changes a day that she had no exception for, her confirmation is out of date. She's shown those days, and confirms again or reopens the year.
+- A disagreement is reviewed only while the confirmation is up to date. A review applies to the two versions that were reviewed, so if either changes, even in its note, the day is open again.
+- A save from a screen that's out of date is refused, and doesn't replace what its sender hasn't seen.
+- Until the end of March the app opens on last year. It has the years 2000 to 2099.
