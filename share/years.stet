@@ -1,0 +1,12 @@
+import time { Date }
+
+pub type Year = Int where 2000 <= it <= 2099, "Choose a year from 2000 to 2099."
+
+// People account for a year once it's over, so until the end of March they want the one before.
+pub fn usual_year(today: Date) -> Year {
+  year = if today.month <= 3 { today.year - 1 } else { today.year }
+  year.clamp(2000, 2099)
+}
+
+expect usual_year(Date { year: 2027, month: 3, day: 31 }) == 2026
+expect usual_year(Date { year: 2027, month: 4, day: 1 }) == 2027

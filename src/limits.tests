@@ -1,0 +1,63 @@
+import test_tabs { css }
+import server/scenarios { TestClient }
+import ./account { joined, signed_in }
+import ./main { play }
+
+with scenarios
+
+fn listed(clerk: TestClient, year: Year) -> List<Text> {
+  clerk.send(Server.limits.list(year)).limits.map(limit => "{limit.country.code} {limit.days}")
+}
+
+test "a clerk adds, changes and removes limits, and copies them to the next year" with test_tabs {
+  play(() => {
+    clerk = signed_in("admin")
+    tab = clerk.open_tab("/limits/2026")
+    expect tab.is_visible("2026 has no limits yet")
+      and not tab.is_visible("Copy the limits of 2025")
+    for (country, days) in [("Germany", "19"), ("France", "34"), ("Spain", "0")] {
+      tab.type("Country", country)
+      tab.type("Days a year", days)
+      tab.click("Add limit")
+    }
+
+    expect tab.texts(css(".limits strong")) == ["France", "Germany", "Spain"]
+    expect tab.value("Limit for Germany") == "19"
+    tab.type("Limit for Germany", "367")
+    tab.click("Save the limit for Germany")
+    expect tab.is_visible("Enter a number of days from 0 to 366.")
+    tab.type("Limit for Germany", "30")
+    tab.click("Save the limit for Germany")
+    tab.click("Remove the limit for Spain")
+    tab.click("Remove")
+
+    tab.click("Go to 2027")
+    tab.click("Copy the limits of 2026")
+    expect listed(clerk, 2026) == ["FR 34", "DE 30"] and listed(clerk, 2027) == ["FR 34", "DE 30"]
+  })
+}
+
+test "a clerk whose screen is out of date doesn't undo another's limit" {
+  play(() => {
+    clerk = signed_in("admin")
+    clerk.send(Server.limits.add(2025, :france, 29))
+    clerk.send(Server.limits.add(2026, :france, 34))
+    expect clerk.send(Server.limits.add(2026, :france, 20)) fails e
+      and e.message == "France already has a limit for 2026."
+    expect clerk.send(Server.limits.change(2026, :france, Edit.of(29, 20))) fails _
+    expect clerk.send(Server.limits.remove(2026, Seen.of(Limit {
+      country: :france,
+      days: 29,
+    }))) fails _
+
+    expect clerk.send(Server.limits.copy_year_before(2026)) fails _
+    expect listed(clerk, 2026) == ["FR 34"]
+  })
+}
+
+test "an employee can't set a limit" {
+  play(() => {
+    expect joined("ann").send(Server.limits.add(2026, :france, 366)) fails e
+      and e.kind is :forbidden
+  })
+}
