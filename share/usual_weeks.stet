@@ -1,0 +1,63 @@
+// An employee's usual week, for each stretch of the year.
+import time { Date }
+import ./statuses { Status }
+
+// From Monday to Friday. A weekday that's none has no usual status.
+pub type Week = [Status?; 5]
+
+pub data Stretch { key first: Date, last: Date, week: Week }
+  where @first <= @last, "The last day can't be before the first."
+
+pub fn Stretch.covers(self, date: Date) -> Bool { @first <= date <= @last }
+
+pub fn Stretch.overlaps(self, other: Stretch) -> Bool {
+  @first <= other.last and other.first <= @last
+}
+
+pub type UsualWeeks { pub readonly stretches: List<Stretch> = [] }
+  // No date has two usual weeks.
+  claim every one in @stretches {
+    every other in @stretches { one == other or not one.overlaps(other) }
+  }
+
+pub fn UsualWeeks.new() -> UsualWeeks { UsualWeeks {} }
+
+pub fn UsualWeeks.status_on(self, date: Date) -> Status? {
+  stretch = try @stretches.first_where(it => it.covers(date))
+  try stretch.week.get(date.weekday() - 1)
+}
+
+// The new stretch takes its dates over from any others, which keep the rest of theirs.
+pub fn UsualWeeks.add(edit self, new: Stretch) {
+  claim @stretches.has(new)
+
+  earlier = @stretches.filter_map(stretch => stretch.part_before(new.first))
+  later = @stretches.filter_map(stretch => stretch.part_after(new.last))
+  @stretches = earlier + [new] + later
+}
+
+pub fn UsualWeeks.remove(edit self, first: Date) {
+  @stretches.retain(stretch => stretch.first != first)
+}
+
+fn Stretch.part_before(self, date: Date) -> Stretch? {
+  claim (result is none) == (@first >= date)
+  claim if result is some(part) {
+    part.first == @first and part.last <= @last and part.last < date and part.week == @week
+  }
+
+  if @first >= date { return none }
+  if @last < date { return self }
+  Stretch { ..self, last: date.plus_days(-1) else panic("the stretch has an earlier date") }
+}
+
+fn Stretch.part_after(self, date: Date) -> Stretch? {
+  claim (result is none) == (@last <= date)
+  claim if result is some(part) {
+    part.last == @last and part.first >= @first and part.first > date and part.week == @week
+  }
+
+  if @last <= date { return none }
+  if @first > date { return self }
+  Stretch { ..self, first: date.plus_days(1) else panic("the stretch has a later date") }
+}
