@@ -1,0 +1,101 @@
+// All that has been said about one date, and what follows from it. Nothing here knows the order in
+// which things were entered, so that can't matter.
+import time { Date }
+import ./statuses { Entry, Note, Status }
+import ./years
+
+pub type Side = employee | payroll
+
+// The two answers about a date on which the employee and payroll disagree.
+pub data Versions { exception: Entry, record: Entry }
+
+// A clerk's choice of the version that's counted. It changes neither.
+pub data Review { versions: Versions, counted: Side, reason: Note, clerk_name: Text }
+
+pub data Day {
+  key date: Date,
+  usual: Status? = none,
+  holiday: Text? = none,
+  exception: Entry? = none,
+  record: Entry? = none,
+  review: Review? = none,
+}
+
+pub fn Day.entry_of(self, side: Side) -> Entry? {
+  match side {
+    :employee => @exception
+    :payroll => @record
+  }
+}
+
+// The day's status in the employee's account, which is what she confirms.
+pub fn Day.own_status(self) -> Status? {
+  claim if @exception is some(exception) { result == exception.status }
+  claim if @exception is none and @record is some(record) { result == record.status }
+  claim if @exception is none and @record is none {
+    result == if @holiday is none { @usual } else { some(Status.away(:holiday)) }
+  }
+
+  if @exception is some(exception) { return exception.status }
+  if @record is some(record) { return record.status }
+  if @holiday is not none { return Status.away(:holiday) }
+  @usual
+}
+
+pub fn Day.is_unexplained(self) -> Bool {
+  claim result == (@date.weekday() <= 5 and @own_status() is none)
+
+  not years.is_weekend(@date) and @own_status() is none
+}
+
+// Returns both versions if they differ, whether or not they've been reviewed.
+pub fn Day.disagreement(self) -> Versions? {
+  claim if @exception is some(exception)
+      and @record is some(record)
+      and exception.status != record.status {
+    result == Versions { exception, record }
+  } else {
+    result is none
+  }
+
+  versions = Versions { exception: try @exception, record: try @record }
+  if versions.exception.status == versions.record.status { none } else { versions }
+}
+
+// A review only applies while both versions are those that the clerk saw.
+pub fn Day.current_review(self) -> Review? {
+  review = try @review
+  if @disagreement() == review.versions { review } else { none }
+}
+
+pub fn Day.is_in_dispute(self) -> Bool { @disagreement() is not none and @current_review() is none }
+
+// The status that the totals count. There's none while the day is in dispute.
+pub fn Day.counted_status(self) -> Status? {
+  // Where the two disagree, neither wins until a clerk has looked at just those versions.
+  claim if @disagreement() is some(versions) {
+    if @review is some(review) and review.versions == versions {
+      result == @entry_of(review.counted)?.status
+    } else {
+      result is none
+    }
+  } else {
+    result == @own_status()
+  }
+
+  if @current_review() is some(review) { return @entry_of(review.counted)?.status }
+  if @is_in_dispute() { none } else { @own_status() }
+}
+
+// Whether the day is in dispute, and would count as `status` if one of the two is right.
+pub fn Day.is_disputed_as(self, status: Status) -> Bool {
+  @is_in_dispute() and (@exception?.status == status or @record?.status == status)
+}
+
+// Once a date has an answer, no usual week makes any difference to it.
+pub proof fn an_answer_beats_any_week(day: Day, other_usual: Status?) {
+  claim if day.exception is not none or day.record is not none {
+    Day { ..day, usual: other_usual }.own_status() == day.own_status()
+      and Day { ..day, usual: other_usual }.counted_status() == day.counted_status()
+  }
+}
