@@ -1,7 +1,7 @@
 // All that has been said about one date, and what follows from it. Nothing here knows the order in
 // which things were entered, so that can't matter.
 import time { Date }
-import ./statuses { Entry, Note, Status }
+import ./statuses { DatedEntry, Entry, Note, Status }
 import ./years
 
 pub type Side = employee | payroll
@@ -90,6 +90,10 @@ pub fn Day.counted_status(self) -> Status? {
 // Whether the day is in dispute, and would count as `status` if one of the two is right.
 pub fn Day.is_disputed_as(self, status: Status) -> Bool {
   @is_in_dispute() and (@exception?.status == status or @record?.status == status)
+}
+
+pub fn entries_of(calendar: [Day], side: Side) -> List<DatedEntry> {
+  calendar.filter_map(day => DatedEntry { date: day.date, entry: try day.entry_of(side) })
 }
 
 // Once a date has an answer, no usual week makes any difference to it.

@@ -1,4 +1,5 @@
 // What can be said of a day.
+import time { Date }
 import ./countries { Country }
 
 // `code` is what fits in a square of the calendar.
@@ -39,3 +40,5 @@ pub type Note = Text where it.char_count() <= 200, "Keep the note to 200 charact
 
 // An answer about one date. The employee's are her exceptions, and payroll's are its records.
 pub data Entry { status: Status, note: Note = "" }
+
+pub data DatedEntry { key date: Date, entry: Entry }

@@ -14,26 +14,28 @@ pub fn Stretch.overlaps(self, other: Stretch) -> Bool {
   @first <= other.last and other.first <= @last
 }
 
-pub type UsualWeeks { pub readonly stretches: List<Stretch> = [] }
-  // No date has two usual weeks.
-  claim every one in @stretches {
-    every other in @stretches { one == other or not one.overlaps(other) }
-  }
+// No date has two usual weeks.
+pub data UsualWeeks { stretches: List<Stretch> = [] } where are_apart(@stretches)
 
-pub fn UsualWeeks.new() -> UsualWeeks { UsualWeeks {} }
+fn are_apart(stretches: [Stretch]) -> Bool {
+  stretches.all(one => stretches.all(other => one == other or not one.overlaps(other)))
+}
 
 pub fn UsualWeeks.status_on(self, date: Date) -> Status? {
   stretch = try @stretches.first_where(it => it.covers(date))
   try stretch.week.get(date.weekday() - 1)
 }
 
-// The new stretch takes its dates over from any others, which keep the rest of theirs.
-pub fn UsualWeeks.add(edit self, new: Stretch) {
-  claim @stretches.has(new)
+pub fn UsualWeeks.add(edit self, new: Stretch) { @stretches = laid_over(@stretches, new) }
 
-  earlier = @stretches.filter_map(stretch => stretch.part_before(new.first))
-  later = @stretches.filter_map(stretch => stretch.part_after(new.last))
-  @stretches = earlier + [new] + later
+// The new stretch takes its dates over from any others, which keep the rest of theirs.
+fn laid_over(stretches: [Stretch], new: Stretch) -> List<Stretch> {
+  claim result.has(new)
+  claim if are_apart(stretches) { are_apart(result) }
+
+  earlier = stretches.filter_map(stretch => stretch.part_before(new.first))
+  later = stretches.filter_map(stretch => stretch.part_after(new.last))
+  earlier + [new] + later
 }
 
 pub fn UsualWeeks.remove(edit self, first: Date) {

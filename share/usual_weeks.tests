@@ -9,7 +9,7 @@ fn stretch_of(a: DayOfYear, b: DayOfYear, week: Week) -> Stretch {
 }
 
 test "a stretch in the middle of another splits it" {
-  var weeks = UsualWeeks()
+  var weeks = UsualWeeks {}
   weeks.add(stretch_of(0, 364, [some(:worked(:luxembourg)); 5]))
   weeks.add(stretch_of(181, 242, [some(:worked(:france)); 5]))
   expect weeks.stretches.map(it => "{it.first} {it.last}")
@@ -23,7 +23,7 @@ test "a stretch in the middle of another splits it" {
 test "each date has the last week that was given for it" (
   given: List<(DayOfYear, DayOfYear, Week)>,
 ) {
-  var weeks = UsualWeeks(), painted = List<Status?>.filled(365, none)
+  var weeks = UsualWeeks {}, painted = List<Status?>.filled(365, none)
   for (a, b, week) in given {
     weeks.add(stretch_of(a, b, week))
     for day in min(a, b)..=max(a, b) {

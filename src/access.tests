@@ -1,9 +1,12 @@
+import calls { Seen }
 import server/access_test { Customer }
-import server/scenarios { anonymous }
+import server/scenarios { TestClient, anonymous }
 import server/two_worlds
 import ./account { joined, signed_in }
 import ./main { play }
+import ./office { add_week, entry, set_exceptions, stretch }
 import ./people { invited }
+import ./statements
 
 // This fails if a user can see or change what's another's, or use what's only for staff. It finds
 // each export by itself.
@@ -43,6 +46,7 @@ fn set_up_users(name: Str) -> Customer {
   expect signed_out.post("/_calls/sign_out", "").status() == 204
   ((clerk, _), (leaver, leaver_id)) =
     (invited("clerk-{name}", :clerk), invited("left-{name}", :clerk))
+  fill_in_year(user, name)
   Customer {
     people: [user],
     staff: [copy admin, copy clerk],  // They may see every user's data.
@@ -50,4 +54,13 @@ fn set_up_users(name: Str) -> Customer {
     refused: [(signed_out, "/_calls/account/me"), (clerk, only_for_admins)],
     leavers: [(leaver, admin.new_call(Server.people.set_disabled(leaver_id, true)))],
   }
+}
+
+// Sends each of an employee's writes once, so that the test has requests that work.
+fn fill_in_year(employee: TestClient, name: Str) {
+  add_week(employee, "01-01", "12-31", "LU LU LU LU FR")
+  add_week(employee, "12-26", "12-27", "LU LU LU LU LU")
+  weekend = stretch("12-26", "12-27", "LU LU LU LU LU")
+  employee.send(Server.statements.remove_week(2026, Seen.of(weekend)))
+  set_exceptions(employee, ["03-02"], entry("BE", "{name} was at home"))
 }

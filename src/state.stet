@@ -1,20 +1,27 @@
 // What the server saves, and the rules that it follows. Rows are held in memory, and each change is
 // synced to a log on disk before the reply is sent.
 import server/members
+import server/private_rows { Private }
 import server/saved_state
 import server/store
 import ../share/countries { Country, DayCount }
 import ../share/years { Year }
+import ./folders { Statement }
 import ./roles { Role }
 
 // A form shows the message that follows each `where`.
 pub type UserName = Text
   where not it.is_blank() and it.char_count() <= 100, "Enter a name of up to 100 characters."
 
+// An employee's id, and a year.
+pub type YearKey = (Text, Year)
+
 pub type State {
   // By user id. Show these to others, and not email addresses.
   pub names: store.Table<Text, UserName> = store.Table(),
   pub limits: store.Table<Year, Map<Country, DayCount>> = store.Table(),
+  // A private row's owner is the employee that it's about.
+  pub statements: store.Table<YearKey, Private<Statement>> = store.Table(),
 }
 
 pub State is store.Tables
@@ -40,7 +47,7 @@ pub State is saved_state.Stored {
   // This runs after every change, whichever mutation made it. If a rule is broken, nothing is
   // saved. `stet prove` shows that no mutation breaks one that's followed by `proved require`.
   fn rules(before: State, after: State, edit tx: saved_state.Tx) {
-    State { names, limits } = after
+    State { names, limits, statements } = after
     is_clerk = tx.role >= Role.clerk.rank()
 
     only_own_name = names.all_changes(before.names, (member_id, _, _) => member_id == tx.user_id)
@@ -49,5 +56,9 @@ pub State is saved_state.Stored {
     clerk_sets_limits = limits.all_changes(before.limits, (_, _, _) => is_clerk)
     kept_limits = tx.keeps_rule("only a clerk sets a limit", clerk_sets_limits)
     proved require kept_limits
+
+    only_own_entries = statements.all_changes(before.statements, (key, _, _) => key.0 == tx.user_id)
+    kept_entries = tx.keeps_rule("only the employee changes her own entries", only_own_entries)
+    proved require kept_entries
   }
 }

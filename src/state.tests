@@ -19,3 +19,19 @@ test "only a clerk sets a limit" {
   role = each(Role.employee, Role.clerk, Role.admin)
   expect is_allowed(State {}, "bo", role, db => db.limits.put(2026, Map())) == (role != :employee)
 }
+
+const anns_year: YearKey = ("ann", 2026)
+
+test "only the employee changes her own entries" {
+  (user_id, role) = (each("ann", "bo"), each(Role.employee, Role.clerk, Role.admin))
+  var written = State {}
+  written.statements.put(anns_year, Private("ann", Statement {}))
+  expect is_allowed(
+    State {},
+    user_id,
+    role,
+    db => db.statements.put(anns_year, Private("ann", Statement {})),
+  ) == (user_id == "ann")
+  expect is_allowed(written, user_id, role, db => db.statements.remove(anns_year))
+    == (user_id == "ann")
+}

@@ -1,0 +1,37 @@
+// One employee's year, as the page shows it to her or to a clerk.
+import server/backend { User }
+import ../share/days { Day }
+import ../share/totals
+import ../share/totals { Total }
+import ../share/usual_weeks { Stretch }
+import ../share/years { Year }
+import ./access
+import ./account
+import ./limits
+import ./state { State }
+
+pub data YearView {
+  employee_id: Text,
+  name: Text,
+  year: Year,
+  stretches: List<Stretch>,
+  days: List<Day>,
+  totals: List<Total>,
+}
+
+export query mine(user: User, db: State, year: Year) -> YearView {
+  view_of(db, user, user.id, year)
+}
+
+fn view_of(db: State, user: User, employee_id: Str, year: Year) -> YearView {
+  folder = access.folder(db, user, employee_id, year)
+  days = folder.calendar()
+  YearView {
+    employee_id,
+    name: account.name_of(db, employee_id),
+    year,
+    stretches: folder.statement.weeks.stretches,
+    totals: totals.by_country(days, limits.in_year(db, year)),
+    days,
+  }
+}

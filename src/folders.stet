@@ -1,0 +1,47 @@
+// All that's saved about one employee's year, and the calendar that's rebuilt from it.
+import calls
+import calls { Seen }
+import time { Date }
+import ../share/days { Day }
+import ../share/holidays
+import ../share/statuses { DatedEntry, Entry }
+import ../share/usual_weeks { UsualWeeks }
+import ../share/years
+import ../share/years { Year }
+
+pub type Entries = Map<Date, Entry>
+
+// What the employee has written.
+pub data Statement { weeks: UsualWeeks = UsualWeeks {}, exceptions: Entries = Map() }
+
+pub data Folder { year: Year, statement: Statement }
+
+pub fn Folder.calendar(self) -> List<Day> {
+  legal_holidays = holidays.in_year(@year)
+  years.dates_in(@year).map(date => Day {
+    date,
+    usual: @statement.weeks.status_on(date),
+    holiday: legal_holidays.get(date),
+    exception: @statement.exceptions.get(date),
+  })
+}
+
+pub fn check_in_year(year: Year, dates: [Date]) {
+  if dates.is_empty() { fail calls.invalid("Choose at least one day.") }
+  if dates.any(date => date.year != year) { fail calls.invalid("Choose dates in {year}.") }
+}
+
+// Gives each of the dates this entry, or clears them if it's none. `seen` is every entry that the
+// writer had in front of them, so that they can't replace one that they didn't know of.
+pub fn write_entries(
+  edit entries: Entries,
+  seen: Seen<List<DatedEntry>>,
+  dates: [Date],
+  entry: Entry?,
+) {
+  saved = entries.map((date, saved_entry) => DatedEntry { date, entry: saved_entry })
+  seen.check_unchanged(saved.sorted_by(it => it.date))
+  for date in dates {
+    if entry is some(new_entry) { entries[date] = new_entry } else { _ = entries.swap_remove(date) }
+  }
+}

@@ -1,0 +1,46 @@
+// Helpers for scenes about 2026. A date is written as "03-02", for 2 March.
+import calls { Seen }
+import time { Date }
+import server/scenarios { TestClient }
+import ../share/days
+import ../share/days { Day }
+import ../share/statuses
+import ../share/statuses { Entry }
+import ../share/usual_weeks { Stretch }
+import ./calendars { YearView }
+import ./statements
+
+pub fn on(month_and_day: Str) -> Date {
+  Date.parse("2026-{month_and_day}") else panic("not a date")
+}
+
+// `codes` has a status for each weekday, as in "LU LU LU LU FR". A "?" leaves one open.
+pub fn stretch(first: Str, last: Str, codes: Str) -> Stretch {
+  week = codes.words().list().map(code => statuses.with_code(code))
+  Stretch { first: on(first), last: on(last), week: [week[0], week[1], week[2], week[3], week[4]] }
+}
+
+pub fn entry(code: Str, note: Str = "") -> Entry {
+  Entry { status: statuses.with_code(code) else panic("not a status"), note }
+}
+
+pub fn year_of(employee: TestClient) -> YearView { employee.send(Server.calendars.mine(2026)) }
+
+pub fn day_of(employee: TestClient, date: Str) -> Day {
+  copy year_of(employee).days[on(date).day_of_year() - 1]
+}
+
+// Gives the counted days, as in "LU 200, FR 34".
+pub fn totals_of(employee: TestClient) -> Text {
+  year_of(employee).totals.map(total => "{total.country.code} {total.days}").join(", ")
+}
+
+pub fn add_week(employee: TestClient, first: Str, last: Str, codes: Str) {
+  seen = Seen.of(year_of(employee).stretches)
+  employee.send(Server.statements.save_week(2026, seen, none, stretch(first, last, codes)))
+}
+
+pub fn set_exceptions(employee: TestClient, dates: [Str], answer: Entry?) {
+  seen = Seen.of(days.entries_of(year_of(employee).days, :employee))
+  employee.send(Server.statements.set_exceptions(2026, seen, dates.map(date => on(date)), answer))
+}

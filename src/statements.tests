@@ -1,0 +1,79 @@
+import server/scenarios { anonymous, kill, start }
+import ./account { joined }
+import ./main { play }
+import ./office { add_week, day_of, entry, on, set_exceptions, stretch, totals_of, year_of }
+import ./calendars
+
+with scenarios
+
+// 2026 has 261 weekdays, of which 7 are holidays. Of its 52 Fridays, 2 are holidays.
+test "a usual week fills the year, apart from its holidays" {
+  play(() => {
+    ann = joined("ann")
+    expect year_of(ann).days.count(day => day.is_unexplained()) == 254
+    add_week(ann, "01-01", "12-31", "LU LU LU LU FR")
+    expect totals_of(ann) == "LU 204, FR 50"
+    expect not year_of(ann).days.any(day => day.is_unexplained())
+    expect ann.send(Server.calendars.mine(2025)).totals.is_empty()
+  })
+}
+
+test "an exception beats a usual week, whichever came first, and lasts through a restart" {
+  play(() => {
+    ann = joined("ann")
+    set_exceptions(ann, ["03-06"], entry("DE"))
+    add_week(ann, "01-01", "12-31", "LU LU LU LU FR")
+    set_exceptions(ann, ["03-13", "03-14", "05-01"], entry("DE"))  // with a Saturday and a holiday
+    kill()
+    start([])
+    expect totals_of(ann) == "LU 204, FR 48, DE 4"
+
+    set_exceptions(ann, ["03-06"], none)
+    expect day_of(ann, "03-06").own_status() == entry("FR").status
+  })
+}
+
+test "an edited week gives up the dates that it no longer has" {
+  play(() => {
+    ann = joined("ann")
+    add_week(ann, "03-02", "03-13", "LU LU LU LU FR")
+    shorter = stretch("03-09", "03-13", "LU LU ? BE BE")
+    ann.send(
+      Server.statements.save_week(2026, Seen.of(year_of(ann).stretches), on("03-02"), shorter)
+    )
+    expect totals_of(ann) == "LU 2, BE 2"
+    ann.send(Server.statements.remove_week(2026, Seen.of(shorter)))
+    expect year_of(ann).stretches.is_empty()
+  })
+}
+
+test "a screen that's out of date can't replace what it hasn't seen" {
+  play(() => {
+    ann = joined("ann")
+    add_week(ann, "01-01", "12-31", "LU LU LU LU FR")
+    set_exceptions(ann, ["03-02"], entry("BE"))
+    other = stretch("01-01", "12-31", "DE DE DE DE DE")
+    call = each(
+      Server.statements.save_week(2026, Seen.of([]), none, other),
+      Server.statements.remove_week(2026, Seen.of(other)),
+      Server.statements.set_exceptions(2026, Seen.of([]), [on("03-02")], none),
+    )
+
+    expect ann.send(call) fails e and e.code == "changed_elsewhere"
+    expect totals_of(ann) == "LU 203, BE 1, FR 50"
+  })
+}
+
+test "dates have to be in the year, and a visitor sees nothing" {
+  play(() => {
+    ann = joined("ann")
+    week = stretch("01-01", "12-31", "LU LU LU LU FR")
+    expect ann.send(Server.statements.save_week(2025, Seen.of([]), none, week)) fails e
+      and e.message == "Choose dates in 2025."
+    expect ann.send(
+      Server.statements.set_exceptions(2025, Seen.of([]), [on("01-01")], entry("FR"))
+    ) fails e and e.message == "Choose dates in 2025."
+    expect set_exceptions(ann, [], entry("FR")) fails e and e.message == "Choose at least one day."
+    expect year_of(anonymous()) fails e and e.kind is :signed_out
+  })
+}
