@@ -13,6 +13,44 @@ fieldset[name=code] { display: contents }
 .doorway { padding-block-start: 12vh }
 .short-form { max-width: 28rem }
 
+/* Four months side by side need a wider page than the look's. */
+.shell > main { max-width: 88rem }
+@media (min-width: 56rem) {
+  .shell > header { padding-inline: max(2.5rem, 50% - 41.5rem) }
+}
+
+.alert { max-width: none }
 .own-account { display: flex; align-items: center; gap: 0.5rem; color: inherit; text-decoration: none }
 .year-switch { display: flex; align-items: center; gap: 0.25rem; font-size: 1.125rem }
 .limits input { width: 6rem }
+
+/* A status's colors: `fill` behind text in `ink`, and `strong` for a line or a bar. */
+[class*="tone-"] {
+  --fill: light-dark(oklch(0.89 var(--chroma) var(--hue)), oklch(0.42 var(--chroma) var(--hue)));
+  --ink: light-dark(oklch(0.3 var(--chroma) var(--hue)), oklch(0.96 0.02 var(--hue)));
+  --strong: oklch(0.66 calc(var(--chroma) * 1.6) var(--hue));
+  print-color-adjust: exact;
+}
+
+.tone-luxembourg { --hue: 235; --chroma: 0.07; --fill: light-dark(oklch(0.94 0.03 235), oklch(0.32 0.04 235)) }
+.tone-belgium { --hue: 90; --chroma: 0.11 }
+.tone-france { --hue: 300; --chroma: 0.09; --fill: light-dark(oklch(0.85 0.09 300), oklch(0.44 0.12 300)) }
+.tone-germany { --hue: 50; --chroma: 0.1; --fill: light-dark(oklch(0.84 0.1 50), oklch(0.45 0.11 50)) }
+.tone-abroad { --hue: 195; --chroma: 0.08; --fill: light-dark(oklch(0.82 0.1 195), oklch(0.46 0.08 195)) }
+.tone-leave { --hue: 140; --chroma: 0.09 }
+.tone-sick { --hue: 355; --chroma: 0.06 }
+.tone-off { --hue: 250; --chroma: 0; --fill: light-dark(oklch(0.89 0 0), oklch(0.38 0 0)) }
+.tone-none { --fill: transparent; --ink: var(--muted-foreground); --strong: var(--border) }
+
+.chip { padding: 0.125rem 0.5rem; border-radius: 5px; background: var(--fill); color: var(--ink); font-size: 0.8125rem; font-weight: 600; white-space: nowrap }
+
+.year { display: grid; gap: 1rem; align-items: start }
+.year .card { margin: 0; padding: 1rem }
+.year .card > header { display: flex; align-items: center; justify-content: space-between; gap: 0.5rem }
+.year .card > * { margin-block: 0 }
+.year aside .card { --gap: 0.625rem }
+.year h2 { margin: 0; font-size: 1rem }
+
+@media screen and (min-width: 56rem) {
+  .year { grid-template-columns: 18rem minmax(0, 1fr) }
+}

@@ -9,15 +9,14 @@ import ./limits_screen
 import ./people_screen
 import ./reset_screens
 import ./sign_in { SignInForm }
+import ./year_screen
 
 const config = site.Config {}
 
 view Home() at "/" in Shell {
   live me = await Server.account.me()
 
-  task go_on {
-    if @me.is_clerk { router.replace("/limits/{@me.usual_year}") }
-  }
+  task go_on { router.replace("/years/{@me.usual_year}") }
 
   <p class="muted">"Opening {@me.usual_year}…"</p>
 }

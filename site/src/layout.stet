@@ -4,6 +4,7 @@ import icons { Icon }
 import router
 import widgets/dialog
 import widgets/toasts
+import widgets/tooltips
 import ../../share/years { Year }
 import ../../src/account
 import ./sign_in { SignInAgain }
@@ -17,6 +18,7 @@ pub view Layout(children: view()) {
   <div class.signed-out={Server.session_ended}>children()</div>
   <dialog.ConfirmDialog/>
   <toasts.ToastList/>
+  <tooltips.Tooltips/>
 
   // The last title wins, and the screen's may be private.
   if Server.session_ended { <title>"Sign in again"</title> }
@@ -40,6 +42,9 @@ pub view Shell(children: view()) in Layout {
     <header>
       <a class="brand" href="/"><Icon name={icons.calendar_check}/>"Where Did You Work"</a>
       <nav>
+        <a href="/years/{@year}" aria-current={current_in("years")}>
+          <Icon name={icons.calendar_days}/>"My year"
+        </a>
         if @me.is_clerk {
           <a href="/limits/{@year}" aria-current={current_in("limits")}>
             <Icon name={icons.gauge}/>"Limits"

@@ -1,0 +1,39 @@
+// One employee's year.
+import ../../share/runs { Span }
+import ../../share/years { Year }
+import ../../src/calendars
+import ../../src/calendars { YearView }
+import ./calendar { Calendar, Legend }
+import ./layout { Shell, YearSwitch }
+import ./totals_panel { LimitWarnings, TotalsPanel }
+import ./unexplained { Unexplained }
+
+view MyYear(year: Year) at "/years/{year}" in Shell {
+  live shown = await Server.calendars.mine(year)
+
+  <title>"Your {year}"</title>
+  <header>
+    <hgroup>
+      <h1>"Where did you work in {year}?"</h1>
+      <p>"Describe your usual week, and then choose the days that were different."</p>
+    </hgroup>
+    <YearSwitch year={year} earlier="/years/{year - 1}" later="/years/{year + 1}"/>
+  </header>
+  <YearBody shown={@shown}/>
+}
+
+view YearBody(shown: YearView) {
+  var chosen: Span? = none
+
+  <LimitWarnings shown={shown}/>
+  <TotalsPanel shown={shown}/>
+  <div class="year">
+    <aside class="stack">
+      <Unexplained days={shown.days} on.choose={@chosen = value}/>
+    </aside>
+    <section class="card stack" aria-label="Calendar">
+      <Calendar days={shown.days} on.choose={@chosen = value}/>
+      <Legend/>
+    </section>
+  </div>
+}

@@ -1,0 +1,74 @@
+import test_tabs { BrowserTab, css }
+import server/scenarios
+import ./account { joined, signed_in }
+import ./main { play }
+import ./office { add_week, entry, set_exceptions }
+
+with scenarios, test_tabs
+
+// Gives each tile as in "France | 34 of 34 | 0 days left".
+pub fn tiles(tab: BrowserTab) -> List<Text> {
+  List.filled_by(
+    tab.count(css(".totals li")),
+    i => tab.texts(css(".totals li:nth-child({i + 1}) > :not(.gauge)")).join(" | "),
+  )
+}
+
+test "the app opens on last year, which is all unexplained at first" {
+  play(() => {
+    tab = joined("ann").open_tab("/")
+    expect tab.address() == "/years/2026"
+    expect tab.count(css(".day")) == 365 and tab.count(css(".day.unexplained")) == 254
+    expect tab.texts(css(".unexplained-days li > *")) == ["Jan 2 – Dec 31", "254 days"]
+    expect tiles(tab) == ["All days abroad | 0 | Outside Luxembourg", "Leave | 0 | and 0 days sick"]
+    expect not tab.is_visible("Limits")
+    tab.visit("/years/2028")
+    expect tab.count(css(".day")) == 366
+  })
+}
+
+test "the calendar, the totals and the warning agree with a count by hand" {
+  play(() => {
+    (ann, clerk) = (joined("ann"), signed_in("admin"))
+    clerk.send(Server.limits.add(2026, :france, 3))
+    clerk.send(Server.limits.add(2026, :germany, 1))
+    add_week(ann, "03-01", "03-31", "LU LU LU FR FR")
+    set_exceptions(ann, ["03-06", "03-09"], entry("Lv"))
+    set_exceptions(ann, ["03-10"], entry("Sick"))
+    set_exceptions(ann, ["03-11"], entry("DE"))
+    set_exceptions(ann, ["03-14"], entry("ES"))
+
+    tab = ann.open_tab("/years/2026")
+    expect tiles(tab) == [
+      "Luxembourg | 11 | Days worked",
+      "France | 7 of 3 | 4 days over",
+      "Germany | 1 of 1 | 0 days left",
+      "Spain | 1 | No limit set",
+      "All days abroad | 9 | Outside Luxembourg",
+      "Leave | 2 | and 1 day sick",
+    ]
+    expect tab.texts(css(".limit-warning")) == ["France: the limit of 3 days is crossed on Mar 19."]
+    expect tab.texts(css(".unexplained-days li > *"))
+      == ["Jan 2 – Feb 27", "41 days", "Apr 1 – Dec 31", "191 days"]
+    expect tab.texts(css(".day.tone-france"))
+      == ["5 FR", "12 FR", "13 FR", "19 FR", "20 FR", "26 FR", "27 FR"]
+    expect tab.is_visible("Mar 14: Spain") and tab.is_visible("Mar 15: Weekend")
+    expect tab.is_visible("Jun 23: National Day")
+
+    // 1 March is a Sunday, so it follows the seven initials and six blanks.
+    expect tab.count(css(`.month[aria-label="March"] > span`)) == 13
+  })
+}
+
+test "the arrow keys move through the calendar, and stop at its ends" {
+  play(() => {
+    tab = joined("ann").open_tab("/years/2026")
+    tab.focus("Jan 30: Unexplained")
+    tab.press("down")
+    tab.press("left")
+    expect tab.is_focused("Feb 5: Unexplained")
+    tab.focus("Jan 2: Unexplained")
+    tab.press("up")
+    expect tab.is_focused("Jan 2: Unexplained")
+  })
+}
