@@ -46,6 +46,8 @@ pub table Country      | code: Str | label: Str {
   elsewhere            | "XX"      | "Another country"
 }
 
+pub fn Country.is_nearby(self) -> Bool { self is :luxembourg | :belgium | :france | :germany }
+
 pub type ForeignCountry = Country where it != :luxembourg, "Days in Luxembourg have no limit."
 
 pub type DayCount = Int where 0 <= it <= 366, "Enter a number of days from 0 to 366."

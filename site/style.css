@@ -54,3 +54,9 @@ fieldset[name=code] { display: contents }
 @media screen and (min-width: 56rem) {
   .year { grid-template-columns: 18rem minmax(0, 1fr) }
 }
+
+.date-range { display: grid; grid-template-columns: 1fr 1fr; gap: 0.75rem }
+.weekday-fields { display: grid; gap: 0.375rem }
+.weekday-fields label { grid-template-columns: 7rem 1fr; align-items: center }
+.status-select:not(.tone-none) { background-color: var(--fill); color: var(--ink) }
+.status-select :is(optgroup, option) { background: var(--background); color: var(--foreground) }

@@ -1,4 +1,5 @@
-import server/scenarios { anonymous, kill, start }
+import test_tabs { css }
+import server/scenarios { anonymous, kill, start, wait }
 import ./account { joined }
 import ./main { play }
 import ./office { add_week, day_of, entry, on, set_exceptions, stretch, totals_of, year_of }
@@ -75,5 +76,59 @@ test "dates have to be in the year, and a visitor sees nothing" {
     ) fails e and e.message == "Choose dates in 2025."
     expect set_exceptions(ann, [], entry("FR")) fails e and e.message == "Choose at least one day."
     expect year_of(anonymous()) fails e and e.kind is :signed_out
+  })
+}
+
+// ## Through the page
+
+test "an employee describes her year, splits off the summer, and edits and removes weeks"
+    with test_tabs {
+  play(() => {
+    ann = joined("ann")
+    tab = ann.open_tab("/years/2026")
+    tab.click("Add a usual week")
+    tab.type("Friday", "France")
+    tab.click("Save week")
+    expect totals_of(ann) == "LU 204, FR 50"
+
+    tab.click("Add a usual week")
+    tab.type("First day", "2026-07-01")
+    tab.type("Last day", "2026-06-30")
+    tab.click("Save week")
+    expect tab.is_visible("The last day can't be before the first.")
+    tab.type("Last day", "2026-07-31")
+    tab.type("Monday", "Day off")
+    tab.type("Tuesday", "It varied")
+    expect tab.is_visible("This takes over Jul 1 – Jul 31 from another usual week.")
+    tab.click("Save week")
+    expect tab.texts(css(".stretch strong"))
+      == ["Jan 1 – Jun 30", "Jul 1 – Jul 31", "Aug 1 – Dec 31"]
+    expect tab.texts(css(".week"))[1] == "Mon Off Tue ? Wed LU Thu LU Fri LU"
+    expect tab.texts(css(".unexplained-days li button"))
+      == ["Tue, Jul 7", "Tue, Jul 14", "Tue, Jul 21", "Tue, Jul 28"]
+
+    tab.click("Edit the week for Jul 1 – Jul 31")
+    tab.type("Tuesday", "Belgium")
+    tab.click("Save week")
+    expect totals_of(ann) == "LU 201, BE 4, FR 45"
+
+    tab.click("Remove the week for Jul 1 – Jul 31")
+    tab.click("Remove")
+    tab.click("Add a usual week")
+    expect (tab.value("First day"), tab.value("Last day")) == ("2026-07-01", "2026-07-31")
+  })
+}
+
+test "a week that arrives from another device stops the next save once" with test_tabs {
+  play(() => {
+    ann = joined("ann")
+    tab = ann.open_tab("/years/2026")
+    tab.click("Add a usual week")
+    add_week(ann, "03-02", "03-06", "FR FR FR FR FR")
+    wait(15s)
+    tab.click("Save week")
+    expect totals_of(ann) == "FR 5"
+    tab.click("Save week")
+    expect totals_of(ann) == "LU 254"
   })
 }

@@ -7,6 +7,7 @@ import ./calendar { Calendar, Legend }
 import ./layout { Shell, YearSwitch }
 import ./totals_panel { LimitWarnings, TotalsPanel }
 import ./unexplained { Unexplained }
+import ./weeks_panel { UsualWeeks }
 
 view MyYear(year: Year) at "/years/{year}" in Shell {
   live shown = await Server.calendars.mine(year)
@@ -29,6 +30,7 @@ view YearBody(shown: YearView) {
   <TotalsPanel shown={shown}/>
   <div class="year">
     <aside class="stack">
+      <UsualWeeks shown={shown} may_edit={true}/>
       <Unexplained days={shown.days} on.choose={@chosen = value}/>
     </aside>
     <section class="card stack" aria-label="Calendar">

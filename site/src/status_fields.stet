@@ -1,0 +1,30 @@
+// Fields for choosing a status.
+import ../../share/countries { Country }
+import ../../share/statuses
+import ../../share/statuses { Absence, Status }
+import ./tones { tone }
+
+// `blank` is the label of the option that stands for no status.
+pub view StatusSelect(edit status: Status?, blank: Str, ...select) {
+  <select
+    class="status-select {tone(@status)}"
+    value={@status?.code() else ""}
+    on.change={@status = statuses.with_code(value)}
+    ...
+  >
+    <option value="">{blank}</option>
+    <optgroup label="Worked in">
+      for country in Country.all if country.is_nearby() {
+        <option value={country.code}>{country.label}</option>
+      }
+    </optgroup>
+    <optgroup label="Didn't work">
+      for absence in Absence.all { <option value={absence.code}>{absence.label}</option> }
+    </optgroup>
+    <optgroup label="Worked further away">
+      for country in Country.all if not country.is_nearby() {
+        <option value={country.code}>{country.label}</option>
+      }
+    </optgroup>
+  </select>
+}
