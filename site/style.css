@@ -60,3 +60,19 @@ fieldset[name=code] { display: contents }
 .weekday-fields label { grid-template-columns: 7rem 1fr; align-items: center }
 .status-select:not(.tone-none) { background-color: var(--fill); color: var(--ink) }
 .status-select :is(optgroup, option) { background: var(--background); color: var(--foreground) }
+
+.status-picker { display: grid; grid-template-columns: repeat(4, 1fr); gap: 0.375rem }
+.status-picker select { grid-column: span 2 }
+.status-picker button { min-height: 2.5rem; padding: 0 0.25rem; border-radius: 6px; background: var(--fill); color: var(--ink); font-size: 0.875rem; font-weight: 600; text-align: center }
+.status-picker [aria-pressed="true"] { box-shadow: inset 0 0 0 2px var(--ink) }
+form footer .remove { margin-inline-end: auto }
+
+.day-dialog h2 { margin: 0 }
+.sources { display: grid; gap: 0.5rem; margin: 0; padding: 0.75rem; border-radius: var(--radius); background: var(--muted) }
+.sources:empty { display: none }
+.sources > div { display: grid; grid-template-columns: 7.5rem 1fr; align-items: baseline; font-size: 0.875rem }
+.sources dt { margin: 0; color: var(--muted-foreground) }
+.sources dd { display: flex; flex-wrap: wrap; align-items: baseline; gap: 0.5rem; margin: 0; overflow-wrap: anywhere }
+.beaten .chip { text-decoration: line-through }
+
+.year .list li { min-height: 0; padding-block: 0.375rem; overflow-wrap: anywhere }

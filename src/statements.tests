@@ -132,3 +132,60 @@ test "a week that arrives from another device stops the next save once" with tes
     expect totals_of(ann) == "LU 254"
   })
 }
+
+test "an employee gives one day an exception, changes it and clears it" with test_tabs {
+  play(() => {
+    ann = joined("ann")
+    add_week(ann, "01-01", "12-31", "LU LU LU LU FR")
+    tab = ann.open_tab("/years/2026")
+    tab.click("Mar 3: Luxembourg")
+    tab.click("Save 1 day")
+    expect tab.is_visible("Choose a country, or a reason for not working.")
+    tab.click(css(".status-picker button", text: "Belgium"))
+    tab.type("Note", "Train strike")
+    tab.click("Save 1 day")
+    expect tab.texts(css(".entries li")) == ["Tue, Mar 3 1 day · Train strike Belgium"]
+
+    tab.click("Mar 3: Belgium")
+    expect tab.texts(css(".sources > div"))
+      == ["Exception Belgium Train strike", "Usual week Luxembourg Doesn't count"]
+    tab.type("Any status", "Portugal")
+    tab.click("Save 1 day")
+    expect day_of(ann, "03-03").exception == entry("PT", "Train strike")
+
+    tab.click("Mar 3: Portugal")
+    tab.click("Clear 1 day")
+    expect tab.is_visible("Mar 3: Luxembourg")
+  })
+}
+
+test "a drag over Easter skips the weekend and the holiday, unless they're asked for"
+    with test_tabs {
+  play(() => {
+    ann = joined("ann")
+    tab = ann.open_tab("/years/2026")
+    tab.drag("Apr 8: Unexplained", "Apr 2: Unexplained")
+    tab.click(css(".status-picker button", text: "Germany"))
+    tab.click("Save 4 days")
+    expect totals_of(ann) == "DE 4"
+
+    tab.click("Apr 2 – Apr 8")
+    tab.click("Include weekends and holidays")
+    expect tab.is_visible("This replaces what you've entered for 4 days.")
+    tab.click("Save 7 days")
+    expect totals_of(ann) == "DE 7"
+  })
+}
+
+test "an exception is saved once, whatever the network does" with test_tabs {
+  play(() => {
+    ann = joined("ann")
+    tab = ann.open_tab("/years/2026")
+    tab.click("Mar 7: Weekend")
+    tab.click(css(".status-picker button", text: "France"))
+    tab.set_network(each(:lost_request(1), :lost_reply(1), :repeat(5s)))
+    tab.click("Save 1 day")
+    wait(45s)
+    expect totals_of(ann) == "FR 1" and tab.count(css("dialog")) == 0
+  })
+}

@@ -3,6 +3,8 @@ import ../../share/years
 import ../../share/years { Year }
 import ./layout { Field }
 
+pub const backwards = "The last day can't be before the first."
+
 // The first and last day of a span in one year.
 pub view DateRange(year: Year, edit first: Date?, edit last: Date?) {
   live earliest = "{years.first_day(year)}"

@@ -28,3 +28,25 @@ pub view StatusSelect(edit status: Status?, blank: Str, ...select) {
     </optgroup>
   </select>
 }
+
+// The common statuses take one click, and the select has the rest.
+pub view StatusPicker(edit status: Status?) {
+  <div class="status-picker" role="group" aria-label="Status">
+    for choice in common key choice.code() {
+      <button
+        type="button"
+        class="plain {tone(choice)}"
+        aria-pressed={@status == choice}
+        on.click={@status = choice}
+      >
+        {choice.label()}
+      </button>
+    }
+    <StatusSelect aria-label="Any status" status={edit @status} blank="Something else…"/>
+  </div>
+}
+
+const common: List<Status> = [
+  :worked(:luxembourg), :worked(:belgium), :worked(:france), :worked(:germany),
+  :away(:leave), :away(:sick),
+]

@@ -2,12 +2,13 @@
 import calls
 import time { Date }
 import widgets/dialog
+import ../../share/runs
 import ../../share/statuses { Status }
 import ../../share/usual_weeks { Stretch }
 import ../../share/years
 import ../../src/calendars { YearView }
 import ../../src/statements
-import ./date_fields { DateRange }
+import ./date_fields { DateRange, backwards }
 import ./status_fields { StatusSelect }
 import ./wording
 
@@ -19,14 +20,11 @@ pub view WeekDialog(shown: YearView, edited: Stretch?, on.close) {
   live decision = calls.deciding_on(shown.stretches)
   live title = if edited is none { "Add a usual week" } else { "Edit this usual week" }
 
-  live typed = if @first is some(from) and @last is some(to) and from <= to {
-    some(Stretch { first: from, last: to, week: @week })
-  } else {
-    none
-  }
+  live typed = runs.span_of(@first, @last)
+    .map(span => Stretch { first: span.first, last: span.last, week: @week })
 
   fn save() {
-    stretch = copy (@typed else fail calls.invalid("The last day can't be before the first."))
+    stretch = copy (@typed else fail calls.invalid(backwards))
     await Server.statements.save_week(shown.year, @decision.seen, edited?.first, stretch)
     await on.close()
   }

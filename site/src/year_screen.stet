@@ -4,6 +4,8 @@ import ../../share/years { Year }
 import ../../src/calendars
 import ../../src/calendars { YearView }
 import ./calendar { Calendar, Legend }
+import ./day_dialog { DayDialog }
+import ./entry_list { EntryList }
 import ./layout { Shell, YearSwitch }
 import ./totals_panel { LimitWarnings, TotalsPanel }
 import ./unexplained { Unexplained }
@@ -32,10 +34,19 @@ view YearBody(shown: YearView) {
     <aside class="stack">
       <UsualWeeks shown={shown} may_edit={true}/>
       <Unexplained days={shown.days} on.choose={@chosen = value}/>
+      <EntryList
+        days={shown.days}
+        side={:employee}
+        title="Your exceptions"
+        on.choose={@chosen = value}
+      />
     </aside>
     <section class="card stack" aria-label="Calendar">
       <Calendar days={shown.days} on.choose={@chosen = value}/>
       <Legend/>
     </section>
   </div>
+  if @chosen is some(span) {
+    <DayDialog key={span.first} shown={shown} span={span} on.close={@chosen = none}/>
+  }
 }

@@ -1,0 +1,69 @@
+// The form that gives a span of dates an answer.
+import calls
+import time { Date }
+import ../../share/days
+import ../../share/runs
+import ../../share/runs { Span }
+import ../../share/statuses { Entry, Note, Status }
+import ../../src/calendars { YearView }
+import ../../src/statements
+import ./date_fields { DateRange, backwards }
+import ./layout { Field }
+import ./status_fields { StatusPicker }
+import ./wording
+
+pub view EntryForm(shown: YearView, span: Span, on.close) {
+  live entries = days.entries_of(shown.days, :employee)
+  live decision = calls.deciding_on(@entries)
+  var saved = @entries.first_where(it => it.date == span.first)?.entry
+  var first: Date? = span.first
+  var last: Date? = span.last
+  var status: Status? = @saved?.status
+  var note: Text = @saved?.note else ""
+  var includes_free_days = false
+
+  live typed = runs.span_of(@first, @last)
+  live spanned = @typed?.days_in(shown.days) else []
+  live answered = @typed?.days_answered(shown.days, @includes_free_days) else []
+  live replaced = @answered.count(day => day.entry_of(:employee) is not none)
+  live removable = days.entries_of(@spanned, :employee).map(it => it.date)
+
+  fn save() {
+    if @typed is none { fail calls.invalid(backwards) }
+    entry = Entry {
+      status: @status else fail calls.invalid("Choose a country, or a reason for not working."),
+      note: Note.of(@note.trim()) else fail calls.invalid("Keep the note to 200 characters."),
+    }
+
+    await write(@answered.map(day => day.date), entry)
+  }
+
+  fn write(dates: List<Date>, entry: Entry?) {
+    await Server.statements.set_exceptions(shown.year, @decision.seen, dates, entry)
+    await on.close()
+  }
+
+  <form on.submit={await save()}>
+    <StatusPicker status={edit @status}/>
+    <DateRange year={shown.year} first={edit @first} last={edit @last}/>
+    if 0 < @spanned.count(day => runs.is_free(day)) < @spanned.size {
+      <label>
+        <input type="checkbox" checked={edit @includes_free_days}/>
+        "Include weekends and holidays"
+      </label>
+    }
+    <Field label="Note" placeholder="Optional" autocomplete="off" value={edit @note}/>
+    if @replaced > 0 and @answered.size > 1 {
+      <p class="alert">"This replaces what you've entered for {wording.days(@replaced)}."</p>
+    }
+    <footer>
+      if not @removable.is_empty() {
+        <button type="button" class="ghost danger remove" on.click={await write(@removable, none)}>
+          "Clear {wording.days(@removable.size)}"
+        </button>
+      }
+      <button type="button" on.click={on.close()}>"Cancel"</button>
+      <button class="primary">"Save {wording.days(@answered.size)}"</button>
+    </footer>
+  </form>
+}
