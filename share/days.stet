@@ -6,6 +6,10 @@ import ./years
 
 pub type Side = employee | payroll
 
+pub fn Side.other(self) -> Side {
+  if self is :employee { :payroll } else { :employee }
+}
+
 // The two answers about a date on which the employee and payroll disagree.
 pub data Versions { exception: Entry, record: Entry }
 

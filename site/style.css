@@ -76,3 +76,4 @@ form footer .remove { margin-inline-end: auto }
 .beaten .chip { text-decoration: line-through }
 
 .year .list li { min-height: 0; padding-block: 0.375rem; overflow-wrap: anywhere }
+.both-sides { display: grid; grid-template-columns: repeat(auto-fit, minmax(17rem, 1fr)); gap: 1rem; align-items: start }

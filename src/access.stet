@@ -1,10 +1,11 @@
 // Who may see and do what. Queries and mutations get their rows from these functions, and don't
 // test the user themselves.
 import calls
-import server/backend { User }
+import server/backend { Staff, Tx, User }
 import server/private_rows
+import ../share/days { Side }
 import ../share/years { Year }
-import ./folders { Folder, Statement }
+import ./folders { Folder, PayrollFile, Statement }
 import ./roles { Role }
 import ./state { State }
 
@@ -23,7 +24,25 @@ pub fn folder(db: State, user: User, employee_id: Str, year: Year) -> Folder {
   }
 
   reader = private_rows.read_as(employee_id)
-  Folder { year, statement: db.statements.get((employee_id, year))?.read(reader) else Statement {} }
+  key = (employee_id, year)
+  Folder {
+    year,
+    statement: db.statements.get(key)?.read(reader) else Statement {},
+    payroll: db.payroll.get(key)?.read(reader) else PayrollFile {},
+  }
 }
 
 pub fn own_folder(db: State, user: User, year: Year) -> Folder { folder(db, user, user.id, year) }
+
+// In her own year, a clerk is just an employee.
+pub fn side_of(user: User, employee_id: Str) -> Side {
+  if user.id == employee_id { :employee } else { :payroll }
+}
+
+pub fn folder_for_payroll(db: State, staff: Staff, tx: Tx, employee_id: Str, year: Year) -> Folder {
+  if tx.user_id == employee_id {
+    fail calls.forbidden("Another clerk has to keep the records for your own year, and review it.")
+  }
+
+  folder(db, User.of_staff(staff), employee_id, year)
+}

@@ -4,7 +4,7 @@ import server/scenarios { TestClient, anonymous }
 import server/two_worlds
 import ./account { joined, signed_in }
 import ./main { play }
-import ./office { add_week, entry, set_exceptions, stretch }
+import ./office { add_week, entry, set_exceptions, set_records, stretch, year_of }
 import ./people { invited }
 import ./statements
 
@@ -47,10 +47,13 @@ fn set_up_users(name: Str) -> Customer {
   ((clerk, _), (leaver, leaver_id)) =
     (invited("clerk-{name}", :clerk), invited("left-{name}", :clerk))
   fill_in_year(user, name)
+  set_records(clerk, year_of(user).employee_id, ["03-02"], entry("DE", "{name} was in Trier"))
   Customer {
     people: [user],
     staff: [copy admin, copy clerk],  // They may see every user's data.
-    staff_only: ["/_calls/people/*", "/_calls/limits/*"],
+    staff_only: [
+      "/_calls/people/*", "/_calls/limits/*", "/_calls/payroll/*", "/_calls/calendars/of_employee",
+    ],
     refused: [(signed_out, "/_calls/account/me"), (clerk, only_for_admins)],
     leavers: [(leaver, admin.new_call(Server.people.set_disabled(leaver_id, true)))],
   }

@@ -1,6 +1,6 @@
 // One employee's year, as the page shows it to her or to a clerk.
-import server/backend { User }
-import ../share/days { Day }
+import server/backend { Staff, User }
+import ../share/days { Day, Side }
 import ../share/totals
 import ../share/totals { Total }
 import ../share/usual_weeks { Stretch }
@@ -14,6 +14,7 @@ pub data YearView {
   employee_id: Text,
   name: Text,
   year: Year,
+  side: Side,  // The side that the viewer writes for.
   stretches: List<Stretch>,
   days: List<Day>,
   totals: List<Total>,
@@ -23,6 +24,10 @@ export query mine(user: User, db: State, year: Year) -> YearView {
   view_of(db, user, user.id, year)
 }
 
+export query of_employee(staff: Staff, db: State, employee_id: Text, year: Year) -> YearView {
+  view_of(db, User.of_staff(staff), employee_id, year)
+}
+
 fn view_of(db: State, user: User, employee_id: Str, year: Year) -> YearView {
   folder = access.folder(db, user, employee_id, year)
   days = folder.calendar()
@@ -30,6 +35,7 @@ fn view_of(db: State, user: User, employee_id: Str, year: Year) -> YearView {
     employee_id,
     name: account.name_of(db, employee_id),
     year,
+    side: access.side_of(user, employee_id),
     stretches: folder.statement.weeks.stretches,
     totals: totals.by_country(days, limits.in_year(db, year)),
     days,

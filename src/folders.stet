@@ -14,7 +14,10 @@ pub type Entries = Map<Date, Entry>
 // What the employee has written.
 pub data Statement { weeks: UsualWeeks = UsualWeeks {}, exceptions: Entries = Map() }
 
-pub data Folder { year: Year, statement: Statement }
+// What the clerks have written.
+pub data PayrollFile { records: Entries = Map() }
+
+pub data Folder { year: Year, statement: Statement, payroll: PayrollFile }
 
 pub fn Folder.calendar(self) -> List<Day> {
   legal_holidays = holidays.in_year(@year)
@@ -23,6 +26,7 @@ pub fn Folder.calendar(self) -> List<Day> {
     usual: @statement.weeks.status_on(date),
     holiday: legal_holidays.get(date),
     exception: @statement.exceptions.get(date),
+    record: @payroll.records.get(date),
   })
 }
 

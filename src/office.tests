@@ -8,6 +8,7 @@ import ../share/statuses
 import ../share/statuses { Entry }
 import ../share/usual_weeks { Stretch }
 import ./calendars { YearView }
+import ./payroll
 import ./statements
 
 pub fn on(month_and_day: Str) -> Date {
@@ -43,4 +44,12 @@ pub fn add_week(employee: TestClient, first: Str, last: Str, codes: Str) {
 pub fn set_exceptions(employee: TestClient, dates: [Str], answer: Entry?) {
   seen = Seen.of(days.entries_of(year_of(employee).days, :employee))
   employee.send(Server.statements.set_exceptions(2026, seen, dates.map(date => on(date)), answer))
+}
+
+pub fn set_records(clerk: TestClient, employee_id: Str, dates: [Str], answer: Entry?) {
+  shown = clerk.send(Server.calendars.of_employee(employee_id, 2026))
+  seen = Seen.of(days.entries_of(shown.days, :payroll))
+  clerk.send(
+    Server.payroll.set_records(employee_id, 2026, seen, dates.map(date => on(date)), answer)
+  )
 }

@@ -5,6 +5,7 @@ import ./account
 import ./account_mail
 import ./calendars
 import ./limits
+import ./payroll
 import ./people
 import ./reset
 import ./statements
@@ -22,6 +23,7 @@ pub fn add(edit router: backend.Router) {
   account.add_routes(edit router)
   calendars.add_routes(edit router)
   limits.add_routes(edit router)
+  payroll.add_routes(edit router)
   people.add_routes(edit router)
   reset.add_routes(edit router)
   statements.add_routes(edit router)

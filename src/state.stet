@@ -6,7 +6,7 @@ import server/saved_state
 import server/store
 import ../share/countries { Country, DayCount }
 import ../share/years { Year }
-import ./folders { Statement }
+import ./folders { PayrollFile, Statement }
 import ./roles { Role }
 
 // A form shows the message that follows each `where`.
@@ -22,6 +22,7 @@ pub type State {
   pub limits: store.Table<Year, Map<Country, DayCount>> = store.Table(),
   // A private row's owner is the employee that it's about.
   pub statements: store.Table<YearKey, Private<Statement>> = store.Table(),
+  pub payroll: store.Table<YearKey, Private<PayrollFile>> = store.Table(),
 }
 
 pub State is store.Tables
@@ -47,7 +48,7 @@ pub State is saved_state.Stored {
   // This runs after every change, whichever mutation made it. If a rule is broken, nothing is
   // saved. `stet prove` shows that no mutation breaks one that's followed by `proved require`.
   fn rules(before: State, after: State, edit tx: saved_state.Tx) {
-    State { names, limits, statements } = after
+    State { names, limits, statements, payroll } = after
     is_clerk = tx.role >= Role.clerk.rank()
 
     only_own_name = names.all_changes(before.names, (member_id, _, _) => member_id == tx.user_id)
@@ -60,5 +61,13 @@ pub State is saved_state.Stored {
     only_own_entries = statements.all_changes(before.statements, (key, _, _) => key.0 == tx.user_id)
     kept_entries = tx.keeps_rule("only the employee changes her own entries", only_own_entries)
     proved require kept_entries
+
+    by_another_clerk =
+      payroll.all_changes(before.payroll, (key, _, _) => is_clerk and key.0 != tx.user_id)
+    kept_payroll = tx.keeps_rule(
+      "only a clerk changes payroll's side, and never in her own year",
+      by_another_clerk,
+    )
+    proved require kept_payroll
   }
 }

@@ -35,3 +35,13 @@ test "only the employee changes her own entries" {
   expect is_allowed(written, user_id, role, db => db.statements.remove(anns_year))
     == (user_id == "ann")
 }
+
+test "only a clerk changes payroll's side, and never in her own year" {
+  (user_id, role) = (each("ann", "bo"), each(Role.employee, Role.clerk, Role.admin))
+  may_write = user_id == "bo" and role != :employee
+  file = Private("ann", PayrollFile {})
+  var written = State {}
+  written.payroll.put(anns_year, file)
+  expect is_allowed(State {}, user_id, role, db => db.payroll.put(anns_year, file)) == may_write
+  expect is_allowed(written, user_id, role, db => db.payroll.remove(anns_year)) == may_write
+}

@@ -171,7 +171,7 @@ test "a drag over Easter skips the weekend and the holiday, unless they're asked
 
     tab.click("Apr 2 – Apr 8")
     tab.click("Include weekends and holidays")
-    expect tab.is_visible("This replaces what you've entered for 4 days.")
+    expect tab.is_visible("This replaces what was entered for 4 days.")
     tab.click("Save 7 days")
     expect totals_of(ann) == "DE 7"
   })

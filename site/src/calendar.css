@@ -31,6 +31,7 @@
 
 .day, .swatch { position: relative; background: var(--fill); color: var(--ink) }
 .unexplained { border: 1px dashed color-mix(in oklch, var(--destructive) 45%, transparent); color: var(--destructive) }
+.disputed { background: var(--foreground); color: var(--background) }
 
 .dated::after {
   content: "";

@@ -75,13 +75,12 @@ view Month(days: List<Day>, square: view(Day)) {
 }
 
 view Square(day: Day, is_dragged: Bool, ...button) {
-  live status = day.counted_status() else day.own_status()
-
   <button
     id="day-{day.date.day_of_year()}"
-    class="plain day {tone(@status)}"
+    class="plain day {tone(day.counted_status())}"
     class.unexplained={day.is_unexplained()}
     class.dated={day.exception is not none or day.record is not none}
+    class.disputed={day.is_in_dispute()}
     class.dragged={is_dragged}
     aria-label="{locale.date(day.date, :month_and_day)}: {summary(day)}"
     data-tip={summary(day)}
@@ -93,6 +92,10 @@ view Square(day: Day, is_dragged: Bool, ...button) {
 }
 
 fn summary(day: Day) -> Text {
+  if day.is_in_dispute() and day.disagreement() is some(versions) {
+    return "{versions.exception.status.label()} or {versions.record.status.label()}, in dispute"
+  }
+
   status = day.counted_status()
     else return if years.is_weekend(day.date) { "Weekend" } else { "Unexplained" }
   if status is :away(:holiday) and day.holiday is some(name) { name } else { status.label() }
@@ -101,6 +104,7 @@ fn summary(day: Day) -> Text {
 // Color alone wouldn't do for everyone. Luxembourg has no mark, so that the rest stand out.
 fn mark(day: Day) -> Text {
   if day.is_unexplained() { return "?" }
+  if day.is_in_dispute() { return "≠" }
   match day.counted_status() {
     none | some(:worked(:luxembourg)) => ""
     some(status) => status.code()
@@ -114,6 +118,7 @@ pub view Legend() {
     }
     <li><span class="swatch tone-off"></span>"Holiday or day off"</li>
     <li><span class="swatch unexplained"></span>"Unexplained"</li>
+    <li><span class="swatch disputed"></span>"In dispute"</li>
     <li><span class="swatch dated tone-luxembourg"></span>"Exception or record"</li>
   </ul>
 }

@@ -36,6 +36,9 @@ view Sources(day: Day) {
     if day.exception is some(exception) {
       <Source name="Exception" status={exception.status} note={exception.note} is_beaten={false}/>
     }
+    if day.record is some(record) {
+      <Source name="Payroll's record" status={record.status} note={record.note} is_beaten={false}/>
+    }
     if day.holiday is some(name) {
       <Source name="Legal holiday" status={:away(:holiday)} note={name} is_beaten={@is_answered}/>
     }

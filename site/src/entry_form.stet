@@ -6,6 +6,7 @@ import ../../share/runs
 import ../../share/runs { Span }
 import ../../share/statuses { Entry, Note, Status }
 import ../../src/calendars { YearView }
+import ../../src/payroll
 import ../../src/statements
 import ./date_fields { DateRange, backwards }
 import ./layout { Field }
@@ -13,7 +14,7 @@ import ./status_fields { StatusPicker }
 import ./wording
 
 pub view EntryForm(shown: YearView, span: Span, on.close) {
-  live entries = days.entries_of(shown.days, :employee)
+  live entries = days.entries_of(shown.days, shown.side)
   live decision = calls.deciding_on(@entries)
   var saved = @entries.first_where(it => it.date == span.first)?.entry
   var first: Date? = span.first
@@ -25,8 +26,14 @@ pub view EntryForm(shown: YearView, span: Span, on.close) {
   live typed = runs.span_of(@first, @last)
   live spanned = @typed?.days_in(shown.days) else []
   live answered = @typed?.days_answered(shown.days, @includes_free_days) else []
-  live replaced = @answered.count(day => day.entry_of(:employee) is not none)
-  live removable = days.entries_of(@spanned, :employee).map(it => it.date)
+  live replaced = @answered.count(day => day.entry_of(shown.side) is not none)
+  live removable = days.entries_of(@spanned, shown.side).map(it => it.date)
+
+  live contradicted = @answered.count(day => {
+    @status is not none
+      and day.entry_of(shown.side.other()) is some(theirs)
+      and theirs.status != @status
+  })
 
   fn save() {
     if @typed is none { fail calls.invalid(backwards) }
@@ -39,7 +46,13 @@ pub view EntryForm(shown: YearView, span: Span, on.close) {
   }
 
   fn write(dates: List<Date>, entry: Entry?) {
-    await Server.statements.set_exceptions(shown.year, @decision.seen, dates, entry)
+    match shown.side {
+      :employee => await Server.statements.set_exceptions(shown.year, @decision.seen, dates, entry)
+      :payroll => await Server.payroll.set_records(
+        shown.employee_id, shown.year, @decision.seen, dates, entry,
+      )
+    }
+
     await on.close()
   }
 
@@ -54,7 +67,13 @@ pub view EntryForm(shown: YearView, span: Span, on.close) {
     }
     <Field label="Note" placeholder="Optional" autocomplete="off" value={edit @note}/>
     if @replaced > 0 and @answered.size > 1 {
-      <p class="alert">"This replaces what you've entered for {wording.days(@replaced)}."</p>
+      <p class="alert">"This replaces what was entered for {wording.days(@replaced)}."</p>
+    }
+    if @contradicted > 0 {
+      <p class="alert warning">
+        other = if shown.side is :employee { "Payroll" } else { shown.name }
+        "{other} says something else about {wording.days(@contradicted)}. Both versions will be kept, for review."
+      </p>
     }
     <footer>
       if not @removable.is_empty() {

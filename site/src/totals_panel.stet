@@ -63,6 +63,7 @@ view CountryTile(total: Total) {
     >
       {remark(total)}
     </small>
+    if total.disputed > 0 { <small>"{total.disputed} more in dispute"</small> }
   </li>
 }
 

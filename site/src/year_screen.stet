@@ -1,4 +1,4 @@
-// One employee's year.
+// One employee's year, as she sees it and as a clerk does.
 import ../../share/runs { Span }
 import ../../share/years { Year }
 import ../../src/calendars
@@ -18,9 +18,28 @@ view MyYear(year: Year) at "/years/{year}" in Shell {
   <header>
     <hgroup>
       <h1>"Where did you work in {year}?"</h1>
-      <p>"Describe your usual week, and then choose the days that were different."</p>
+      <p>"Describe your usual week. Then click a day that was different, or drag over several."</p>
     </hgroup>
     <YearSwitch year={year} earlier="/years/{year - 1}" later="/years/{year + 1}"/>
+  </header>
+  <YearBody shown={@shown}/>
+}
+
+view TheirYear(year: Year, id: Text) at "/team/{year}/{id}" in Shell {
+  live shown = await Server.calendars.of_employee(id, year)
+
+  <title>"{@shown.name}, {year}"</title>
+  <header>
+    <hgroup>
+      <h1>{@shown.name}</h1>
+      <p>
+        match @shown.side {
+          :payroll => "To record leave or travel, click a day or drag over several."
+          :employee => "This is your own year, so another clerk keeps its records."
+        }
+      </p>
+    </hgroup>
+    <YearSwitch year={year} earlier="/team/{year - 1}/{id}" later="/team/{year + 1}/{id}"/>
   </header>
   <YearBody shown={@shown}/>
 }
@@ -32,19 +51,30 @@ view YearBody(shown: YearView) {
   <TotalsPanel shown={shown}/>
   <div class="year">
     <aside class="stack">
-      <UsualWeeks shown={shown} may_edit={true}/>
+      <UsualWeeks shown={shown} may_edit={shown.side is :employee}/>
       <Unexplained days={shown.days} on.choose={@chosen = value}/>
-      <EntryList
-        days={shown.days}
-        side={:employee}
-        title="Your exceptions"
-        on.choose={@chosen = value}
-      />
     </aside>
-    <section class="card stack" aria-label="Calendar">
-      <Calendar days={shown.days} on.choose={@chosen = value}/>
-      <Legend/>
-    </section>
+    <div class="stack">
+      <section class="card stack" aria-label="Calendar">
+        <Calendar days={shown.days} on.choose={@chosen = value}/>
+        <Legend/>
+      </section>
+      <div class="both-sides">
+        whose = if shown.side is :employee { "Your" } else { "{shown.name}'s" }
+        <EntryList
+          days={shown.days}
+          side={:employee}
+          title="{whose} exceptions"
+          on.choose={@chosen = value}
+        />
+        <EntryList
+          days={shown.days}
+          side={:payroll}
+          title="Payroll's records"
+          on.choose={@chosen = value}
+        />
+      </div>
+    </div>
   </div>
   if @chosen is some(span) {
     <DayDialog key={span.first} shown={shown} span={span} on.close={@chosen = none}/>
