@@ -5,7 +5,7 @@ import server/backend { Staff, Tx, User }
 import server/private_rows
 import ../share/days { Side }
 import ../share/years { Year }
-import ./folders { Folder, PayrollFile, Statement }
+import ./folders { Folder, Statement }
 import ./roles { Role }
 import ./state { State }
 
@@ -23,16 +23,21 @@ pub fn folder(db: State, user: User, employee_id: Str, year: Year) -> Folder {
     fail calls.not_found("There's no such employee.")
   }
 
-  reader = private_rows.read_as(employee_id)
-  key = (employee_id, year)
-  Folder {
-    year,
-    statement: db.statements.get(key)?.read(reader) else Statement {},
-    payroll: db.payroll.get(key)?.read(reader) else PayrollFile {},
-  }
+  db.folder(private_rows.read_as(employee_id), year)
 }
 
-pub fn own_folder(db: State, user: User, year: Year) -> Folder { folder(db, user, user.id, year) }
+pub fn own_folder(db: State, user: User, tx: Tx, year: Year) -> Folder {
+  folder(db, user, tx.user_id, year)
+}
+
+// Her own entries, if she may change them.
+pub fn own_statement(db: State, user: User, tx: Tx, year: Year) -> Statement {
+  if db.confirmations.has((tx.user_id, year)) {
+    fail calls.invalid("You've confirmed {year}. Reopen it to make a change.")
+  }
+
+  own_folder(db, user, tx, year).statement
+}
 
 // In her own year, a clerk is just an employee.
 pub fn side_of(user: User, employee_id: Str) -> Side {

@@ -4,7 +4,7 @@ import server/scenarios { TestClient, anonymous }
 import server/two_worlds
 import ./account { joined, signed_in }
 import ./main { play }
-import ./office { add_week, entry, set_exceptions, set_records, stretch, year_of }
+import ./office { add_week, confirm, entry, reopen, set_exceptions, set_records, stretch, year_of }
 import ./people { invited }
 import ./statements
 
@@ -66,4 +66,6 @@ fn fill_in_year(employee: TestClient, name: Str) {
   weekend = stretch("12-26", "12-27", "LU LU LU LU LU")
   employee.send(Server.statements.remove_week(2026, Seen.of(weekend)))
   set_exceptions(employee, ["03-02"], entry("BE", "{name} was at home"))
+  confirm(employee)
+  reopen(employee)
 }

@@ -1,5 +1,7 @@
 // One employee's year, as the page shows it to her or to a clerk.
 import server/backend { Staff, User }
+import ../share/confirming
+import ../share/confirming { Change, Stage }
 import ../share/days { Day, Side }
 import ../share/totals
 import ../share/totals { Total }
@@ -18,6 +20,9 @@ pub data YearView {
   stretches: List<Stretch>,
   days: List<Day>,
   totals: List<Total>,
+  stage: Stage,
+  confirmed_at: Moment?,
+  changes_since: List<Change>,
 }
 
 export query mine(user: User, db: State, year: Year) -> YearView {
@@ -38,6 +43,9 @@ fn view_of(db: State, user: User, employee_id: Str, year: Year) -> YearView {
     side: access.side_of(user, employee_id),
     stretches: folder.statement.weeks.stretches,
     totals: totals.by_country(days, limits.in_year(db, year)),
+    stage: confirming.stage(days, folder.confirmation),
+    confirmed_at: folder.confirmation?.at,
+    changes_since: folder.confirmation?.changes_in(days) else [],
     days,
   }
 }

@@ -2,6 +2,7 @@
 import calls
 import calls { Seen }
 import time { Date }
+import ../share/confirming { Confirmation }
 import ../share/days { Day }
 import ../share/holidays
 import ../share/statuses { DatedEntry, Entry }
@@ -17,7 +18,12 @@ pub data Statement { weeks: UsualWeeks = UsualWeeks {}, exceptions: Entries = Ma
 // What the clerks have written.
 pub data PayrollFile { records: Entries = Map() }
 
-pub data Folder { year: Year, statement: Statement, payroll: PayrollFile }
+pub data Folder {
+  year: Year,
+  statement: Statement,
+  payroll: PayrollFile,
+  confirmation: Confirmation?,
+}
 
 pub fn Folder.calendar(self) -> List<Day> {
   legal_holidays = holidays.in_year(@year)

@@ -17,8 +17,8 @@ import ./people
 import ./routes
 import ./state { database }
 
-// Only access.folder can look inside an employee's saved rows.
-claim never uses private_rows.read_as except [access.folder]
+// Apart from the rules, only access.folder can look inside an employee's saved rows.
+claim never uses private_rows.read_as except [access.folder, state.State.rules]
 
 fn main() {
   system.private_file_modes()  // so that this machine's other users can't read what it saves

@@ -2,6 +2,7 @@
 import calls { Seen }
 import time { Date }
 import server/scenarios { TestClient }
+import ../share/confirming
 import ../share/days
 import ../share/days { Day }
 import ../share/statuses
@@ -52,4 +53,15 @@ pub fn set_records(clerk: TestClient, employee_id: Str, dates: [Str], answer: En
   clerk.send(
     Server.payroll.set_records(employee_id, 2026, seen, dates.map(date => on(date)), answer)
   )
+}
+
+pub fn confirm(employee: TestClient) {
+  employee.send(
+    Server.statements.confirm(2026, Seen.of(confirming.account_of(year_of(employee).days)))
+  )
+}
+
+pub fn reopen(employee: TestClient) {
+  confirmed_at = year_of(employee).confirmed_at else panic("it isn't confirmed")
+  employee.send(Server.statements.reopen(2026, Seen.of(confirmed_at)))
 }

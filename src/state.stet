@@ -1,12 +1,13 @@
 // What the server saves, and the rules that it follows. Rows are held in memory, and each change is
 // synced to a log on disk before the reply is sent.
 import server/members
-import server/private_rows { Private }
+import server/private_rows { Private, Reader }
 import server/saved_state
 import server/store
+import ../share/confirming { Confirmation }
 import ../share/countries { Country, DayCount }
 import ../share/years { Year }
-import ./folders { PayrollFile, Statement }
+import ./folders { Folder, PayrollFile, Statement }
 import ./roles { Role }
 
 // A form shows the message that follows each `where`.
@@ -23,9 +24,21 @@ pub type State {
   // A private row's owner is the employee that it's about.
   pub statements: store.Table<YearKey, Private<Statement>> = store.Table(),
   pub payroll: store.Table<YearKey, Private<PayrollFile>> = store.Table(),
+  pub confirmations: store.Table<YearKey, Private<Confirmation>> = store.Table(),
 }
 
 pub State is store.Tables
+
+// Returns the year of the employee whom the reader is for. It's blank until someone writes in it.
+pub fn State.folder(self, reader: Reader, year: Year) -> Folder {
+  key = (reader.owner, year)
+  Folder {
+    year,
+    statement: @statements.get(key)?.read(reader) else Statement {},
+    payroll: @payroll.get(key)?.read(reader) else PayrollFile {},
+    confirmation: @confirmations.get(key)?.read(reader),
+  }
+}
 
 pub const database = saved_state.Database<State>.new()
 
@@ -48,7 +61,7 @@ pub State is saved_state.Stored {
   // This runs after every change, whichever mutation made it. If a rule is broken, nothing is
   // saved. `stet prove` shows that no mutation breaks one that's followed by `proved require`.
   fn rules(before: State, after: State, edit tx: saved_state.Tx) {
-    State { names, limits, statements, payroll } = after
+    State { names, limits, statements, payroll, confirmations } = after
     is_clerk = tx.role >= Role.clerk.rank()
 
     only_own_name = names.all_changes(before.names, (member_id, _, _) => member_id == tx.user_id)
@@ -69,5 +82,31 @@ pub State is saved_state.Stored {
       by_another_clerk,
     )
     proved require kept_payroll
+
+    own_confirmation =
+      confirmations.all_changes(before.confirmations, (key, _, _) => key.0 == tx.user_id)
+    kept_confirmations =
+      tx.keeps_rule("only the employee confirms or reopens her year", own_confirmation)
+    proved require kept_confirmations
+
+    only_while_open = statements.all_changes(before.statements, (key, _, _) => {
+      not before.confirmations.has(key) and not confirmations.has(key)
+    })
+
+    kept_while_open = tx.keeps_rule("a confirmed year's entries don't change", only_while_open)
+    proved require kept_while_open
+
+    // This can go by the year as it was before, since the rules above stop a change that confirms
+    // it from editing it too.
+    only_if_explained = confirmations.all_changes(before.confirmations, (key, _, row) => {
+      row is none
+        or before.folder(private_rows.read_as(key.0), key.1)
+          .calendar()
+          .all(day => not day.is_unexplained())
+    })
+
+    kept_explained =
+      tx.keeps_rule("a year with an unexplained day isn't confirmed", only_if_explained)
+    proved require kept_explained
   }
 }

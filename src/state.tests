@@ -1,5 +1,6 @@
 // These tests break each rule in `State.rules` on purpose. The mutations never do, so nothing else
 // would notice if a rule were weakened or removed.
+import ./office { stretch }
 
 // Returns whether the rules let someone make this edit to `before`.
 fn is_allowed(before: State, user_id: Str, role: Role, make_edit: fn(edit State)) -> Bool {
@@ -44,4 +45,45 @@ test "only a clerk changes payroll's side, and never in her own year" {
   written.payroll.put(anns_year, file)
   expect is_allowed(State {}, user_id, role, db => db.payroll.put(anns_year, file)) == may_write
   expect is_allowed(written, user_id, role, db => db.payroll.remove(anns_year)) == may_write
+}
+
+// Ann has a usual week for the whole year.
+fn described(codes: Str) -> State {
+  var statement = Statement {}, db = State {}
+  statement.weeks.add(stretch("01-01", "12-31", codes))
+  db.statements.put(anns_year, Private("ann", statement))
+  db
+}
+
+fn add_confirmation(edit db: State) {
+  db.confirmations.put(anns_year, Private("ann", Confirmation { at: Moment.epoch(), account: [] }))
+}
+
+test "only the employee confirms or reopens her year" {
+  user_id = each("ann", "bo")
+  var year = described("LU LU LU LU FR")
+  expect is_allowed(year, user_id, :admin, db => add_confirmation(edit db)) == (user_id == "ann")
+  add_confirmation(edit year)
+  expect is_allowed(year, user_id, :admin, db => db.confirmations.remove(anns_year))
+    == (user_id == "ann")
+}
+
+test "a confirmed year's entries don't change" {
+  var year = described("LU LU LU LU FR")
+  expect not is_allowed(year, "ann", :employee, db => {
+    add_confirmation(edit db)
+    db.statements.remove(anns_year)
+  })
+
+  add_confirmation(edit year)
+  expect not is_allowed(year, "ann", :employee, db => db.statements.remove(anns_year))
+}
+
+test "a year with an unexplained day isn't confirmed" {
+  expect not is_allowed(
+    described("LU LU ? LU FR"),
+    "ann",
+    :employee,
+    db => add_confirmation(edit db),
+  )
 }

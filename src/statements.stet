@@ -4,10 +4,13 @@ import calls { Seen }
 import time { Date }
 import server/backend { Tx, User }
 import server/private_rows { Private }
+import ../share/confirming
+import ../share/confirming { Account, Confirmation }
 import ../share/statuses { DatedEntry, Entry }
 import ../share/usual_weeks { Stretch }
 import ../share/years { Year }
 import ./access
+import ./clock
 import ./folders
 import ./folders { Statement }
 import ./state { State }
@@ -23,7 +26,7 @@ export mutation save_week(
   replaces: Date?,
   stretch: Stretch,
 ) {
-  var statement = access.own_folder(db, user, year).statement
+  var statement = access.own_statement(db, user, tx, year)
   folders.check_in_year(year, [stretch.first, stretch.last])
   seen.check_unchanged(statement.weeks.stretches)
   if replaces is some(first) { statement.weeks.remove(first) }
@@ -38,7 +41,7 @@ export mutation remove_week(
   year: Year,
   seen: Seen<Stretch>,
 ) {
-  var statement = access.own_folder(db, user, year).statement
+  var statement = access.own_statement(db, user, tx, year)
   saved = statement.weeks.stretches.first_where(it => it.overlaps(seen.value)) else return
   seen.check_unchanged(saved)
   statement.weeks.remove(saved.first)
@@ -55,7 +58,7 @@ export mutation set_exceptions(
   dates: List<Date>,
   entry: Entry?,
 ) {
-  var statement = access.own_folder(db, user, year).statement
+  var statement = access.own_statement(db, user, tx, year)
   folders.check_in_year(year, dates)
   folders.write_entries(edit statement.exceptions, seen, dates, entry)
   save(edit db, tx, year, statement)
@@ -63,4 +66,29 @@ export mutation set_exceptions(
 
 fn save(edit db: State, tx: Tx, year: Year, take statement: Statement) {
   db.statements.put((tx.user_id, year), Private(tx.user_id, statement))
+}
+
+// She confirms the account that she saw, so a record that has changed it meanwhile stops this.
+export mutation confirm(user: User, edit db: State, edit tx: Tx, year: Year, seen: Seen<Account>) {
+  calendar = access.own_folder(db, user, tx, year).calendar()
+  account = confirming.account_of(calendar)
+  seen.check_unchanged(
+    account,
+    message: "The calendar has changed since you saw it. Look it over, and confirm again.",
+  )
+  if confirming.obstacle(calendar, clock.today(tx.now)) is some(obstacle) {
+    fail calls.invalid(obstacle.message())
+  }
+
+  db.confirmations.put((tx.user_id, year), Private(tx.user_id, Confirmation {
+    at: tx.now,
+    account,
+  }))
+}
+
+// `seen` is when she confirmed, so that a late request can't undo a newer confirmation.
+export mutation reopen(user: User, edit db: State, edit tx: Tx, year: Year, seen: Seen<Moment>) {
+  confirmation = access.own_folder(db, user, tx, year).confirmation else return
+  seen.check_unchanged(confirmation.at)
+  db.confirmations.remove((tx.user_id, year))
 }

@@ -1,0 +1,99 @@
+// Scenes about confirming a year and reopening it.
+import calls { Seen }
+import tasks
+import server/scenarios { kill, start, wait }
+import ../share/confirming
+import ../share/confirming { Stage }
+import ../share/usual_weeks { Stretch }
+import ../share/years
+import ./calendars
+import ./account { joined, signed_in }
+import ./main { play }
+import ./office {
+  add_week, confirm, entry, on, reopen, set_exceptions, set_records, stretch, year_of,
+}
+import ./payroll
+import ./people { invited }
+import ./statements
+
+with scenarios
+
+test "a year is confirmed once its last weekday is explained, and is then locked" {
+  play(() => {
+    ann = joined("ann")
+    add_week(ann, "01-01", "12-30", "LU LU LU LU FR")
+    expect confirm(ann) fails e
+      and e.message == "Every weekday needs a status before you confirm, and 1 day has none."
+    set_exceptions(ann, ["12-31"], entry("Lv"))
+    confirm(ann)
+    kill()
+    start([])
+    expect year_of(ann).stage is :complete
+
+    locked = "You've confirmed 2026. Reopen it to make a change."
+    removing = Server.statements.remove_week(2026, Seen.of(year_of(ann).stretches[0]))
+    expect ann.send(removing) fails e and e.message == locked
+    expect add_week(ann, "01-01", "01-31", "LU LU LU LU LU") fails e and e.message == locked
+    expect set_exceptions(ann, ["12-31"], none) fails e and e.message == locked
+    reopen(ann)
+    set_exceptions(ann, ["12-31"], none)
+    expect year_of(ann).stage is :in_progress
+  })
+}
+
+test "a year that's still going can't be confirmed" {
+  play(() => {
+    ann = joined("ann")
+    week = stretch("01-01", "12-31", "LU LU LU LU FR")
+    this_year = Stretch { ..week, first: years.first_day(2027), last: years.last_day(2027) }
+    ann.send(Server.statements.save_week(2027, Seen.of([]), none, this_year))
+    account = confirming.account_of(ann.send(Server.calendars.mine(2027)).days)
+    expect ann.send(Server.statements.confirm(2027, Seen.of(account))) fails e
+      and e.message.contains("from 1 December")
+  })
+}
+
+test "a late Reopen doesn't undo a newer confirmation" {
+  play(() => {
+    ann = joined("ann")
+    add_week(ann, "01-01", "12-31", "LU LU LU LU FR")
+    confirm(ann)
+    late = Server.statements.reopen(2026, Seen.of(year_of(ann).confirmed_at else never))
+    reopen(ann)
+    wait(1m)
+    confirm(ann)
+    expect ann.send(late) fails e and e.code == "changed_elsewhere"
+  })
+}
+
+test "if payroll takes away a day's only status, she can't confirm again until it's explained" {
+  play(() => {
+    ((ann, ann_id), clerk) = (invited("ann"), signed_in("admin"))
+    add_week(ann, "01-01", "12-30", "LU LU LU LU FR")
+    set_records(clerk, ann_id, ["12-31"], entry("Lv"))
+    confirm(ann)
+    set_records(clerk, ann_id, ["12-31"], none)
+    expect year_of(ann).stage is :out_of_date
+    expect confirm(ann) fails e and e.message.contains("1 day has none")
+  })
+}
+
+test "a record that races with her confirmation is never taken as confirmed" {
+  play(() => {
+    simulate(only: [], () => {
+      ((ann, ann_id), clerk) = (invited("ann"), signed_in("admin"))
+      add_week(ann, "01-01", "12-31", "LU LU LU LU FR")
+      writes = [
+        (
+          copy ann,
+          Server.statements.confirm(2026, Seen.of(confirming.account_of(year_of(ann).days))),
+        ),
+        (clerk, Server.payroll.set_records(ann_id, 2026, Seen.of([]), [on("03-02")], entry("DE"))),
+      ]
+
+      were_saved = tasks.map_index(2, i => writes[i].0.post_call(writes[i].1).status() == 200)
+      expect were_saved[1]
+      expect year_of(ann).stage == if were_saved[0] { Stage.out_of_date } else { Stage.in_progress }
+    })
+  })
+}
