@@ -1,7 +1,7 @@
 // One employee's year, as the page shows it to her or to a clerk.
-import server/backend { Staff, User }
+import server/backend { Now, Staff, User }
 import ../share/confirming
-import ../share/confirming { Change, Stage }
+import ../share/confirming { Change, Obstacle, Stage }
 import ../share/days { Day, Side }
 import ../share/totals
 import ../share/totals { Total }
@@ -9,6 +9,7 @@ import ../share/usual_weeks { Stretch }
 import ../share/years { Year }
 import ./access
 import ./account
+import ./clock
 import ./limits
 import ./state { State }
 
@@ -21,19 +22,26 @@ pub data YearView {
   days: List<Day>,
   totals: List<Total>,
   stage: Stage,
+  obstacle: Obstacle?,
   confirmed_at: Moment?,
   changes_since: List<Change>,
 }
 
-export query mine(user: User, db: State, year: Year) -> YearView {
-  view_of(db, user, user.id, year)
+export query mine(user: User, db: State, now: Now, year: Year) -> YearView {
+  view_of(db, user, user.id, year, now)
 }
 
-export query of_employee(staff: Staff, db: State, employee_id: Text, year: Year) -> YearView {
-  view_of(db, User.of_staff(staff), employee_id, year)
+export query of_employee(
+  staff: Staff,
+  db: State,
+  now: Now,
+  employee_id: Text,
+  year: Year,
+) -> YearView {
+  view_of(db, User.of_staff(staff), employee_id, year, now)
 }
 
-fn view_of(db: State, user: User, employee_id: Str, year: Year) -> YearView {
+fn view_of(db: State, user: User, employee_id: Str, year: Year, now: Moment) -> YearView {
   folder = access.folder(db, user, employee_id, year)
   days = folder.calendar()
   YearView {
@@ -44,6 +52,7 @@ fn view_of(db: State, user: User, employee_id: Str, year: Year) -> YearView {
     stretches: folder.statement.weeks.stretches,
     totals: totals.by_country(days, limits.in_year(db, year)),
     stage: confirming.stage(days, folder.confirmation),
+    obstacle: confirming.obstacle(days, clock.today(now)),
     confirmed_at: folder.confirmation?.at,
     changes_since: folder.confirmation?.changes_in(days) else [],
     days,

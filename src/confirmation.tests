@@ -1,6 +1,7 @@
 // Scenes about confirming a year and reopening it.
 import calls { Seen }
 import tasks
+import test_tabs { css }
 import server/scenarios { kill, start, wait }
 import ../share/confirming
 import ../share/confirming { Stage }
@@ -15,6 +16,7 @@ import ./office {
 import ./payroll
 import ./people { invited }
 import ./statements
+import ./limits
 
 with scenarios
 
@@ -95,5 +97,67 @@ test "a record that races with her confirmation is never taken as confirmed" {
       expect were_saved[1]
       expect year_of(ann).stage == if were_saved[0] { Stage.out_of_date } else { Stage.in_progress }
     })
+  })
+}
+
+// ## Through the page
+
+test "an employee confirms her own version of the year, and reopens it" with test_tabs {
+  play(() => {
+    ((ann, ann_id), clerk) = (invited("ann"), signed_in("admin"))
+    clerk.send(Server.limits.add(2026, :france, 34))
+    tab = ann.open_tab("/years/2026")
+    expect tab.is_disabled("Confirm 2026") and tab.is_visible("Not started")
+
+    add_week(ann, "01-01", "12-31", "LU LU LU LU FR")
+    set_exceptions(ann, ["03-02"], entry("FR"))
+    set_records(clerk, ann_id, ["03-02"], entry("DE"))
+    tab.reload()
+    tab.click("Confirm 2026")
+    expect tab.is_visible("Luxembourg: 203 days. France: 51 days, which is over the limit.")
+    tab.click("Yes, confirm")
+    expect tab.is_visible("You confirmed on Mar 1, 2027. Payroll has 1 day to review.")
+    expect not tab.is_visible("Add a usual week")
+    tab.click("Mar 3: Luxembourg")
+    expect tab.is_visible("You've confirmed 2026. Reopen it to make a change.")
+    tab.click("Close")
+
+    tab.click("Reopen")
+    tab.click("Yes, reopen")
+    expect tab.is_visible("In progress") and tab.is_visible("Add a usual week")
+  })
+}
+
+test "a record that changes a confirmed year warns the clerk, and is shown to her" with test_tabs {
+  play(() => {
+    ((ann, ann_id), clerk) = (invited("ann"), signed_in("admin"))
+    add_week(ann, "01-01", "12-31", "LU LU LU LU FR")
+    confirm(ann)
+    office = clerk.open_tab("/team/2026/{ann_id}")
+    expect not office.is_visible("Reopen")
+    office.click("Mar 6: France")
+    office.click(css(".status-picker button", text: "Leave"))
+    expect office.has_text(css("dialog"), "it will have to be confirmed again")
+    office.click("Save 1 day")
+
+    tab = ann.open_tab("/years/2026")
+    expect tab.texts(css(".changes li")) == ["Fri, Mar 6: was France, now Leave"]
+    tab.click("Confirm 2026")
+    tab.click("Yes, confirm")
+    expect tab.is_visible("Complete")
+  })
+}
+
+test "a record that arrives while she's being asked stops the confirmation" with test_tabs {
+  play(() => {
+    ((ann, ann_id), clerk) = (invited("ann"), signed_in("admin"))
+    add_week(ann, "01-01", "12-31", "LU LU LU LU FR")
+    tab = ann.open_tab("/years/2026")
+    tab.click("Confirm 2026")
+    set_records(clerk, ann_id, ["03-02"], entry("DE"))
+    wait(15s)
+    tab.click("Yes, confirm")
+    expect year_of(ann).stage is :in_progress
+    expect tab.has_text(css("body"), "changed since")
   })
 }

@@ -23,7 +23,12 @@ pub view DayDialog(shown: YearView, span: Span, on.close) {
       if @is_one_day {
         for day in span.days_in(shown.days) { <Sources day={day}/> }
       }
-      <EntryForm key={span.first} shown={shown} span={span} on.close={on.close()}/>
+      if shown.side is :employee and shown.confirmed_at is not none {
+        <p class="muted">"You've confirmed {shown.year}. Reopen it to make a change."</p>
+        <button class="end" on.click={on.close()}>"Close"</button>
+      } else {
+        <EntryForm key={span.first} shown={shown} span={span} on.close={on.close()}/>
+      }
     </div>
   </dialog.Dialog>
 }

@@ -35,6 +35,9 @@ pub view EntryForm(shown: YearView, span: Span, on.close) {
       and theirs.status != @status
   })
 
+  live would_change_account = @status is not none
+    and @answered.any(day => day.exception is none and day.own_status() != @status)
+
   fn save() {
     if @typed is none { fail calls.invalid(backwards) }
     entry = Entry {
@@ -73,6 +76,11 @@ pub view EntryForm(shown: YearView, span: Span, on.close) {
       <p class="alert warning">
         other = if shown.side is :employee { "Payroll" } else { shown.name }
         "{other} says something else about {wording.days(@contradicted)}. Both versions will be kept, for review."
+      </p>
+    }
+    if shown.side is :payroll and shown.stage.is_confirmed() and @would_change_account {
+      <p class="alert warning">
+        "This changes a year that {shown.name} has confirmed, so it will have to be confirmed again."
       </p>
     }
     <footer>

@@ -7,6 +7,7 @@ import ./calendar { Calendar, Legend }
 import ./day_dialog { DayDialog }
 import ./entry_list { EntryList }
 import ./layout { Shell, YearSwitch }
+import ./progress { Progress }
 import ./totals_panel { LimitWarnings, TotalsPanel }
 import ./unexplained { Unexplained }
 import ./weeks_panel { UsualWeeks }
@@ -47,11 +48,12 @@ view TheirYear(year: Year, id: Text) at "/team/{year}/{id}" in Shell {
 view YearBody(shown: YearView) {
   var chosen: Span? = none
 
+  <Progress shown={shown}/>
   <LimitWarnings shown={shown}/>
   <TotalsPanel shown={shown}/>
   <div class="year">
     <aside class="stack">
-      <UsualWeeks shown={shown} may_edit={shown.side is :employee}/>
+      <UsualWeeks shown={shown} may_edit={shown.side is :employee and shown.confirmed_at is none}/>
       <Unexplained days={shown.days} on.choose={@chosen = value}/>
     </aside>
     <div class="stack">
