@@ -3,7 +3,7 @@ import calls
 import calls { Seen }
 import time { Date }
 import ../share/confirming { Confirmation }
-import ../share/days { Day }
+import ../share/days { Day, Review }
 import ../share/holidays
 import ../share/statuses { DatedEntry, Entry }
 import ../share/usual_weeks { UsualWeeks }
@@ -16,7 +16,7 @@ pub type Entries = Map<Date, Entry>
 pub data Statement { weeks: UsualWeeks = UsualWeeks {}, exceptions: Entries = Map() }
 
 // What the clerks have written.
-pub data PayrollFile { records: Entries = Map() }
+pub data PayrollFile { records: Entries = Map(), reviews: Map<Date, Review> = Map() }
 
 pub data Folder {
   year: Year,
@@ -33,6 +33,7 @@ pub fn Folder.calendar(self) -> List<Day> {
     holiday: legal_holidays.get(date),
     exception: @statement.exceptions.get(date),
     record: @payroll.records.get(date),
+    review: @payroll.reviews.get(date),
   })
 }
 

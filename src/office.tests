@@ -4,7 +4,7 @@ import time { Date }
 import server/scenarios { TestClient }
 import ../share/confirming
 import ../share/days
-import ../share/days { Day }
+import ../share/days { Day, Side }
 import ../share/statuses
 import ../share/statuses { Entry }
 import ../share/usual_weeks { Stretch }
@@ -64,4 +64,10 @@ pub fn confirm(employee: TestClient) {
 pub fn reopen(employee: TestClient) {
   confirmed_at = year_of(employee).confirmed_at else panic("it isn't confirmed")
   employee.send(Server.statements.reopen(2026, Seen.of(confirmed_at)))
+}
+
+pub fn review(clerk: TestClient, employee_id: Str, date: Str, counted: Side) {
+  shown = clerk.send(Server.calendars.of_employee(employee_id, 2026))
+  seen = Seen.of(shown.days.filter(day => day.date == on(date)))
+  clerk.send(Server.payroll.review(employee_id, 2026, seen, counted, ""))
 }

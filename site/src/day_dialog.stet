@@ -1,7 +1,7 @@
 // What opens when days are chosen: all that's been said about them, and a form for an answer.
 import locale
 import widgets/dialog
-import ../../share/days { Day }
+import ../../share/days { Day, Side }
 import ../../share/runs { Span }
 import ../../share/statuses { Status }
 import ../../src/calendars { YearView }
@@ -35,14 +35,25 @@ pub view DayDialog(shown: YearView, span: Span, on.close) {
 
 // The strongest source comes first, and those that it beats are dimmed.
 view Sources(day: Day) {
+  live upheld = day.current_review()?.counted
   live is_answered = day.exception is not none or day.record is not none
 
   <dl class="sources">
     if day.exception is some(exception) {
-      <Source name="Exception" status={exception.status} note={exception.note} is_beaten={false}/>
+      <Source
+        name="Exception"
+        status={exception.status}
+        note={exception.note}
+        is_beaten={@upheld == Side.payroll}
+      />
     }
     if day.record is some(record) {
-      <Source name="Payroll's record" status={record.status} note={record.note} is_beaten={false}/>
+      <Source
+        name="Payroll's record"
+        status={record.status}
+        note={record.note}
+        is_beaten={@upheld == Side.employee}
+      />
     }
     if day.holiday is some(name) {
       <Source name="Legal holiday" status={:away(:holiday)} note={name} is_beaten={@is_answered}/>

@@ -63,7 +63,11 @@ view CountryTile(total: Total) {
     >
       {remark(total)}
     </small>
-    if total.disputed > 0 { <small>"{total.disputed} more in dispute"</small> }
+    if total.disputed > 0 {
+      <small>"{total.disputed} more in dispute"</small>
+    } else if total.declared != total.days {
+      <small>"{total.declared} by the employee's account"</small>
+    }
   </li>
 }
 

@@ -5,6 +5,7 @@ import ../../src/calendars
 import ../../src/calendars { YearView }
 import ./calendar { Calendar, Legend }
 import ./day_dialog { DayDialog }
+import ./disagreements { Disagreements }
 import ./entry_list { EntryList }
 import ./layout { Shell, YearSwitch }
 import ./progress { Progress }
@@ -57,6 +58,7 @@ view YearBody(shown: YearView) {
       <Unexplained days={shown.days} on.choose={@chosen = value}/>
     </aside>
     <div class="stack">
+      <Disagreements shown={shown}/>
       <section class="card stack" aria-label="Calendar">
         <Calendar days={shown.days} on.choose={@chosen = value}/>
         <Legend/>

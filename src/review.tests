@@ -1,0 +1,106 @@
+// Scenes about a clerk's review of the days on which the accounts disagree.
+import calls { Seen }
+import test_tabs { css }
+import server/scenarios { TestClient, wait }
+import ../share/days { Day }
+import ./account { signed_in }
+import ./calendars { tiles }
+import ./main { play }
+import ./office {
+  add_week, confirm, day_of, entry, reopen, review, set_exceptions, set_records, totals_of, year_of,
+}
+import ./payroll
+import ./people { invited }
+import ./roles { Role }
+
+with scenarios
+
+// Ann says France for 2, 3 and 10 March. Payroll says Germany for the first two, and leave for the
+// last.
+fn disputed_year(clerk: TestClient, role: Role = :employee) -> (TestClient, Text) {
+  (ann, ann_id) = invited("ann", role)
+  add_week(ann, "01-01", "12-31", "LU LU LU LU LU")
+  set_exceptions(ann, ["03-02", "03-03", "03-10"], entry("FR", "At home"))
+  set_records(clerk, ann_id, ["03-02", "03-03"], entry("DE", "Trier"))
+  set_records(clerk, ann_id, ["03-10"], entry("Lv"))
+  confirm(ann)
+  (ann, ann_id)
+}
+
+test "a clerk reviews each run of days, and both versions stay on show" with test_tabs {
+  play(() => {
+    clerk = signed_in("admin")
+    (ann, ann_id) = disputed_year(clerk)
+    office = clerk.open_tab("/team/2026/{ann_id}")
+    expect office.texts(css(".when")) == ["Mar 2 – Mar 3 2 days", "Tue, Mar 10 1 day"]
+    office.type("Reason for Mar 2 – Mar 3", "Hotel bill")
+    office.click("Count Germany for Mar 2 – Mar 3")
+    expect office.is_visible("ann confirmed on Mar 1, 2027. You have 1 day to review.")
+    office.click("Count Leave for Tue, Mar 10")
+    office.click("Count France for Tue, Mar 10")
+
+    tab = ann.open_tab("/years/2026")
+    expect tab.is_visible("Complete") and tab.count(css(".disagreement button")) == 0
+    expect tab.texts(css(".version")) == [
+      "You say France At home",
+      "Payroll says Germany Trier Counted",
+      "You say France At home Counted",
+      "Payroll says Leave",
+    ]
+    expect tab.texts(css(".verdict")) == ["Reviewed by Admin: Hotel bill", "Reviewed by Admin"]
+    expect tiles(tab)[1..3] == [
+      "France | 1 | No limit set | 3 by the employee's account",
+      "Germany | 2 | No limit set | 0 by the employee's account",
+    ]
+    tab.click("Mar 2: Germany")
+    expect tab.texts(css(".sources > div:not(.beaten)")) == ["Payroll's record Germany Trier"]
+  })
+}
+
+test "she can object to a review by changing her note, which leaves the others standing" {
+  play(() => {
+    clerk = signed_in("admin")
+    (ann, ann_id) = disputed_year(clerk)
+    for date in ["03-02", "03-03", "03-10"] { review(clerk, ann_id, date, :payroll) }
+    expect totals_of(ann) == "LU 251, FR 0, DE 2"
+    reopen(ann)
+    set_exceptions(ann, ["03-03"], entry("FR", "I came home a day early."))
+    confirm(ann)
+    expect totals_of(ann) == "LU 251, FR 0, DE 1" and year_of(ann).stage is :to_review
+  })
+}
+
+test "a review needs another clerk, a confirmed year and a disagreement that was seen" {
+  play(() => {
+    clerk = signed_in("admin")
+    (ann, ann_id) = disputed_year(clerk, :clerk)
+    as_it_was = Seen<List<Day>>.of([day_of(ann, "03-02")])
+    deciding = Server.payroll.review(ann_id, 2026, as_it_was, :employee, "")
+    expect ann.send(deciding) fails e and e.message.contains("Another clerk")
+    expect invited("bo").0.send(deciding) fails e and e.kind is :forbidden
+    expect review(clerk, ann_id, "03-04", :payroll) fails e
+      and e.message == "The two accounts agree about 2026-03-04."
+
+    reopen(ann)
+    expect clerk.send(deciding) fails e and e.message.contains("has to confirm")
+    set_exceptions(ann, ["03-02"], entry("LU"))
+    confirm(ann)
+    expect clerk.send(deciding) fails e and e.code == "changed_elsewhere"
+    set_records(clerk, ann_id, ["06-01"], entry("Lv"))
+    expect review(clerk, ann_id, "03-02", :payroll) fails e and e.message.contains("has to confirm")
+    expect year_of(ann).days.all(day => day.review is none)
+  })
+}
+
+test "a clerk doesn't overturn another's review without noticing it" with test_tabs {
+  play(() => {
+    (clerk, (paul, _)) = (signed_in("admin"), invited("paul", :clerk))
+    (ann, ann_id) = disputed_year(clerk)
+    office = clerk.open_tab("/team/2026/{ann_id}")
+    review(paul, ann_id, "03-10", :employee)
+    wait(15s)
+    office.click("Count Leave for Tue, Mar 10")
+    expect day_of(ann, "03-10").review?.clerk_name == "paul"
+    expect office.has_text(css("body"), "changed since")
+  })
+}
