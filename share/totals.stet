@@ -16,7 +16,13 @@ pub data Total {
 }
 
 // From best to worst.
-pub type Standing = unlimited | within | close | over_if_disputed | over
+pub table Standing | label: Str {
+  unlimited        | "No limit"
+  within           | "Within"
+  close            | "Close"
+  over_if_disputed | "May be over"
+  over             | "Over"
+}
 
 // With this many days left or fewer, a total is close to its limit.
 const close_margin = 5
@@ -33,6 +39,10 @@ pub fn Total.standing(self) -> Standing {
 }
 
 pub fn Standing.is_warning(self) -> Bool { self is :over | :over_if_disputed }
+
+pub fn worst_standing(totals: [Total]) -> Standing {
+  totals.map(total => total.standing()).max_by(standing => Int(standing)) else :unlimited
+}
 
 pub fn days_with(calendar: [Day], status: Status) -> Size {
   calendar.count(day => day.counted_status() == status)

@@ -52,7 +52,8 @@ fn set_up_users(name: Str) -> Customer {
     people: [user],
     staff: [copy admin, copy clerk],  // They may see every user's data.
     staff_only: [
-      "/_calls/people/*", "/_calls/limits/*", "/_calls/payroll/*", "/_calls/calendars/of_employee",
+      "/_calls/people/*", "/_calls/limits/*", "/_calls/payroll/*", "/_calls/team/*",
+      "/_calls/calendars/of_employee",
     ],
     refused: [(signed_out, "/_calls/account/me"), (clerk, only_for_admins)],
     leavers: [(leaver, admin.new_call(Server.people.set_disabled(leaver_id, true)))],

@@ -25,6 +25,12 @@ pub data Folder {
   confirmation: Confirmation?,
 }
 
+pub fn Folder.is_blank(self) -> Bool {
+  @statement.weeks.stretches.is_empty()
+    and @statement.exceptions.is_empty()
+    and @payroll.records.is_empty()
+}
+
 pub fn Folder.calendar(self) -> List<Day> {
   legal_holidays = holidays.in_year(@year)
   years.dates_in(@year).map(date => Day {

@@ -9,6 +9,7 @@ import ./limits_screen
 import ./people_screen
 import ./reset_screens
 import ./sign_in { SignInForm }
+import ./team_screen
 import ./year_screen
 
 const config = site.Config {}
@@ -16,7 +17,10 @@ const config = site.Config {}
 view Home() at "/" in Shell {
   live me = await Server.account.me()
 
-  task go_on { router.replace("/years/{@me.usual_year}") }
+  task go_on {
+    year = @me.usual_year
+    if @me.is_clerk { router.replace("/team/{year}") } else { router.replace("/years/{year}") }
+  }
 
   <p class="muted">"Opening {@me.usual_year}…"</p>
 }

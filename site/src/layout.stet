@@ -46,6 +46,9 @@ pub view Shell(children: view()) in Layout {
           <Icon name={icons.calendar_days}/>"My year"
         </a>
         if @me.is_clerk {
+          <a href="/team/{@year}" aria-current={current_in("team")}>
+            <Icon name={icons.users}/>"Team"
+          </a>
           <a href="/limits/{@year}" aria-current={current_in("limits")}>
             <Icon name={icons.gauge}/>"Limits"
           </a>

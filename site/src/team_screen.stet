@@ -1,0 +1,150 @@
+// The clerk's first screen, with a row for each employee.
+import avatar { Avatar }
+import fields
+import extra/data_table
+import extra/data_table { DataTable, FilterOption }
+import ../../share/confirming { Stage }
+import ../../share/statuses { Status }
+import ../../share/totals
+import ../../share/totals { Total }
+import ../../share/years { Year }
+import ../../src/team
+import ../../src/team { Summary }
+import ./layout { Shell, YearSwitch }
+import ./stage_badge { StageBadge }
+import ./tones { tone }
+
+view TeamScreen(year: Year) at "/team/{year}" in Shell {
+  live everyone = await Server.team.overview(year)
+
+  <title>"The team in {year}"</title>
+  <header>
+    <hgroup>
+      <h1>"The team in {year}"</h1>
+      <p>"Open someone's year to record leave and travel, or to review it."</p>
+    </hgroup>
+    <YearSwitch year={year} earlier="/team/{year - 1}" later="/team/{year + 1}"/>
+  </header>
+  if not @everyone.has_limits {
+    <p class="alert warning">
+      <span>
+        "{year} has no limits, so nobody is warned. " <a href="/limits/{year}">"Set the limits"</a>
+      </span>
+    </p>
+  }
+  if @everyone.employees.is_empty() {
+    <div class="empty">
+      <h2>"There's nobody here yet"</h2>
+      <a class="button primary" href="/people">"Invite an employee"</a>
+    </div>
+  } else {
+    <Counts employees={@everyone.employees}/>
+    <TeamTable year={year} employees={@everyone.employees}/>
+  }
+}
+
+view Counts(employees: List<Summary>) {
+  <dl class="stats">
+    <div>
+      <dt>"Complete"</dt>
+      <dd>"{employees.count(it => it.stage is :complete)} of {employees.size}"</dd>
+    </div>
+    <div>
+      <dt>"To review"</dt><dd>"{employees.count(it => it.stage is :to_review)}"</dd>
+    </div>
+    <div>
+      <dt>"Still to confirm"</dt><dd>"{employees.count(it => not it.stage.is_confirmed())}"</dd>
+    </div>
+    <div>
+      <dt>"Over a limit"</dt>
+      <dd>"{employees.count(it => totals.worst_standing(it.totals) is :over)}"</dd>
+    </div>
+  </dl>
+}
+
+// The table sorts, searches and filters by these fields.
+data Row {
+  id: Text,
+  name: Text,
+  email: Text,
+  stage: Stage,
+  unexplained: Int,
+  disputed: Int,
+  abroad: Int,
+  standing: totals.Standing,
+}
+
+Row is fields.Fields
+
+fn Row.new(employee: Summary) -> Row {
+  Summary { id, name, email, stage, unexplained, disputed, .. } = employee
+  abroad = totals.days_abroad(employee.totals)
+  Row {
+    id,
+    name,
+    email,
+    stage,
+    unexplained,
+    disputed,
+    abroad,
+    standing: totals.worst_standing(employee.totals),
+  }
+}
+
+view TeamTable(year: Year, employees: List<Summary>) {
+  live columns = [
+    data_table.column("name", "Employee", also_shows: ["email"]),
+    data_table.column("stage", "Stage", options: Stage.all.map(it => FilterOption {
+      value: it.name,
+      label: it.label,
+    })),
+    data_table.column("unexplained", "Unexplained"),
+    data_table.column("disputed", "In dispute"),
+    data_table.column("abroad", "Days abroad"),
+    data_table.column(
+      "standing",
+      "Limits",
+      options: totals.Standing.all.map(it => FilterOption { value: it.name, label: it.label }),
+      cell_class: "wrap",
+    ),
+  ]
+  live table =
+    data_table.table(employees.map(it => Row(it)), row => row.id, @columns, default_sort: "name")
+  live totals_by_id = Map.of(employees, it => (it.id, it.totals))
+
+  <DataTable table={@table} label="Employees">
+    view cell(row, field) {
+      match field {
+        "name" => <Employee year={year} row={row}/>
+        "stage" => <StageBadge stage={row.stage}/>
+        "standing" => <CountryChips by_country={@totals_by_id.get(row.id) else []}/>
+        else => "{@table.cell_text(row, field)}"
+      }
+    }
+  </DataTable>
+}
+
+view Employee(year: Year, row: Row) {
+  <div class="employee">
+    <Avatar name={row.name}/>
+    <div>
+      <a class="row-link" href="/team/{year}/{row.id}">{row.name}</a>
+      <small class="muted">{row.email}</small>
+    </div>
+  </div>
+}
+
+view CountryChips(by_country: List<Total>) {
+  <div class="country-chips">
+    for total in by_country if total.country != :luxembourg and total.days + total.disputed > 0 {
+      <span
+        class="chip {tone(Status.worked(total.country))}"
+        class.over={total.standing() is :over}
+      >
+        "{total.country.label} {total.days}"
+        if total.limit is some(limit) { "/{limit}" }
+        if total.standing().is_warning() { " · {total.standing().label}" }
+      </span>
+    }
+  </div>
+}

@@ -1,0 +1,59 @@
+import test_tabs { css }
+import server/scenarios
+import ./account { joined, signed_in }
+import ./main { play }
+import ./office { add_week, confirm, entry, set_exceptions, set_records }
+import ./people { invited }
+
+with scenarios
+
+test "a clerk opens on the team, and each figure agrees with a count by hand" with test_tabs {
+  play(() => {
+    clerk = signed_in("admin")
+    clerk.send(Server.limits.add(2026, :france, 34))
+    clerk.send(Server.limits.add(2026, :belgium, 1))
+    ((dee, _), (cy, _), (bo, bo_id), (ann, _)) =
+      (invited("dee"), invited("cy"), invited("bo"), invited("ann"))
+    add_week(ann, "01-01", "12-31", "LU LU LU LU FR")
+    confirm(ann)
+    add_week(bo, "01-01", "12-31", "LU LU LU LU LU")
+    set_exceptions(bo, ["03-02", "03-03"], entry("BE"))
+    set_records(clerk, bo_id, ["03-03", "03-04"], entry("ES"))
+    confirm(bo)
+    add_week(cy, "03-02", "03-06", "FR FR LU LU LU")
+
+    tab = clerk.open_tab("/")
+    expect tab.address() == "/team/2026"
+    expect tab.texts(css(".stats > div"))
+      == ["Complete 1 of 4", "To review 1", "Still to confirm 2", "Over a limit 1"]
+    expect tab.texts(css("tbody .row-link")) == ["ann", "bo", "cy", "dee"]
+    expect tab.texts(css("tbody .badge")) == ["Complete", "To review", "In progress", "Not started"]
+    expect tab.texts(css("tbody td:nth-child(3)")) == ["0", "0", "249", "254"]
+    expect tab.texts(css("tbody td:nth-child(4)")) == ["0", "1", "0", "0"]
+    expect tab.texts(css("tbody td:nth-child(5)")) == ["50", "2", "2", "0"]
+    expect tab.texts(css("tbody .chip"))
+      == ["France 50/34 · Over", "Belgium 1/1 · May be over", "Spain 1", "France 2/34"]
+
+    tab.click("bo")
+    expect tab.address() == "/team/2026/{bo_id}"
+    expect dee.send(Server.team.overview(2026)) fails e and e.kind is :forbidden
+  })
+}
+
+test "a new server tells the clerk what to do first" with test_tabs {
+  play(() => {
+    tab = signed_in("admin").open_tab("/")
+    expect tab.is_visible("Set the limits") and tab.is_visible("Invite an employee")
+    expect joined("ann").open_tab("/team/2026").count(css("table")) == 0
+  })
+}
+
+test "someone who has left is listed only for the years that she has days in" {
+  play(() => {
+    ((ann, ann_id), clerk) = (invited("ann"), signed_in("admin"))
+    add_week(ann, "01-01", "06-30", "LU LU LU LU FR")
+    clerk.send(Server.people.set_disabled(ann_id, true))
+    expect clerk.send(Server.team.overview(2026)).employees.map(it => it.name) == ["ann"]
+    expect clerk.send(Server.team.overview(2027)).employees.is_empty()
+  })
+}
