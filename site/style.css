@@ -77,3 +77,12 @@ form footer .remove { margin-inline-end: auto }
 
 .year .list li { min-height: 0; padding-block: 0.375rem; overflow-wrap: anywhere }
 .both-sides { display: grid; grid-template-columns: repeat(auto-fit, minmax(17rem, 1fr)); gap: 1rem; align-items: start }
+
+/* A printed year is a statement to file, so it has the employee's name and nothing to press. */
+@media screen {
+  .print-only { display: none }
+}
+
+@media print {
+  .hint, .year-switch a, main button:not(.day, .link) { display: none }
+}

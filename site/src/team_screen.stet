@@ -10,6 +10,8 @@ import ../../share/totals { Total }
 import ../../share/years { Year }
 import ../../src/team
 import ../../src/team { Summary }
+import ./downloads
+import ./downloads { DownloadButton }
 import ./layout { Shell, YearSwitch }
 import ./stage_badge { StageBadge }
 import ./tones { tone }
@@ -23,6 +25,7 @@ view TeamScreen(year: Year) at "/team/{year}" in Shell {
       <h1>"The team in {year}"</h1>
       <p>"Open someone's year to record leave and travel, or to review it."</p>
     </hgroup>
+    <DownloadButton on.click={downloads.save_team(year, @everyone.employees)}/>
     <YearSwitch year={year} earlier="/team/{year - 1}" later="/team/{year + 1}"/>
   </header>
   if not @everyone.has_limits {

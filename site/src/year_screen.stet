@@ -1,4 +1,5 @@
 // One employee's year, as she sees it and as a clerk does.
+import icons { Icon }
 import ../../share/runs { Span }
 import ../../share/years { Year }
 import ../../src/calendars
@@ -6,6 +7,8 @@ import ../../src/calendars { YearView }
 import ./calendar { Calendar, Legend }
 import ./day_dialog { DayDialog }
 import ./disagreements { Disagreements }
+import ./downloads
+import ./downloads { DownloadButton }
 import ./entry_list { EntryList }
 import ./layout { Shell, YearSwitch }
 import ./progress { Progress }
@@ -20,8 +23,12 @@ view MyYear(year: Year) at "/years/{year}" in Shell {
   <header>
     <hgroup>
       <h1>"Where did you work in {year}?"</h1>
-      <p>"Describe your usual week. Then click a day that was different, or drag over several."</p>
+      <p class="print-only">{@shown.name}</p>
+      <p class="hint">
+        "Describe your usual week. Then click a day that was different, or drag over several."
+      </p>
     </hgroup>
+    <Copies shown={@shown}/>
     <YearSwitch year={year} earlier="/years/{year - 1}" later="/years/{year + 1}"/>
   </header>
   <YearBody shown={@shown}/>
@@ -34,16 +41,24 @@ view TheirYear(year: Year, id: Text) at "/team/{year}/{id}" in Shell {
   <header>
     <hgroup>
       <h1>{@shown.name}</h1>
-      <p>
+      <p class="hint">
         match @shown.side {
           :payroll => "To record leave or travel, click a day or drag over several."
           :employee => "This is your own year, so another clerk keeps its records."
         }
       </p>
     </hgroup>
+    <Copies shown={@shown}/>
     <YearSwitch year={year} earlier="/team/{year - 1}/{id}" later="/team/{year + 1}/{id}"/>
   </header>
   <YearBody shown={@shown}/>
+}
+
+view Copies(shown: YearView) {
+  <button class="ghost wide-only" on.click={Window.print()}>
+    <Icon name={icons.printer}/>"Print"
+  </button>
+  <DownloadButton on.click={downloads.save_year(shown)}/>
 }
 
 view YearBody(shown: YearView) {

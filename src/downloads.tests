@@ -1,0 +1,52 @@
+// Scenes about the spreadsheets that the page saves.
+import csv
+import test_tabs { BrowserTab }
+import server/scenarios
+import ./account { signed_in }
+import ./main { play }
+import ./office { add_week, confirm, entry, review, set_exceptions, set_records }
+import ./people { invited }
+import ./limits
+
+with scenarios, test_tabs
+
+// Returns the file's lines, with a | between the cells.
+fn download(tab: BrowserTab) -> List<Text> {
+  tab.click("Download CSV")
+  csv.rows(tab.downloads()[0].text(), ',').map(row => row.join("|"))
+}
+
+test "a year's spreadsheet has both versions of each day, and can't run a note as a formula" {
+  play(() => {
+    ((ann, ann_id), clerk) = (invited("ann"), signed_in("admin"))
+    add_week(ann, "01-01", "12-31", "LU LU LU LU FR")
+    set_exceptions(ann, ["01-02", "01-03"], entry("BE", "=1+1"))
+    set_records(clerk, ann_id, ["01-02", "01-03"], entry("DE", "Trier, by train"))
+    confirm(ann)
+    review(clerk, ann_id, "01-03", :payroll)
+
+    lines = download(ann.open_tab("/years/2026"))
+    expect lines.size == 1 + 261 + 1
+    expect lines[1..5] == [
+      "2026-01-01|Public holiday|Luxembourg||||||",
+      "2026-01-02|In dispute|France|Belgium|'=1+1|Germany|Trier, by train||",
+      "2026-01-03|Germany||Belgium|'=1+1|Germany|Trier, by train|Admin|",
+      "2026-01-05|Luxembourg|Luxembourg||||||",
+    ]
+  })
+}
+
+test "the team's spreadsheet has a column for each country" {
+  play(() => {
+    ((bo, _), (ann, _), clerk) = (invited("bo"), invited("ann"), signed_in("admin"))
+    clerk.send(Server.limits.add(2026, :france, 34))
+    add_week(ann, "01-01", "12-31", "LU LU LU LU FR")
+    confirm(ann)
+    add_week(bo, "03-02", "03-06", "BE BE LU LU LU")
+    expect download(clerk.open_tab("/team/2026")) == [
+      "Employee|Email|Stage|Limits|Unexplained|In dispute|Luxembourg|Belgium|France",
+      "ann|ann@example.com|Complete|Over|0|0|204|0|50",
+      "bo|bo@example.com|In progress|Within|249|0|3|2|0",
+    ]
+  })
+}
