@@ -45,9 +45,12 @@ pub fn side_of(user: User, employee_id: Str) -> Side {
 }
 
 pub fn folder_for_payroll(db: State, staff: Staff, tx: Tx, employee_id: Str, year: Year) -> Folder {
+  check_not_own_year(tx, employee_id)
+  folder(db, User.of_staff(staff), employee_id, year)
+}
+
+pub fn check_not_own_year(tx: Tx, employee_id: Str) {
   if tx.user_id == employee_id {
     fail calls.forbidden("Another clerk has to keep the records for your own year, and review it.")
   }
-
-  folder(db, User.of_staff(staff), employee_id, year)
 }

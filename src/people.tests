@@ -2,9 +2,11 @@ import test_tabs { open_tab }
 import server/scenarios { TestClient, anonymous, checkpoint }
 import ./account { mailed_code, signed_in }
 import ./main { play }
+import ./office { day_of, entry, set_records }
 import ./people
 import ./reset
 import ./roles { Role }
+import ./team
 
 // Returns someone whom the admin has invited, and their account's id.
 pub fn invited(name: Str, role: Role = :employee) -> (TestClient, Text) {
@@ -22,19 +24,21 @@ fn id_of(staff: TestClient, name: Str) -> Text {
 test "an admin invites someone as a clerk, demotes them, and disables them"
     with scenarios, test_tabs {
   play(() => {
-    (office, since) = (signed_in("admin").open_tab("/account"), checkpoint())
-    office.click("People")
-    office.type("Their name", "ann")
-    office.type("Their email", "ann@example.com")
-    office.type("Their role", "clerk")
-    office.click("Invite")
+    (tab, since) = (signed_in("admin").open_tab("/account"), checkpoint())
+    tab.click("People")
+    tab.type("Their name", "ann")
+    tab.type("Their email", "ann@example.com")
+    tab.type("Their role", "clerk")
+    tab.click("Invite")
     anonymous().send(Server.reset.set_password(mailed_code("ann", since), "a-password"))
 
     ann = signed_in("ann")
     expect ann.send(Server.people.list()).size == 2
-    office.click("Make ann@example.com employee")
+    tab.click("Change ann@example.com")
+    tab.click("Make employee")
     expect ann.send(Server.people.list()) fails e and e.kind is :forbidden
-    office.click("Disable ann@example.com")
+    tab.click("Change ann@example.com")
+    tab.click("Disable")
     expect ann.send(Server.people.list()) fails e and e.kind is :signed_out
   })
 }
@@ -56,5 +60,30 @@ test "an admin can disable another, even the first, but not themselves" with sce
     ann.send(Server.people.set_disabled(id_of(ann, "admin"), true))
     expect first.send(Server.people.list()) fails e and e.kind is :signed_out
     expect ann.send(Server.people.set_disabled(ann_id, true)) fails e and e.kind is :forbidden
+  })
+}
+
+test "leave can be recorded for someone who is only invited, and she can then be withdrawn"
+    with scenarios, test_tabs {
+  play(() => {
+    clerk = signed_in("admin")
+    clerk.send(Server.people.invite("ann", "ann@example.com", :employee))
+    ann_id = id_of(clerk, "ann")
+    set_records(clerk, ann_id, ["03-02"], entry("Lv"))
+    tab = clerk.open_tab("/people")
+    tab.click("Change ann@example.com")
+    tab.click("Withdraw the invitation")
+    tab.click("Withdraw")
+    expect clerk.send(Server.team.overview(2026)).employees.is_empty()
+    expect set_records(clerk, ann_id, ["03-02"], none) fails e and e.kind is :not_found
+  })
+}
+
+test "someone who has accepted can't be withdrawn, and keeps her records" with scenarios {
+  play(() => {
+    ((ann, ann_id), clerk) = (invited("ann"), signed_in("admin"))
+    set_records(clerk, ann_id, ["03-02"], entry("Lv"))
+    expect clerk.send(Server.people.withdraw(ann_id)) fails _
+    expect day_of(ann, "03-02").record == entry("Lv")
   })
 }
