@@ -4,13 +4,14 @@
 @palette { color: #0b6aa2 }
 
 .sign-in { width: 100%; max-width: 24rem; margin-inline: auto }
+.sample-week { display: grid; grid-template-columns: repeat(5, 1fr); gap: 4px; line-height: 2.25rem; text-align: center }
 .signed-out { visibility: hidden }
 .sign-in-again { width: 26rem; border: 0; background: none; box-shadow: none }
 .sign-in-again[open] { display: grid; gap: 1rem }
 .sign-in-again > .row { order: -1 }
 .sign-in-again::backdrop { background: var(--background) }
 fieldset[name=code] { display: contents }
-.doorway { padding-block-start: 12vh }
+.doorway { max-width: 26rem; margin-inline: auto; padding: 12vh 1rem 2rem }
 .short-form { max-width: 28rem }
 
 /* Four months side by side need a wider page than the look's. */
@@ -22,7 +23,9 @@ fieldset[name=code] { display: contents }
 .alert { max-width: none }
 .own-account { display: flex; align-items: center; gap: 0.5rem; color: inherit; text-decoration: none }
 .year-switch { display: flex; align-items: center; gap: 0.25rem; font-size: 1.125rem }
+.limits form, .limits form > div { flex: none }
 .limits input { width: 6rem }
+.people > li { align-items: center; gap: 0.75rem }
 
 /* A status's colors: `fill` behind text in `ink`, and `strong` for a line or a bar. */
 [class*="tone-"] {
@@ -57,16 +60,19 @@ fieldset[name=code] { display: contents }
 
 .date-range { display: grid; grid-template-columns: 1fr 1fr; gap: 0.75rem }
 .weekday-fields { display: grid; gap: 0.375rem }
-.weekday-fields label { grid-template-columns: 7rem 1fr; align-items: center }
+.weekday-fields label { display: flex; align-items: center; justify-content: space-between }
+.weekday-fields select { width: 68% }
 .status-select:not(.tone-none) { background-color: var(--fill); color: var(--ink) }
 .status-select :is(optgroup, option) { background: var(--background); color: var(--foreground) }
 
 .status-picker { display: grid; grid-template-columns: repeat(4, 1fr); gap: 0.375rem }
+.status-picker p { grid-column: 1 / -1; margin: 0; font-weight: 500 }
 .status-picker select { grid-column: span 2 }
 .status-picker button { min-height: 2.5rem; padding: 0 0.25rem; border-radius: 6px; background: var(--fill); color: var(--ink); font-size: 0.875rem; font-weight: 600; text-align: center }
 .status-picker [aria-pressed="true"] { box-shadow: inset 0 0 0 2px var(--ink) }
 form footer .remove { margin-inline-end: auto }
 
+.day-dialog { width: 32rem }
 .day-dialog h2 { margin: 0 }
 .sources { display: grid; gap: 0.5rem; margin: 0; padding: 0.75rem; border-radius: var(--radius); background: var(--muted) }
 .sources:empty { display: none }
@@ -84,5 +90,9 @@ form footer .remove { margin-inline-end: auto }
 }
 
 @media print {
-  .hint, .year-switch a, main button:not(.day, .link) { display: none }
+  .hint, .year-switch a, .shell > header > .row, main button:not(.day, .link) { display: none }
+}
+
+@media (max-width: 30rem) {
+  .status-picker { grid-template-columns: repeat(2, 1fr) }
 }

@@ -174,6 +174,11 @@ test "a drag over Easter skips the weekend and the holiday, unless they're asked
     expect tab.is_visible("This replaces what was entered for 4 days.")
     tab.click("Save 7 days")
     expect totals_of(ann) == "DE 7"
+
+    tab.click("Apr 2 – Apr 8")
+    tab.click(css(".status-picker button", text: "Belgium"))
+    tab.click("Save 7 days")
+    expect totals_of(ann) == "BE 7"
   })
 }
 

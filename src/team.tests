@@ -27,11 +27,12 @@ test "a clerk opens on the team, and each figure agrees with a count by hand" wi
     expect tab.texts(css(".stats > div"))
       == ["Complete 1 of 4", "To review 1", "Still to confirm 2", "Over a limit 1"]
     expect tab.texts(css("tbody .row-link")) == ["ann", "bo", "cy", "dee"]
-    expect tab.texts(css("tbody .badge")) == ["Complete", "To review", "In progress", "Not started"]
+    expect tab.texts(css("tbody td:nth-child(2)"))
+      == ["Complete", "To review", "In progress", "Not started"]
     expect tab.texts(css("tbody td:nth-child(3)")) == ["0", "0", "249", "254"]
     expect tab.texts(css("tbody td:nth-child(4)")) == ["0", "1", "0", "0"]
     expect tab.texts(css("tbody td:nth-child(5)")) == ["50", "2", "2", "0"]
-    expect tab.texts(css("tbody .chip"))
+    expect tab.texts(css(".country-badges .badge"))
       == ["France 50/34 · Over", "Belgium 1/1 · May be over", "Spain 1", "France 2/34"]
 
     tab.click("bo")

@@ -48,6 +48,6 @@
 .swatch { width: 0.9375rem; height: 0.9375rem; border-radius: 4px }
 
 @media print {
-  .months { grid-template-columns: repeat(4, 1fr); gap: 0.75rem }
+  .months { grid-template-columns: repeat(3, 1fr); gap: 0.75rem }
   .month { break-inside: avoid }
 }

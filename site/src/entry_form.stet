@@ -21,7 +21,7 @@ pub view EntryForm(shown: YearView, span: Span, on.close) {
   var last: Date? = span.last
   var status: Status? = @saved?.status
   var note: Text = @saved?.note else ""
-  var includes_free_days = false
+  var includes_free_days = has_entries_on_free_days(shown, span)
 
   live typed = runs.span_of(@first, @last)
   live spanned = @typed?.days_in(shown.days) else []
@@ -60,7 +60,16 @@ pub view EntryForm(shown: YearView, span: Span, on.close) {
   }
 
   <form on.submit={await save()}>
-    <StatusPicker status={edit @status}/>
+    <StatusPicker
+      question={
+        if shown.side is :employee {
+          "Where did you work?"
+        } else {
+          "What does payroll have on record?"
+        }
+      }
+      status={edit @status}
+    />
     <DateRange year={shown.year} first={edit @first} last={edit @last}/>
     if 0 < @spanned.count(day => runs.is_free(day)) < @spanned.size {
       <label>
@@ -93,4 +102,10 @@ pub view EntryForm(shown: YearView, span: Span, on.close) {
       <button class="primary">"Save {wording.days(@answered.size)}"</button>
     </footer>
   </form>
+}
+
+// A trip that was saved with its weekend is edited with it too.
+fn has_entries_on_free_days(shown: YearView, span: Span) -> Bool {
+  spanned = span.days_in(shown.days)
+  spanned.any(day => runs.is_free(day)) and spanned.all(day => day.entry_of(shown.side) is not none)
 }

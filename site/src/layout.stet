@@ -26,7 +26,7 @@ pub view Layout(children: view()) {
 
 // Goes around the screens that a visitor can see.
 pub view Doorway(children: view()) in Layout {
-  <main class="flow narrow doorway">children()</main>
+  <main class="stack doorway">children()</main>
 }
 
 // Goes around the screens that need an account.

@@ -21,7 +21,7 @@ view PeopleScreen() at "/people" in Shell {
     </hgroup>
   </header>
   <div class="columns">
-    <ul class="list wide">
+    <ul class="list wide people">
       for person in @everyone { <PersonRow person={person} is_admin={@me.is_admin}/> }
     </ul>
     <InvitationForm is_admin={@me.is_admin}/>

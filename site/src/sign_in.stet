@@ -8,6 +8,13 @@ pub view SignInForm() {
   var is_joining = false
 
   <div class="card stack sign-in">
+    <div class="sample-week" aria-hidden="true">
+      <span class="chip tone-luxembourg">"LU"</span>
+      <span class="chip tone-france">"FR"</span>
+      <span class="chip tone-luxembourg">"LU"</span>
+      <span class="chip tone-belgium">"BE"</span>
+      <span class="chip tone-germany">"DE"</span>
+    </div>
     <hgroup>
       <h1>"Where Did You Work"</h1>
       <p>"Your working days, country by country. Payroll sends you an invitation."</p>

@@ -30,8 +30,9 @@ pub view StatusSelect(edit status: Status?, blank: Str, ...select) {
 }
 
 // The common statuses take one click, and the select has the rest.
-pub view StatusPicker(edit status: Status?) {
-  <div class="status-picker" role="group" aria-label="Status">
+pub view StatusPicker(question: Str, edit status: Status?) {
+  <div class="status-picker" role="group" aria-label={question}>
+    <p>{question}</p>
     for choice in common key choice.code() {
       <button
         type="button"

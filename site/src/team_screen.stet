@@ -4,7 +4,6 @@ import fields
 import extra/data_table
 import extra/data_table { DataTable, FilterOption }
 import ../../share/confirming { Stage }
-import ../../share/statuses { Status }
 import ../../share/totals
 import ../../share/totals { Total }
 import ../../share/years { Year }
@@ -14,7 +13,6 @@ import ./downloads
 import ./downloads { DownloadButton }
 import ./layout { Shell, YearSwitch }
 import ./stage_badge { StageBadge }
-import ./tones { tone }
 
 view TeamScreen(year: Year) at "/team/{year}" in Shell {
   live everyone = await Server.team.overview(year)
@@ -120,7 +118,7 @@ view TeamTable(year: Year, employees: List<Summary>) {
       match field {
         "name" => <Employee year={year} row={row}/>
         "stage" => <StageBadge stage={row.stage}/>
-        "standing" => <CountryChips by_country={@totals_by_id.get(row.id) else []}/>
+        "standing" => <CountryBadges by_country={@totals_by_id.get(row.id) else []}/>
         else => "{@table.cell_text(row, field)}"
       }
     }
@@ -137,12 +135,13 @@ view Employee(year: Year, row: Row) {
   </div>
 }
 
-view CountryChips(by_country: List<Total>) {
-  <div class="country-chips">
+view CountryBadges(by_country: List<Total>) {
+  <div class="country-badges">
     for total in by_country if total.country != :luxembourg and total.days + total.disputed > 0 {
       <span
-        class="chip {tone(Status.worked(total.country))}"
-        class.over={total.standing() is :over}
+        class="badge"
+        class.danger={total.standing() is :over}
+        class.warning={total.standing() is :close | :over_if_disputed}
       >
         "{total.country.label} {total.days}"
         if total.limit is some(limit) { "/{limit}" }

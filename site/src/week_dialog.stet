@@ -45,7 +45,9 @@ pub view WeekDialog(shown: YearView, edited: Stretch?, on.close) {
           </p>
         }
       }
-      <p class="muted">"Holidays, your exceptions and payroll's records come before this."</p>
+      <p class="muted">
+        "Holidays, your exceptions and payroll's records override this on their dates."
+      </p>
       <footer>
         <button type="button" on.click={on.close()}>"Cancel"</button>
         <button class="primary">"Save week"</button>
