@@ -4,9 +4,13 @@ import server/scenarios { TestClient, anonymous }
 import server/two_worlds
 import ./account { joined, signed_in }
 import ./main { play }
-import ./office { add_week, confirm, entry, reopen, set_exceptions, set_records, stretch, year_of }
+import ./office {
+  add_week, confirm, entry, on, reopen, set_exceptions, set_records, stretch, year_of,
+}
 import ./people { invited }
 import ./statements
+import ./payroll
+import ./calendars
 
 // This fails if a user can see or change what's another's, or use what's only for staff. It finds
 // each export by itself.
@@ -18,9 +22,9 @@ test "each route keeps users apart" with scenarios {
   ])
 }
 
-// The test above lets a `:shared` route send anything. This one plays a scene twice, changing only
-// a secret, and fails if any route then sends an outsider something different.
-test "only staff can tell what a member's email address is" with scenarios {
+// The next two play a scene twice, changing only a secret, and fail if any route then sends an
+// outsider something different.
+test "only a clerk can tell what an employee's email address is" with scenarios {
   set_time_limit(5m)
   two_worlds.run(play, worlds => {
     (admin, (bo, _)) = (signed_in("admin"), invited("bo"))
@@ -30,6 +34,30 @@ test "only staff can tell what a member's email address is" with scenarios {
       () => admin.post_call(Server.people.invite("Ann", "ann@example.com", :employee)),
       () => admin.post_call(Server.people.invite("Ann", "amy@example.com", :employee)),
     )
+  })
+}
+
+// The test tries each word of the scene in each query, so this reads no calendar, with its 365
+// dates.
+test "no employee can tell where another worked, or that she was sick" with scenarios {
+  set_time_limit(5m)
+  two_worlds.run(play, worlds => {
+    ((ann, ann_id), (bo, _), clerk) = (invited("ann"), invited("bo"), signed_in("admin"))
+    (week, dates) = (stretch("01-01", "12-31", "LU LU LU LU FR"), [on("03-02")])
+    writes = [
+      Server.statements.save_week(2026, Seen.of([]), none, week),
+      Server.statements.set_exceptions(2026, Seen.of([]), dates, entry("BE")),
+    ]
+
+    recording = Server.payroll.set_records(ann_id, 2026, Seen.of([]), dates, entry("Sick"))
+    _ = worlds.secretly(owner: copy clerk, outsiders: [copy bo, anonymous()], () => {
+      for write in writes { ann.send(write) }
+      clerk.post_call(recording)
+    })
+
+    for write in writes { bo.send(write) }
+    _ = bo.post_call(recording)
+    _ = bo.post_call(Server.calendars.of_employee(ann_id, 2026))
   })
 }
 

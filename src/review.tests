@@ -2,7 +2,8 @@
 import calls { Seen }
 import test_tabs { css }
 import server/scenarios { TestClient, wait }
-import ../share/days { Day }
+import ../share/days { Day, Side }
+import ../share/years
 import ./account { signed_in }
 import ./calendars { tiles }
 import ./main { play }
@@ -102,5 +103,23 @@ test "a clerk doesn't overturn another's review without noticing it" with test_t
     office.click("Count Leave for Tue, Mar 10")
     expect day_of(ann, "03-10").review?.clerk_name == "paul"
     expect office.has_text(css("body"), "changed since")
+  })
+}
+
+test "a year in which every day is disputed, with the longest notes, can be reviewed twice" {
+  play(() => {
+    ((ann, id), clerk) = (invited("ann"), signed_in("admin"))
+    (dates, long) = (years.dates_in(2026).map(date => Text("{date}"[5..])), "é".repeat(200))
+    for _ in 0..2 {
+      set_exceptions(ann, dates.map(date => date[..]), entry("FR", long))
+      set_records(clerk, id, dates.map(date => date[..]), entry("DE", long))
+    }
+
+    confirm(ann)
+    for side in Side.all {
+      clerk.send(Server.payroll.review(id, 2026, Seen.of(year_of(ann).days), side, long))
+    }
+
+    expect totals_of(ann) == "FR 0, DE 365"
   })
 }
