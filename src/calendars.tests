@@ -55,6 +55,13 @@ test "the calendar, the totals and the warning agree with a count by hand" {
     expect tab.is_visible("Mar 14: Spain") and tab.is_visible("Mar 15: Weekend")
     expect tab.is_visible("Jun 23: National Day")
 
+    // Of France's seven days, three are allowed.
+    widths = [".allowed", ".excess"].map(part => {
+      tab.attribute(css(".totals .tone-france {part}"), "style") else ""
+    })
+
+    expect widths[0].contains("42.857") and widths[1].contains("57.14")
+
     // 1 March is a Sunday, so it follows the seven initials and six blanks.
     expect tab.count(css(`.month[aria-label="March"] > span`)) == 13
   })
