@@ -39,4 +39,7 @@
 - If payroll later changes a day that she had no exception for, her confirmation is out of date. She's shown those days, and confirms again or reopens the year.
 - A disagreement is reviewed only while the confirmation is up to date. A review applies to the two versions that were reviewed, so if either changes, even in its note, the day is open again.
 - A save from a screen that's out of date is refused, and doesn't replace what its sender hasn't seen.
+- The team's list has everyone with an account. An admin or someone who's disabled is listed only for a year that has entries about them.
+- Withdrawing an invitation deletes what payroll had recorded for that person.
+- About forty countries are listed. Any other goes under "Another country", which is counted as one.
 - Until the end of March the app opens on last year. It has the years 2000 to 2099.
