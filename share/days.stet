@@ -72,7 +72,11 @@ pub fn Day.current_review(self) -> Review? {
   if @disagreement() == review.versions { review } else { none }
 }
 
-pub fn Day.is_in_dispute(self) -> Bool { @disagreement() is not none and @current_review() is none }
+pub fn Day.is_in_dispute(self) -> Bool {
+  claim result == (@disagreement() is some(versions) and @review?.versions != versions)
+
+  @disagreement() is not none and @current_review() is none
+}
 
 // The status that the totals count. There's none while the day is in dispute.
 pub fn Day.counted_status(self) -> Status? {

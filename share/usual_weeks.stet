@@ -11,6 +11,10 @@ pub data Stretch { key first: Date, last: Date, week: Week }
 pub fn Stretch.covers(self, date: Date) -> Bool { @first <= date <= @last }
 
 pub fn Stretch.overlaps(self, other: Stretch) -> Bool {
+  claim every date: Date {
+    if @covers(date) and other.covers(date) { result }
+  }
+
   @first <= other.last and other.first <= @last
 }
 

@@ -40,7 +40,7 @@ test "only a clerk can tell what an employee's email address is" with scenarios 
 // The test tries each word of the scene in each query, so this reads no calendar, with its 365
 // dates.
 test "no employee can tell where another worked, or that she was sick" with scenarios {
-  set_time_limit(5m)
+  set_time_limit(10m)
   two_worlds.run(play, worlds => {
     ((ann, ann_id), (bo, _), clerk) = (invited("ann"), invited("bo"), signed_in("admin"))
     (week, dates) = (stretch("01-01", "12-31", "LU LU LU LU FR"), [on("03-02")])

@@ -123,3 +123,18 @@ test "a year in which every day is disputed, with the longest notes, can be revi
     expect totals_of(ann) == "FR 0, DE 365"
   })
 }
+
+test "random clicks and typing break neither side's screen" with test_tabs {
+  set_time_limit(3m)
+  play(() => {
+    clerk = signed_in("admin")
+    (ann, ann_id) = disputed_year(clerk)
+    tab = if each(true, false) {
+      ann.open_tab("/years/2026")
+    } else {
+      clerk.open_tab("/team/2026/{ann_id}")
+    }
+
+    tab.run_random_steps(60)
+  })
+}
