@@ -79,3 +79,15 @@ test "the arrow keys move through the calendar, and stop at its ends" {
     expect tab.is_focused("Jan 2: Unexplained")
   })
 }
+
+test "a long list of unexplained days shows six runs, until the rest are asked for" {
+  play(() => {
+    ann = joined("ann")
+    add_week(ann, "01-01", "12-31", "LU LU ? LU LU")
+    tab = ann.open_tab("/years/2026")
+    expect tab.count(css(".unexplained-days li")) == 6
+    tab.click("Show 46 more")
+    expect tab.texts(css(".unexplained-days li button")).last() == "Wed, Dec 30"
+    expect tab.texts(css(".unexplained-days .badge")) == ["52"]
+  })
+}

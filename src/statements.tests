@@ -194,3 +194,18 @@ test "an exception is saved once, whatever the network does" with test_tabs {
     expect totals_of(ann) == "FR 1" and tab.count(css("dialog")) == 0
   })
 }
+
+test "clearing a day or shortening a week leaves the rest of the year as it was" with test_tabs {
+  play(() => {
+    ann = joined("ann")
+    add_week(ann, "03-02", "03-13", "LU LU LU LU LU")
+    set_exceptions(ann, ["03-02", "03-03"], entry("FR"))
+    tab = ann.open_tab("/years/2026")
+    tab.click("Mar 3: France")
+    tab.click("Clear 1 day")
+    tab.click("Edit the week for Mar 2 – Mar 13")
+    tab.type("Last day", "2026-03-06")
+    tab.click("Save week")
+    expect totals_of(ann) == "LU 4, FR 1"
+  })
+}

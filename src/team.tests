@@ -4,6 +4,7 @@ import ./account { joined, signed_in }
 import ./main { play }
 import ./office { add_week, confirm, entry, set_exceptions, set_records }
 import ./people { invited }
+import ./calendars
 
 with scenarios
 
@@ -56,5 +57,16 @@ test "someone who has left is listed only for the years that she has days in" {
     clerk.send(Server.people.set_disabled(ann_id, true))
     expect clerk.send(Server.team.overview(2026)).employees.map(it => it.name) == ["ann"]
     expect clerk.send(Server.team.overview(2027)).employees.is_empty()
+  })
+}
+
+test "each year is counted against its own limits" {
+  play(() => {
+    (ann, clerk) = (joined("ann"), signed_in("admin"))
+    clerk.send(Server.limits.add(2025, :france, 29))
+    clerk.send(Server.limits.add(2026, :france, 34))
+    (year, limit) = each((2025, 29), (2026, 34))
+    expect ann.send(Server.calendars.mine(year)).totals[0].limit == limit
+    expect clerk.send(Server.team.overview(year)).employees[0].totals[0].limit == limit
   })
 }
