@@ -128,6 +128,23 @@ test "an employee confirms her own version of the year, and reopens it" with tes
   })
 }
 
+// She says France for 34 days, and payroll disputes one of them, so 33 are counted.
+test "as she confirms, she's called over a limit only if her own account has more days than that"
+    with test_tabs {
+  play(() => {
+    ((ann, ann_id), clerk) = (invited("ann"), signed_in("admin"))
+    (limit, remark) = each((35, ""), (34, ""), (33, ", which is over the limit"))
+    clerk.send(Server.limits.add(2026, :france, limit))
+    add_week(ann, "01-01", "12-31", "LU LU LU LU LU")
+    add_week(ann, "01-01", "08-31", "LU LU LU LU FR")
+    set_exceptions(ann, ["03-06"], entry("FR"))
+    set_records(clerk, ann_id, ["03-06"], entry("DE"))
+    tab = ann.open_tab("/years/2026")
+    tab.click("Confirm 2026")
+    expect tab.is_visible("Luxembourg: 220 days. France: 34 days{remark}.")
+  })
+}
+
 test "a record that changes a confirmed year warns the clerk, and is shown to her" with test_tabs {
   play(() => {
     ((ann, ann_id), clerk) = (invited("ann"), signed_in("admin"))

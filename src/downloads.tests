@@ -1,12 +1,15 @@
 // Scenes about the spreadsheets that the page saves.
+import calls { Seen }
 import csv
 import test_tabs { BrowserTab }
 import server/scenarios
+import ../share/days { Day }
 import ./account { signed_in }
 import ./main { play }
-import ./office { add_week, confirm, entry, review, set_exceptions, set_records }
+import ./office { add_week, confirm, day_of, entry, reopen, review, set_exceptions, set_records }
 import ./people { invited }
 import ./limits
+import ./payroll
 
 with scenarios, test_tabs
 
@@ -47,6 +50,51 @@ test "the team's spreadsheet has a column for each country" {
       "Employee|Email|Stage|Limits|Unexplained|In dispute|Luxembourg|Belgium|France",
       "ann|ann@example.com|Complete|Over|0|0|204|0|50",
       "bo|bo@example.com|In progress|Within|249|0|3|2|0",
+    ]
+  })
+}
+
+// Ann says France for 2 to 6 March, and payroll says Germany for all but the last. The clerk
+// upholds payroll on two days and Ann on one, and the fourth is still in dispute.
+test "the team's spreadsheet counts a reviewed day as the clerk chose, and a disputed one nowhere" {
+  play(() => {
+    ((ann, ann_id), clerk) = (invited("ann"), signed_in("admin"))
+    clerk.send(Server.limits.add(2026, :france, 2))
+    add_week(ann, "01-01", "12-31", "LU LU LU LU LU")
+    set_exceptions(ann, ["03-02", "03-03", "03-04", "03-05", "03-06"], entry("FR"))
+    set_records(clerk, ann_id, ["03-02", "03-03", "03-04", "03-05"], entry("DE"))
+    set_records(clerk, ann_id, ["06-01"], entry("DE"))
+    confirm(ann)
+    for date in ["03-02", "03-03"] { review(clerk, ann_id, date, :payroll) }
+    review(clerk, ann_id, "03-04", :employee)
+    expect download(clerk.open_tab("/team/2026")) == [
+      "Employee|Email|Stage|Limits|Unexplained|In dispute|Luxembourg|France|Germany",
+      "ann|ann@example.com|To review|May be over|0|1|248|2|3",
+    ]
+  })
+}
+
+test "a year's spreadsheet names a reviewer and a reason only while the review applies" {
+  play(() => {
+    ((ann, ann_id), clerk) = (invited("ann"), signed_in("admin"))
+    add_week(ann, "01-01", "12-31", "LU LU LU LU LU")
+    set_exceptions(ann, ["01-02", "01-05"], entry("FR"))
+    set_records(clerk, ann_id, ["01-02", "01-05"], entry("DE"))
+    confirm(ann)
+    seen = Seen<List<Day>>.of([day_of(ann, "01-02"), day_of(ann, "01-05")])
+    clerk.send(Server.payroll.review(ann_id, 2026, seen, :employee, "Her ticket"))
+    reopen(ann)
+    set_records(clerk, ann_id, ["01-05"], entry("BE"))
+    set_records(clerk, ann_id, ["01-04"], entry("ES"))  // a Sunday
+    add_week(ann, "01-06", "01-06", "? ? ? ? ?")
+
+    expect download(ann.open_tab("/years/2026"))[..6] == [
+      "Date|Counted as|Usual week|Exception|Exception's note|Record|Record's note|Reviewed by|Reason",
+      "2026-01-01|Public holiday|Luxembourg||||||",
+      "2026-01-02|France|Luxembourg|France||Germany||Admin|Her ticket",
+      "2026-01-04|Spain||||Spain|||",
+      "2026-01-05|In dispute|Luxembourg|France||Belgium|||",
+      "2026-01-06|Unexplained|||||||",
     ]
   })
 }

@@ -42,6 +42,22 @@ test "a clerk opens on the team, and each figure agrees with a count by hand" wi
   })
 }
 
+test "a country whose days are all in dispute keeps its badge and its warning" with test_tabs {
+  play(() => {
+    ((ann, ann_id), clerk) = (invited("ann"), signed_in("admin"))
+    clerk.send(Server.limits.add(2026, :belgium, 0))
+    clerk.send(Server.limits.add(2026, :france, 1))
+    set_exceptions(ann, ["03-02", "03-03"], entry("FR"))
+    set_records(clerk, ann_id, ["03-02", "03-03"], entry("DE"))
+
+    tab = clerk.open_tab("/team/2026")
+    expect tab.texts(css(".country-badges .badge")) == ["France 0/1 · May be over", "Germany 0"]
+    expect tab.texts(css(".country-badges .warning")) == ["France 0/1 · May be over"]
+    expect tab.count(css(".country-badges .danger")) == 0
+    expect tab.texts(css("tbody td:nth-child(5)")) == ["0"]
+  })
+}
+
 test "a new server tells the clerk what to do first" with test_tabs {
   play(() => {
     tab = signed_in("admin").open_tab("/")
