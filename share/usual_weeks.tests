@@ -33,4 +33,9 @@ test "each date has the last week that was given for it" (
   }
 
   expect years.dates_in(2026).map(date => weeks.status_on(date)) == painted
+
+  // The page lists them as they're kept.
+  for i in 1..weeks.stretches.size {
+    expect weeks.stretches[i - 1].last < weeks.stretches[i].first
+  }
 }
