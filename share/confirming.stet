@@ -6,7 +6,12 @@ import ./statuses { Status }
 // The status of each day of the year in the employee's account, from 1 January on.
 pub type Account = List<Status?>
 
-pub fn account_of(calendar: [Day]) -> Account { calendar.map(day => day.own_status()) }
+pub fn account_of(calendar: [Day]) -> Account {
+  claim result.size == calendar.size
+  claim every i, day in calendar { result[i] == day.own_status() }
+
+  calendar.map(day => day.own_status())
+}
 
 // It keeps the account that she confirmed, so that a later record can't change that unnoticed.
 pub data Confirmation { at: Moment, account: Account }

@@ -26,6 +26,8 @@ pub data Day {
 }
 
 pub fn Day.entry_of(self, side: Side) -> Entry? {
+  claim result == if side is :employee { @exception } else { @record }
+
   match side {
     :employee => @exception
     :payroll => @record
@@ -97,6 +99,8 @@ pub fn Day.counted_status(self) -> Status? {
 
 // Whether the day is in dispute, and would count as `status` if one of the two is right.
 pub fn Day.is_disputed_as(self, status: Status) -> Bool {
+  claim result == (@is_in_dispute() and any side: Side { @entry_of(side)?.status == status })
+
   @is_in_dispute() and (@exception?.status == status or @record?.status == status)
 }
 

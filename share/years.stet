@@ -13,6 +13,12 @@ expect usual_year(Date { year: 2027, month: 4, day: 1 }) == 2027
 
 pub fn first_day(year: Year) -> Date { Date { year, month: 1, day: 1 } }
 pub fn last_day(year: Year) -> Date { Date { year, month: 12, day: 31 } }
-pub fn dates_in(year: Year) -> List<Date> { first_day(year).through(last_day(year)) }
+
+pub fn dates_in(year: Year) -> List<Date> {
+  claim every date: Date { result.has(date) == (date.year == year) }
+  claim every i in 0..result.size, j in 0..result.size { (i < j) == (result[i] < result[j]) }
+
+  first_day(year).through(last_day(year))
+}
 
 pub fn is_weekend(date: Date) -> Bool { date.weekday() > 5 }

@@ -31,7 +31,25 @@ pub fn Folder.is_blank(self) -> Bool {
     and @payroll.records.is_empty()
 }
 
+// Whether the calendar has each date of the year once and in order, with all that the folder says
+// about it and nothing else.
+pub spec fn Folder.is_shown_by(self, calendar: [Day]) -> Bool {
+  (every date: Date {
+    (date.year == @year) == any day in calendar { day.date == date }
+  })
+    and (every i in 0..calendar.size, j in 0..i { calendar[j].date < calendar[i].date })
+    and every day in calendar {
+      day.exception == @statement.exceptions.get(day.date)
+        and day.record == @payroll.records.get(day.date)
+        and day.review == @payroll.reviews.get(day.date)
+        and day.holiday == holidays.in_year(@year).get(day.date)
+        and day.usual == @statement.weeks.status_on(day.date)
+    }
+}
+
 pub fn Folder.calendar(self) -> List<Day> {
+  claim @is_shown_by(result)
+
   legal_holidays = holidays.in_year(@year)
   years.dates_in(@year).map(date => Day {
     date,
@@ -41,6 +59,25 @@ pub fn Folder.calendar(self) -> List<Day> {
     record: @payroll.records.get(date),
     review: @payroll.reviews.get(date),
   })
+}
+
+// Whatever the usual weeks say, a date that has an answer is shown with it. It's counted that way
+// too, unless the other side has said something else.
+pub proof fn an_answer_wins(folder: Folder, calendar: [Day], date: Date) {
+  require folder.is_shown_by(calendar) and date.year == folder.year
+
+  spec hers = folder.statement.exceptions.get(date)?.status
+  spec payrolls = folder.payroll.records.get(date)?.status
+  claim any day in calendar { day.date == date }
+  claim every day in calendar {
+    if day.date == date {
+      (hers is none or day.own_status() == hers)
+        and (hers is none or payrolls is not none or day.counted_status() == hers)
+        and (payrolls is none
+          or (hers is not none and hers != payrolls)
+          or day.counted_status() == payrolls)
+    }
+  }
 }
 
 pub fn check_in_year(year: Year, dates: [Date]) {
