@@ -27,6 +27,15 @@ pub fn obstacle(calendar: [Day], today: Date) -> Obstacle? {
   // Nothing else stands in the way of a year that's over.
   claim if calendar.all(day => day.date <= today and not day.is_unexplained()) { result is none }
 
+  // Work that's still to come can only be confirmed in its own December.
+  claim if result is none {
+    every day in calendar {
+      if day.date > today and day.own_status() is some(:worked(_)) {
+        today.year == day.date.year and today.month == 12
+      }
+    }
+  }
+
   unexplained = calendar.count(day => day.is_unexplained())
   if unexplained > 0 { return :unexplained(unexplained) }
   if calendar.any(day => is_only_a_plan(day, today)) { :too_early } else { none }
@@ -49,6 +58,14 @@ pub fn Obstacle.message(self) -> Text {
 pub data Change { key date: Date, was: Status?, now: Status? }
 
 pub fn Confirmation.changes_in(self, calendar: [Day]) -> List<Change> {
+  // She's shown each day that has changed, and no other.
+  claim every change: Change {
+    result.has(change) == any i, day in calendar {
+      @account[i] != day.own_status()
+        and change == Change { date: day.date, was: @account[i], now: day.own_status() }
+    }
+  }
+
   var changes = List<Change>()
   for i, day in calendar {
     was = @account[i]

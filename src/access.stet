@@ -17,6 +17,7 @@ pub fn is_clerk(user: User) -> Bool { user.role >= Role.clerk.rank() }
 pub fn folder(db: State, user: User, employee_id: Str, year: Year) -> Folder {
   claim succeeds
     == ((user.id == employee_id or user.role >= Role.clerk.rank()) and db.names.has(employee_id))
+  claim if succeeds { identical(result, db.saved_folder(employee_id, year)) }
   claim before private_rows.read_as(owner) { owner == employee_id }
 
   may_read = user.id == employee_id or is_clerk(user)

@@ -11,6 +11,7 @@ import ./access
 import ./account
 import ./clock
 import ./limits
+import ./roles { Role }
 import ./state { State }
 
 pub data YearView {
@@ -27,7 +28,23 @@ pub data YearView {
   changes_since: List<Change>,
 }
 
+// Whether this is the employee's year as it's saved, counted against that year's limits. What
+// follows from that is in `folders.an_answer_wins` and the lemmas of share/totals.stet.
+spec fn YearView.is_true_to(self, db: State, employee_id: Text, year: Year) -> Bool {
+  folder = db.saved_folder(employee_id, year)
+  @employee_id == employee_id
+    and @year == year
+    and @stretches == folder.statement.weeks.stretches
+    and folder.is_shown_by(@days)
+    and totals.are_right(@totals, @days, db.saved_limits(year))
+    and @stage == confirming.stage(@days, folder.confirmation)
+    and @confirmed_at == folder.confirmation?.at
+}
+
 export query mine(user: User, db: State, now: Now, year: Year) -> YearView {
+  claim succeeds == db.names.has(user.id)
+  claim if succeeds { result.is_true_to(db, user.id, year) }
+
   view_of(db, user, user.id, year, now)
 }
 
@@ -38,6 +55,9 @@ export query of_employee(
   employee_id: Text,
   year: Year,
 ) -> YearView {
+  claim if staff.role >= Role.clerk.rank() { succeeds == db.names.has(employee_id) }
+  claim if succeeds { result.is_true_to(db, employee_id, year) }
+
   view_of(db, User.of_staff(staff), employee_id, year, now)
 }
 

@@ -29,8 +29,26 @@ pub type State {
 
 pub State is store.Tables
 
+// What's saved about an employee's year. Claims go by this, and not by the code that reads it.
+pub spec fn State.saved_folder(self, employee_id: Text, year: Year) -> Folder {
+  key = (employee_id, year)
+  reader = private_rows.read_as(employee_id)
+  Folder {
+    year,
+    statement: @statements.row(key)?.read(reader) else Statement {},
+    payroll: @payroll.row(key)?.read(reader) else PayrollFile {},
+    confirmation: @confirmations.row(key)?.read(reader),
+  }
+}
+
+pub spec fn State.saved_limits(self, year: Year) -> Map<Country, DayCount> {
+  @limits.row(year) else Map()
+}
+
 // Returns the year of the employee whom the reader is for. It's blank until someone writes in it.
 pub fn State.folder(self, reader: Reader, year: Year) -> Folder {
+  claim identical(result, @saved_folder(reader.owner, year))
+
   key = (reader.owner, year)
   Folder {
     year,

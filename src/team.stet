@@ -3,6 +3,7 @@ import server/backend { Staff, User }
 import server/members { Member }
 import ../share/confirming
 import ../share/confirming { Stage }
+import ../share/countries { Country, DayCount }
 import ../share/totals
 import ../share/totals { Total }
 import ../share/years { Year }
@@ -23,18 +24,47 @@ pub data Summary {
   totals: List<Total>,
 }
 
+spec fn Summary.is_true_to(self, folder: Folder, year_limits: Map<Country, DayCount>) -> Bool {
+  calendar = folder.calendar()
+  totals.are_right(@totals, calendar, year_limits)
+    and @stage == confirming.stage(calendar, folder.confirmation)
+    and @unexplained == calendar.count(day => day.is_unexplained())
+    and @disputed == calendar.count(day => day.is_in_dispute())
+}
+
 pub data Team { employees: List<Summary>, has_limits: Bool }
 
 export query overview(staff: Staff, year: Year) -> Team {
   db = database.state()
+  employees = summaries(db, User.of_staff(staff), database.members().list().items, year)
+  Team { employees, has_limits: not limits.in_year(db, year).is_empty() }
+}
+
+fn summaries(db: State, clerk: User, everyone: [Member], year: Year) -> List<Summary> {
+  claim if clerk.role >= Role.clerk.rank() { succeeds }
+  claim if succeeds {
+    every it in result {
+      it.is_true_to(db.saved_folder(it.id, year), db.saved_limits(year))
+    }
+  }
+
+  // Nobody who still works here is overlooked.
+  claim if succeeds {
+    every member in everyone {
+      if db.names.has(member.id) and not member.disabled and member.role < Role.admin.rank() {
+        any it in result { it.id == member.id }
+      }
+    }
+  }
+
   var employees = List<Summary>()
-  for member in database.members().list().items {
+  for member in everyone {
     if not db.names.has(member.id) { continue }  // They were invited after `db` was read.
-    folder = access.folder(db, User.of_staff(staff), member.id, year)
+    folder = access.folder(db, clerk, member.id, year)
     if is_listed(member, folder) { employees.push(summarize(db, member, folder)) }
   }
 
-  Team { employees, has_limits: not limits.in_year(db, year).is_empty() }
+  employees
 }
 
 // Nobody should be chased for a year after they've left, and nor should whoever runs the server.
@@ -44,6 +74,8 @@ fn is_listed(member: Member, folder: Folder) -> Bool {
 }
 
 fn summarize(db: State, member: Member, folder: Folder) -> Summary {
+  claim result.id == member.id and result.is_true_to(folder, db.saved_limits(folder.year))
+
   calendar = folder.calendar()
   Summary {
     id: member.id,
