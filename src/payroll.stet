@@ -50,9 +50,14 @@ export mutation review(
   reviewed = calendar.filter(day => dates.has(day.date))
   seen.check_unchanged(reviewed)
 
+  spec was = folder
   var file = folder.payroll
   clerk_name = account.name_of(db, staff.id)
   for day in reviewed {
+    invariant every date, given in file.reviews {
+      was.payroll.reviews.get(date) == given or state.disagrees_as(was, date, given.versions)
+    }
+
     versions =
       day.disagreement() else fail calls.invalid("The two accounts agree about {day.date}.")
     file.reviews[day.date] = Review { versions, counted, reason, clerk_name }

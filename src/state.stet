@@ -1,11 +1,14 @@
 // What the server saves, and the rules that it follows. Rows are held in memory, and each change is
 // synced to a log on disk before the reply is sent.
+import time { Date }
 import server/members
 import server/private_rows { Private, Reader }
 import server/saved_state
 import server/store
+import ../share/confirming
 import ../share/confirming { Confirmation }
 import ../share/countries { Country, DayCount }
+import ../share/days { Versions }
 import ../share/years { Year }
 import ./folders { Folder, PayrollFile, Statement }
 import ./roles { Role }
@@ -126,5 +129,46 @@ pub State is saved_state.Stored {
     kept_explained =
       tx.keeps_rule("a year with an unexplained day isn't confirmed", only_if_explained)
     proved require kept_explained
+
+    holds_her_account = confirmations.all_changes(before.confirmations, (key, _, row) => {
+      reader = private_rows.read_as(key.0)
+      row is none
+        or row?.read(reader) == Confirmation {
+          at: tx.now,
+          account: confirming.account_of(before.folder(reader, key.1).calendar()),
+        }
+    })
+
+    kept_account = tx.keeps_rule(
+      "a confirmation holds the time, and the account as it was then",
+      holds_her_account,
+    )
+    proved require kept_account
+
+    only_real_reviews = payroll.all_changes(before.payroll, (key, _, row) => {
+      reader = private_rows.read_as(key.0)
+      file = row?.read(reader) else return true
+      folder = before.folder(reader, key.1)
+      was = folder.payroll.reviews
+      file.reviews.all((date, review) => was.get(date) == review)
+        or (is_confirmed_as_it_is(folder) and file.reviews.all((date, review) => {
+          was.get(date) == review or disagrees_as(folder, date, review.versions)
+        }))
+    })
+
+    kept_reviews =
+      tx.keeps_rule("a review is of a real disagreement in a confirmed year", only_real_reviews)
+    proved require kept_reviews
   }
+}
+
+// These two don't use the helpers that payroll.review does, so that a slip in one isn't in both.
+fn is_confirmed_as_it_is(folder: Folder) -> Bool {
+  folder.confirmation is some(given) and given.account == confirming.account_of(folder.calendar())
+}
+
+pub fn disagrees_as(folder: Folder, date: Date, versions: Versions) -> Bool {
+  folder.statement.exceptions.get(date) == versions.exception
+    and folder.payroll.records.get(date) == versions.record
+    and versions.exception.status != versions.record.status
 }

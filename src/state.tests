@@ -1,6 +1,8 @@
 // These tests break each rule in `State.rules` on purpose. The mutations never do, so nothing else
 // would notice if a rule were weakened or removed.
-import ./office { stretch }
+import ../share/days { Review }
+import ../share/statuses { Entry }
+import ./office { entry, on, stretch }
 
 // Returns whether the rules let someone make this edit to `before`.
 fn is_allowed(before: State, user_id: Str, role: Role, make_edit: fn(edit State)) -> Bool {
@@ -55,8 +57,14 @@ fn described(codes: Str) -> State {
   db
 }
 
+fn anns_folder(db: State) -> Folder { db.folder(private_rows.read_as("ann"), 2026) }
+
+fn true_confirmation(db: State) -> Confirmation {
+  Confirmation { at: Moment.epoch(), account: confirming.account_of(anns_folder(db).calendar()) }
+}
+
 fn add_confirmation(edit db: State) {
-  db.confirmations.put(anns_year, Private("ann", Confirmation { at: Moment.epoch(), account: [] }))
+  db.confirmations.put(anns_year, Private("ann", true_confirmation(db)))
 }
 
 test "only the employee confirms or reopens her year" {
@@ -86,4 +94,77 @@ test "a year with an unexplained day isn't confirmed" {
     :employee,
     db => add_confirmation(edit db),
   )
+}
+
+test "a confirmation holds the time, and the account as it was then" {
+  year = described("LU LU LU LU FR")
+  honest = true_confirmation(year)
+  confirmation = each(
+    copy honest,
+    Confirmation { ..honest, at: Moment.epoch() + 1s },
+    Confirmation { ..honest, account: [] },
+    true_confirmation(described("LU LU LU LU LU")),
+  )
+
+  expect is_allowed(
+    year,
+    "ann",
+    :employee,
+    db => db.confirmations.put(anns_year, Private("ann", confirmation)),
+  ) == (confirmation == honest)
+}
+
+fn add_record(edit db: State, date: Str, code: Str) {
+  var file = anns_folder(db).payroll
+  file.records[on(date)] = entry(code)
+  db.payroll.put(anns_year, Private("ann", file))
+}
+
+fn add_review(edit db: State, date: Str, exception: Entry, record: Entry) {
+  var file = anns_folder(db).payroll
+  versions = Versions { exception, record }
+  file.reviews[on(date)] = Review { versions, counted: :payroll, reason: "", clerk_name: "Bo" }
+  db.payroll.put(anns_year, Private("ann", file))
+}
+
+// Ann says France for 2 and 3 March. Payroll says Germany for the 2nd and the 4th, and agrees about
+// the 3rd.
+fn disputed() -> State {
+  var db = described("LU LU LU LU LU")
+  var statement = anns_folder(db).statement
+  for date in ["03-02", "03-03"] { statement.exceptions[on(date)] = entry("FR") }
+  db.statements.put(anns_year, Private("ann", statement))
+  for (date, code) in [("03-02", "DE"), ("03-03", "FR"), ("03-04", "DE")] {
+    add_record(edit db, date, code)
+  }
+
+  db
+}
+
+fn may_review(db: State, date: Str, exception: Entry, record: Entry) -> Bool {
+  is_allowed(db, "bo", :clerk, edited => add_review(edit edited, date, exception, record))
+}
+
+test "a review is of a real disagreement" {
+  var year = disputed()
+  add_confirmation(edit year)
+  expect may_review(year, "03-02", entry("FR"), entry("DE"))
+  expect not may_review(year, "03-02", entry("FR", "She never wrote this."), entry("DE"))
+  expect not may_review(year, "03-02", entry("FR"), entry("BE"))
+  expect not may_review(year, "03-03", entry("FR"), entry("FR"))
+  expect not may_review(year, "03-04", entry("LU"), entry("DE"))
+}
+
+test "a review waits for a confirmation that's up to date" {
+  var year = disputed()
+  expect not may_review(year, "03-02", entry("FR"), entry("DE"))
+  add_confirmation(edit year)
+  add_record(edit year, "06-01", "Lv")
+  expect not may_review(year, "03-02", entry("FR"), entry("DE"))
+}
+
+test "an old review doesn't stop a record, even once the year is reopened" {
+  var year = disputed()
+  add_review(edit year, "03-02", entry("FR"), entry("DE"))
+  expect is_allowed(year, "bo", :clerk, db => add_record(edit db, "03-02", "BE"))
 }
