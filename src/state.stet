@@ -86,7 +86,9 @@ pub State is saved_state.Stored {
     is_clerk = tx.role >= Role.clerk.rank()
 
     only_own_name = names.all_changes(before.names, (member_id, _, _) => member_id == tx.user_id)
-    tx.guard_rule("only a clerk can set someone else's name", only_own_name or is_clerk)
+    kept_names =
+      tx.keeps_rule("only a clerk can set someone else's name", only_own_name or is_clerk)
+    proved require kept_names
 
     clerk_sets_limits = limits.all_changes(before.limits, (_, _, _) => is_clerk)
     kept_limits = tx.keeps_rule("only a clerk sets a limit", clerk_sets_limits)
@@ -160,7 +162,33 @@ pub State is saved_state.Stored {
       tx.keeps_rule("a review is of a real disagreement in a confirmed year", only_real_reviews)
     proved require kept_reviews
   }
+
+  // These are true of all the rows, so a new release also tests them as it starts.
+  fn invariants(before: State, after: State, edit checks: saved_state.Checks) {
+    State { names, statements, payroll, confirmations, .. } = after
+
+    // A row with another owner would read as blank, and the next save would then replace it.
+    are_hers = statements.all_changes(before.statements, (key, _, row) => is_owned(key, row))
+      and payroll.all_changes(before.payroll, (key, _, row) => is_owned(key, row))
+      and confirmations.all_changes(before.confirmations, (key, _, row) => is_owned(key, row))
+    kept_owners = checks.keeps_rule("a private row's owner is the employee in its key", are_hers)
+    proved require kept_owners
+
+    about_someone = payroll.all_changes(
+      before.payroll,
+      (key, _, row) => row is none or names.has(key.0),
+    )
+      and names.all_changes(
+        before.names,
+        (id, _, name) => name is not none or payroll.count_under(id) == 0,
+      )
+    kept_subjects =
+      checks.keeps_rule("payroll keeps nothing about someone who has no account", about_someone)
+    proved require kept_subjects
+  }
 }
+
+fn is_owned<T>(key: YearKey, row: Private<T>?) -> Bool { row is none or row?.owner == key.0 }
 
 // These two don't use the helpers that payroll.review does, so that a slip in one isn't in both.
 fn is_confirmed_as_it_is(folder: Folder) -> Bool {

@@ -25,6 +25,13 @@ test "only a clerk sets a limit" {
 
 const anns_year: YearKey = ("ann", 2026)
 
+// Ann has an account, and nothing else.
+fn with_ann() -> State {
+  var db = State {}
+  db.names.put("ann", "Ann")
+  db
+}
+
 test "only the employee changes her own entries" {
   (user_id, role) = (each("ann", "bo"), each(Role.employee, Role.clerk, Role.admin))
   var written = State {}
@@ -43,15 +50,15 @@ test "only a clerk changes payroll's side, and never in her own year" {
   (user_id, role) = (each("ann", "bo"), each(Role.employee, Role.clerk, Role.admin))
   may_write = user_id == "bo" and role != :employee
   file = Private("ann", PayrollFile {})
-  var written = State {}
+  var written = with_ann()
   written.payroll.put(anns_year, file)
-  expect is_allowed(State {}, user_id, role, db => db.payroll.put(anns_year, file)) == may_write
+  expect is_allowed(with_ann(), user_id, role, db => db.payroll.put(anns_year, file)) == may_write
   expect is_allowed(written, user_id, role, db => db.payroll.remove(anns_year)) == may_write
 }
 
 // Ann has a usual week for the whole year.
 fn described(codes: Str) -> State {
-  var statement = Statement {}, db = State {}
+  var statement = Statement {}, db = with_ann()
   statement.weeks.add(stretch("01-01", "12-31", codes))
   db.statements.put(anns_year, Private("ann", statement))
   db
@@ -167,4 +174,30 @@ test "an old review doesn't stop a record, even once the year is reopened" {
   var year = disputed()
   add_review(edit year, "03-02", entry("FR"), entry("DE"))
   expect is_allowed(year, "bo", :clerk, db => add_record(edit db, "03-02", "BE"))
+}
+
+test "a private row's owner is the employee in its key" {
+  owner = each("ann", "bo")
+  year = described("LU LU LU LU FR")
+  expect is_allowed(
+    year,
+    "ann",
+    :employee,
+    db => db.statements.put(anns_year, Private(owner, Statement {})),
+  ) == (owner == "ann")
+  expect is_allowed(
+    year,
+    "bo",
+    :clerk,
+    db => db.payroll.put(anns_year, Private(owner, PayrollFile {})),
+  ) == (owner == "ann")
+}
+
+test "payroll keeps nothing about someone who has no account" {
+  expect not is_allowed(State {}, "bo", :clerk, db => add_record(edit db, "03-02", "Lv"))
+  expect not is_allowed(disputed(), "bo", :clerk, db => db.names.remove("ann"))
+  expect is_allowed(disputed(), "bo", :clerk, db => {
+    db.names.remove("ann")
+    db.payroll.remove(anns_year)
+  })
 }
