@@ -80,9 +80,22 @@ pub proof fn an_answer_wins(folder: Folder, calendar: [Day], date: Date) {
   }
 }
 
+pub spec fn are_in_year(year: Year, dates: [Date]) -> Bool {
+  dates.size > 0 and every date in dates { date.year == year }
+}
+
 pub fn check_in_year(year: Year, dates: [Date]) {
+  claim succeeds == are_in_year(year, dates)
+
   if dates.is_empty() { fail calls.invalid("Choose at least one day.") }
   if dates.any(date => date.year != year) { fail calls.invalid("Choose dates in {year}.") }
+}
+
+// Whether just those dates have changed, each to `entry`.
+pub spec fn is_written(now: Entries, was: Entries, dates: [Date], entry: Entry?) -> Bool {
+  every date: Date {
+    now.get(date) == if dates.has(date) { entry } else { was.get(date) }
+  }
 }
 
 // Gives each of the dates this entry, or clears them if it's none. `seen` is every entry that the
@@ -93,6 +106,11 @@ pub fn write_entries(
   dates: [Date],
   entry: Entry?,
 ) {
+  claim if succeeds { is_written(entries, old entries, dates, entry) }
+  claim if succeeds {
+    every date, was in old entries { seen.value.has(DatedEntry { date, entry: was }) }
+  }
+
   saved = entries.map((date, saved_entry) => DatedEntry { date, entry: saved_entry })
   seen.check_unchanged(saved.sorted_by(it => it.date))
   for date in dates {

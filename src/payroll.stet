@@ -10,7 +10,12 @@ import ../share/years { Year }
 import ./access
 import ./account
 import ./folders
+import ./folders { PayrollFile }
 import ./state { State }
+
+spec fn file_of(db: State, employee_id: Text, year: Year) -> PayrollFile {
+  db.saved_folder(employee_id, year).payroll
+}
 
 // With no entry, this removes the records on those dates.
 export mutation set_records(
@@ -23,6 +28,15 @@ export mutation set_records(
   dates: List<Date>,
   entry: Entry?,
 ) {
+  spec was = file_of(old db, employee_id, year)
+  claim if succeeds {
+    folders.are_in_year(year, dates) and file_of(db, employee_id, year).reviews == was.reviews
+  }
+
+  claim if succeeds {
+    folders.is_written(file_of(db, employee_id, year).records, was.records, dates, entry)
+  }
+
   var file = access.folder_for_payroll(db, staff, tx, employee_id, year).payroll
   folders.check_in_year(year, dates)
   folders.write_entries(edit file.records, seen, dates, entry)
@@ -40,6 +54,27 @@ export mutation review(
   counted: Side,
   reason: Note,
 ) {
+  claim if succeeds {
+    file_of(db, employee_id, year).records == file_of(old db, employee_id, year).records
+  }
+
+  // The clerk's choice is saved for just the days and the versions that were on the screen.
+  claim if succeeds {
+    every day in seen.value {
+      file_of(db, employee_id, year).reviews.get(day.date) is some(given)
+        and given.counted == counted
+        and given.versions == day.disagreement()
+    }
+  }
+
+  claim if succeeds {
+    every date: Date {
+      seen.value.any(day => day.date == date)
+        or file_of(db, employee_id, year).reviews.get(date)
+          == file_of(old db, employee_id, year).reviews.get(date)
+    }
+  }
+
   folder = access.folder_for_payroll(db, staff, tx, employee_id, year)
   calendar = folder.calendar()
   if not confirming.stage(calendar, folder.confirmation).is_confirmed() {
@@ -53,7 +88,17 @@ export mutation review(
   spec was = folder
   var file = folder.payroll
   clerk_name = account.name_of(db, staff.id)
-  for day in reviewed {
+  for at, day in reviewed {
+    invariant every i in 0..at {
+      file.reviews.get(reviewed[i].date) is some(given)
+        and given.counted == counted
+        and given.versions == reviewed[i].disagreement()
+    }
+
+    invariant every date: Date {
+      dates.has(date) or file.reviews.get(date) == was.payroll.reviews.get(date)
+    }
+
     invariant every date, given in file.reviews {
       was.payroll.reviews.get(date) == given or state.disagrees_as(was, date, given.versions)
     }

@@ -7,6 +7,7 @@ import server/private_rows { Private }
 import ../share/confirming
 import ../share/confirming { Account, Confirmation }
 import ../share/statuses { DatedEntry, Entry }
+import ../share/usual_weeks
 import ../share/usual_weeks { Stretch }
 import ../share/years { Year }
 import ./access
@@ -14,6 +15,10 @@ import ./clock
 import ./folders
 import ./folders { Statement }
 import ./state { State }
+
+spec fn hers(db: State, tx: Tx, year: Year) -> Statement {
+  db.saved_folder(tx.user_id, year).statement
+}
 
 // `replaces` is the first day of the stretch that's being edited, if this isn't a new one. Any
 // stretch may lose dates to this one, so she has to have seen them all.
@@ -26,6 +31,27 @@ export mutation save_week(
   replaces: Date?,
   stretch: Stretch,
 ) {
+  spec was = hers(old db, old tx, year)
+  claim if succeeds {
+    seen.value == was.weeks.stretches and hers(db, tx, year).exceptions == was.exceptions
+  }
+
+  // The new week has its dates, and no other date changes unless it was the edited week's.
+  claim if succeeds {
+    every date: Date {
+      hers(db, tx, year).weeks.status_on(date)
+        == if stretch.first <= date <= stretch.last {
+          usual_weeks.status_in(stretch.week, date)
+        } else if was.weeks.stretches.any(
+          it => it.first == replaces and it.first <= date <= it.last
+        ) {
+          none
+        } else {
+          was.weeks.status_on(date)
+        }
+    }
+  }
+
   var statement = access.own_statement(db, user, tx, year)
   folders.check_in_year(year, [stretch.first, stretch.last])
   seen.check_unchanged(statement.weeks.stretches)
@@ -41,6 +67,19 @@ export mutation remove_week(
   year: Year,
   seen: Seen<Stretch>,
 ) {
+  spec was = hers(old db, old tx, year)
+  claim if succeeds { hers(db, tx, year).exceptions == was.exceptions }
+  claim if succeeds {
+    every date: Date {
+      hers(db, tx, year).weeks.status_on(date)
+        == if seen.value.first <= date <= seen.value.last {
+          none
+        } else {
+          was.weeks.status_on(date)
+        }
+    }
+  }
+
   var statement = access.own_statement(db, user, tx, year)
   saved = statement.weeks.stretches.first_where(it => it.overlaps(seen.value)) else return
   seen.check_unchanged(saved)
@@ -58,6 +97,15 @@ export mutation set_exceptions(
   dates: List<Date>,
   entry: Entry?,
 ) {
+  spec was = hers(old db, old tx, year)
+  claim if succeeds {
+    folders.are_in_year(year, dates) and hers(db, tx, year).weeks == was.weeks
+  }
+
+  claim if succeeds {
+    folders.is_written(hers(db, tx, year).exceptions, was.exceptions, dates, entry)
+  }
+
   var statement = access.own_statement(db, user, tx, year)
   folders.check_in_year(year, dates)
   folders.write_entries(edit statement.exceptions, seen, dates, entry)
@@ -70,6 +118,18 @@ fn save(edit db: State, tx: Tx, year: Year, take statement: Statement) {
 
 // She confirms the account that she saw, so a record that has changed it meanwhile stops this.
 export mutation confirm(user: User, edit db: State, edit tx: Tx, year: Year, seen: Seen<Account>) {
+  spec calendar_then = (old db).saved_folder((old tx).user_id, year).calendar()
+  claim if succeeds {
+    db.saved_folder(tx.user_id, year).confirmation?.account == seen.value
+  }
+
+  // She's refused just if the year isn't as she saw it, or isn't ready by Luxembourg's clock.
+  claim if user.id == tx.user_id and (old db).names.has(user.id) {
+    succeeds
+      == (seen.value == confirming.account_of(calendar_then)
+        and confirming.obstacle(calendar_then, clock.today(tx.now)) is none)
+  }
+
   calendar = access.own_folder(db, user, tx, year).calendar()
   account = confirming.account_of(calendar)
   seen.check_unchanged(
