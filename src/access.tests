@@ -1,7 +1,13 @@
-import calls { Seen }
+import calls { ExportCall, Seen }
 import server/access_test { Customer }
 import server/scenarios { TestClient, anonymous }
 import server/two_worlds
+import ../share/confirming
+import ../share/countries { Limit }
+import ../share/days { Day }
+import ../share/usual_weeks { Stretch }
+import ./folders { Folder, PayrollFile, Statement }
+import ./limits
 import ./account { joined, signed_in }
 import ./main { play }
 import ./office {
@@ -25,40 +31,93 @@ test "each route keeps users apart" with scenarios {
 // The next two play a scene twice, changing only a secret, and fail if any route then sends an
 // outsider something different.
 test "only a clerk can tell what an employee's email address is" with scenarios {
-  set_time_limit(5m)
+  set_time_limit(10m)
   two_worlds.run(play, worlds => {
-    (admin, (bo, _)) = (signed_in("admin"), invited("bo"))
+    (admin, (bo, bo_id)) = (signed_in("admin"), invited("bo"))
     _ = worlds.secretly_either(
       owner: admin,
       outsiders: [bo, anonymous()],
       () => admin.post_call(Server.people.invite("Ann", "ann@example.com", :employee)),
       () => admin.post_call(Server.people.invite("Ann", "amy@example.com", :employee)),
     )
-  })
+
+    try_each_write(bo, bo_id)
+  }, except: only_in_the_scene)
 }
 
-// The test tries each word of the scene in each query, so this reads no calendar, with its 365
-// dates.
-test "no employee can tell where another worked, or that she was sick" with scenarios {
+test "no employee can tell where another worked, that she was sick, or how it was reviewed"
+    with scenarios {
   set_time_limit(10m)
   two_worlds.run(play, worlds => {
     ((ann, ann_id), (bo, _), clerk) = (invited("ann"), invited("bo"), signed_in("admin"))
-    (week, dates) = (stretch("01-01", "12-31", "LU LU LU LU FR"), [on("03-02")])
-    writes = [
-      Server.statements.save_week(2026, Seen.of([]), none, week),
-      Server.statements.set_exceptions(2026, Seen.of([]), dates, entry("BE")),
-    ]
-
-    recording = Server.payroll.set_records(ann_id, 2026, Seen.of([]), dates, entry("Sick"))
     _ = worlds.secretly(owner: copy clerk, outsiders: [copy bo, anonymous()], () => {
-      for write in writes { ann.send(write) }
-      clerk.post_call(recording)
+      confirm_usual_year(ann)
+      clerk.send(recording(ann_id))
+      clerk.post_call(reviewing(ann_id))
     })
 
-    for write in writes { bo.send(write) }
-    _ = bo.post_call(recording)
+    try_each_write(bo, ann_id)
     _ = bo.post_call(Server.calendars.of_employee(ann_id, 2026))
-  })
+  }, except: only_in_the_scene)
+}
+
+// A confirmation has 365 inputs, and two_worlds runs out of memory if it varies each. The replies
+// to those in the scene are still compared, and privacy.stet covers every other argument.
+const only_in_the_scene: [Str] = ["POST /_calls/statements/confirm"]
+
+// two_worlds tries each word of a scene in each query, so these read no calendar, with its 365
+// dates. They work out what the sender would have seen.
+fn confirm_usual_year(employee: TestClient) {
+  var statement = Statement {}
+  statement.weeks.add(usual_week())
+  statement.exceptions[on("03-02")] = entry("BE")
+  folder = Folder { year: 2026, statement, payroll: PayrollFile {}, confirmation: none }
+  account = confirming.account_of(folder.calendar())
+
+  employee.send(Server.statements.save_week(2026, Seen.of([]), none, usual_week()))
+  employee.send(Server.statements.set_exceptions(2026, Seen.of([]), [on("03-02")], entry("BE")))
+  employee.send(Server.statements.confirm(2026, Seen.of(account)))
+}
+
+fn usual_week() -> Stretch { stretch("01-01", "12-31", "LU LU LU LU FR") }
+
+fn recording(employee_id: Str) -> ExportCall<()> {
+  Server.payroll.set_records(employee_id, 2026, Seen.of([]), [on("03-02")], entry("Sick"))
+}
+
+fn reviewing(employee_id: Str) -> ExportCall<()> {
+  disputed = Day {
+    date: on("03-02"),
+    usual: entry("LU").status,
+    exception: entry("BE"),
+    record: entry("Sick"),
+  }
+
+  Server.payroll.review(employee_id, 2026, Seen.of([disputed]), :payroll, "")
+}
+
+// two_worlds can't make up the arguments of these. An employee's own writes have to work, and a
+// clerk's are those that would work for a clerk, so that only who sent them can stop them.
+fn try_each_write(outsider: TestClient, employee_id: Str) {
+  confirm_usual_year(outsider)
+
+  // Only a calendar shows when that was, so this tries each of the last few milliseconds.
+  now = Clock.now().ms()
+  for ago in 0..20 {
+    reopening =
+      Server.statements.reopen(2026, Seen.of(Moment.checked_from_ms(now - ago) else never))
+    if outsider.post_call(reopening).status() == 200 { break }
+  }
+
+  outsider.send(Server.statements.remove_week(2026, Seen.of(usual_week())))
+  for write in [
+    recording(employee_id),
+    reviewing(employee_id),
+    Server.limits.remove(2026, Seen.of(Limit { country: :france, days: 34 })),
+    Server.limits.copy_year_before(2026),
+  ] {
+    expect outsider.send(write) fails e and e.kind is :forbidden
+  }
 }
 
 // List what a lower role may use after `except`, so that a route that's added later is refused too.
