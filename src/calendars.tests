@@ -67,6 +67,29 @@ test "the calendar, the totals and the warning agree with a count by hand" {
   })
 }
 
+// March has four Fridays.
+test "a tile says how far a total is from its limit, and only a crossed one is warned about" {
+  play(() => {
+    (ann, clerk) = (joined("ann"), signed_in("admin"))
+    (limit, remark, marked) = each(
+      (10, "6 days left", ""),
+      (9, "5 days left", "warning"),
+      (4, "0 days left", "warning"),
+      (3, "1 day over", "danger"),
+    )
+    clerk.send(Server.limits.add(2026, :france, limit))
+    add_week(ann, "03-01", "03-31", "LU LU LU LU FR")
+    tab = ann.open_tab("/years/2026")
+    expect tiles(tab)[1] == "France | 4 of {limit} | {remark}"
+    for mark in ["warning", "danger"] {
+      expect tab.count(css(".totals small.{mark}")) == if mark == marked { 1 } else { 0 }
+    }
+
+    expect tab.texts(css(".limit-warning.danger")).join("")
+      == if limit == 3 { "France: the limit of 3 days is crossed on Mar 27." } else { "" }
+  })
+}
+
 test "the arrow keys move through the calendar, and stop at its ends" {
   play(() => {
     tab = joined("ann").open_tab("/years/2026")

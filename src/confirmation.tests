@@ -52,6 +52,7 @@ test "a year that's still going can't be confirmed" {
     account = confirming.account_of(ann.send(Server.calendars.mine(2027)).days)
     expect ann.send(Server.statements.confirm(2027, Seen.of(account))) fails e
       and e.message.contains("from 1 December")
+    expect ann.send(Server.calendars.mine(2027)).obstacle is some(:too_early)
   })
 }
 
@@ -142,6 +143,57 @@ test "as she confirms, she's called over a limit only if her own account has mor
     tab = ann.open_tab("/years/2026")
     tab.click("Confirm 2026")
     expect tab.is_visible("Luxembourg: 220 days. France: 34 days{remark}.")
+  })
+}
+
+test "she's asked to confirm a country even if all its days are in dispute" with test_tabs {
+  play(() => {
+    ((ann, ann_id), clerk) = (invited("ann"), signed_in("admin"))
+    add_week(ann, "01-01", "12-31", "LU LU LU LU LU")
+    set_exceptions(ann, ["03-02"], entry("BE"))
+    set_records(clerk, ann_id, ["03-02"], entry("DE"))
+    tab = ann.open_tab("/years/2026")
+    tab.click("Confirm 2026")
+    expect tab.is_visible("Luxembourg: 253 days. Belgium: 1 day.")
+  })
+}
+
+test "an out-of-date year stays locked, and says whether she can just confirm again"
+    with test_tabs {
+  play(() => {
+    ((ann, ann_id), clerk) = (invited("ann"), signed_in("admin"))
+    add_week(ann, "01-01", "12-30", "LU LU LU LU FR")
+    set_records(clerk, ann_id, ["12-31"], entry("Lv"))
+    confirm(ann)
+    (record, advice) = each(
+      (some(entry("Sick")), "Confirm again if they're right, or reopen the year."),
+      (none, "Reopen the year to finish it."),
+    )
+    set_records(clerk, ann_id, ["12-31"], record)
+
+    tab = ann.open_tab("/years/2026")
+    expect tab.is_visible("Payroll's records have changed since you confirmed. {advice}")
+    expect tab.is_disabled("Confirm 2026") == (record is none)
+    expect not tab.is_visible("Add a usual week")
+    expect clerk.open_tab("/team/2026").texts(css(".stats > div"))[..3]
+      == ["Complete 0 of 1", "To review 0", "Still to confirm 1"]
+  })
+}
+
+test "a clerk is only warned of a record that would contradict her, or outdate her year"
+    with test_tabs {
+  play(() => {
+    ((ann, ann_id), clerk) = (invited("ann"), signed_in("admin"))
+    add_week(ann, "01-01", "12-31", "LU LU LU LU FR")
+    set_exceptions(ann, ["03-02"], entry("BE"))
+    confirm(ann)
+    office = clerk.open_tab("/team/2026/{ann_id}")
+    office.click("Mar 2: Belgium")
+    office.click(css(".status-picker button", text: "Belgium"))
+    expect office.count(css("dialog .alert")) == 0
+    office.click(css(".status-picker button", text: "Germany"))
+    expect office.texts(css("dialog .alert"))
+      == ["ann says something else about 1 day. Both versions will be kept, for review."]
   })
 }
 

@@ -50,6 +50,7 @@ test "a clerk whose screen is out of date doesn't undo another's limit" {
       days: 29,
     }))) fails _
 
+    expect not clerk.send(Server.limits.list(2026)).may_copy
     expect clerk.send(Server.limits.copy_year_before(2026)) fails _
     expect listed(clerk, 2026) == ["FR 34"]
   })

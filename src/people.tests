@@ -54,6 +54,18 @@ test "a clerk can't give a role, or change their equals or an admin" with scenar
   })
 }
 
+test "a clerk can't change an employee's role, or rename her by inviting her again" with scenarios {
+  play(() => {
+    ((paul, _), (_, ann_id)) = (invited("paul", :clerk), invited("ann"))
+    expect paul.send(
+      Server.people.set_role(ann_id, each(Role.employee, Role.clerk, Role.admin))
+    ) fails e and e.kind is :forbidden
+    expect paul.send(Server.people.invite("Amy", "ann@example.com", :employee)) fails _
+    expect paul.send(Server.people.list()).map(it => "{it.name} {it.role.name}")
+      == ["Admin admin", "paul clerk", "ann employee"]
+  })
+}
+
 test "an admin can disable another, even the first, but not themselves" with scenarios {
   play(() => {
     ((ann, ann_id), first) = (invited("ann", :admin), signed_in("admin"))

@@ -71,6 +71,61 @@ test "she can object to a review by changing her note, which leaves the others s
   })
 }
 
+test "a square shows what's counted, and its dialog dims each source that lost" with test_tabs {
+  play(() => {
+    clerk = signed_in("admin")
+    (ann, ann_id) = disputed_year(clerk)
+    review(clerk, ann_id, "03-02", :payroll)
+    review(clerk, ann_id, "03-03", :employee)
+    set_records(clerk, ann_id, ["05-01"], entry("ES"))
+    tab = ann.open_tab("/years/2026")
+    expect tab.texts(css(".day.tone-germany")) == ["2 DE"]
+    expect tab.texts(css(".day.tone-france")) == ["3 FR"]
+    expect tab.texts(css(".day.disputed.tone-none")) == ["10 ≠"]
+      and tab.count(css(".day.disputed")) == 1
+
+    (square, counted) = each(
+      ("Mar 3: France", "Exception France At home"),
+      ("May 1: Spain", "Payroll's record Spain"),
+      ("Jun 23: National Day", "Legal holiday Public holiday National Day"),
+      ("Jun 24: Luxembourg", "Usual week Luxembourg"),
+    )
+    tab.click(square)
+    expect tab.texts(css(".sources > div:not(.beaten)")) == [counted]
+  })
+}
+
+test "a review that no longer applies isn't shown as the answer" with test_tabs {
+  play(() => {
+    clerk = signed_in("admin")
+    (ann, ann_id) = disputed_year(clerk)
+    review(clerk, ann_id, "03-10", :payroll)
+    set_records(clerk, ann_id, ["03-10"], entry("Sick"))
+    tab = ann.open_tab("/years/2026")
+    expect tab.count(css(".version.counted")) == 0 and tab.count(css(".verdict")) == 0
+    tab.click("Mar 10: France or Sick, in dispute")
+    expect tab.texts(css(".sources > div:not(.beaten)"))
+      == ["Exception France At home", "Payroll's record Sick"]
+  })
+}
+
+test "a clerk sees both versions of an open year, and reviews over a weekend once it's confirmed"
+    with test_tabs {
+  play(() => {
+    ((ann, ann_id), clerk) = (invited("ann"), signed_in("admin"))
+    add_week(ann, "01-01", "12-31", "LU LU LU LU LU")
+    set_exceptions(ann, ["03-06", "03-09"], entry("FR"))
+    set_records(clerk, ann_id, ["03-06", "03-09"], entry("DE"))
+    office = clerk.open_tab("/team/2026/{ann_id}")
+    expect office.texts(css(".version")) == ["ann says France", "Payroll says Germany"]
+
+    confirm(ann)
+    office.reload()
+    office.click("Count Germany for Mar 6 – Mar 9")
+    expect totals_of(ann) == "LU 252, FR 0, DE 2"
+  })
+}
+
 test "a review needs another clerk, a confirmed year and a disagreement that was seen" {
   play(() => {
     clerk = signed_in("admin")

@@ -71,6 +71,9 @@ test "dates have to be in the year, and a visitor sees nothing" {
     week = stretch("01-01", "12-31", "LU LU LU LU FR")
     expect ann.send(Server.statements.save_week(2025, Seen.of([]), none, week)) fails e
       and e.message == "Choose dates in 2025."
+    too_long = Stretch { ..week, last: Date { year: 2027, month: 1, day: 1 } }
+    expect ann.send(Server.statements.save_week(2026, Seen.of([]), none, too_long)) fails e
+      and e.message == "Choose dates in 2026."
     expect ann.send(
       Server.statements.set_exceptions(2025, Seen.of([]), [on("01-01")], entry("FR"))
     ) fails e and e.message == "Choose dates in 2025."
@@ -207,5 +210,16 @@ test "clearing a day or shortening a week leaves the rest of the year as it was"
     tab.type("Last day", "2026-03-06")
     tab.click("Save week")
     expect totals_of(ann) == "LU 4, FR 1"
+  })
+}
+
+test "clearing a range clears its weekend too" with test_tabs {
+  play(() => {
+    ann = joined("ann")
+    set_exceptions(ann, ["03-06", "03-07", "03-09"], entry("FR"))
+    tab = ann.open_tab("/years/2026")
+    tab.click("Mar 6 – Mar 9")
+    tab.click("Clear 3 days")
+    expect totals_of(ann) == ""
   })
 }

@@ -1,5 +1,6 @@
 import test_tabs { css }
 import server/scenarios
+import ../share/days { Side }
 import ./account { joined, signed_in }
 import ./main { play }
 import ./office { add_week, confirm, entry, set_exceptions, set_records }
@@ -35,6 +36,10 @@ test "a clerk opens on the team, and each figure agrees with a count by hand" wi
     expect tab.texts(css("tbody td:nth-child(5)")) == ["50", "2", "2", "0"]
     expect tab.texts(css(".country-badges .badge"))
       == ["France 50/34 · Over", "Belgium 1/1 · May be over", "Spain 1", "France 2/34"]
+    expect tab.texts(css(".country-badges .danger")) == ["France 50/34 · Over"]
+    expect not tab.is_visible("Set the limits")
+    tab.click(css("th button", text: "Limits"))
+    expect tab.texts(css("tbody .row-link"))[2..] == ["bo", "ann"]
 
     tab.click("bo")
     expect tab.address() == "/team/2026/{bo_id}"
@@ -63,6 +68,8 @@ test "a new server tells the clerk what to do first" with test_tabs {
     tab = signed_in("admin").open_tab("/")
     expect tab.is_visible("Set the limits") and tab.is_visible("Invite an employee")
     expect joined("ann").open_tab("/team/2026").count(css("table")) == 0
+    tab.reload()
+    expect tab.is_visible("Set the limits") and not tab.is_visible("Invite an employee")
   })
 }
 
@@ -73,6 +80,20 @@ test "someone who has left is listed only for the years that she has days in" {
     clerk.send(Server.people.set_disabled(ann_id, true))
     expect clerk.send(Server.team.overview(2026)).employees.map(it => it.name) == ["ann"]
     expect clerk.send(Server.team.overview(2027)).employees.is_empty()
+  })
+}
+
+test "a clerk is always listed, and an admin once either side has written about her" {
+  play(() => {
+    ((paul, _), (ann, ann_id)) = (invited("paul", :clerk), invited("ann", :admin))
+    expect paul.send(Server.team.overview(2026)).employees.map(it => it.name) == ["paul"]
+    match each(Side.employee, Side.payroll) {
+      :employee => set_exceptions(ann, ["03-02"], entry("FR"))
+      :payroll => set_records(paul, ann_id, ["03-02"], entry("FR"))
+    }
+
+    expect paul.send(Server.team.overview(2026)).employees.map(it => it.name) == ["paul", "ann"]
+    expect not paul.send(Server.team.overview(2026)).has_limits
   })
 }
 
