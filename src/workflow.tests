@@ -1,0 +1,128 @@
+// Compares the server with a plain model of a year's whole life, from NOTES.md: answers from both
+// sides, confirming, reviewing, reopening and restarts, in any order.
+import server/scenarios { kill, start }
+import ../share/confirming { Stage }
+import ../share/days { Side }
+import ./account { signed_in }
+import ./limits
+import ./main { play }
+import ./office { add_week, confirm, entry, reopen, review, set_exceptions, set_records, year_of }
+import ./people { invited }
+import ./team
+
+// With two days and two places, the steps often meet. Her usual week has Luxembourg for the Monday,
+// and leaves the Tuesday open.
+table Weekday | date: Str {
+  monday      | "03-02"
+  tuesday     | "03-03"
+}
+
+table Place  | code: Str {
+  luxembourg | "LU"
+  france     | "FR"
+}
+
+type Step = answer(Side, Weekday, Place?) | confirm | reopen | review(Weekday, Side) | restart
+type Steps = List<Step> where it.size <= 14
+
+data PlainDay {
+  usual: Place?,
+  hers: Place? = none,
+  payrolls: Place? = none,
+  reviewed: (Place?, Place?, Side)? = none,
+}
+
+fn PlainDay.own(self) -> Place? { [@hers, @payrolls, @usual].filter_map(it => it).first() }
+
+fn PlainDay.differs(self) -> Bool {
+  @hers is not none and @payrolls is not none and @hers != @payrolls
+}
+
+fn PlainDay.counted(self) -> Place? {
+  if not @differs() { return @own() }
+  if @reviewed == (@hers, @payrolls, Side.employee) { return @hers }
+  if @reviewed == (@hers, @payrolls, Side.payroll) { @payrolls } else { none }
+}
+
+data PlainYear { days: List<PlainDay>, confirmed: List<Place?>? = none }
+
+fn PlainYear.account(self) -> List<Place?> { @days.map(day => day.own()) }
+
+fn PlainYear.disputed(self) -> Int { @days.count(day => day.differs() and day.counted() is none) }
+
+fn PlainYear.stage(self) -> Stage {
+  if @confirmed is none { return :in_progress }
+  if @confirmed != @account() { return :out_of_date }
+  if @disputed() > 0 { :to_review } else { :complete }
+}
+
+// Returns whether the step is accepted.
+fn PlainYear.take_step(edit self, step: Step) -> Bool {
+  match step {
+    :answer(:employee, _, _) if @confirmed is not none => return false
+    :answer(:employee, day, place) => @days[Int(day)].hers = place
+    :answer(:payroll, day, place) => @days[Int(day)].payrolls = place
+    :confirm if @account().has(none) => return false
+    :confirm => @confirmed = @account()
+    :reopen => @confirmed = none
+    :review(day, side) => {
+      if @confirmed != @account() or not @days[Int(day)].differs() { return false }
+      edit reviewed = @days[Int(day)]
+      reviewed.reviewed = (reviewed.hers, reviewed.payrolls, side)
+    }
+    :restart => {}
+  }
+
+  true
+}
+
+// Generated steps seldom get as far as a review by themselves, so half the runs start there.
+const to_a_dispute: List<Step> = [
+  :answer(:employee, :tuesday, :france), :answer(:payroll, :tuesday, :luxembourg), :confirm,
+  :review(:tuesday, :employee),
+]
+
+test "the server accepts, refuses and counts as a plain model does" (steps: Steps, is_far_on: Bool)
+    with scenarios {
+  set_time_limit(5m)
+  play(() => {
+    ((ann, id), clerk) = (invited("ann"), signed_in("admin"))
+    clerk.send(Server.limits.add(2026, :france, 1))
+    add_week(ann, "01-01", "12-31", "Off Off Off Off Off")
+    add_week(ann, "03-02", "03-03", "LU ? ? ? ?")
+    var model = PlainYear { days: [PlainDay { usual: :luxembourg }, PlainDay { usual: none }] }
+
+    for step in if is_far_on { to_a_dispute + steps } else { steps } {
+      was_accepted = {
+        match step {
+          :answer(:employee, day, place) =>
+            set_exceptions(ann, [day.date], place.map(it => entry(it.code)))
+          :answer(:payroll, day, place) =>
+            set_records(clerk, id, [day.date], place.map(it => entry(it.code)))
+          :confirm => confirm(ann)
+          :reopen => if model.confirmed is not none { reopen(ann) }
+          :review(day, side) => review(clerk, id, day.date, side)
+          :restart => {
+            kill()
+            start([])
+          }
+        }
+
+        true
+      } catch refusal {
+        expect refusal.kind is :invalid
+        false
+      }
+
+      expect was_accepted == model.take_step(step)
+      (hers, clerks) = (year_of(ann), clerk.send(Server.team.overview(2026)).employees[0])
+      expect hers.stage == model.stage() and clerks.stage == model.stage()
+      expect clerks.disputed == model.disputed() and clerks.totals == hers.totals
+
+      france = hers.totals.first_where(it => it.country == :france) else never
+      in_france = model.days.count(day => day.counted() == Place.france)
+      expect france.days == in_france
+      expect france.standing().is_warning() == (in_france + model.disputed() > 1)
+    }
+  })
+}
