@@ -39,6 +39,7 @@ spec fn YearView.is_true_to(self, db: State, employee_id: Text, year: Year) -> B
     and totals.are_right(@totals, @days, db.saved_limits(year))
     and @stage == confirming.stage(@days, folder.confirmation)
     and @confirmed_at == folder.confirmation?.at
+    and @changes_since == (folder.confirmation?.changes_in(@days) else [])
 }
 
 export query mine(user: User, db: State, now: Now, year: Year) -> YearView {

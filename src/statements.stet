@@ -36,6 +36,8 @@ export mutation save_week(
     seen.value == was.weeks.stretches and hers(db, tx, year).exceptions == was.exceptions
   }
 
+  claim if succeeds { stretch.first.year == year and stretch.last.year == year }
+
   // The new week has its dates, and no other date changes unless it was the edited week's.
   claim if succeeds {
     every date: Date {
@@ -148,6 +150,12 @@ export mutation confirm(user: User, edit db: State, edit tx: Tx, year: Year, see
 
 // `seen` is when she confirmed, so that a late request can't undo a newer confirmation.
 export mutation reopen(user: User, edit db: State, edit tx: Tx, year: Year, seen: Seen<Moment>) {
+  spec was = (old db).saved_folder((old tx).user_id, year).confirmation
+  claim if succeeds { db.saved_folder(tx.user_id, year).confirmation is none }
+  claim if user.id == tx.user_id and (old db).names.has(user.id) {
+    succeeds == (was is none or was?.at == seen.value)
+  }
+
   confirmation = access.own_folder(db, user, tx, year).confirmation else return
   seen.check_unchanged(confirmation.at)
   db.confirmations.remove((tx.user_id, year))
