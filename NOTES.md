@@ -24,6 +24,8 @@
 - Where an exception and a record differ, both are shown, even after the review.
 - A year isn't confirmed until every weekday has exactly one status in the employee's account.
 - Her entries don't change while her confirmation stands.
+- A confirmation holds the account that the calendar had when she gave it.
+- Only a real disagreement is reviewed, and only while the confirmation is up to date.
 - A disagreement never hides a crossed limit: until it's reviewed, the warning allows for either version being right.
 
 ## Other rules that a user would notice
@@ -37,7 +39,7 @@
 - Limits belong to one year. A country without one is counted, and never warned about.
 - A year can be confirmed from 1 December, by Luxembourg's clock, or sooner if it has no working day still to come, as for someone who has left.
 - If payroll later changes a day that she had no exception for, her confirmation is out of date. She's shown those days, and confirms again or reopens the year.
-- A disagreement is reviewed only while the confirmation is up to date. A review applies to the two versions that were reviewed, so if either changes, even in its note, the day is open again. If both are put back exactly as they were, the review applies again.
+- A review applies to the two versions that were reviewed, so if either changes, even in its note, the day is open again. If both are put back exactly as they were, the review applies again.
 - A save from a screen that's out of date is refused, and doesn't replace what its sender hasn't seen.
 - The team's list has everyone with an account. An admin or someone who's disabled is listed only for a year that has entries about them.
 - Withdrawing an invitation deletes what payroll had recorded for that person.
