@@ -63,6 +63,7 @@ export mutation review(
     every day in seen.value {
       file_of(db, employee_id, year).reviews.get(day.date) is some(given)
         and given.counted == counted
+        and given.reason == reason
         and given.versions == day.disagreement()
     }
   }
@@ -92,6 +93,7 @@ export mutation review(
     invariant every i in 0..at {
       file.reviews.get(reviewed[i].date) is some(given)
         and given.counted == counted
+        and given.reason == reason
         and given.versions == reviewed[i].disagreement()
     }
 

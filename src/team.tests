@@ -40,6 +40,8 @@ test "a clerk opens on the team, and each figure agrees with a count by hand" wi
     expect not tab.is_visible("Set the limits")
     tab.click(css("th button", text: "Limits"))
     expect tab.texts(css("tbody .row-link"))[2..] == ["bo", "ann"]
+    tab.click(css("th button", text: "Limits"))
+    expect tab.texts(css("tbody .row-link"))[..2] == ["ann", "bo"]
 
     tab.click("bo")
     expect tab.address() == "/team/2026/{bo_id}"
