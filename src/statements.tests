@@ -223,3 +223,28 @@ test "clearing a range clears its weekend too" with test_tabs {
     expect totals_of(ann) == ""
   })
 }
+
+test "editing a trip that has a Saturday but no Sunday changes its Saturday too" with test_tabs {
+  play(() => {
+    ann = joined("ann")
+    set_exceptions(ann, ["03-06", "03-07", "03-09"], entry("FR"))
+    tab = ann.open_tab("/years/2026")
+    tab.click("Mar 6 – Mar 9")
+    tab.click(css(".status-picker button", text: "Belgium"))
+    tab.click(css("dialog .primary"))
+    expect totals_of(ann) == "BE 3"
+  })
+}
+
+test "editing a trip that has a holiday and a Sunday doesn't add the Saturday between them"
+    with test_tabs {
+  play(() => {
+    ann = joined("ann")
+    set_exceptions(ann, ["05-01", "05-03"], entry("FR"))
+    tab = ann.open_tab("/years/2026")
+    tab.click("May 1 – May 3")
+    tab.type("Note", "Trade fair")
+    tab.click(css("dialog .primary"))
+    expect totals_of(ann) == "FR 2"
+  })
+}
