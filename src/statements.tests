@@ -1,8 +1,13 @@
 import test_tabs { css }
 import server/scenarios { anonymous, kill, start, wait }
-import ./account { joined }
+import ../share/days
+import ../share/days { Side }
+import ./account { joined, signed_in }
 import ./main { play }
-import ./office { add_week, day_of, entry, on, set_exceptions, stretch, totals_of, year_of }
+import ./office {
+  add_week, day_of, entry, on, set_exceptions, set_records, stretch, totals_of, year_of,
+}
+import ./people { invited }
 import ./calendars
 
 with scenarios
@@ -246,5 +251,34 @@ test "editing a trip that has a holiday and a Sunday doesn't add the Saturday be
     tab.type("Note", "Trade fair")
     tab.click(css("dialog .primary"))
     expect totals_of(ann) == "FR 2"
+  })
+}
+
+// These are a Thursday, a holiday, a weekend and a Monday.
+const around_may_day: List<Text> = ["04-30", "05-01", "05-02", "05-03", "05-04"]
+
+test "editing a line of either side's list changes each of its days, and no other" with test_tabs {
+  set_time_limit(5m)
+  play(() => {
+    ((ann, id), clerk) = (invited("ann"), signed_in("admin"))
+    (side, chosen) = (each(Side.employee, Side.payroll), each(1..32))
+    var dates = List<Str>()
+    for i, date in around_may_day {
+      if (chosen >> i) % 2 == 1 { dates.push(date) }
+    }
+
+    tab = if side is :employee {
+      set_exceptions(ann, dates, entry("FR"))
+      ann.open_tab("/years/2026")
+    } else {
+      set_records(clerk, id, dates, entry("FR"))
+      clerk.open_tab("/team/2026/{id}")
+    }
+
+    tab.click(css(".entries li button"))
+    tab.click(css(".status-picker button", text: "Belgium"))
+    tab.click(css("dialog .primary"))
+    expect days.entries_of(year_of(ann).days, side)
+      == dates.map(date => DatedEntry { date: on(date), entry: entry("BE") })
   })
 }
