@@ -32,7 +32,7 @@
 - A day has one status: worked in one country, leave, sick, day off, public holiday or not employed. There are no half days.
 - Luxembourg's legal holidays are filled in. They beat a usual week, and an exception or a record beats them.
 - A weekend needs no status, but one that's worked is counted.
-- A range of dates skips weekends and holidays unless they're asked for, or it has nothing else.
+- A range of dates skips weekends and holidays unless they're asked for, or it has nothing else. Editing days that are already answered keeps the weekend days and holidays that they have, and adds none unless asked.
 - A new usual week takes its dates over from any earlier one, which keeps the rest. Removing it doesn't give them back.
 - A usual week may leave a weekday open. Those days are unexplained until they're answered one by one.
 - A limit of 34 allows 34 days, and the 35th crosses it. With five days or fewer left, the app says that it's close. Crossing a limit doesn't stop a confirmation.

@@ -1,6 +1,6 @@
 // Groups days into runs, so that a fortnight's leave is one line and not ten.
 import time { Date }
-import ./days { Day }
+import ./days { Day, Side }
 import ./years
 
 // The dates from `first` to `last`.
@@ -23,12 +23,24 @@ pub fn Span.days_in(self, calendar: [Day]) -> List<Day> {
   calendar.filter(day => @first <= day.date <= @last)
 }
 
-// Returns the days that an answer about this span is for. A fortnight's leave isn't meant for its
-// weekends, but an answer about nothing but free days must be meant for those.
-pub fn Span.days_answered(self, calendar: [Day], includes_free_days: Bool) -> List<Day> {
+// Choosing days that this side has already answered is editing those answers. Returns their dates,
+// or nothing if the span has a gap other than a free day between two of them.
+pub fn Span.dates_edited(self, calendar: [Day], side: Side) -> List<Date> {
   all = @days_in(calendar)
-  working = all.filter(day => not is_free(day))
-  if includes_free_days or working.is_empty() { all } else { working }
+  has_gap = all.any(day => {
+    day.entry_of(side) is none and not (is_free(day) and @first < day.date < @last)
+  })
+
+  if has_gap { [] } else { days.entries_of(all, side).map(it => it.date) }
+}
+
+// Returns the days that an answer about this span is for, unless more are asked for. A fortnight's
+// leave isn't meant for its weekends, but an edit is meant for every day that's being edited, and
+// an answer about nothing but free days must be meant for those.
+pub fn Span.days_meant(self, calendar: [Day], edited: [Date]) -> List<Day> {
+  all = @days_in(calendar)
+  meant = all.filter(day => not is_free(day) or edited.has(day.date))
+  if meant.is_empty() { all } else { meant }
 }
 
 // Returns the runs of days for which `value_of` gives the same thing, each with that value. A day

@@ -10,3 +10,11 @@ test "a run goes over a weekend and a holiday, but not over a working day or ano
     ((run, entry)) => "{run.first.day}-{run.last.day} {run.dates.size} {entry.status.code()}"
   ) == ["1-6 3 FR", "8-8 1 FR", "9-9 1 ES"]
 }
+
+// 3 January 2026 is a Saturday.
+test "a weekend that's chosen by itself is meant in full, even if one of its days has an answer" {
+  var calendar = years.dates_in(2026).map(date => Day { date })
+  calendar[each(2, 3)].exception = worked(:france)
+  weekend = Span { first: calendar[2].date, last: calendar[3].date }
+  expect weekend.days_meant(calendar, weekend.dates_edited(calendar, :employee)).size == 2
+}

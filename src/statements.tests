@@ -282,3 +282,28 @@ test "editing a line of either side's list changes each of its days, and no othe
       == dates.map(date => DatedEntry { date: on(date), entry: entry("BE") })
   })
 }
+
+test "a trip that's edited can be given the rest of its weekend" with test_tabs {
+  play(() => {
+    ann = joined("ann")
+    set_exceptions(ann, ["03-06", "03-07", "03-09"], entry("FR"))
+    tab = ann.open_tab("/years/2026")
+    tab.click("Mar 6 – Mar 9")
+    tab.click("Include the other weekend days and holidays")
+    tab.click("Save 4 days")
+    expect totals_of(ann) == "FR 4"
+  })
+}
+
+test "a new answer for the days around a Saturday that she worked leaves that alone"
+    with test_tabs {
+  play(() => {
+    ann = joined("ann")
+    set_exceptions(ann, ["03-07"], entry("FR"))
+    tab = ann.open_tab("/years/2026")
+    tab.click("Jan 2 – Dec 31")
+    tab.click(css(".status-picker button", text: "Luxembourg"))
+    tab.click("Save 254 days")
+    expect totals_of(ann) == "LU 254, FR 1"
+  })
+}

@@ -21,11 +21,12 @@ pub view EntryForm(shown: YearView, span: Span, on.close) {
   var last: Date? = span.last
   var status: Status? = @saved?.status
   var note: Text = @saved?.note else ""
-  var includes_free_days = has_entries_on_free_days(shown, span)
+  var includes_free_days = false
 
   live typed = runs.span_of(@first, @last)
   live spanned = @typed?.days_in(shown.days) else []
-  live answered = @typed?.days_answered(shown.days, @includes_free_days) else []
+  live meant = @typed?.days_meant(shown.days, span.dates_edited(shown.days, shown.side)) else []
+  live answered = if @includes_free_days { @spanned } else { @meant }
   live replaced = @answered.count(day => day.entry_of(shown.side) is not none)
   live removable = days.entries_of(@spanned, shown.side).map(it => it.date)
 
@@ -71,10 +72,14 @@ pub view EntryForm(shown: YearView, span: Span, on.close) {
       status={edit @status}
     />
     <DateRange year={shown.year} first={edit @first} last={edit @last}/>
-    if 0 < @spanned.count(day => runs.is_free(day)) < @spanned.size {
+    if @meant.size < @spanned.size {
       <label>
         <input type="checkbox" checked={edit @includes_free_days}/>
-        "Include weekends and holidays"
+        if @meant.any(day => runs.is_free(day)) {
+          "Include the other weekend days and holidays"
+        } else {
+          "Include weekends and holidays"
+        }
       </label>
     }
     <Field label="Note" placeholder="Optional" autocomplete="off" value={edit @note}/>
@@ -102,10 +107,4 @@ pub view EntryForm(shown: YearView, span: Span, on.close) {
       <button class="primary">"Save {wording.days(@answered.size)}"</button>
     </footer>
   </form>
-}
-
-// A trip that was saved with its weekend is edited with it too.
-fn has_entries_on_free_days(shown: YearView, span: Span) -> Bool {
-  spanned = span.days_in(shown.days)
-  spanned.any(day => runs.is_free(day)) and spanned.all(day => day.entry_of(shown.side) is not none)
 }
