@@ -230,3 +230,20 @@ test "a record that arrives while she's being asked stops the confirmation" with
     expect tab.has_text(css("body"), "changed since")
   })
 }
+
+test "a clerk is warned before she clears a record that was confirmed, and can keep it"
+    with test_tabs {
+  play(() => {
+    ((ann, ann_id), clerk) = (invited("ann"), signed_in("admin"))
+    add_week(ann, "01-01", "12-31", "LU LU LU LU FR")
+    set_records(clerk, ann_id, ["03-02"], entry("Lv"))
+    confirm(ann)
+    office = clerk.open_tab("/team/2026/{ann_id}")
+    office.click("Mar 2: Leave")
+    office.click("Clear 1 day")
+    expect year_of(ann).stage is :complete
+    expect office.has_text(css("body"), "it will have to be confirmed again")
+    office.click("Keep")
+    expect year_of(ann).stage is :complete
+  })
+}
