@@ -11,7 +11,7 @@ import ./calendars
 import ./account { joined, signed_in }
 import ./main { play }
 import ./office {
-  add_week, confirm, entry, on, reopen, set_exceptions, set_records, stretch, year_of,
+  add_week, confirm, day_of, entry, on, reopen, set_exceptions, set_records, stretch, year_of,
 }
 import ./payroll
 import ./people { invited }
@@ -245,5 +245,39 @@ test "a clerk is warned before she clears a record that was confirmed, and can k
     expect office.has_text(css("body"), "it will have to be confirmed again")
     office.click("Keep")
     expect year_of(ann).stage is :complete
+  })
+}
+
+// The Monday has a usual week, the Saturday has none, and 1 May is a holiday.
+test "a clerk is warned first of every change that would outdate a year, and of no other"
+    with test_tabs {
+  set_time_limit(5m)
+  play(() => {
+    ((ann, ann_id), clerk) = (invited("ann"), signed_in("admin"))
+    date = each("03-02", "03-07", "05-01")
+    add_week(ann, "01-01", "12-31", "LU LU LU LU LU")
+    set_exceptions(ann, [date], each(none, some(entry("FR"))))
+    set_records(clerk, ann_id, [date], entry(each("LU", "FR")))
+    confirm(ann)
+
+    office = clerk.open_tab("/team/2026/{ann_id}")
+    office.click(css("#day-{on(date).day_of_year()}"))
+    is_clearing = each(true, false)
+    if is_clearing {
+      office.click("Clear 1 day")
+    } else {
+      office.click(css(".status-picker button", text: "France"))
+    }
+
+    was_warned = office.has_text(css("body"), "so it will have to be confirmed again")
+    if was_warned { expect year_of(ann).stage.is_confirmed() }
+    if not is_clearing {
+      office.click("Save 1 day")
+    } else if was_warned {
+      office.click("Yes, clear")
+    }
+
+    expect day_of(ann, date).record == if is_clearing { none } else { some(entry("FR")) }
+    expect was_warned == (year_of(ann).stage is :out_of_date)
   })
 }
