@@ -281,3 +281,21 @@ test "a clerk is warned first of every change that would outdate a year, and of 
     expect was_warned == (year_of(ann).stage is :out_of_date)
   })
 }
+
+test "a record that arrives while a clerk is being asked isn't cleared unseen" with test_tabs {
+  play(() => {
+    ((ann, ann_id), clerk, (paul, _)) =
+      (invited("ann"), signed_in("admin"), invited("paul", :clerk))
+    add_week(ann, "01-01", "12-31", "LU LU LU LU FR")
+    set_records(clerk, ann_id, ["03-02"], entry("Lv"))
+    confirm(ann)
+    office = clerk.open_tab("/team/2026/{ann_id}")
+    office.click("Mar 2: Leave")
+    office.click("Clear 1 day")
+    set_records(paul, ann_id, ["03-02"], entry("Lv", "Approved"))
+    wait(15s)
+    office.click("Yes, clear")
+    expect day_of(ann, "03-02").record == entry("Lv", "Approved")
+    expect office.has_text(css("body"), "changed since")
+  })
+}

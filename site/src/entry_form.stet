@@ -1,7 +1,9 @@
 // The form that gives a span of dates an answer.
 import calls
 import time { Date }
+import widgets/dialog
 import ../../share/days
+import ../../share/days { Day }
 import ../../share/runs
 import ../../share/runs { Span }
 import ../../share/statuses { Entry, Note, Status }
@@ -36,9 +38,6 @@ pub view EntryForm(shown: YearView, span: Span, on.close) {
       and theirs.status != @status
   })
 
-  live would_change_account = @status is not none
-    and @answered.any(day => day.exception is none and day.own_status() != @status)
-
   fn save() {
     if @typed is none { fail calls.invalid(backwards) }
     entry = Entry {
@@ -47,6 +46,21 @@ pub view EntryForm(shown: YearView, span: Span, on.close) {
     }
 
     await write(@answered.map(day => day.date), entry)
+  }
+
+  fn clear() {
+    if would_outdate(shown, @spanned, none) {
+      is_sure = await dialog.confirm(
+        "Clear {wording.days(@removable.size)}?",
+        detail: outdating_warning(shown),
+        accept: "Yes, clear",
+        decline: "Keep",
+        is_destructive: true,
+      )
+      if not is_sure { return }
+    }
+
+    await write(@removable, none)
   }
 
   fn write(dates: List<Date>, entry: Entry?) {
@@ -92,14 +106,12 @@ pub view EntryForm(shown: YearView, span: Span, on.close) {
         "{other} says something else about {wording.days(@contradicted)}. Both versions will be kept, for review."
       </p>
     }
-    if shown.side is :payroll and shown.stage.is_confirmed() and @would_change_account {
-      <p class="alert warning">
-        "This changes a year that {shown.name} has confirmed, so it will have to be confirmed again."
-      </p>
+    if @status is some(chosen) and would_outdate(shown, @answered, Entry { status: chosen }) {
+      <p class="alert warning">{outdating_warning(shown)}</p>
     }
     <footer>
       if not @removable.is_empty() {
-        <button type="button" class="ghost danger remove" on.click={await write(@removable, none)}>
+        <button type="button" class="ghost danger remove" on.click={await clear()}>
           "Clear {wording.days(@removable.size)}"
         </button>
       }
@@ -107,4 +119,15 @@ pub view EntryForm(shown: YearView, span: Span, on.close) {
       <button class="primary">"Save {wording.days(@answered.size)}"</button>
     </footer>
   </form>
+}
+
+// Whether a clerk would undo the year's confirmation by giving these days that record.
+fn would_outdate(shown: YearView, changed: [Day], record: Entry?) -> Bool {
+  shown.side is :payroll
+    and shown.stage.is_confirmed()
+    and changed.any(day => Day { ..day, record }.own_status() != day.own_status())
+}
+
+fn outdating_warning(shown: YearView) -> Text {
+  "This changes a year that {shown.name} has confirmed, so it will have to be confirmed again."
 }
