@@ -193,3 +193,17 @@ test "random clicks and typing break neither side's screen" with test_tabs {
     tab.run_random_steps(60)
   })
 }
+
+test "a clerk can give her reason after she has chosen" with test_tabs {
+  play(() => {
+    clerk = signed_in("admin")
+    (ann, ann_id) = disputed_year(clerk)
+    office = clerk.open_tab("/team/2026/{ann_id}")
+    office.click("Count Leave for Tue, Mar 10")
+    office.type("Reason for Tue, Mar 10", "Signed leave form")
+    office.click(css(".version.counted button"))
+    expect ann.open_tab("/years/2026").texts(css(".verdict"))
+      == ["Reviewed by Admin: Signed leave form"]
+    expect day_of(ann, "03-10").counted_status() == entry("Lv").status
+  })
+}
