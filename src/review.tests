@@ -207,3 +207,21 @@ test "a clerk can give her reason after she has chosen" with test_tabs {
     expect day_of(ann, "03-10").counted_status() == entry("Lv").status
   })
 }
+
+test "a reason that's typed can be saved with either version, whichever is counted so far"
+    with test_tabs {
+  play(() => {
+    clerk = signed_in("admin")
+    (ann, ann_id) = disputed_year(clerk)
+    if each(none, some(Side.employee), some(Side.payroll)) is some(so_far) {
+      review(clerk, ann_id, "03-10", so_far)
+    }
+
+    (side, version) = each((Side.employee, 2), (Side.payroll, 3))
+    office = clerk.open_tab("/team/2026/{ann_id}")
+    office.type("Reason for Tue, Mar 10", "Her ticket")
+    office.click(css(`[aria-label="Tue, Mar 10"]` + " > :nth-child({version}) button"))
+    saved = day_of(ann, "03-10").current_review()
+    expect saved?.counted == side and saved?.reason == "Her ticket"
+  })
+}
