@@ -40,6 +40,7 @@
 - A year can be confirmed from 1 December, by Luxembourg's clock, or sooner if it has no working day still to come, as for someone who has left.
 - If payroll later changes a day that she had no exception for, her confirmation is out of date. The clerk is warned first, whether she's saving a record or clearing one. The employee is shown those days, and confirms again or reopens the year.
 - A review applies to the two versions that were reviewed, so if either changes, even in its note, the day is open again. If both are put back exactly as they were, the review applies again.
+- A clerk can change a review, or give it a new reason. That replaces the earlier one, and puts her name on it.
 - A save from a screen that's out of date is refused, and doesn't replace what its sender hasn't seen.
 - The team's list has everyone with an account. An admin or someone who's disabled is listed only for a year that has entries about them.
 - Withdrawing an invitation deletes what payroll had recorded for that person.

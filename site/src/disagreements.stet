@@ -57,6 +57,10 @@ view Disagreement(shown: YearView, run: Run, versions: Versions, review: Review?
           >
             if review is none { "Count this" } else { "Count this instead" }
           </button>
+        } else if @may_review and not @reason.is_blank() {
+          <button class="small" aria-label="Save reason for {@dates}" on.click={await count(side)}>
+            "Save reason"
+          </button>
         }
       </Version>
     }
