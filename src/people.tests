@@ -1,4 +1,4 @@
-import test_tabs { open_tab }
+import test_tabs { css, open_tab }
 import server/scenarios { TestClient, anonymous, checkpoint }
 import ./account { mailed_code, signed_in }
 import ./main { play }
@@ -97,5 +97,19 @@ test "someone who has accepted can't be withdrawn, and keeps her records" with s
     set_records(clerk, ann_id, ["03-02"], entry("Lv"))
     expect clerk.send(Server.people.withdraw(ann_id)) fails _
     expect day_of(ann, "03-02").record == entry("Lv")
+  })
+}
+
+test "a clerk can record leave for someone who left before anything was entered"
+    with scenarios, test_tabs {
+  play(() => {
+    ((_, ann_id), clerk) = (invited("ann"), signed_in("admin"))
+    clerk.send(Server.people.set_disabled(ann_id, true))
+    tab = clerk.open_tab("/people")
+    tab.click("ann")
+    tab.click("Mar 2: Unexplained")
+    tab.click(css(".status-picker button", text: "Leave"))
+    tab.click("Save 1 day")
+    expect clerk.send(Server.team.overview(2026)).employees.map(it => it.name) == ["ann"]
   })
 }
