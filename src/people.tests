@@ -113,3 +113,23 @@ test "a clerk can record leave for someone who left before anything was entered"
     expect clerk.send(Server.team.overview(2026)).employees.map(it => it.name) == ["ann"]
   })
 }
+
+test "a clerk can get to anyone's year by its link, whatever their role and state"
+    with scenarios, test_tabs {
+  play(() => {
+    ((paul, _), admin) = (invited("paul", :clerk), signed_in("admin"))
+    role = each(Role.employee, Role.clerk, Role.admin)
+    has_accepted = each(true, false)
+    if has_accepted {
+      _ = invited("ann", role)
+    } else {
+      admin.send(Server.people.invite("ann", "ann@example.com", role))
+    }
+
+    ann_id = id_of(admin, "ann")
+    admin.send(Server.people.set_disabled(ann_id, each(false, true)))
+    expect ["/team/2026", "/people"].any(address => {
+      paul.open_tab(address).count(css("main a[href='/team/2026/{ann_id}']")) == 1
+    })
+  })
+}
