@@ -42,7 +42,7 @@
 - A review applies to the two versions that were reviewed, so if either changes, even in its note, the day is open again. If both are put back exactly as they were, the review applies again.
 - A clerk can change a review, or give it a new reason. That replaces the earlier one, and puts her name on it.
 - A save from a screen that's out of date is refused, and doesn't replace what its sender hasn't seen.
-- The team's list has everyone with an account. An admin or someone who's disabled is listed only for a year that has entries about them.
+- The team's list has everyone with an account. An admin or someone who's disabled is listed only for a year that has entries about them. Anyone's year can be opened from People.
 - Withdrawing an invitation deletes what payroll had recorded for that person.
 - About forty countries are listed. Any other goes under "Another country", which is counted as one.
 - Until the end of March the app opens on last year. It has the years 2000 to 2099.

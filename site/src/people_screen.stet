@@ -4,6 +4,7 @@ import icons { Icon }
 import widgets/dialog
 import widgets/menus
 import widgets/toasts
+import ../../share/years { Year }
 import ../../src/account
 import ../../src/people { Person }
 import ../../src/roles { Role }
@@ -22,7 +23,9 @@ view PeopleScreen() at "/people" in Shell {
   </header>
   <div class="columns">
     <ul class="list wide people">
-      for person in @everyone { <PersonRow person={person} is_admin={@me.is_admin}/> }
+      for person in @everyone {
+        <PersonRow person={person} year={@me.usual_year} is_admin={@me.is_admin}/>
+      }
     </ul>
     <InvitationForm is_admin={@me.is_admin}/>
   </div>
@@ -55,11 +58,12 @@ view InvitationForm(is_admin: Bool) {
   </form>
 }
 
-view PersonRow(person: Person, is_admin: Bool) {
+// The team's list leaves some people out, so this has the only link to their years.
+view PersonRow(person: Person, year: Year, is_admin: Bool) {
   <li tabindex="-1">
     <Avatar name={person.name}/>
     <div>
-      {person.name}
+      <a href="/team/{year}/{person.id}">{person.name}</a>
       <small>
         "{person.email} · {person.role.name}"
         if person.is_invited { " · invited" }
