@@ -14,6 +14,7 @@ import ./account_mail
 import ./roles
 import ./roles { Role }
 import ./state { database, State }
+import ../share/years { Year }
 
 // If the role went to whoever joined first, a stranger could take over a new server. If no admin
 // can sign in, a new ADMIN_EMAIL adds another, who can then disable the old ones.
@@ -72,6 +73,12 @@ Invitation is backend.Change {
 // Removes someone who hasn't accepted, which ends their link and frees their address. They've never
 // signed in, so payroll's records are all that can have been saved about them.
 export mutation withdraw(staff: Staff, edit db: State, edit tx: Tx, id: Text) {
+  claim if succeeds {
+    every other: Text, year: Year {
+      other == id or identical(db.saved_folder(other, year), (old db).saved_folder(other, year))
+    }
+  }
+
   members.withdraw_invitation(edit tx, id, members.as_staff(staff), database)
   db.names.remove(id)
   access.check_not_own_year(tx, id)

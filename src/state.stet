@@ -44,6 +44,14 @@ pub spec fn State.saved_folder(self, employee_id: Text, year: Year) -> Folder {
   }
 }
 
+// Whether every year but that one, whoever's it is, is just as it was.
+pub spec fn State.keeps_other_years(self, was: State, employee_id: Text, year: Year) -> Bool {
+  every id: Text, other: Year {
+    (id == employee_id and other == year)
+      or identical(@saved_folder(id, other), was.saved_folder(id, other))
+  }
+}
+
 pub spec fn State.saved_limits(self, year: Year) -> Map<Country, DayCount> {
   @limits.row(year) else Map()
 }

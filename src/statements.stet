@@ -32,6 +32,7 @@ export mutation save_week(
   stretch: Stretch,
 ) {
   spec was = hers(old db, old tx, year)
+  claim if succeeds { db.keeps_other_years(old db, tx.user_id, year) }
   claim if succeeds {
     seen.value == was.weeks.stretches and hers(db, tx, year).exceptions == was.exceptions
   }
@@ -70,6 +71,7 @@ export mutation remove_week(
   seen: Seen<Stretch>,
 ) {
   spec was = hers(old db, old tx, year)
+  claim if succeeds { db.keeps_other_years(old db, tx.user_id, year) }
   claim if succeeds { hers(db, tx, year).exceptions == was.exceptions }
   claim if succeeds {
     every date: Date {
@@ -100,6 +102,7 @@ export mutation set_exceptions(
   entry: Entry?,
 ) {
   spec was = hers(old db, old tx, year)
+  claim if succeeds { db.keeps_other_years(old db, tx.user_id, year) }
   claim if succeeds {
     folders.are_in_year(year, dates) and hers(db, tx, year).weeks == was.weeks
   }
@@ -121,6 +124,7 @@ fn save(edit db: State, tx: Tx, year: Year, take statement: Statement) {
 // She confirms the account that she saw, so a record that has changed it meanwhile stops this.
 export mutation confirm(user: User, edit db: State, edit tx: Tx, year: Year, seen: Seen<Account>) {
   spec calendar_then = (old db).saved_folder((old tx).user_id, year).calendar()
+  claim if succeeds { db.keeps_other_years(old db, tx.user_id, year) }
   claim if succeeds {
     db.saved_folder(tx.user_id, year).confirmation?.account == seen.value
   }
@@ -151,6 +155,7 @@ export mutation confirm(user: User, edit db: State, edit tx: Tx, year: Year, see
 // `seen` is when she confirmed, so that a late request can't undo a newer confirmation.
 export mutation reopen(user: User, edit db: State, edit tx: Tx, year: Year, seen: Seen<Moment>) {
   spec was = (old db).saved_folder((old tx).user_id, year).confirmation
+  claim if succeeds { db.keeps_other_years(old db, tx.user_id, year) }
   claim if succeeds { db.saved_folder(tx.user_id, year).confirmation is none }
   claim if user.id == tx.user_id and (old db).names.has(user.id) {
     succeeds == (was is none or was?.at == seen.value)
