@@ -23,7 +23,21 @@ fn year_before(db: State, year: Year) -> Map<Country, DayCount> {
   in_year(db, Year.of(year - 1) else return Map())
 }
 
+// Whether that limit is now `days`, and every other limit of every year is as it was.
+spec fn is_set(db: State, was: State, year: Year, country: Country, days: DayCount?) -> Bool {
+  every any_year: Year, any_country: Country {
+    db.saved_limits(any_year).get(any_country)
+      == if any_year == year and any_country == country {
+        days
+      } else {
+        was.saved_limits(any_year).get(any_country)
+      }
+  }
+}
+
 export mutation add(_: Staff, edit db: State, year: Year, country: ForeignCountry, days: DayCount) {
+  claim if succeeds { is_set(db, old db, year, country, days) }
+
   var limits = in_year(db, year)
   if limits.has(country) {
     fail calls.invalid("{country.label} already has a limit for {year}.", field: "country")
@@ -40,6 +54,8 @@ export mutation change(
   country: ForeignCountry,
   days: Edit<DayCount>,
 ) -> DayCount {
+  claim if succeeds { is_set(db, old db, year, country, result) }
+
   var limits = in_year(db, year)
   saved = limits.get(country) else fail calls.invalid("Someone has removed that limit.")
   new_days = days.over(saved)
@@ -49,6 +65,8 @@ export mutation change(
 }
 
 export mutation remove(_: Staff, edit db: State, year: Year, seen: Seen<Limit>) {
+  claim if succeeds { is_set(db, old db, year, seen.value.country, none) }
+
   var limits = in_year(db, year)
   country = seen.value.country
   seen.check_unchanged(Limit { country, days: limits.get(country) else return })
@@ -57,6 +75,15 @@ export mutation remove(_: Staff, edit db: State, year: Year, seen: Seen<Limit>) 
 }
 
 export mutation copy_year_before(_: Staff, edit db: State, year: Year) {
+  // No limit that was set is replaced, and no other year gains one.
+  claim if succeeds {
+    every any_year: Year, country: Country {
+      if any_year != year or (old db).saved_limits(year).has(country) {
+        db.saved_limits(any_year).get(country) == (old db).saved_limits(any_year).get(country)
+      }
+    }
+  }
+
   if not in_year(db, year).is_empty() {
     fail calls.invalid("{year} already has limits, so nothing was copied.")
   }
