@@ -164,7 +164,7 @@ test "a clerk doesn't overturn another's review without noticing it" with test_t
 test "a year in which every day is disputed, with the longest notes, can be reviewed twice" {
   play(() => {
     ((ann, id), clerk) = (invited("ann"), signed_in("admin"))
-    (dates, long) = (years.dates_in(2026).map(date => Text("{date}"[5..])), "é".repeat(200))
+    (dates, long) = (years.dates_in(2026).map(date => Text("{date}"[5..])), "😀".repeat(200))
     for _ in 0..2 {
       set_exceptions(ann, dates.map(date => date[..]), entry("FR", long))
       set_records(clerk, id, dates.map(date => date[..]), entry("DE", long))
