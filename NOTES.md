@@ -1,10 +1,14 @@
 # Notes
 
 ## Open questions for the owner
-1. **Should days in third countries count against the home country's limit?** The brief has one limit for each country, so each is counted by itself. Luxembourg's tax treaties generally add business trips elsewhere to the days worked at home. Someone can therefore be under every limit here and over their treaty's. The app shows the total of all days abroad beside the limits, but doesn't warn about it.
-2. **Is payroll's record on a day that only a usual week covers a disagreement?** We say no. It's an answer about a date, so it wins, and the employee sees it before she confirms. If it's wrong, she adds an exception, and then the two disagree.
+1. **Should days in third countries count against the home country's limit?** The brief has one limit for each country, so each is counted by itself. Luxembourg's tax treaties generally add business trips elsewhere to the days worked at home. Someone can therefore be under every limit here and over their treaty's. The app shows the total of all days abroad beside the limits, but doesn't warn about it. That total leaves out a day in dispute, even if both versions are abroad.
+2. **Is payroll's record on a day that only a usual week covers a disagreement?** We say no. It's an answer about a date, so it wins, and the employee sees it before she confirms. If it's wrong, she adds an exception, and then the two disagree. So a record can take her under a limit that her usual week crosses, with nothing to review. The alternative is to list every such day for review, which would include most leave.
 3. **Who has the last word on a disagreement?** The brief says only that the clerk reviews it. Here the clerk chooses which version is counted, and both stay on show.
 4. **Is a year ever final?** Here it isn't. An employee can always reopen her year, and payroll then sees it as in progress.
+5. **Should a review end for good once either version changes?** Here it applies again if both are put back exactly as they were, which is easy when they have no notes. So a record that's cleared and later entered again on new evidence gets the old verdict, and the year is complete with nobody asked to look. The alternative is to save when each entry was written, and review it afresh.
+6. **Who finishes the year of someone who has left?** Once she's disabled she can't confirm, so her disputed days can't be reviewed, and they count nowhere. If her year is blank, she isn't in the team's list or its spreadsheet, though she may have worked for half of it. The same goes for an admin's blank year. For now, disable people only after their year is complete. The alternative is to keep the dates of employment, and let a clerk close such a year.
+7. **Should disabling someone end the invitations that they sent?** Here it doesn't. An admin who is removed can get back in by an invitation to another address of hers, for up to a week, so check People for those. The alternative is to save who sent each one, and withdraw it.
+8. **Should a Confirm from a screen that's out of date be refused?** Here it's accepted if the account is the same. So one from a second device moves the time of her confirmation, and one that the network holds up can undo a later Reopen. The alternative is to count each year's reopenings, and send that with it.
 
 ## Rules that always hold
 ### Who sees and does what
@@ -41,7 +45,8 @@
 - If payroll later changes a day that she had no exception for, her confirmation is out of date. The clerk is warned first, whether she's saving a record or clearing one. The employee is shown those days, and confirms again or reopens the year.
 - A review applies to the two versions that were reviewed, so if either changes, even in its note, the day is open again. If both are put back exactly as they were, the review applies again.
 - A clerk can change a review, or give it a new reason. That replaces the earlier one, and puts her name on it.
-- A save from a screen that's out of date is refused, and doesn't replace what its sender hasn't seen.
+- A save of a usual week, an exception, a record, a review or a limit from a screen that's out of date is refused, and doesn't replace what its sender hasn't seen. On People, the last change wins.
+- Inviting an address again, before it has accepted, replaces the name and the role, and keeps payroll's records.
 - The team's list has everyone with an account. An admin or someone who's disabled is listed only for a year that has entries about them. Anyone's year can be opened from People.
 - Withdrawing an invitation deletes what payroll had recorded for that person.
 - About forty countries are listed. Any other goes under "Another country", which is counted as one.
