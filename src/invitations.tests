@@ -1,6 +1,8 @@
 // Scenes about the invitations of someone who is then disabled or demoted.
+import calls { ExportCall }
+import tasks
 import test_tabs { css, open_tab }
-import server/scenarios { TestClient, anonymous, checkpoint, kill, start, wait }
+import server/scenarios { TestClient, anonymous, as_user, checkpoint, kill, start, wait }
 import ./account { mailed_code, signed_in }
 import ./main { play }
 import ./office { day_of, entry, set_records }
@@ -102,4 +104,148 @@ test "an admin can't get back in by inviting an employee, and then promoting her
     admin.send(Server.people.set_role(eve_id, :clerk))
     expect not gets_in("eve2", link)
   })
+}
+
+test "an invitation that races with its sender's removal is refused, or ends" {
+  play(() => {
+    simulate(only: [], () => {
+      ((eve, eve_id), admin) = (invited("eve", :admin), signed_in("admin"))
+      since = checkpoint()
+      writes = [
+        (eve, Server.people.invite("eve2", "eve2@example.com", :admin)),
+        (admin, Server.people.set_disabled(eve_id, true)),
+      ]
+
+      were_saved = tasks.map_index(2, i => writes[i].0.post_call(writes[i].1).status() == 200)
+      expect were_saved[1]
+      if were_saved[0] { expect not gets_in("eve2", mailed_code("eve2", since)) }
+    })
+  })
+}
+
+// ## A plain model of Zoe's invitation, which either of two admins may send
+
+type Sender = eve | max
+
+type Step =
+  | invite(Sender, Role)
+  | give_zoe(Sender, Role)
+  | make(Sender, Role)
+  | set_disabled(Sender, Bool)
+  | ask_for_reset
+  | use_link
+  | restart
+
+type Steps = List<Step> where it.size <= 10
+
+data PlainSender { role: Role = :admin, is_disabled: Bool = false }
+
+fn PlainSender.may_invite(self, role: Role) -> Bool {
+  not @is_disabled and (@role is :admin or (@role is :clerk and role is :employee))
+}
+
+data PlainOffice {
+  senders: List<PlainSender> = [PlainSender {}, PlainSender {}],
+  zoes_role: Role,
+  last_sender: Sender = :eve,
+  given: List<Role>,  // The roles that the last sender has given her.
+  has_ended: Bool = false,
+  has_joined: Bool = false,
+}
+
+// Returns whether the step is accepted.
+fn PlainOffice.take_step(edit self, step: Step) -> Bool {
+  match step {
+    :invite(who, role) => {
+      sender = @senders[Int(who)]
+      if @has_joined or not (sender.may_invite(role) and sender.may_invite(@zoes_role)) {
+        return false
+      }
+
+      self = PlainOffice { senders: @senders, zoes_role: role, last_sender: who, given: [role] }
+    }
+    :give_zoe(who, role) => {
+      if not @senders[Int(who)].may_invite(:admin) { return false }
+      @zoes_role = role
+      if who == @last_sender { @given.push(role) }
+    }
+    :make(who, role) => @senders[Int(who)].role = role
+    :set_disabled(who, is_disabled) => @senders[Int(who)].is_disabled = is_disabled
+    :use_link if @has_ended => return false
+    :use_link => @has_joined = true
+    :ask_for_reset | :restart => {}
+  }
+
+  if not @has_joined and @given.any(role => not @senders[Int(@last_sender)].may_invite(role)) {
+    @has_ended = true
+  }
+
+  true
+}
+
+fn is_accepted(who: Sender, call: ExportCall<()>) -> Bool {
+  login = anonymous().post_call(Server.account.sign_in("{who.name}@example.com", "a-password"))
+  login.status() == 200 and as_user(who.name).with_login(login).post_call(call).status() == 200
+}
+
+// Eve invites Zoe first, and Zoe tries her newest link last.
+fn compare_with_model(first_role: Role, steps: List<Step>) {
+  play(() => {
+    (admin, ids) = (signed_in("admin"), Sender.all.map(who => invited(who.name, :admin).1))
+    var link = invite(signed_in("eve"), "zoe", first_role)
+    var model = PlainOffice { zoes_role: first_role, given: [first_role] }
+    zoe_id = id_of(admin, "zoe")
+
+    for step in steps + [Step.use_link] {
+      var was_accepted = true
+      match step {
+        :invite(who, role) => {
+          since = checkpoint()
+          was_accepted = is_accepted(who, Server.people.invite("zoe", "zoe@example.com", role))
+          if was_accepted { link = mailed_code("zoe", since) }
+        }
+        :give_zoe(who, role) =>
+          was_accepted = is_accepted(who, Server.people.set_role(zoe_id, role))
+        :make(who, role) => admin.send(Server.people.set_role(ids[Int(who)], role))
+        :set_disabled(who, is_disabled) =>
+          admin.send(Server.people.set_disabled(ids[Int(who)], is_disabled))
+        :ask_for_reset => link = reset_code("zoe")
+        :use_link => {
+          was_accepted = gets_in("zoe", link)
+          if was_accepted { link = reset_code("zoe") }  // A link works once.
+        }
+        :restart => {
+          kill()
+          start([])
+        }
+      }
+
+      expect was_accepted == model.take_step(step)
+    }
+  })
+}
+
+test "Zoe gets in just if her last sender has been able to invite her ever since" (
+  role: Role,
+  steps: Steps,
+) {
+  set_time_limit(5m)
+  compare_with_model(role, steps)
+}
+
+test "that holds for each change to either sender, even if it's undone" {
+  set_time_limit(5m)
+  who = each(Sender.eve, Sender.max)
+  change = each(
+    Step.make(who, :admin),
+    Step.make(who, :clerk),
+    Step.make(who, :employee),
+    Step.set_disabled(who, true),
+  )
+  compare_with_model(each(Role.employee, Role.clerk, Role.admin), [
+    change,
+    :make(who, :admin),
+    :set_disabled(who, false),
+    :ask_for_reset,
+  ])
 }
