@@ -7,8 +7,7 @@
 4. **Is a year ever final?** Here it isn't. An employee can always reopen her year, and payroll then sees it as in progress.
 5. **Should a review end for good once either version changes?** Here it applies again if both are put back exactly as they were, which is easy when they have no notes. So a record that's cleared and later entered again on new evidence gets the old verdict, and the year is complete with nobody asked to look. The alternative is to save when each entry was written, and review it afresh.
 6. **Who finishes the year of someone who has left?** Once she's disabled she can't confirm, so her disputed days can't be reviewed, and they count nowhere. If her year is blank, she isn't in the team's list or its spreadsheet, though she may have worked for half of it. The same goes for an admin's blank year. For now, disable people only after their year is complete. The alternative is to keep the dates of employment, and let a clerk close such a year.
-7. **Should disabling someone end the invitations that they sent?** Here it doesn't. An admin who is removed can get back in by an invitation to another address of hers, for up to a week, so check People for those. The alternative is to save who sent each one, and withdraw it.
-8. **Should a Confirm from a screen that's out of date be refused?** Here it's accepted if the account is the same. So one from a second device moves the time of her confirmation, and one that the network holds up can undo a later Reopen. The alternative is to count each year's reopenings, and send that with it.
+7. **Should a Confirm from a screen that's out of date be refused?** Here it's accepted if the account is the same. So one from a second device moves the time of her confirmation, and one that the network holds up can undo a later Reopen. The alternative is to count each year's reopenings, and send that with it.
 
 ## Rules that always hold
 ### Who sees and does what
@@ -16,6 +15,7 @@
 - A **clerk** sees everyone's years, sets the limits, records leave and travel, reviews disagreements, and invites employees.
 - An **admin** is a clerk who can also give out roles.
 - Nobody joins without an invitation, and a visitor sees nothing.
+- Nobody gets in by an invitation that has ended, whether by its link or by a password reset.
 - No employee can see another's days.
 - Only a clerk sets a limit.
 - A clerk has a year of her own like anyone else, but can't keep payroll's records for it or review it.
@@ -47,6 +47,9 @@
 - A clerk can change a review, or give it a new reason. That replaces the earlier one, and puts her name on it.
 - A save of a usual week, an exception, a record, a review or a limit from a screen that's out of date is refused, and doesn't replace what its sender hasn't seen. On People, the last change wins.
 - Inviting an address again, before it has accepted, replaces the name and the role, and keeps payroll's records.
+- An invitation that hasn't been accepted ends when its last sender is disabled, or loses the role that it needed. That's a clerk's to invite an employee, and an admin's for the rest. Restoring the sender doesn't bring it back.
+- If a sender promotes her own invitee before they accept, the invitation needs an admin's role from then on. Lowering their role doesn't undo that.
+- Someone whose invitation has ended keeps payroll's records, and is marked on People as needing a new one. Their link, or one from a password reset, tells them to ask for it. Only an admin can invite a would-be clerk or admin again.
 - The team's list has everyone with an account. An admin or someone who's disabled is listed only for a year that has entries about them. Anyone's year can be opened from People.
 - Withdrawing an invitation deletes what payroll had recorded for that person.
 - About forty countries are listed. Any other goes under "Another country", which is counted as one.

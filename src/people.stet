@@ -11,6 +11,8 @@ import ./access
 import ./account
 import ./account { UserName }
 import ./account_mail
+import ./invitations
+import ./invitations { SentInvitation }
 import ./roles
 import ./roles { Role }
 import ./state { database, State }
@@ -34,6 +36,7 @@ pub data Person {
   email: Text,
   role: Role,
   is_invited: Bool,
+  needs_new_invitation: Bool,
   is_disabled: Bool,
   may_change: Bool,
 }
@@ -45,6 +48,7 @@ export query list(staff: Staff) -> List<Person> {
     email: member.name,
     role: roles.with_rank(member.role),
     is_invited: member.invited,
+    needs_new_invitation: invitations.has_ended(database.state(), member.id),
     is_disabled: member.disabled,
     may_change: member.role < staff.role
       or (member.role == staff.role and staff.role >= Role.admin.rank() and member.id != staff.id),
@@ -67,6 +71,8 @@ Invitation is backend.Change {
     member = password_reset.invite(edit tx, @email, members.as_staff(staff), database)
     members.set_role(edit tx, member.id, @role.rank(), members.as_staff(staff), database)
     db.names.put(member.id, @name)
+    needed_rank = invitations.rank_needed_for(@role)
+    db.invitations.put(member.id, SentInvitation { sender_id: tx.user_id, needed_rank })
   }
 }
 
@@ -81,25 +87,35 @@ export mutation withdraw(staff: Staff, edit db: State, edit tx: Tx, id: Text) {
 
   members.withdraw_invitation(edit tx, id, members.as_staff(staff), database)
   db.names.remove(id)
+  db.invitations.remove(id)
   access.check_not_own_year(tx, id)
   _ = db.payroll.remove_range(:under(id))
 }
 
-export mutation set_role(staff: Staff, edit _db: State, edit tx: Tx, id: Text, role: Role) {
+export mutation set_role(staff: Staff, edit db: State, edit tx: Tx, id: Text, role: Role) {
+  claim if succeeds { invitations.are_ended_above(db, old db, id, role.rank()) }
+
   roles.check_at_least(staff.role, :admin)
   members.set_role(edit tx, id, role.rank(), members.as_staff(staff), database)
+  invitations.note_role_given(edit db, tx.user_id, id, role)
+  invitations.end_above(edit db, id, role.rank())
 }
 
 // For someone who has left. They're signed out and can't sign in, and their rows stay.
 export mutation set_disabled(
   staff: Staff,
-  edit _db: State,
+  edit db: State,
   edit tx: Tx,
   id: Text,
   is_disabled: Bool,
 ) {
+  claim if succeeds and is_disabled {
+    invitations.are_ended_above(db, old db, id, Role.employee.rank())
+  }
+
   if is_disabled {
     members.disable(edit tx, id, members.as_staff(staff), database)
+    invitations.end_above(edit db, id, Role.employee.rank())
   } else {
     members.enable(edit tx, id, members.as_staff(staff), database)
   }

@@ -11,6 +11,7 @@ import ../share/countries { Country, DayCount }
 import ../share/days { Versions }
 import ../share/years { Year }
 import ./folders { Folder, PayrollFile, Statement }
+import ./invitations { SentInvitation }
 import ./roles { Role }
 
 // A form shows the message that follows each `where`.
@@ -28,6 +29,8 @@ pub type State {
   pub statements: store.Table<YearKey, Private<Statement>> = store.Table(),
   pub payroll: store.Table<YearKey, Private<PayrollFile>> = store.Table(),
   pub confirmations: store.Table<YearKey, Private<Confirmation>> = store.Table(),
+  // By the invitee's id, until they accept.
+  pub invitations: store.Table<Text, SentInvitation> = store.Table(),
 }
 
 pub State is store.Tables
@@ -90,7 +93,7 @@ pub State is saved_state.Stored {
   // This runs after every change, whichever mutation made it. If a rule is broken, nothing is
   // saved. `stet prove` shows that no mutation breaks one that's followed by `proved require`.
   fn rules(before: State, after: State, edit tx: saved_state.Tx) {
-    State { names, limits, statements, payroll, confirmations } = after
+    State { names, limits, statements, payroll, confirmations, invitations } = after
     is_clerk = tx.role >= Role.clerk.rank()
 
     only_own_name = names.all_changes(before.names, (member_id, _, _) => member_id == tx.user_id)
@@ -169,6 +172,22 @@ pub State is saved_state.Stored {
     kept_reviews =
       tx.keeps_rule("a review is of a real disagreement in a confirmed year", only_real_reviews)
     proved require kept_reviews
+
+    stays_ended = invitations.all_changes(before.invitations, (id, was, row) => {
+      if was?.has_ended != true { return true }
+      sent = row else return not names.has(id)
+      sent.has_ended or (is_clerk and sent.sender_id == tx.user_id)
+    })
+
+    kept_ended =
+      tx.keeps_rule("an invitation stays ended until it's withdrawn or sent again", stays_ended)
+    proved require kept_ended
+
+    // Whoever is choosing a password or signing in is that change's user.
+    tx.guard_rule(
+      "nobody gets in by an invitation that has ended",
+      before.invitations.get(tx.user_id)?.has_ended != true,
+    )
   }
 
   // These are true of all the rows, so a new release also tests them as it starts.

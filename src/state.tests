@@ -201,3 +201,28 @@ test "payroll keeps nothing about someone who has no account" {
     db.payroll.remove(anns_year)
   })
 }
+
+// Eve has invited Ann.
+fn with_invitation(has_ended: Bool) -> State {
+  var db = with_ann()
+  db.invitations.put("ann", SentInvitation { sender_id: "eve", needed_rank: 1, has_ended })
+  db
+}
+
+test "an invitation stays ended until it's withdrawn or sent again" {
+  (ended, sender_id, role) =
+    (with_invitation(true), each("bo", "eve"), each(Role.employee, Role.clerk))
+  sent = SentInvitation { sender_id, needed_rank: 1 }
+  expect is_allowed(ended, "bo", role, db => db.invitations.put("ann", sent))
+    == (sender_id == "bo" and role is :clerk)
+  expect not is_allowed(ended, "bo", :clerk, db => db.invitations.remove("ann"))
+  expect is_allowed(ended, "bo", :clerk, db => {
+    db.invitations.remove("ann")
+    db.names.remove("ann")
+  })
+}
+
+test "nobody gets in by an invitation that has ended" {
+  has_ended = each(true, false)
+  expect is_allowed(with_invitation(has_ended), "ann", :employee, _ => {}) != has_ended
+}
