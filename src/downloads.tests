@@ -14,7 +14,7 @@ import ./payroll
 with scenarios, test_tabs
 
 // Returns the file's lines, with a | between the cells.
-fn download(tab: BrowserTab) -> List<Text> {
+pub fn download(tab: BrowserTab) -> List<Text> {
   tab.click("Download CSV")
   csv.rows(tab.downloads()[0].text(), ',').map(row => row.join("|"))
 }

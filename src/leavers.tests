@@ -1,0 +1,76 @@
+// Scenes about the year of someone who has been disabled.
+import test_tabs { css }
+import time
+import server/scenarios { TestClient, kill, move_clock, start }
+import ./account { signed_in }
+import ./calendars { tiles }
+import ./downloads { download }
+import ./main { play }
+import ./office { add_week, confirm, entry, review, set_exceptions, set_records, totals_of }
+import ./people { invited }
+
+with scenarios
+
+// For 2 March, Ann says Luxembourg and payroll says France. She hasn't confirmed.
+fn disputed_year(clerk: TestClient) -> (TestClient, Text) {
+  (ann, ann_id) = invited("ann")
+  add_week(ann, "01-01", "12-31", "LU LU LU LU LU")
+  set_exceptions(ann, ["03-02"], entry("LU"))
+  set_records(clerk, ann_id, ["03-02"], entry("FR"))
+  (ann, ann_id)
+}
+
+test "a clerk reviews an unconfirmed year just while its employee is disabled" with test_tabs {
+  play(() => {
+    (clerk, _) = invited("paul", :clerk)
+    (_, ann_id) = disputed_year(clerk)
+    expect review(clerk, ann_id, "03-02", :payroll) fails e and e.message.contains("has to confirm")
+
+    clerk.send(Server.people.set_disabled(ann_id, true))
+    office = clerk.open_tab("/team/2026/{ann_id}")
+    office.click("Count France for Mon, Mar 2")
+    expect tiles(office)[..2] == [
+      "Luxembourg | 253 | Days worked | 254 by the employee's account",
+      "France | 1 | No limit set | 0 by the employee's account",
+    ]
+    expect office.texts(css(".version")) == ["ann says Luxembourg", "Payroll says France Counted"]
+    expect office.texts(css(".progress .badge")) == ["In progress", "Left"]
+    expect not office.is_visible("Payroll reviews these once the year is confirmed.")
+
+    clerk.send(Server.people.set_disabled(ann_id, false))
+    office.reload()
+    expect not office.is_visible("Left") and office.count(css(".disagreement button")) == 0
+    ann = signed_in("ann")
+    expect totals_of(ann) == "LU 253, FR 1"
+    expect review(clerk, ann_id, "03-02", :employee) fails e
+      and e.message.contains("has to confirm")
+    confirm(ann)
+    review(clerk, ann_id, "03-02", :employee)
+    expect totals_of(ann) == "LU 254, FR 0"
+  })
+}
+
+test "someone who left with a blank year is listed and marked, up to the year that he left"
+    with test_tabs {
+  play(() => {
+    move_clock(-24h * 52)  // to 8 January 2027
+    (_, (_, bob_id), clerk) = (invited("ann"), invited("bob"), signed_in("admin"))
+    clerk.send(Server.people.set_disabled(bob_id, true))
+    kill()
+    start([])
+
+    (year, unexplained) = each((2026, 254), (2027, 255))
+    office = clerk.open_tab("/team/{year}")
+    expect office.texts(css("tbody .row-link")) == ["ann", "bob"]
+    expect office.texts(css("tbody td:nth-child(2) .badge"))
+      == ["Not started", "Not started", "Left"]
+    expect download(office) == [
+      "Employee|Email|Stage|Limits|Unexplained|In dispute|Employment",
+      "ann|ann@example.com|Not started|No limit|{unexplained}|0|",
+      "bob|bob@example.com|Not started|No limit|{unexplained}|0|Left",
+    ]
+
+    later = clerk.open_tab("/team/2028", browser: "another")
+    expect later.texts(css("tbody .row-link")) == ["ann"] and download(later).size == 2
+  })
+}
