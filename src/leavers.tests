@@ -8,6 +8,8 @@ import ./downloads { download }
 import ./main { play }
 import ./office { add_week, confirm, entry, review, set_exceptions, set_records, totals_of }
 import ./people { invited }
+import ./roles { Role }
+import ./team
 
 with scenarios
 
@@ -72,5 +74,28 @@ test "someone who left with a blank year is listed and marked, up to the year th
 
     later = clerk.open_tab("/team/2028", browser: "another")
     expect later.texts(css("tbody .row-link")) == ["ann"] and download(later).size == 2
+  })
+}
+
+// Each step is half an hour into a year in Luxembourg, when it's still the one before in UTC. A
+// Disable from an out-of-date screen, of someone who is disabled already, isn't a later leaving.
+test "a blank year is listed unless it's an admin's, or after the one in which she was last disabled" {
+  set_time_limit(5m)
+  play(() => {
+    role = each(Role.employee, Role.clerk, Role.admin)
+    (_, ann_id) = invited("ann", role)
+    move_clock((time.parse("2028-12-31T23:30:00Z") else never) - Clock.now())
+    var left_in: Int? = none
+    for this_year in 2029..=2031 {
+      (admin, is_disabled) = (signed_in("admin"), each(true, false))
+      admin.send(Server.people.set_disabled(ann_id, is_disabled))
+      left_in = if is_disabled { left_in else this_year } else { none }
+      for year in 2028..=2032 {
+        is_listed = admin.send(Server.team.overview(year)).employees.any(it => it.id == ann_id)
+        expect is_listed == (role is not :admin and year <= (left_in else year))
+      }
+
+      move_clock(24h * 365)
+    }
   })
 }

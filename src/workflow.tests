@@ -1,5 +1,5 @@
 // Compares the server with a plain model of a year's whole life, from NOTES.md: answers from both
-// sides, confirming, reviewing, reopening and restarts, in any order.
+// sides, confirming, reviewing, reopening, leaving, coming back and restarts, in any order.
 import server/scenarios { kill, start }
 import ../share/confirming { Stage }
 import ../share/days { Side }
@@ -9,6 +9,7 @@ import ./main { play }
 import ./office { add_week, confirm, entry, reopen, review, set_exceptions, set_records, year_of }
 import ./people { invited }
 import ./team
+import ./calendars
 
 // With two days and two places, the steps often meet. Her usual week has Luxembourg for the Monday,
 // and leaves the Tuesday open.
@@ -22,7 +23,14 @@ table Place  | code: Str {
   france     | "FR"
 }
 
-type Step = answer(Side, Weekday, Place?) | confirm | reopen | review(Weekday, Side) | restart
+type Step =
+  | answer(Side, Weekday, Place?)
+  | confirm
+  | reopen
+  | review(Weekday, Side)
+  | set_disabled(Bool)
+  | restart
+
 type Steps = List<Step> where it.size <= 14
 
 data PlainDay {
@@ -44,7 +52,7 @@ fn PlainDay.counted(self) -> Place? {
   if @reviewed == (@hers, @payrolls, Side.payroll) { @payrolls } else { none }
 }
 
-data PlainYear { days: List<PlainDay>, confirmed: List<Place?>? = none }
+data PlainYear { days: List<PlainDay>, confirmed: List<Place?>? = none, is_disabled: Bool = false }
 
 fn PlainYear.account(self) -> List<Place?> { @days.map(day => day.own()) }
 
@@ -59,6 +67,7 @@ fn PlainYear.stage(self) -> Stage {
 // Returns whether the step is accepted.
 fn PlainYear.take_step(edit self, step: Step) -> Bool {
   match step {
+    :answer(:employee, _, _) | :confirm | :reopen if @is_disabled => return false
     :answer(:employee, _, _) if @confirmed is not none => return false
     :answer(:employee, day, place) => @days[Int(day)].hers = place
     :answer(:payroll, day, place) => @days[Int(day)].payrolls = place
@@ -66,10 +75,12 @@ fn PlainYear.take_step(edit self, step: Step) -> Bool {
     :confirm => @confirmed = @account()
     :reopen => @confirmed = none
     :review(day, side) => {
-      if @confirmed != @account() or not @days[Int(day)].differs() { return false }
+      may_review = @is_disabled or @confirmed == @account()
+      if not may_review or not @days[Int(day)].differs() { return false }
       edit reviewed = @days[Int(day)]
       reviewed.reviewed = (reviewed.hers, reviewed.payrolls, side)
     }
+    :set_disabled(is_disabled) => @is_disabled = is_disabled
     :restart => {}
   }
 
@@ -85,14 +96,34 @@ const to_a_dispute: List<Step> = [
 test "the server accepts, refuses and counts as a plain model does" (steps: Steps, is_far_on: Bool)
     with scenarios {
   set_time_limit(5m)
+  compare_with_model(if is_far_on { to_a_dispute + steps } else { steps })
+}
+
+test "it does so if she leaves and comes back, whatever stage her year is in" with scenarios {
+  to_a_stage = each(Step.restart, Step.reopen, Step.answer(:payroll, :monday, :france))
+  compare_with_model(
+    to_a_dispute + [
+      to_a_stage,
+      :set_disabled(true),
+      :review(:tuesday, :payroll),
+      :review(:monday, :payroll),
+      :restart,
+      :set_disabled(false),
+      :review(:tuesday, :employee),
+    ]
+  )
+}
+
+fn compare_with_model(steps: List<Step>) {
   play(() => {
-    ((ann, id), clerk) = (invited("ann"), signed_in("admin"))
+    ((_, id), clerk) = (invited("ann"), signed_in("admin"))
+    var ann = signed_in("ann")
     clerk.send(Server.limits.add(2026, :france, 1))
     add_week(ann, "01-01", "12-31", "Off Off Off Off Off")
     add_week(ann, "03-02", "03-03", "LU ? ? ? ?")
     var model = PlainYear { days: [PlainDay { usual: :luxembourg }, PlainDay { usual: none }] }
 
-    for step in if is_far_on { to_a_dispute + steps } else { steps } {
+    for step in steps {
       was_accepted = {
         match step {
           :answer(:employee, day, place) =>
@@ -100,8 +131,12 @@ test "the server accepts, refuses and counts as a plain model does" (steps: Step
           :answer(:payroll, day, place) =>
             set_records(clerk, id, [day.date], place.map(it => entry(it.code)))
           :confirm => confirm(ann)
-          :reopen => if model.confirmed is not none { reopen(ann) }
+          :reopen => if year_of(ann).confirmed_at is not none { reopen(ann) }
           :review(day, side) => review(clerk, id, day.date, side)
+          :set_disabled(is_disabled) => {
+            clerk.send(Server.people.set_disabled(id, is_disabled))
+            if not is_disabled { ann = signed_in("ann") }
+          }
           :restart => {
             kill()
             start([])
@@ -110,12 +145,19 @@ test "the server accepts, refuses and counts as a plain model does" (steps: Step
 
         true
       } catch refusal {
-        expect refusal.kind is :invalid
+        is_shut_out = model.is_disabled and step is not :review(_, _)
+        expect if is_shut_out { refusal.kind is :signed_out } else { refusal.kind is :invalid }
         false
       }
 
       expect was_accepted == model.take_step(step)
-      (hers, clerks) = (year_of(ann), clerk.send(Server.team.overview(2026)).employees[0])
+      hers = if model.is_disabled {
+        clerk.send(Server.calendars.of_employee(id, 2026))
+      } else {
+        year_of(ann)
+      }
+
+      clerks = clerk.send(Server.team.overview(2026)).employees[0]
       expect hers.stage == model.stage() and clerks.stage == model.stage()
       expect clerks.disputed == model.disputed() and clerks.totals == hers.totals
 
