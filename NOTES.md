@@ -6,8 +6,7 @@
 3. **Who has the last word on a disagreement?** The brief says only that the clerk reviews it. Here the clerk chooses which version is counted, and both stay on show.
 4. **Is a year ever final?** Here it isn't. An employee can always reopen her year, and payroll then sees it as in progress.
 5. **Should a review end for good once either version changes?** Here it applies again if both are put back exactly as they were, which is easy when they have no notes. So a record that's cleared and later entered again on new evidence gets the old verdict, and the year is complete with nobody asked to look. The alternative is to save when each entry was written, and review it afresh.
-6. **Who finishes the year of someone who has left?** Once she's disabled she can't confirm, so her disputed days can't be reviewed, and they count nowhere. If her year is blank, she isn't in the team's list or its spreadsheet, though she may have worked for half of it. The same goes for an admin's blank year. For now, disable people only after their year is complete. The alternative is to keep the dates of employment, and let a clerk close such a year.
-7. **Should a Confirm from a screen that's out of date be refused?** Here it's accepted if the account is the same. So one from a second device moves the time of her confirmation, and one that the network holds up can undo a later Reopen. The alternative is to count each year's reopenings, and send that with it.
+6. **Should a Confirm from a screen that's out of date be refused?** Here it's accepted if the account is the same. So one from a second device moves the time of her confirmation, and one that the network holds up can undo a later Reopen. The alternative is to count each year's reopenings, and send that with it.
 
 ## Rules that always hold
 ### Who sees and does what
@@ -23,13 +22,13 @@
 ### The calendar
 - An answer about a date beats a usual week, whichever was entered first.
 - No date has two usual weeks.
-- Nobody but the employee changes her usual weeks, her exceptions or her confirmation.
+- Nobody but the employee changes her usual weeks, her exceptions or her confirmation, even after she has left.
 - Nobody but a clerk changes payroll's records or reviews.
 - Where an exception and a record differ, both are shown, even after the review.
 - A year isn't confirmed until every weekday has exactly one status in the employee's account.
 - Her entries don't change while her confirmation stands.
 - A confirmation holds the account that the calendar had when she gave it.
-- Only a real disagreement is reviewed, and only while the confirmation is up to date.
+- Only a real disagreement is reviewed. Unless the employee is disabled, that's only while her confirmation is up to date.
 - A disagreement never hides a crossed limit: until it's reviewed, the warning allows for either version being right.
 
 ## Other rules that a user would notice
@@ -50,7 +49,9 @@
 - An invitation that hasn't been accepted ends when its last sender is disabled, or loses the role that it needed. That's a clerk's to invite an employee, and an admin's for the rest. Restoring the sender doesn't bring it back.
 - If a sender promotes her own invitee before they accept, the invitation needs an admin's role from then on. Lowering their role doesn't undo that.
 - Someone whose invitation has ended keeps payroll's records, and is marked on People as needing a new one. Their link, or one from a password reset, tells them to ask for it. Only an admin can invite a would-be clerk or admin again.
-- The team's list has everyone with an account. An admin or someone who's disabled is listed only for a year that has entries about them. Anyone's year can be opened from People.
+- The team's list and its spreadsheet have every employee and clerk. One who's disabled is in them up to and including the year in which she was last disabled, by Luxembourg's clock. Disabling someone who is disabled already doesn't move that. In later years she's listed, as an admin always is, only if the year has entries about her. Anyone's year can be opened from People.
+- Someone who's disabled is marked "Left" in the list, in its spreadsheet and on her year's screen. The spreadsheet has that in a last column, "Employment", which is only there if someone in it has left.
+- A review of a disabled employee's year confirms nothing for her, so the year can stay "In progress" with nothing left to review. If she's enabled again, the mark goes and the reviews stay.
 - Withdrawing an invitation deletes what payroll had recorded for that person.
 - About forty countries are listed. Any other goes under "Another country", which is counted as one.
 - Until the end of March the app opens on last year. It has the years 2000 to 2099.

@@ -17,6 +17,7 @@ import ./state { State }
 pub data YearView {
   employee_id: Text,
   name: Text,
+  has_left: Bool,
   year: Year,
   side: Side,  // The side that the viewer writes for.
   stretches: List<Stretch>,
@@ -33,6 +34,7 @@ pub data YearView {
 spec fn YearView.is_true_to(self, db: State, employee_id: Text, year: Year) -> Bool {
   folder = db.saved_folder(employee_id, year)
   @employee_id == employee_id
+    and @has_left == db.departures.has(employee_id)
     and @year == year
     and @stretches == folder.statement.weeks.stretches
     and folder.is_shown_by(@days)
@@ -68,6 +70,7 @@ fn view_of(db: State, user: User, employee_id: Str, year: Year, now: Moment) -> 
   YearView {
     employee_id,
     name: account.name_of(db, employee_id),
+    has_left: db.departures.has(employee_id),
     year,
     side: access.side_of(user, employee_id),
     stretches: folder.statement.weeks.stretches,

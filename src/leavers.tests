@@ -35,7 +35,8 @@ test "a clerk reviews an unconfirmed year just while its employee is disabled" w
       "Luxembourg | 253 | Days worked | 254 by the employee's account",
       "France | 1 | No limit set | 0 by the employee's account",
     ]
-    expect office.texts(css(".version")) == ["ann says Luxembourg", "Payroll says France Counted"]
+    expect office.texts(css(".version"))
+      == ["ann says Luxembourg Count this instead", "Payroll says France Counted"]
     expect office.texts(css(".progress .badge")) == ["In progress", "Left"]
     expect not office.is_visible("Payroll reviews these once the year is confirmed.")
 
@@ -91,8 +92,9 @@ test "a blank year is listed unless it's an admin's, or after the one in which s
       admin.send(Server.people.set_disabled(ann_id, is_disabled))
       left_in = if is_disabled { left_in else this_year } else { none }
       for year in 2028..=2032 {
-        is_listed = admin.send(Server.team.overview(year)).employees.any(it => it.id == ann_id)
-        expect is_listed == (role is not :admin and year <= (left_in else year))
+        hers = admin.send(Server.team.overview(year)).employees.filter(it => it.id == ann_id)
+        expect hers.is_empty() == (role is :admin or year > (left_in else year))
+        expect hers.all(it => it.has_left == is_disabled)
       }
 
       move_clock(24h * 365)

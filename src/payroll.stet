@@ -80,7 +80,8 @@ export mutation review(
 
   folder = access.folder_for_payroll(db, staff, tx, employee_id, year)
   calendar = folder.calendar()
-  if not confirming.stage(calendar, folder.confirmation).is_confirmed() {
+  has_left = db.departures.has(employee_id)
+  if not (has_left or confirming.stage(calendar, folder.confirmation).is_confirmed()) {
     fail calls.invalid("The employee has to confirm the year as it is now before it's reviewed.")
   }
 

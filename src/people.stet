@@ -11,6 +11,7 @@ import ./access
 import ./account
 import ./account { UserName }
 import ./account_mail
+import ./clock
 import ./invitations
 import ./invitations { SentInvitation }
 import ./roles
@@ -77,7 +78,7 @@ Invitation is backend.Change {
 }
 
 // Removes someone who hasn't accepted, which ends their link and frees their address. They've never
-// signed in, so payroll's records are all that can have been saved about them.
+// signed in, so payroll's records are all that their years can have.
 export mutation withdraw(staff: Staff, edit db: State, edit tx: Tx, id: Text) {
   claim if succeeds {
     every other: Text, year: Year {
@@ -88,6 +89,7 @@ export mutation withdraw(staff: Staff, edit db: State, edit tx: Tx, id: Text) {
   members.withdraw_invitation(edit tx, id, members.as_staff(staff), database)
   db.names.remove(id)
   db.invitations.remove(id)
+  db.departures.remove(id)
   access.check_not_own_year(tx, id)
   _ = db.payroll.remove_range(:under(id))
 }
@@ -113,10 +115,27 @@ export mutation set_disabled(
     invitations.are_ended_above(db, old db, id, Role.employee.rank())
   }
 
+  claim if succeeds {
+    every other: Text {
+      db.departures.row(other)
+        == if other != id {
+          (old db).departures.row(other)
+        } else if is_disabled {
+          some((old db).departures.row(id) else clock.today(tx.now))
+        } else {
+          none
+        }
+    }
+  }
+
   if is_disabled {
     members.disable(edit tx, id, members.as_staff(staff), database)
     invitations.end_above(edit db, id, Role.employee.rank())
+
+    // A second Disable, from a screen that's out of date, doesn't move the day.
+    if not db.departures.has(id) { db.departures.put(id, clock.today(tx.now)) }
   } else {
     members.enable(edit tx, id, members.as_staff(staff), database)
+    db.departures.remove(id)
   }
 }

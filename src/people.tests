@@ -1,5 +1,5 @@
 import test_tabs { css, open_tab }
-import server/scenarios { TestClient, anonymous, checkpoint }
+import server/scenarios { TestClient, anonymous, checkpoint, stored_rows }
 import ./account { mailed_code, signed_in }
 import ./main { play }
 import ./office { day_of, entry, set_records }
@@ -91,6 +91,17 @@ test "leave can be recorded for someone who is only invited, and she can then be
   })
 }
 
+test "withdrawing someone who is disabled leaves no row about her" with scenarios {
+  play(() => {
+    clerk = signed_in("admin")
+    clerk.send(Server.people.invite("ann", "ann@example.com", :employee))
+    clerk.send(Server.people.set_disabled(id_of(clerk, "ann"), true))
+    expect stored_rows("invitations").size == 1 and stored_rows("departures").size == 1
+    clerk.send(Server.people.withdraw(id_of(clerk, "ann")))
+    expect stored_rows("invitations").is_empty() and stored_rows("departures").is_empty()
+  })
+}
+
 test "someone who has accepted can't be withdrawn, and keeps her records" with scenarios {
   play(() => {
     ((ann, ann_id), clerk) = (invited("ann"), signed_in("admin"))
@@ -111,6 +122,7 @@ test "a clerk can record leave for someone who left before anything was entered"
     tab.click(css(".status-picker button", text: "Leave"))
     tab.click("Save 1 day")
     expect clerk.send(Server.team.overview(2026)).employees.map(it => it.name) == ["ann"]
+    expect tab.is_visible("Mar 2: Leave")
   })
 }
 

@@ -17,12 +17,13 @@ import ./folders { PayrollFile, Statement }
 import ./state { State, YearKey }
 import ./statements
 
-// All the rows of one employee's year. Each may be there or not.
+// All the rows of one employee's year, and the day that she left. Each may be there or not.
 pub data Secret {
   key: YearKey,
   statement: Private<Statement>?,
   payroll: Private<PayrollFile>?,
   confirmation: Private<Confirmation>?,
+  left_on: Date?,
 }
 
 fn plant(edit db: State, secret: Secret) {
@@ -39,6 +40,8 @@ fn plant(edit db: State, secret: Secret) {
   } else {
     db.confirmations.remove(key)
   }
+
+  if secret.left_on is some(day) { db.departures.put(key.0, day) } else { db.departures.remove(key.0) }
 }
 
 // A refusal can give a secret away too, so those are compared as well.

@@ -31,6 +31,8 @@ pub type State {
   pub confirmations: store.Table<YearKey, Private<Confirmation>> = store.Table(),
   // By the invitee's id, until they accept.
   pub invitations: store.Table<Text, SentInvitation> = store.Table(),
+  // By user id, the day on which someone was disabled, for as long as they are.
+  pub departures: store.Table<Text, Date> = store.Table(),
 }
 
 pub State is store.Tables
@@ -93,7 +95,7 @@ pub State is saved_state.Stored {
   // This runs after every change, whichever mutation made it. If a rule is broken, nothing is
   // saved. `stet prove` shows that no mutation breaks one that's followed by `proved require`.
   fn rules(before: State, after: State, edit tx: saved_state.Tx) {
-    State { names, limits, statements, payroll, confirmations, invitations } = after
+    State { names, limits, statements, payroll, confirmations, invitations, departures } = after
     is_clerk = tx.role >= Role.clerk.rank()
 
     only_own_name = names.all_changes(before.names, (member_id, _, _) => member_id == tx.user_id)
@@ -163,15 +165,24 @@ pub State is saved_state.Stored {
       file = row?.read(reader) else return true
       folder = before.folder(reader, key.1)
       was = folder.payroll.reviews
+      may_review = is_confirmed_as_it_is(folder) or before.departures.has(key.0)
       file.reviews.all((date, review) => was.get(date) == review)
-        or (is_confirmed_as_it_is(folder) and file.reviews.all((date, review) => {
+        or (may_review and file.reviews.all((date, review) => {
           was.get(date) == review or disagrees_as(folder, date, review.versions)
         }))
     })
 
-    kept_reviews =
-      tx.keeps_rule("a review is of a real disagreement in a confirmed year", only_real_reviews)
+    kept_reviews = tx.keeps_rule(
+      "a review is of a real disagreement, in a confirmed year or a leaver's",
+      only_real_reviews,
+    )
     proved require kept_reviews
+
+    matches_account = departures.all_changes(before.departures, (id, _, left_on) => {
+      (left_on is not none) == (tx.members.get(id)?.disabled == true)
+    })
+
+    tx.guard_rule("someone is marked as having left just while they're disabled", matches_account)
 
     stays_ended = invitations.all_changes(before.invitations, (id, was, row) => {
       if was?.has_ended != true { return true }

@@ -170,6 +170,25 @@ test "a review waits for a confirmation that's up to date" {
   expect not may_review(year, "03-02", entry("FR"), entry("DE"))
 }
 
+test "a leaver's review needs no confirmation, but still a real disagreement" {
+  var year = disputed()
+  leaver = each("ann", "cy")
+  year.departures.put(leaver, on("06-30"))
+  expect may_review(year, "03-02", entry("FR"), entry("DE")) == (leaver == "ann")
+  expect not may_review(year, "03-03", entry("FR"), entry("FR"))
+}
+
+test "a clerk can't confirm a leaver's year, or change her entries" {
+  var year = disputed()
+  year.departures.put("ann", on("06-30"))
+  expect not is_allowed(year, "bo", :admin, db => add_confirmation(edit db))
+  expect not is_allowed(year, "bo", :admin, db => db.statements.remove(anns_year))
+}
+
+test "someone who isn't disabled can't be marked as having left" {
+  expect not is_allowed(with_ann(), "bo", :admin, db => db.departures.put("ann", on("06-30")))
+}
+
 test "an old review doesn't stop a record, even once the year is reopened" {
   var year = disputed()
   add_review(edit year, "03-02", entry("FR"), entry("DE"))

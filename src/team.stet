@@ -18,6 +18,7 @@ pub data Summary {
   key id: Text,
   name: Text,
   email: Text,
+  has_left: Bool,
   stage: Stage,
   unexplained: Int,
   disputed: Int,
@@ -45,13 +46,17 @@ fn summaries(db: State, clerk: User, everyone: [Member], year: Year) -> List<Sum
   claim if succeeds {
     every it in result {
       it.is_true_to(db.saved_folder(it.id, year), db.saved_limits(year))
+        and it.has_left == db.departures.has(it.id)
     }
   }
 
-  // Nobody who still works here is overlooked.
+  // Nobody is overlooked who still works here, or who left in that year or a later one.
   claim if succeeds {
     every member in everyone {
-      if db.names.has(member.id) and not member.disabled and member.role < Role.admin.rank() {
+      if db.names.has(member.id)
+          and (not member.disabled
+            or (db.departures.row(member.id) is some(left_on) and left_on.year >= year))
+          and member.role < Role.admin.rank() {
         any it in result { it.id == member.id }
       }
     }
@@ -61,26 +66,29 @@ fn summaries(db: State, clerk: User, everyone: [Member], year: Year) -> List<Sum
   for member in everyone {
     if not db.names.has(member.id) { continue }  // They were invited after `db` was read.
     folder = access.folder(db, clerk, member.id, year)
-    if is_listed(member, folder) { employees.push(summarize(db, member, folder)) }
+    if is_listed(db, member, folder) { employees.push(summarize(db, member, folder)) }
   }
 
   employees
 }
 
 // Nobody should be chased for a year after they've left, and nor should whoever runs the server.
-fn is_listed(member: Member, folder: Folder) -> Bool {
-  is_expected = not member.disabled and member.role < Role.admin.rank()
+fn is_listed(db: State, member: Member, folder: Folder) -> Bool {
+  was_still_here = db.departures.get(member.id) is some(left_on) and folder.year <= left_on.year
+  is_expected = (not member.disabled or was_still_here) and member.role < Role.admin.rank()
   is_expected or not folder.is_blank()
 }
 
 fn summarize(db: State, member: Member, folder: Folder) -> Summary {
   claim result.id == member.id and result.is_true_to(folder, db.saved_limits(folder.year))
+  claim result.has_left == db.departures.has(member.id)
 
   calendar = folder.calendar()
   Summary {
     id: member.id,
     name: account.name_of(db, member.id),
     email: member.name,
+    has_left: db.departures.has(member.id),
     stage: confirming.stage(calendar, folder.confirmation),
     unexplained: calendar.count(day => day.is_unexplained()),
     disputed: calendar.count(day => day.is_in_dispute()),

@@ -1,11 +1,14 @@
+import calls { Seen }
 import test_tabs { css }
 import server/scenarios
 import ../share/days { Side }
+import ../share/years
 import ./account { joined, signed_in }
 import ./main { play }
 import ./office { add_week, confirm, entry, set_exceptions, set_records }
 import ./people { invited }
 import ./calendars
+import ./payroll
 
 with scenarios
 
@@ -75,13 +78,18 @@ test "a new server tells the clerk what to do first" with test_tabs {
   })
 }
 
-test "someone who has left is listed only for the years that she has days in" {
+test "after the year in which she left, someone is listed only if she has days in it" {
   play(() => {
     ((ann, ann_id), clerk) = (invited("ann"), signed_in("admin"))
     add_week(ann, "01-01", "06-30", "LU LU LU LU FR")
     clerk.send(Server.people.set_disabled(ann_id, true))
     expect clerk.send(Server.team.overview(2026)).employees.map(it => it.name) == ["ann"]
-    expect clerk.send(Server.team.overview(2027)).employees.is_empty()
+    expect clerk.send(Server.team.overview(2027)).employees.map(it => it.name) == ["ann"]
+    expect clerk.send(Server.team.overview(2028)).employees.is_empty()
+    clerk.send(
+      Server.payroll.set_records(ann_id, 2028, Seen.of([]), [years.last_day(2028)], entry("Lv"))
+    )
+    expect clerk.send(Server.team.overview(2028)).employees.map(it => it.has_left) == [true]
   })
 }
 

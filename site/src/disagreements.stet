@@ -17,7 +17,7 @@ pub view Disagreements(shown: YearView) {
     <section class="card stack" aria-label="Disagreements">
       <header>
         <h2>"Where the accounts disagree"</h2>
-        if not shown.stage.is_confirmed() {
+        if not is_ready_for_review(shown) {
           <small class="muted">"Payroll reviews these once the year is confirmed."</small>
         }
       </header>
@@ -28,10 +28,12 @@ pub view Disagreements(shown: YearView) {
   }
 }
 
+fn is_ready_for_review(shown: YearView) -> Bool { shown.has_left or shown.stage.is_confirmed() }
+
 view Disagreement(shown: YearView, run: Run, versions: Versions, review: Review?) {
   live dates = wording.span(run.first, run.last)
   live decision = calls.deciding_on(shown.days.filter(day => run.dates.has(day.date)))
-  live may_review = shown.side is :payroll and shown.stage.is_confirmed()
+  live may_review = shown.side is :payroll and is_ready_for_review(shown)
   var reason = ""
 
   fn count(side: Side) {

@@ -44,17 +44,21 @@ fn cells_of(day: Day) -> List<Text> {
   ]
 }
 
-// Has a row for each employee, and a column for each country that's in anyone's totals.
+// Has a row for each employee, and a column for each country that's in anyone's totals. If
+// anyone has left, a last column marks them, so that no other column moves.
 pub fn save_team(year: Year, employees: [Summary]) {
   countries = Country.all.filter(
     country => employees.any(it => it.totals.any(total => total.country == country))
   )
   var sheet = csv.Writer.for_people(',')
-  headings: List<Text> = ["Employee", "Email", "Stage", "Limits", "Unexplained", "In dispute"]
-  sheet.write_row(headings + countries.map(country => Text(country.label)))
+  var headings: List<Text> = ["Employee", "Email", "Stage", "Limits", "Unexplained", "In dispute"]
+  headings += countries.map(country => Text(country.label))
+  has_leavers = employees.any(it => it.has_left)
+  if has_leavers { headings.push("Employment") }
+  sheet.write_row(headings)
   for employee in employees.sorted_by(it => copy it.name) {
     standing = totals.worst_standing(employee.totals)
-    cells: List<Text> = [
+    var cells: List<Text> = [
       employee.name,
       employee.email,
       employee.stage.label,
@@ -62,7 +66,9 @@ pub fn save_team(year: Year, employees: [Summary]) {
       "{employee.unexplained}",
       "{employee.disputed}",
     ]
-    sheet.write_row(cells + countries.map(country => "{days_in(employee, country)}"))
+    cells += countries.map(country => "{days_in(employee, country)}")
+    if has_leavers { cells.push(if employee.has_left { "Left" } else { "" }) }
+    sheet.write_row(cells)
   }
 
   save("Team {year}.csv", sheet)

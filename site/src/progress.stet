@@ -14,7 +14,7 @@ import ./wording
 
 pub view Progress(shown: YearView) {
   <div class="progress">
-    <StageBadge stage={shown.stage}/>
+    <StageBadge stage={shown.stage} has_left={shown.has_left}/>
     <div class="progress-text">
       <p role="status">
         {if shown.side is :employee { to_employee(shown) } else { to_clerk(shown) }}

@@ -1,6 +1,6 @@
 import ../../share/confirming { Stage }
 
-pub view StageBadge(stage: Stage) {
+pub view StageBadge(stage: Stage, has_left: Bool) {
   <span
     class="badge"
     class.primary={stage is :in_progress}
@@ -9,4 +9,5 @@ pub view StageBadge(stage: Stage) {
   >
     {stage.label}
   </span>
+  if has_left { " " <span class="badge">"Left"</span> }
 }

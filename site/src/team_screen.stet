@@ -68,6 +68,7 @@ data Row {
   id: Text,
   name: Text,
   email: Text,
+  has_left: Bool,
   stage: Stage,
   unexplained: Int,
   disputed: Int,
@@ -78,12 +79,13 @@ data Row {
 Row is fields.Fields
 
 fn Row.new(employee: Summary) -> Row {
-  Summary { id, name, email, stage, unexplained, disputed, .. } = employee
+  Summary { id, name, email, has_left, stage, unexplained, disputed, .. } = employee
   abroad = totals.days_abroad(employee.totals)
   Row {
     id,
     name,
     email,
+    has_left,
     stage,
     unexplained,
     disputed,
@@ -117,7 +119,7 @@ view TeamTable(year: Year, employees: List<Summary>) {
     view cell(row, field) {
       match field {
         "name" => <Employee year={year} row={row}/>
-        "stage" => <StageBadge stage={row.stage}/>
+        "stage" => <StageBadge stage={row.stage} has_left={row.has_left}/>
         "standing" => <CountryBadges by_country={@totals_by_id.get(row.id) else []}/>
         else => "{@table.cell_text(row, field)}"
       }
