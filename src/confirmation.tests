@@ -11,7 +11,8 @@ import ./calendars
 import ./account { joined, signed_in }
 import ./main { play }
 import ./office {
-  add_week, confirm, day_of, entry, on, reopen, set_exceptions, set_records, stretch, year_of,
+  add_week, confirm, confirm_from, day_of, entry, on, reopen, set_exceptions, set_records, stretch,
+  year_of,
 }
 import ./payroll
 import ./people { invited }
@@ -49,8 +50,7 @@ test "a year that's still going can't be confirmed" {
     week = stretch("01-01", "12-31", "LU LU LU LU FR")
     this_year = Stretch { ..week, first: years.first_day(2027), last: years.last_day(2027) }
     ann.send(Server.statements.save_week(2027, Seen.of([]), none, this_year))
-    account = confirming.account_of(ann.send(Server.calendars.mine(2027)).days)
-    expect ann.send(Server.statements.confirm(2027, Seen.of(account))) fails e
+    expect ann.send(confirm_from(ann.send(Server.calendars.mine(2027)))) fails e
       and e.message.contains("from 1 December")
     expect ann.send(Server.calendars.mine(2027)).obstacle is some(:too_early)
   })
@@ -66,6 +66,27 @@ test "a late Reopen doesn't undo a newer confirmation" {
     wait(1m)
     confirm(ann)
     expect ann.send(late) fails e and e.code == "changed_elsewhere"
+  })
+}
+
+test "a late Confirm doesn't move the time of her confirmation, or undo a Reopen" {
+  play(() => {
+    ann = joined("ann")
+    add_week(ann, "01-01", "12-31", "LU LU LU LU LU")
+    late = confirm_from(year_of(ann))
+    confirm(ann)
+    confirmed_at = year_of(ann).confirmed_at
+    wait(1m)
+    expect ann.send(late) fails e and e.code == "changed_elsewhere"
+    expect year_of(ann).confirmed_at == confirmed_at
+
+    reopen(ann)
+    kill()
+    start([])
+    expect ann.send(late) fails e and e.code == "changed_elsewhere"
+    expect year_of(ann).stage is :in_progress
+    confirm(ann)
+    expect year_of(ann).stage is :complete
   })
 }
 
@@ -87,10 +108,7 @@ test "a record that races with her confirmation is never taken as confirmed" {
       ((ann, ann_id), clerk) = (invited("ann"), signed_in("admin"))
       add_week(ann, "01-01", "12-31", "LU LU LU LU FR")
       writes = [
-        (
-          copy ann,
-          Server.statements.confirm(2026, Seen.of(confirming.account_of(year_of(ann).days))),
-        ),
+        (copy ann, confirm_from(year_of(ann))),
         (clerk, Server.payroll.set_records(ann_id, 2026, Seen.of([]), [on("03-02")], entry("DE"))),
       ]
 
@@ -228,6 +246,29 @@ test "a record that arrives while she's being asked stops the confirmation" with
     tab.click("Yes, confirm")
     expect year_of(ann).stage is :in_progress
     expect tab.has_text(css("body"), "changed since")
+  })
+}
+
+// Her phone may hear of the changes while it's asking her, or be offline meanwhile.
+test "a Confirm that was asked before she reopened elsewhere is refused, and the next one isn't"
+    with test_tabs {
+  play(() => {
+    ann = joined("ann")
+    add_week(ann, "01-01", "12-31", "LU LU LU LU LU")
+    phone = ann.open_tab("/years/2026")
+    if each(true, false) { phone.set_network(:offline) }
+    phone.click("Confirm 2026")
+    confirm(ann)
+    wait(each(0s, 15s))
+    reopen(ann)
+    wait(15s)
+    phone.set_network(:ok)
+    phone.click("Yes, confirm")
+    expect year_of(ann).stage is :in_progress
+
+    phone.click("Confirm 2026")
+    phone.click("Yes, confirm")
+    expect year_of(ann).stage is :complete
   })
 }
 

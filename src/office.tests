@@ -1,5 +1,5 @@
 // Helpers for scenes about 2026. A date is written as "03-02", for 2 March.
-import calls { Seen }
+import calls { ExportCall, Seen }
 import time { Date }
 import server/scenarios { TestClient }
 import ../share/confirming
@@ -55,11 +55,12 @@ pub fn set_records(clerk: TestClient, employee_id: Str, dates: [Str], answer: En
   )
 }
 
-pub fn confirm(employee: TestClient) {
-  employee.send(
-    Server.statements.confirm(2026, Seen.of(confirming.account_of(year_of(employee).days)))
-  )
+// The Confirm that a screen sends while it shows this.
+pub fn confirm_from(shown: YearView) -> ExportCall<()> {
+  Server.statements.confirm(shown.year, Seen.of(confirming.account_of(shown.days)))
 }
+
+pub fn confirm(employee: TestClient) { employee.send(confirm_from(year_of(employee))) }
 
 pub fn reopen(employee: TestClient) {
   confirmed_at = year_of(employee).confirmed_at else panic("it isn't confirmed")
