@@ -119,6 +119,18 @@ test "a record that races with her confirmation is never taken as confirmed" {
   })
 }
 
+test "if two of her screens confirm at once, just one is accepted" {
+  play(() => {
+    simulate(only: [], () => {
+      ann = joined("ann")
+      add_week(ann, "01-01", "12-31", "LU LU LU LU FR")
+      call = confirm_from(year_of(ann))
+      were_saved = tasks.map_index(2, _ => ann.post_call(call).status() == 200)
+      expect were_saved[0] != were_saved[1]
+    })
+  })
+}
+
 // ## Through the page
 
 test "an employee confirms her own version of the year, and reopens it" with test_tabs {

@@ -6,7 +6,9 @@ import ../share/days { Side }
 import ./account { signed_in }
 import ./limits
 import ./main { play }
-import ./office { add_week, confirm, entry, reopen, review, set_exceptions, set_records, year_of }
+import ./office {
+  add_week, confirm, confirm_from, entry, reopen, review, set_exceptions, set_records, year_of,
+}
 import ./people { invited }
 import ./team
 import ./calendars
@@ -26,6 +28,8 @@ table Place  | code: Str {
 type Step =
   | answer(Side, Weekday, Place?)
   | confirm
+  | refresh_phone
+  | confirm_on_phone  // Her phone hears of no changes until it's refreshed.
   | reopen
   | review(Weekday, Side)
   | set_disabled(Bool)
@@ -52,7 +56,13 @@ fn PlainDay.counted(self) -> Place? {
   if @reviewed == (@hers, @payrolls, Side.payroll) { @payrolls } else { none }
 }
 
-data PlainYear { days: List<PlainDay>, confirmed: List<Place?>? = none, is_disabled: Bool = false }
+data PlainYear {
+  days: List<PlainDay>,
+  confirmed: List<Place?>? = none,
+  is_disabled: Bool = false,
+  // The account on her phone, unless she has confirmed or reopened since it saw that.
+  on_phone: List<Place?>? = none,
+}
 
 fn PlainYear.account(self) -> List<Place?> { @days.map(day => day.own()) }
 
@@ -67,13 +77,19 @@ fn PlainYear.stage(self) -> Stage {
 // Returns whether the step is accepted.
 fn PlainYear.take_step(edit self, step: Step) -> Bool {
   match step {
-    :answer(:employee, _, _) | :confirm | :reopen if @is_disabled => return false
+    :answer(:employee, _, _) | :confirm | :refresh_phone | :confirm_on_phone | :reopen
+      if @is_disabled => return false
     :answer(:employee, _, _) if @confirmed is not none => return false
     :answer(:employee, day, place) => @days[Int(day)].hers = place
     :answer(:payroll, day, place) => @days[Int(day)].payrolls = place
-    :confirm if @account().has(none) => return false
-    :confirm => @confirmed = @account()
-    :reopen => @confirmed = none
+    :refresh_phone => @on_phone = @account()
+    :confirm_on_phone if @on_phone != @account() => return false
+    :confirm | :confirm_on_phone => {
+      if @account().has(none) { return false }
+      @confirmed = @account()
+      @on_phone = none
+    }
+    :reopen => if @confirmed.take() is not none { @on_phone = none }
     :review(day, side) => {
       may_review = @is_disabled or @confirmed == @account()
       if not may_review or not @days[Int(day)].differs() { return false }
@@ -114,6 +130,13 @@ test "it does so if she leaves and comes back, whatever stage her year is in" wi
   )
 }
 
+test "it does so for a Confirm from her phone, whichever two steps that has missed" with scenarios {
+  set_time_limit(5m)
+  choices: List<Step> = [:confirm, :reopen, :answer(:payroll, :monday, :france)]
+  (seen, first, second) = (choices[each(0..3)], choices[each(0..3)], choices[each(0..3)])
+  compare_with_model(to_a_dispute + [seen, :refresh_phone, first, second, :confirm_on_phone])
+}
+
 fn compare_with_model(steps: List<Step>) {
   play(() => {
     ((_, id), clerk) = (invited("ann"), signed_in("admin"))
@@ -122,6 +145,8 @@ fn compare_with_model(steps: List<Step>) {
     add_week(ann, "01-01", "12-31", "Off Off Off Off Off")
     add_week(ann, "03-02", "03-03", "LU ? ? ? ?")
     var model = PlainYear { days: [PlainDay { usual: :luxembourg }, PlainDay { usual: none }] }
+    var phone = year_of(ann)
+    model.on_phone = model.account()
 
     for step in steps {
       was_accepted = {
@@ -131,6 +156,8 @@ fn compare_with_model(steps: List<Step>) {
           :answer(:payroll, day, place) =>
             set_records(clerk, id, [day.date], place.map(it => entry(it.code)))
           :confirm => confirm(ann)
+          :refresh_phone => phone = year_of(ann)
+          :confirm_on_phone => ann.send(confirm_from(phone))
           :reopen => if year_of(ann).confirmed_at is not none { reopen(ann) }
           :review(day, side) => review(clerk, id, day.date, side)
           :set_disabled(is_disabled) => {
@@ -146,7 +173,14 @@ fn compare_with_model(steps: List<Step>) {
         true
       } catch refusal {
         is_shut_out = model.is_disabled and step is not :review(_, _)
-        expect if is_shut_out { refusal.kind is :signed_out } else { refusal.kind is :invalid }
+        expect if is_shut_out {
+          refusal.kind is :signed_out
+        } else if step is :confirm_on_phone and model.on_phone != model.account() {
+          refusal.code == "changed_elsewhere"
+        } else {
+          refusal.kind is :invalid
+        }
+
         false
       }
 
