@@ -6,7 +6,6 @@
 3. **Who has the last word on a disagreement?** The brief says only that the clerk reviews it. Here the clerk chooses which version is counted, and both stay on show.
 4. **Is a year ever final?** Here it isn't. An employee can always reopen her year, and payroll then sees it as in progress.
 5. **Should a review end for good once either version changes?** Here it applies again if both are put back exactly as they were, which is easy when they have no notes. So a record that's cleared and later entered again on new evidence gets the old verdict, and the year is complete with nobody asked to look. The alternative is to save when each entry was written, and review it afresh.
-6. **Should a Confirm from a screen that's out of date be refused?** Here it's accepted if the account is the same. So one from a second device moves the time of her confirmation, and one that the network holds up can undo a later Reopen. The alternative is to count each year's reopenings, and send that with it.
 
 ## Rules that always hold
 ### Who sees and does what
@@ -45,6 +44,7 @@
 - A review applies to the two versions that were reviewed, so if either changes, even in its note, the day is open again. If both are put back exactly as they were, the review applies again.
 - A clerk can change a review, or give it a new reason. That replaces the earlier one, and puts her name on it.
 - A save of a usual week, an exception, a record, a review or a limit from a screen that's out of date is refused, and doesn't replace what its sender hasn't seen. On People, the last change wins.
+- A Confirm is refused, and changes nothing, if her account has changed since its screen saw the year, or she has confirmed or reopened it since.
 - Inviting an address again, before it has accepted, replaces the name and the role, and keeps payroll's records.
 - An invitation that hasn't been accepted ends when its last sender is disabled, or loses the role that it needed. That's a clerk's to invite an employee, and an admin's for the rest. Restoring the sender doesn't bring it back.
 - If a sender promotes her own invitee before they accept, the invitation needs an admin's role from then on. Lowering their role doesn't undo that.

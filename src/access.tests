@@ -76,7 +76,7 @@ fn confirm_usual_year(employee: TestClient) {
 
   employee.send(Server.statements.save_week(2026, Seen.of([]), none, usual_week()))
   employee.send(Server.statements.set_exceptions(2026, Seen.of([]), [on("03-02")], entry("BE")))
-  employee.send(Server.statements.confirm(2026, Seen.of(account)))
+  employee.send(Server.statements.confirm(2026, Seen.of(account), Seen.of(0)))
 }
 
 fn usual_week() -> Stretch { stretch("01-01", "12-31", "LU LU LU LU FR") }

@@ -26,6 +26,7 @@ pub data YearView {
   stage: Stage,
   obstacle: Obstacle?,
   confirmed_at: Moment?,
+  revision: Int,
   changes_since: List<Change>,
 }
 
@@ -41,6 +42,7 @@ spec fn YearView.is_true_to(self, db: State, employee_id: Text, year: Year) -> B
     and totals.are_right(@totals, @days, db.saved_limits(year))
     and @stage == confirming.stage(@days, folder.confirmation)
     and @confirmed_at == folder.confirmation?.at
+    and @revision == folder.revision
     and @changes_since == (folder.confirmation?.changes_in(@days) else [])
 }
 
@@ -78,6 +80,7 @@ fn view_of(db: State, user: User, employee_id: Str, year: Year, now: Moment) -> 
     stage: confirming.stage(days, folder.confirmation),
     obstacle: confirming.obstacle(days, clock.today(now)),
     confirmed_at: folder.confirmation?.at,
+    revision: folder.revision,
     changes_since: folder.confirmation?.changes_in(days) else [],
     days,
   }

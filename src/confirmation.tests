@@ -268,14 +268,18 @@ test "a Confirm that was asked before she reopened elsewhere is refused, and the
     ann = joined("ann")
     add_week(ann, "01-01", "12-31", "LU LU LU LU LU")
     phone = ann.open_tab("/years/2026")
-    if each(true, false) { phone.set_network(:offline) }
+    (is_offline, pause) = (each(true, false), each(0s, 15s))
+    if is_offline { phone.set_network(:offline) }
     phone.click("Confirm 2026")
     confirm(ann)
-    wait(each(0s, 15s))
+    wait(pause)
     reopen(ann)
     wait(15s)
     phone.set_network(:ok)
-    phone.click("Yes, confirm")
+
+    // A phone that has shown the year as confirmed has dropped its question.
+    if is_offline or pause == 0s { phone.click("Yes, confirm") }
+    expect not phone.is_visible("Yes, confirm")
     expect year_of(ann).stage is :in_progress
 
     phone.click("Confirm 2026")

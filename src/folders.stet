@@ -23,6 +23,7 @@ pub data Folder {
   statement: Statement,
   payroll: PayrollFile,
   confirmation: Confirmation?,
+  revision: Int = 0,  // How many times she has confirmed or reopened it.
 }
 
 pub fn Folder.is_blank(self) -> Bool {

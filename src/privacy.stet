@@ -23,6 +23,7 @@ pub data Secret {
   statement: Private<Statement>?,
   payroll: Private<PayrollFile>?,
   confirmation: Private<Confirmation>?,
+  revision: Private<Int>?,
   left_on: Date?,
 }
 
@@ -41,6 +42,7 @@ fn plant(edit db: State, secret: Secret) {
     db.confirmations.remove(key)
   }
 
+  if secret.revision is some(row) { db.revisions.put(key, row) } else { db.revisions.remove(key) }
   if secret.left_on is some(day) { db.departures.put(key.0, day) } else { db.departures.remove(key.0) }
 }
 
@@ -73,7 +75,7 @@ pub type Write =
   | save_week(Seen<List<Stretch>>, Date?, Stretch)
   | remove_week(Seen<Stretch>)
   | set_exceptions(Seen<List<DatedEntry>>, List<Date>, Entry?)
-  | confirm(Seen<Account>)
+  | confirm(Seen<Account>, Seen<Int>)
   | reopen(Seen<Moment>)
 
 fn send(user: User, edit db: State, edit tx: Tx, year: Year, write: Write) {
@@ -83,7 +85,7 @@ fn send(user: User, edit db: State, edit tx: Tx, year: Year, write: Write) {
     :remove_week(seen) => statements.remove_week(user, edit db, edit tx, year, seen)
     :set_exceptions(seen, dates, entry) =>
       statements.set_exceptions(user, edit db, edit tx, year, seen, dates, entry)
-    :confirm(seen) => statements.confirm(user, edit db, edit tx, year, seen)
+    :confirm(seen, revision) => statements.confirm(user, edit db, edit tx, year, seen, revision)
     :reopen(seen) => statements.reopen(user, edit db, edit tx, year, seen)
   }
 }

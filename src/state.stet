@@ -29,6 +29,7 @@ pub type State {
   pub statements: store.Table<YearKey, Private<Statement>> = store.Table(),
   pub payroll: store.Table<YearKey, Private<PayrollFile>> = store.Table(),
   pub confirmations: store.Table<YearKey, Private<Confirmation>> = store.Table(),
+  pub revisions: store.Table<YearKey, Private<Int>> = store.Table(),
   // By the invitee's id, until they accept.
   pub invitations: store.Table<Text, SentInvitation> = store.Table(),
   // By user id, the day on which someone was disabled, for as long as they are.
@@ -46,6 +47,7 @@ pub spec fn State.saved_folder(self, employee_id: Text, year: Year) -> Folder {
     statement: @statements.row(key)?.read(reader) else Statement {},
     payroll: @payroll.row(key)?.read(reader) else PayrollFile {},
     confirmation: @confirmations.row(key)?.read(reader),
+    revision: @revisions.row(key)?.read(reader) else 0,
   }
 }
 
@@ -71,6 +73,7 @@ pub fn State.folder(self, reader: Reader, year: Year) -> Folder {
     statement: @statements.get(key)?.read(reader) else Statement {},
     payroll: @payroll.get(key)?.read(reader) else PayrollFile {},
     confirmation: @confirmations.get(key)?.read(reader),
+    revision: @revisions.get(key)?.read(reader) else 0,
   }
 }
 
@@ -95,7 +98,17 @@ pub State is saved_state.Stored {
   // This runs after every change, whichever mutation made it. If a rule is broken, nothing is
   // saved. `stet prove` shows that no mutation breaks one that's followed by `proved require`.
   fn rules(before: State, after: State, edit tx: saved_state.Tx) {
-    State { names, limits, statements, payroll, confirmations, invitations, departures } = after
+    State {
+      names,
+      limits,
+      statements,
+      payroll,
+      confirmations,
+      revisions,
+      invitations,
+      departures,
+    } = after
+
     is_clerk = tx.role >= Role.clerk.rank()
 
     only_own_name = names.all_changes(before.names, (member_id, _, _) => member_id == tx.user_id)
@@ -119,11 +132,23 @@ pub State is saved_state.Stored {
     )
     proved require kept_payroll
 
-    own_confirmation =
-      confirmations.all_changes(before.confirmations, (key, _, _) => key.0 == tx.user_id)
+    own_confirmation = confirmations.all_changes(
+      before.confirmations,
+      (key, _, _) => key.0 == tx.user_id,
+    ) and revisions.all_changes(before.revisions, (key, _, _) => key.0 == tx.user_id)
     kept_confirmations =
       tx.keeps_rule("only the employee confirms or reopens her year", own_confirmation)
     proved require kept_confirmations
+
+    is_counted = confirmations.all_changes(
+      before.confirmations,
+      (key, _, _) => is_revised(before, after, key),
+    ) and revisions.all_changes(before.revisions, (key, _, _) => is_revised(before, after, key))
+    kept_revisions = tx.keeps_rule(
+      "a year's revision rises with each Confirm and Reopen, and never falls",
+      is_counted,
+    )
+    proved require kept_revisions
 
     only_while_open = statements.all_changes(before.statements, (key, _, _) => {
       not before.confirmations.has(key) and not confirmations.has(key)
@@ -203,12 +228,13 @@ pub State is saved_state.Stored {
 
   // These are true of all the rows, so a new release also tests them as it starts.
   fn invariants(before: State, after: State, edit checks: saved_state.Checks) {
-    State { names, statements, payroll, confirmations, .. } = after
+    State { names, statements, payroll, confirmations, revisions, .. } = after
 
     // A row with another owner would read as blank, and the next save would then replace it.
     are_hers = statements.all_changes(before.statements, (key, _, row) => is_owned(key, row))
       and payroll.all_changes(before.payroll, (key, _, row) => is_owned(key, row))
       and confirmations.all_changes(before.confirmations, (key, _, row) => is_owned(key, row))
+      and revisions.all_changes(before.revisions, (key, _, row) => is_owned(key, row))
     kept_owners = checks.keeps_rule("a private row's owner is the employee in its key", are_hers)
     proved require kept_owners
 
@@ -224,6 +250,11 @@ pub State is saved_state.Stored {
       checks.keeps_rule("payroll keeps nothing about someone who has no account", about_someone)
     proved require kept_subjects
   }
+}
+
+fn is_revised(before: State, after: State, key: YearKey) -> Bool {
+  reader = private_rows.read_as(key.0)
+  after.folder(reader, key.1).revision > before.folder(reader, key.1).revision
 }
 
 fn is_owned<T>(key: YearKey, row: Private<T>?) -> Bool { row is none or row?.owner == key.0 }

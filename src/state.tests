@@ -70,16 +70,36 @@ fn true_confirmation(db: State) -> Confirmation {
   Confirmation { at: Moment.epoch(), account: confirming.account_of(anns_folder(db).calendar()) }
 }
 
-fn add_confirmation(edit db: State) {
-  db.confirmations.put(anns_year, Private("ann", true_confirmation(db)))
+fn set_confirmation(edit db: State, confirmation: Confirmation?) {
+  if confirmation is some(given) {
+    db.confirmations.put(anns_year, Private("ann", given))
+  } else {
+    db.confirmations.remove(anns_year)
+  }
+
+  db.revisions.put(anns_year, Private("ann", anns_folder(db).revision + 1))
 }
+
+fn add_confirmation(edit db: State) { set_confirmation(edit db, true_confirmation(db)) }
 
 test "only the employee confirms or reopens her year" {
   user_id = each("ann", "bo")
   var year = described("LU LU LU LU FR")
   expect is_allowed(year, user_id, :admin, db => add_confirmation(edit db)) == (user_id == "ann")
   add_confirmation(edit year)
-  expect is_allowed(year, user_id, :admin, db => db.confirmations.remove(anns_year))
+  expect is_allowed(year, user_id, :admin, db => set_confirmation(edit db, none))
+    == (user_id == "ann")
+}
+
+test "a year's revision rises with each Confirm and Reopen, and never falls" {
+  var year = described("LU LU LU LU FR")
+  given = Private("ann", true_confirmation(year))
+  expect not is_allowed(year, "ann", :employee, db => db.confirmations.put(anns_year, given))
+  add_confirmation(edit year)
+  expect not is_allowed(year, "ann", :employee, db => db.confirmations.remove(anns_year))
+  expect not is_allowed(year, "ann", :employee, db => db.revisions.remove(anns_year))
+  user_id = each("ann", "bo")
+  expect is_allowed(year, user_id, :admin, db => db.revisions.put(anns_year, Private("ann", 2)))
     == (user_id == "ann")
 }
 
@@ -113,12 +133,8 @@ test "a confirmation holds the time, and the account as it was then" {
     true_confirmation(described("LU LU LU LU LU")),
   )
 
-  expect is_allowed(
-    year,
-    "ann",
-    :employee,
-    db => db.confirmations.put(anns_year, Private("ann", confirmation)),
-  ) == (confirmation == honest)
+  expect is_allowed(year, "ann", :employee, db => set_confirmation(edit db, confirmation))
+    == (confirmation == honest)
 }
 
 fn add_record(edit db: State, date: Str, code: Str) {

@@ -13,7 +13,7 @@ import ../share/years { Year }
 import ./access
 import ./clock
 import ./folders
-import ./folders { Statement }
+import ./folders { Folder, Statement }
 import ./state { State }
 
 spec fn hers(db: State, tx: Tx, year: Year) -> Statement {
@@ -122,21 +122,27 @@ fn save(edit db: State, tx: Tx, year: Year, take statement: Statement) {
 }
 
 // She confirms the account that she saw, so a record that has changed it meanwhile stops this.
-export mutation confirm(user: User, edit db: State, edit tx: Tx, year: Year, seen: Seen<Account>) {
-  spec calendar_then = (old db).saved_folder((old tx).user_id, year).calendar()
+// So does a Confirm or a Reopen that her screen missed, which only the revision shows.
+export mutation confirm(user: User, edit db: State, edit tx: Tx, year: Year, seen: Seen<Account>, revision: Seen<Int>) {
+  spec was = (old db).saved_folder((old tx).user_id, year)
+  spec calendar_then = was.calendar()
   claim if succeeds { db.keeps_other_years(old db, tx.user_id, year) }
   claim if succeeds {
     db.saved_folder(tx.user_id, year).confirmation?.account == seen.value
+      and db.saved_folder(tx.user_id, year).revision > was.revision
   }
 
   // She's refused just if the year isn't as she saw it, or isn't ready by Luxembourg's clock.
   claim if user.id == tx.user_id and (old db).names.has(user.id) {
     succeeds
       == (seen.value == confirming.account_of(calendar_then)
+        and revision.value == was.revision
         and confirming.obstacle(calendar_then, clock.today(tx.now)) is none)
   }
 
-  calendar = access.own_folder(db, user, tx, year).calendar()
+  folder = access.own_folder(db, user, tx, year)
+  revision.check_unchanged(folder.revision, message: "You've confirmed or reopened {year} since this screen showed it. Look it over again.")
+  calendar = folder.calendar()
   account = confirming.account_of(calendar)
   seen.check_unchanged(
     account,
@@ -150,6 +156,7 @@ export mutation confirm(user: User, edit db: State, edit tx: Tx, year: Year, see
     at: tx.now,
     account,
   }))
+  revise(edit db, tx, folder)
 }
 
 // `seen` is when she confirmed, so that a late request can't undo a newer confirmation.
@@ -161,7 +168,13 @@ export mutation reopen(user: User, edit db: State, edit tx: Tx, year: Year, seen
     succeeds == (was is none or was?.at == seen.value)
   }
 
-  confirmation = access.own_folder(db, user, tx, year).confirmation else return
+  folder = access.own_folder(db, user, tx, year)
+  confirmation = folder.confirmation else return
   seen.check_unchanged(confirmation.at)
   db.confirmations.remove((tx.user_id, year))
+  revise(edit db, tx, folder)
+}
+
+fn revise(edit db: State, tx: Tx, folder: Folder) {
+  db.revisions.put((tx.user_id, folder.year), Private(tx.user_id, folder.revision + 1))
 }

@@ -76,12 +76,14 @@ view ConfirmButton(shown: YearView) {
   live decision = calls.deciding_on(confirming.account_of(shown.days))
 
   fn confirm() {
+    // This is read before she's asked, since she may reopen the year elsewhere before she answers.
+    revision = calls.Seen.of(shown.revision)
     if await dialog.confirm(
       "Is this where you worked in {shown.year}?",
       detail: declaration(shown),
       accept: "Yes, confirm",
     ) {
-      await Server.statements.confirm(shown.year, @decision.seen)
+      await Server.statements.confirm(shown.year, @decision.seen, revision)
       toasts.show("Thank you. {shown.year} is confirmed.", kind: :success)
     }
   }
