@@ -5,9 +5,9 @@ import ../share/days { Side }
 import ../share/years
 import ./account { joined, signed_in }
 import ./main { play }
-import ./office { add_week, confirm, entry, set_exceptions, set_records }
+import ./office { add_week, confirm, entry, review, set_exceptions, set_records }
 import ./people { invited }
-import ./calendars
+import ./calendars { tiles }
 import ./payroll
 
 with scenarios
@@ -65,6 +65,34 @@ test "a country whose days are all in dispute keeps its badge and its warning" w
     expect tab.texts(css(".country-badges .warning")) == ["France 0/1 · May be over"]
     expect tab.count(css(".country-badges .danger")) == 0
     expect tab.texts(css("tbody td:nth-child(5)")) == ["0"]
+  })
+}
+
+test "a day that both sides put abroad is one day abroad, even while they disagree where"
+    with test_tabs {
+  play(() => {
+    ((ann, ann_id), clerk) = (invited("ann"), signed_in("admin"))
+    add_week(ann, "01-01", "12-31", "LU LU LU LU LU")
+    for (date, hers, payrolls) in [("03-03", "FR", "GB"), ("03-04", "LU", "FR")] {
+      set_exceptions(ann, [date], entry(hers))
+      set_records(clerk, ann_id, [date], entry(payrolls))
+    }
+
+    (tab, office) = (ann.open_tab("/years/2026"), clerk.open_tab("/team/2026"))
+    expect tiles(tab)[..4] == [
+      "Luxembourg | 252 | Days worked | 1 more in dispute",
+      "France | 0 | No limit set | 2 more in dispute",
+      "United Kingdom | 0 | No limit set | 1 more in dispute",
+      "All days abroad | 1 | Outside Luxembourg",
+    ]
+    expect office.texts(css("tbody td:nth-child(5)")) == ["1"]
+
+    confirm(ann)
+    for date in ["03-03", "03-04"] { review(clerk, ann_id, date, :payroll) }
+    tab.reload()
+    office.reload()
+    expect tiles(tab)[3] == "All days abroad | 2 | Outside Luxembourg"
+    expect office.texts(css("tbody td:nth-child(5)")) == ["2"]
   })
 }
 
