@@ -57,7 +57,11 @@ pub fn set_records(clerk: TestClient, employee_id: Str, dates: [Str], answer: En
 
 // The Confirm that a screen sends while it shows this.
 pub fn confirm_from(shown: YearView) -> ExportCall<()> {
-  Server.statements.confirm(shown.year, Seen.of(confirming.account_of(shown.days)), Seen.of(shown.revision))
+  Server.statements.confirm(
+    shown.year,
+    Seen.of(confirming.account_of(shown.days)),
+    Seen.of(shown.revision),
+  )
 }
 
 pub fn confirm(employee: TestClient) { employee.send(confirm_from(year_of(employee))) }

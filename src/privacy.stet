@@ -43,7 +43,11 @@ fn plant(edit db: State, secret: Secret) {
   }
 
   if secret.revision is some(row) { db.revisions.put(key, row) } else { db.revisions.remove(key) }
-  if secret.left_on is some(day) { db.departures.put(key.0, day) } else { db.departures.remove(key.0) }
+  if secret.left_on is some(day) {
+    db.departures.put(key.0, day)
+  } else {
+    db.departures.remove(key.0)
+  }
 }
 
 // A refusal can give a secret away too, so those are compared as well.

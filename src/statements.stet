@@ -123,7 +123,14 @@ fn save(edit db: State, tx: Tx, year: Year, take statement: Statement) {
 
 // She confirms the account that she saw, so a record that has changed it meanwhile stops this.
 // So does a Confirm or a Reopen that her screen missed, which only the revision shows.
-export mutation confirm(user: User, edit db: State, edit tx: Tx, year: Year, seen: Seen<Account>, revision: Seen<Int>) {
+export mutation confirm(
+  user: User,
+  edit db: State,
+  edit tx: Tx,
+  year: Year,
+  seen: Seen<Account>,
+  revision: Seen<Int>,
+) {
   spec was = (old db).saved_folder((old tx).user_id, year)
   spec calendar_then = was.calendar()
   claim if succeeds { db.keeps_other_years(old db, tx.user_id, year) }
@@ -141,7 +148,10 @@ export mutation confirm(user: User, edit db: State, edit tx: Tx, year: Year, see
   }
 
   folder = access.own_folder(db, user, tx, year)
-  revision.check_unchanged(folder.revision, message: "You've confirmed or reopened {year} since this screen showed it. Look it over again.")
+  revision.check_unchanged(
+    folder.revision,
+    message: "You've confirmed or reopened {year} since this screen showed it. Look it over again.",
+  )
   calendar = folder.calendar()
   account = confirming.account_of(calendar)
   seen.check_unchanged(
@@ -156,6 +166,7 @@ export mutation confirm(user: User, edit db: State, edit tx: Tx, year: Year, see
     at: tx.now,
     account,
   }))
+
   revise(edit db, tx, folder)
 }
 

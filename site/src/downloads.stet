@@ -67,7 +67,10 @@ pub fn save_team(year: Year, employees: [Summary]) {
       "{employee.disputed}",
     ]
     cells += countries.map(country => "{days_in(employee, country)}")
-    if has_leavers { cells.push(if employee.has_left { "Left" } else { "" }) }
+    if has_leavers {
+      cells.push(if employee.has_left { "Left" } else { "" })
+    }
+
     sheet.write_row(cells)
   }
 

@@ -66,7 +66,11 @@ view PersonRow(person: Person, year: Year, is_admin: Bool) {
       <a href="/team/{year}/{person.id}">{person.name}</a>
       <small>
         "{person.email} · {person.role.name}"
-        if person.needs_new_invitation { " · needs a new invitation" } else if person.is_invited { " · invited" }
+        if person.needs_new_invitation {
+          " · needs a new invitation"
+        } else if person.is_invited {
+          " · invited"
+        }
         if person.is_disabled { " · disabled" }
       </small>
     </div>

@@ -77,6 +77,7 @@ view ConfirmButton(shown: YearView) {
 
   fn confirm() {
     // This is read before she's asked, since she may reopen the year elsewhere before she answers.
+    // allow(unchecked-edit): what she reads is the account, so a refreshed screen may confirm.
     revision = calls.Seen.of(shown.revision)
     if await dialog.confirm(
       "Is this where you worked in {shown.year}?",
