@@ -190,3 +190,13 @@ pub proof fn nobody_is_wrongly_over(
     }
   }
 }
+
+// A day is counted abroad, and once, just if it was worked abroad whichever side is right.
+pub proof fn abroad_either_way(calendar: [Day]) {
+  claim days_abroad(by_country(calendar, Map()))
+    == calendar.count(day => is_abroad_if(day, :employee) and is_abroad_if(day, :payroll))
+}
+
+spec fn is_abroad_if(day: Day, side: Side) -> Bool {
+  outcome(day, side) is some(:worked(country)) and country != :luxembourg
+}
