@@ -1,7 +1,7 @@
 # Notes
 
 ## Open questions for the owner
-1. **Should days in third countries count against the home country's limit?** The brief has one limit for each country, so each is counted by itself. Luxembourg's tax treaties generally add business trips elsewhere to the days worked at home. Someone can therefore be under every limit here and over their treaty's. The app shows the total of all days abroad beside the limits, but doesn't warn about it. That total leaves out a day in dispute, even if both versions are abroad.
+1. **Should days in third countries count against the home country's limit?** The brief has one limit for each country, so each is counted by itself. Luxembourg's tax treaties generally add business trips elsewhere to the days worked at home. Someone can therefore be under every limit here and over their treaty's. The app shows the total of all days abroad beside the limits, but doesn't warn about it.
 2. **Is payroll's record on a day that only a usual week covers a disagreement?** We say no. It's an answer about a date, so it wins, and the employee sees it before she confirms. If it's wrong, she adds an exception, and then the two disagree. So a record can take her under a limit that her usual week crosses, with nothing to review. The alternative is to list every such day for review, which would include most leave.
 3. **Who has the last word on a disagreement?** The brief says only that the clerk reviews it. Here the clerk chooses which version is counted, and both stay on show.
 4. **Is a year ever final?** Here it isn't. An employee can always reopen her year, and payroll then sees it as in progress.
@@ -39,6 +39,7 @@
 - A usual week may leave a weekday open. Those days are unexplained until they're answered one by one.
 - A limit of 34 allows 34 days, and the 35th crosses it. With five days or fewer left, the app says that it's close. Crossing a limit doesn't stop a confirmation.
 - Limits belong to one year. A country without one is counted, and never warned about.
+- "All days abroad" and the team's "Days abroad" count a day in dispute once if both versions are work abroad, and otherwise leave it out. A country's own total leaves out every day in dispute.
 - A year can be confirmed from 1 December, by Luxembourg's clock, or sooner if it has no working day still to come, as for someone who has left.
 - If payroll later changes a day that she had no exception for, her confirmation is out of date. The clerk is warned first, whether she's saving a record or clearing one. The employee is shown those days, and confirms again or reopens the year.
 - A review applies to the two versions that were reviewed, so if either changes, even in its note, the day is open again. If both are put back exactly as they were, the review applies again.

@@ -139,8 +139,24 @@ proof fn a_filter_keeps_order(countries: [Country], is_kept: fn(Country) -> Bool
   }
 }
 
-pub fn days_abroad(totals: [Total]) -> Int {
-  totals.filter(total => total.country != :luxembourg).sum(total => total.days)
+// This can be more than the countries' totals add up to, since those leave out a day in dispute.
+pub fn days_abroad(calendar: [Day]) -> Size {
+  // A day is counted, and once, just if it was worked abroad whichever side is right.
+  claim result
+    == calendar.count(day => is_abroad_if(day, :employee) and is_abroad_if(day, :payroll))
+
+  calendar.count(day => {
+    is_abroad(day.counted_status())
+      or (is_abroad(day.exception?.status) and is_abroad(day.record?.status))
+  })
+}
+
+fn is_abroad(status: Status?) -> Bool {
+  status is some(:worked(country)) and country != :luxembourg
+}
+
+spec fn is_abroad_if(day: Day, side: Side) -> Bool {
+  outcome(day, side) is some(:worked(country)) and country != :luxembourg
 }
 
 // Returns the first date that's over the limit. The calendar has to be in order.
@@ -189,14 +205,4 @@ pub proof fn nobody_is_wrongly_over(
         and calendar.count(day => day.counted_status() == Status.worked(total.country)) > limit
     }
   }
-}
-
-// A day is counted abroad, and once, just if it was worked abroad whichever side is right.
-pub proof fn abroad_either_way(calendar: [Day]) {
-  claim days_abroad(by_country(calendar, Map()))
-    == calendar.count(day => is_abroad_if(day, :employee) and is_abroad_if(day, :payroll))
-}
-
-spec fn is_abroad_if(day: Day, side: Side) -> Bool {
-  outcome(day, side) is some(:worked(country)) and country != :luxembourg
 }

@@ -31,7 +31,7 @@ test "a day in dispute is held for both countries, and counted for neither" {
   totals = by_country(calendar, limits)
   expect totals.map(it => "{it.country.code} {it.days}+{it.disputed} ({it.declared})")
     == ["LU 1+0 (1)", "BE 0+0 (0)", "FR 3+1 (4)", "ES 0+1 (0)"]
-  expect days_abroad(totals) == 3
+  expect days_abroad(calendar) == 4
   expect crossing_date(calendar, totals[2]) == march(4)
   expect crossing_date(calendar, totals[1]) is none
 }

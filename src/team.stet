@@ -22,6 +22,7 @@ pub data Summary {
   stage: Stage,
   unexplained: Int,
   disputed: Int,
+  abroad: Int,
   totals: List<Total>,
 }
 
@@ -31,6 +32,7 @@ spec fn Summary.is_true_to(self, folder: Folder, year_limits: Map<Country, DayCo
     and @stage == confirming.stage(calendar, folder.confirmation)
     and @unexplained == calendar.count(day => day.is_unexplained())
     and @disputed == calendar.count(day => day.is_in_dispute())
+    and @abroad == totals.days_abroad(calendar)
 }
 
 pub data Team { employees: List<Summary>, has_limits: Bool }
@@ -92,6 +94,7 @@ fn summarize(db: State, member: Member, folder: Folder) -> Summary {
     stage: confirming.stage(calendar, folder.confirmation),
     unexplained: calendar.count(day => day.is_unexplained()),
     disputed: calendar.count(day => day.is_in_dispute()),
+    abroad: totals.days_abroad(calendar),
     totals: totals.by_country(calendar, limits.in_year(db, folder.year)),
   }
 }

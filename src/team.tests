@@ -36,7 +36,7 @@ test "a clerk opens on the team, and each figure agrees with a count by hand" wi
       == ["Complete", "To review", "In progress", "Not started"]
     expect tab.texts(css("tbody td:nth-child(3)")) == ["0", "0", "249", "254"]
     expect tab.texts(css("tbody td:nth-child(4)")) == ["0", "1", "0", "0"]
-    expect tab.texts(css("tbody td:nth-child(5)")) == ["50", "2", "2", "0"]
+    expect tab.texts(css("tbody td:nth-child(5)")) == ["50", "3", "2", "0"]
     expect tab.texts(css(".country-badges .badge"))
       == ["France 50/34 · Over", "Belgium 1/1 · May be over", "Spain 1", "France 2/34"]
     expect tab.texts(css(".country-badges .danger")) == ["France 50/34 · Over"]
@@ -64,7 +64,7 @@ test "a country whose days are all in dispute keeps its badge and its warning" w
     expect tab.texts(css(".country-badges .badge")) == ["France 0/1 · May be over", "Germany 0"]
     expect tab.texts(css(".country-badges .warning")) == ["France 0/1 · May be over"]
     expect tab.count(css(".country-badges .danger")) == 0
-    expect tab.texts(css("tbody td:nth-child(5)")) == ["0"]
+    expect tab.texts(css("tbody td:nth-child(5)")) == ["2"]
   })
 }
 

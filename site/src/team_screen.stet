@@ -79,8 +79,7 @@ data Row {
 Row is fields.Fields
 
 fn Row.new(employee: Summary) -> Row {
-  Summary { id, name, email, has_left, stage, unexplained, disputed, .. } = employee
-  abroad = totals.days_abroad(employee.totals)
+  Summary { id, name, email, has_left, stage, unexplained, disputed, abroad, .. } = employee
   Row {
     id,
     name,

@@ -38,7 +38,7 @@ pub view TotalsPanel(shown: YearView) {
     for total in shown.totals { <CountryTile total={total}/> }
     <li class="tone-none">
       <h2>"All days abroad"</h2>
-      <p><strong>"{totals.days_abroad(shown.totals)}"</strong></p>
+      <p><strong>"{totals.days_abroad(shown.days)}"</strong></p>
       <small>"Outside Luxembourg"</small>
     </li>
     <li class="tone-leave">
