@@ -36,6 +36,7 @@ spec fn is_set(db: State, was: State, year: Year, country: Country, days: DayCou
 }
 
 export mutation add(_: Staff, edit db: State, year: Year, country: ForeignCountry, days: DayCount) {
+  claim if succeeds { db.keeps_years(old db) }
   claim if succeeds { is_set(db, old db, year, country, days) }
 
   var limits = in_year(db, year)
@@ -54,6 +55,7 @@ export mutation change(
   country: ForeignCountry,
   days: Edit<DayCount>,
 ) -> DayCount {
+  claim if succeeds { db.keeps_years(old db) }
   claim if succeeds { is_set(db, old db, year, country, result) }
 
   var limits = in_year(db, year)
@@ -65,6 +67,7 @@ export mutation change(
 }
 
 export mutation remove(_: Staff, edit db: State, year: Year, seen: Seen<Limit>) {
+  claim if succeeds { db.keeps_years(old db) }
   claim if succeeds { is_set(db, old db, year, seen.value.country, none) }
 
   var limits = in_year(db, year)
@@ -75,6 +78,8 @@ export mutation remove(_: Staff, edit db: State, year: Year, seen: Seen<Limit>) 
 }
 
 export mutation copy_year_before(_: Staff, edit db: State, year: Year) {
+  claim if succeeds { db.keeps_years(old db) }
+
   // No limit that was set is replaced, and no other year gains one.
   claim if succeeds {
     every any_year: Year, country: Country {

@@ -1,7 +1,14 @@
 import test_tabs { css }
+import time { Date }
 import server/scenarios { TestClient }
+import ../share/days { entries_of }
+import ../share/statuses { DatedEntry }
 import ./account { joined, signed_in }
 import ./main { play }
+import ./office { entry, on, set_records }
+import ./people { invited }
+import ./payroll
+import ./calendars
 
 with scenarios
 
@@ -60,5 +67,22 @@ test "an employee can't set a limit" {
   play(() => {
     expect joined("ann").send(Server.limits.add(2026, :france, 366)) fails e
       and e.kind is :forbidden
+  })
+}
+
+test "a record leaves last year's limit, and removing a limit leaves everyone's records" {
+  play(() => {
+    ((ann, ann_id), clerk) = (invited("ann"), signed_in("admin"))
+    for year in [2025, 2026] { clerk.send(Server.limits.add(year, :france, 34)) }
+    last_march = Date { year: 2025, month: 3, day: 3 }
+    clerk.send(Server.payroll.set_records(ann_id, 2025, Seen.of([]), [last_march], entry("Lv")))
+
+    set_records(clerk, ann_id, ["03-02"], entry("Lv"))
+    clerk.send(Server.limits.remove(2026, Seen.of(Limit { country: :france, days: 34 })))
+    expect listed(clerk, 2025) == ["FR 34"] and listed(clerk, 2026).is_empty()
+    for date in [last_march, on("03-02")] {
+      expect entries_of(ann.send(Server.calendars.mine(date.year)).days, :payroll)
+        == [DatedEntry { date, entry: entry("Lv") }]
+    }
   })
 }

@@ -29,7 +29,7 @@ export mutation set_records(
   entry: Entry?,
 ) {
   spec was = file_of(old db, employee_id, year)
-  claim if succeeds { db.keeps_other_years(old db, employee_id, year) }
+  claim if succeeds { db.keeps_limits_and_other_years(old db, employee_id, year) }
   claim if succeeds {
     folders.are_in_year(year, dates) and file_of(db, employee_id, year).reviews == was.reviews
   }
@@ -55,7 +55,7 @@ export mutation review(
   counted: Side,
   reason: Note,
 ) {
-  claim if succeeds { db.keeps_other_years(old db, employee_id, year) }
+  claim if succeeds { db.keeps_limits_and_other_years(old db, employee_id, year) }
   claim if succeeds {
     file_of(db, employee_id, year).records == file_of(old db, employee_id, year).records
   }

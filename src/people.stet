@@ -68,6 +68,8 @@ data Invitation { name: UserName, email: Text, role: Role }
 
 Invitation is backend.Change {
   fn save(self, staff: Staff, edit db: State, edit tx: Tx) {
+    claim if succeeds { db.keeps_limits(old db) and db.keeps_years(old db) }
+
     if @role is not :employee { roles.check_at_least(staff.role, :admin) }
     member = password_reset.invite(edit tx, @email, members.as_staff(staff), database)
     members.set_role(edit tx, member.id, @role.rank(), members.as_staff(staff), database)
@@ -80,6 +82,7 @@ Invitation is backend.Change {
 // Removes someone who hasn't accepted, which ends their link and frees their address. They've never
 // signed in, so payroll's records are all that their years can have.
 export mutation withdraw(staff: Staff, edit db: State, edit tx: Tx, id: Text) {
+  claim if succeeds { db.keeps_limits(old db) }
   claim if succeeds {
     every other: Text, year: Year {
       other == id or identical(db.saved_folder(other, year), (old db).saved_folder(other, year))
@@ -95,6 +98,7 @@ export mutation withdraw(staff: Staff, edit db: State, edit tx: Tx, id: Text) {
 }
 
 export mutation set_role(staff: Staff, edit db: State, edit tx: Tx, id: Text, role: Role) {
+  claim if succeeds { db.keeps_limits(old db) and db.keeps_years(old db) }
   claim if succeeds { invitations.are_ended_above(db, old db, id, role.rank()) }
 
   roles.check_at_least(staff.role, :admin)
@@ -111,6 +115,7 @@ export mutation set_disabled(
   id: Text,
   is_disabled: Bool,
 ) {
+  claim if succeeds { db.keeps_limits(old db) and db.keeps_years(old db) }
   claim if succeeds and is_disabled {
     invitations.are_ended_above(db, old db, id, Role.employee.rank())
   }

@@ -51,12 +51,27 @@ pub spec fn State.saved_folder(self, employee_id: Text, year: Year) -> Folder {
   }
 }
 
-// Whether every year but that one, whoever's it is, is just as it was.
-pub spec fn State.keeps_other_years(self, was: State, employee_id: Text, year: Year) -> Bool {
-  every id: Text, other: Year {
+// Whether the limits, and every year but that one, whoever's it is, are just as they were.
+pub spec fn State.keeps_limits_and_other_years(
+  self,
+  was: State,
+  employee_id: Text,
+  year: Year,
+) -> Bool {
+  @keeps_limits(was) and every id: Text, other: Year {
     (id == employee_id and other == year)
       or identical(@saved_folder(id, other), was.saved_folder(id, other))
   }
+}
+
+pub spec fn State.keeps_years(self, was: State) -> Bool {
+  every id: Text, year: Year {
+    identical(@saved_folder(id, year), was.saved_folder(id, year))
+  }
+}
+
+pub spec fn State.keeps_limits(self, was: State) -> Bool {
+  every year: Year { identical(@saved_limits(year), was.saved_limits(year)) }
 }
 
 pub spec fn State.saved_limits(self, year: Year) -> Map<Country, DayCount> {
@@ -119,6 +134,15 @@ pub State is saved_state.Stored {
     clerk_sets_limits = limits.all_changes(before.limits, (_, _, _) => is_clerk)
     kept_limits = tx.keeps_rule("only a clerk sets a limit", clerk_sets_limits)
     proved require kept_limits
+
+    one_or_the_other = limits.all_changes(before.limits, (_, _, _) => false)
+      or (statements.all_changes(before.statements, (_, _, _) => false)
+        and payroll.all_changes(before.payroll, (_, _, _) => false)
+        and confirmations.all_changes(before.confirmations, (_, _, _) => false)
+        and revisions.all_changes(before.revisions, (_, _, _) => false))
+    kept_apart =
+      tx.keeps_rule("no change touches both a limit and someone's year", one_or_the_other)
+    proved require kept_apart
 
     only_own_entries = statements.all_changes(before.statements, (key, _, _) => key.0 == tx.user_id)
     kept_entries = tx.keeps_rule("only the employee changes her own entries", only_own_entries)

@@ -150,6 +150,19 @@ fn add_review(edit db: State, date: Str, exception: Entry, record: Entry) {
   db.payroll.put(anns_year, Private("ann", file))
 }
 
+test "no change touches both a limit and someone's year" {
+  (with_limit, part) = (each(true, false), each("entries", "records", "confirmation"))
+  writer = if part == "records" { "bo" } else { "ann" }
+  expect with_limit != is_allowed(described("LU LU LU LU FR"), writer, :clerk, db => {
+    if with_limit { db.limits.put(2025, Map()) }
+    match part {
+      "entries" => db.statements.remove(anns_year)
+      "records" => add_record(edit db, "03-02", "Lv")
+      else => add_confirmation(edit db)
+    }
+  })
+}
+
 // Ann says France for 2 and 3 March. Payroll says Germany for the 2nd and the 4th, and agrees about
 // the 3rd.
 fn disputed() -> State {

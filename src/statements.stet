@@ -32,7 +32,7 @@ export mutation save_week(
   stretch: Stretch,
 ) {
   spec was = hers(old db, old tx, year)
-  claim if succeeds { db.keeps_other_years(old db, tx.user_id, year) }
+  claim if succeeds { db.keeps_limits_and_other_years(old db, tx.user_id, year) }
   claim if succeeds {
     seen.value == was.weeks.stretches and hers(db, tx, year).exceptions == was.exceptions
   }
@@ -71,7 +71,7 @@ export mutation remove_week(
   seen: Seen<Stretch>,
 ) {
   spec was = hers(old db, old tx, year)
-  claim if succeeds { db.keeps_other_years(old db, tx.user_id, year) }
+  claim if succeeds { db.keeps_limits_and_other_years(old db, tx.user_id, year) }
   claim if succeeds { hers(db, tx, year).exceptions == was.exceptions }
   claim if succeeds {
     every date: Date {
@@ -102,7 +102,7 @@ export mutation set_exceptions(
   entry: Entry?,
 ) {
   spec was = hers(old db, old tx, year)
-  claim if succeeds { db.keeps_other_years(old db, tx.user_id, year) }
+  claim if succeeds { db.keeps_limits_and_other_years(old db, tx.user_id, year) }
   claim if succeeds {
     folders.are_in_year(year, dates) and hers(db, tx, year).weeks == was.weeks
   }
@@ -133,7 +133,7 @@ export mutation confirm(
 ) {
   spec was = (old db).saved_folder((old tx).user_id, year)
   spec calendar_then = was.calendar()
-  claim if succeeds { db.keeps_other_years(old db, tx.user_id, year) }
+  claim if succeeds { db.keeps_limits_and_other_years(old db, tx.user_id, year) }
   claim if succeeds {
     db.saved_folder(tx.user_id, year).confirmation?.account == seen.value
       and db.saved_folder(tx.user_id, year).revision > was.revision
@@ -173,7 +173,7 @@ export mutation confirm(
 // `seen` is when she confirmed, so that a late request can't undo a newer confirmation.
 export mutation reopen(user: User, edit db: State, edit tx: Tx, year: Year, seen: Seen<Moment>) {
   spec was = (old db).saved_folder((old tx).user_id, year).confirmation
-  claim if succeeds { db.keeps_other_years(old db, tx.user_id, year) }
+  claim if succeeds { db.keeps_limits_and_other_years(old db, tx.user_id, year) }
   claim if succeeds { db.saved_folder(tx.user_id, year).confirmation is none }
   claim if user.id == tx.user_id and (old db).names.has(user.id) {
     succeeds == (was is none or was?.at == seen.value)
