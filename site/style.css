@@ -26,6 +26,7 @@ fieldset[name=code] { display: contents }
 .limits form, .limits form > div { flex: none }
 .limits input { width: 6rem }
 .people > li { align-items: center; gap: 0.75rem }
+.people small { white-space: normal; overflow-wrap: anywhere }
 
 /* A status's colors: `fill` behind text in `ink`, and `strong` for a line or a bar. */
 [class*="tone-"] {
