@@ -146,8 +146,8 @@ pub fn days_abroad(calendar: [Day]) -> Size {
     == calendar.count(day => is_abroad_if(day, :employee) and is_abroad_if(day, :payroll))
 
   calendar.count(day => {
-    is_abroad(day.counted_status())
-      or (is_abroad(day.exception?.status) and is_abroad(day.record?.status))
+    (by_her, by_payroll) = (is_abroad(day.own_status()), is_abroad(day.record?.status))
+    if by_her == by_payroll { by_her } else { is_abroad(day.counted_status()) }
   })
 }
 
