@@ -1,11 +1,7 @@
 # Notes
 
 ## Open questions for the owner
-1. **Should days in third countries count against the home country's limit?** The brief has one limit for each country, so each is counted by itself. Luxembourg's tax treaties generally add business trips elsewhere to the days worked at home. Someone can therefore be under every limit here and over their treaty's. The app shows the total of all days abroad beside the limits, but doesn't warn about it.
-2. **Is payroll's record on a day that only a usual week covers a disagreement?** We say no. It's an answer about a date, so it wins, and the employee sees it before she confirms. If it's wrong, she adds an exception, and then the two disagree. So a record can take her under a limit that her usual week crosses, with nothing to review. The alternative is to list every such day for review, which would include most leave.
-3. **Who has the last word on a disagreement?** The brief says only that the clerk reviews it. Here the clerk chooses which version is counted, and both stay on show.
-4. **Is a year ever final?** Here it isn't. An employee can always reopen her year, and payroll then sees it as in progress.
-5. **Should a review end for good once either version changes?** Here it applies again if both are put back exactly as they were, which is easy when they have no notes. So a record that's cleared and later entered again on new evidence gets the old verdict, and the year is complete with nobody asked to look. The alternative is to save when each entry was written, and review it afresh.
+1. **Should removing an admin also undo her promotions of people whom someone else invited?** Here it doesn't, even if they haven't accepted yet, since only the invitations that she was the last to send end. An account that accepted her invitation stays too. So after removing an admin, check the roles on People.
 
 ## Rules that always hold
 ### Who sees and does what
@@ -16,6 +12,7 @@
 - Nobody gets in by an invitation that has ended, whether by its link or by a password reset.
 - No employee can see another's days.
 - Only a clerk sets a limit.
+- A write to the limits changes nobody's year, and a write to a year changes no limit.
 - A clerk has a year of her own like anyone else, but can't keep payroll's records for it or review it.
 
 ### The calendar
@@ -33,16 +30,20 @@
 ## Other rules that a user would notice
 - A day has one status: worked in one country, leave, sick, day off, public holiday or not employed. There are no half days.
 - Luxembourg's legal holidays are filled in. They beat a usual week, and an exception or a record beats them.
+- Payroll's record on a day that only a usual week covers isn't a disagreement, even if it takes her under a limit. It wins, and she sees it before she confirms. If it's wrong, she adds an exception, and then the two disagree.
 - A weekend needs no status, but one that's worked is counted.
 - A range of dates skips weekends and holidays unless they're asked for, or it has nothing else. Editing days that are already answered keeps the weekend days and holidays that they have, and adds none unless asked.
 - A new usual week takes its dates over from any earlier one, which keeps the rest. Removing it doesn't give them back.
 - A usual week may leave a weekday open. Those days are unexplained until they're answered one by one.
 - A limit of 34 allows 34 days, and the 35th crosses it. With five days or fewer left, the app says that it's close. Crossing a limit doesn't stop a confirmation.
 - Limits belong to one year. A country without one is counted, and never warned about.
+- Each country is counted by itself, so days in a third country don't count against the home country's limit. The total of all days abroad is shown, and never warned about.
 - "All days abroad" and the team's "Days abroad" count a day in dispute once if both versions are work abroad, and otherwise leave it out. A country's own total leaves out every day in dispute.
 - A year can be confirmed from 1 December, by Luxembourg's clock, or sooner if it has no working day still to come, as for someone who has left.
+- A year is never final. She can always reopen it, and payroll then sees it as in progress.
 - If payroll later changes a day that she had no exception for, her confirmation is out of date. The clerk is warned first, whether she's saving a record or clearing one. The employee is shown those days, and confirms again or reopens the year.
-- A review applies to the two versions that were reviewed, so if either changes, even in its note, the day is open again. If both are put back exactly as they were, the review applies again.
+- The clerk has the last word on a disagreement, and chooses which version is counted.
+- A review applies to the two versions that were reviewed, so if either changes, even in its note, the day is open again. If both are put back exactly as they were, the review applies again, and nobody is asked to look.
 - A clerk can change a review, or give it a new reason. That replaces the earlier one, and puts her name on it.
 - A save of a usual week, an exception, a record, a review or a limit from a screen that's out of date is refused, and doesn't replace what its sender hasn't seen. On People, the last change wins.
 - A Confirm is refused, and changes nothing, if her account has changed since its screen saw the year, or she has confirmed or reopened it since.
