@@ -134,6 +134,13 @@ fn set_up_users(name: Str) -> Customer {
   ((clerk, _), (leaver, leaver_id)) =
     (invited("clerk-{name}", :clerk), invited("left-{name}", :clerk))
   fill_in_year(user, name)
+
+  // A Confirm only works once for each person, and a search of its 365 inputs for another takes
+  // 10 GB. So the test copies it from someone whose year is the same as the user's.
+  twin = joined("twin-{name}")
+  fill_in_year(twin, name)
+  confirm(twin)
+  reopen(twin)
   set_records(clerk, year_of(user).employee_id, ["03-02"], entry("DE", "{name} was in Trier"))
   Customer {
     people: [user],
@@ -147,13 +154,11 @@ fn set_up_users(name: Str) -> Customer {
   }
 }
 
-// Sends each of an employee's writes once, so that the test has requests that work.
+// Sends each write to an employee's entries once, so that the test has requests that work.
 fn fill_in_year(employee: TestClient, name: Str) {
   add_week(employee, "01-01", "12-31", "LU LU LU LU FR")
   add_week(employee, "12-26", "12-27", "LU LU LU LU LU")
   weekend = stretch("12-26", "12-27", "LU LU LU LU LU")
   employee.send(Server.statements.remove_week(2026, Seen.of(weekend)))
   set_exceptions(employee, ["03-02"], entry("BE", "{name} was at home"))
-  confirm(employee)
-  reopen(employee)
 }
