@@ -1,16 +1,18 @@
 # Notes
 
 ## Open questions for the owner
-1. **Should removing an admin also undo her promotions of people whom someone else invited?** Here it doesn't, even if they haven't accepted yet, since only the invitations that she was the last to send end. An account that accepted her invitation stays too. So after removing an admin, check the roles on People.
+There are none.
 
 ## Rules that always hold
 ### Who sees and does what
-- An **employee** sees her own years, with all that payroll has recorded about them, and the limits. She writes her usual weeks and exceptions, and confirms or reopens her year.
-- A **clerk** sees everyone's years, sets the limits, records leave and travel, reviews disagreements, and invites employees.
+- An **employee** sees her own years, with all that payroll has recorded about them, her homes and the limits. She writes her usual weeks and exceptions, and confirms or reopens her year.
+- A **clerk** sees everyone's years, sets the limits, records leave, travel and homes, reviews disagreements, and invites employees.
 - An **admin** is a clerk who can also give out roles.
 - Nobody joins without an invitation, and a visitor sees nothing.
 - Nobody gets in by an invitation that has ended, whether by its link or by a password reset.
-- No employee can see another's days.
+- No employee can see another's days or homes.
+- Only a clerk adds, changes or removes a home, and nobody does so for themselves.
+- Changing someone's homes changes no entry, review, confirmation or limit.
 - Only a clerk sets a limit.
 - A write to the limits changes nobody's year, and a write to a year changes no limit.
 - A clerk has a year of her own like anyone else, but can't keep payroll's records for it or review it.
@@ -25,7 +27,12 @@
 - Her entries don't change while her confirmation stands.
 - A confirmation holds the account that the calendar had when she gave it.
 - Only a real disagreement is reviewed. Unless the employee is disabled, that's only while her confirmation is up to date.
+
+### Homes and limits
+- No two of someone's homes begin on one date.
+- Each day worked outside Luxembourg counts exactly once against the limit of her home on that date, if it has one. It also counts against the limit of the country where it was worked, but never twice against one limit.
 - A disagreement never hides a crossed limit: until it's reviewed, the warning allows for either version being right.
+- Nobody is called over a limit unless she is, whichever side is right.
 
 ## Other rules that a user would notice
 - A day has one status: worked in one country, leave, sick, day off, public holiday or not employed. There are no half days.
@@ -37,8 +44,17 @@
 - A usual week may leave a weekday open. Those days are unexplained until they're answered one by one.
 - A limit of 34 allows 34 days, and the 35th crosses it. With five days or fewer left, the app says that it's close. Crossing a limit doesn't stop a confirmation.
 - Limits belong to one year. A country without one is counted, and never warned about.
-- Each country is counted by itself, so days in a third country don't count against the home country's limit. The total of all days abroad is shown, and never warned about.
-- "All days abroad" and the team's "Days abroad" count a day in dispute once if both versions are work abroad, and otherwise leave it out. A country's own total leaves out every day in dispute.
+- A home is any listed country, including Luxembourg but not "Another country", and a first date from 2000 to 2099. It lasts, across years, until her next one begins. Before the first, she has none.
+- A clerk keeps someone's homes from any of her years, even if that's confirmed, or she's only invited or has left. A year shows the homes that she had in it, also in print, and the clerk can ask for the others.
+- Limits aren't reduced for part of a year. A home in Luxembourg, or without a limit that year, adds nothing.
+- A day in dispute counts against a limit straight away if both versions would. If just one would, it's in dispute for that limit.
+- Everything about a limit goes by the count against it: the tile, the warnings, the crossing date, the figure by the employee's account, what she's asked to confirm, and the team's badges, filter and "Over a limit". Where the days worked in that country differ, the tile and the question before confirming give those too.
+- If days that were, or may have been, worked abroad have no home, her year has a notice of how many, and the team's list marks her "Home missing". That's so even in a year with no limits, and doesn't stop a confirmation.
+- When every date of her year has a home, a country has no tile unless she lived there that year, or one side puts a day in it. A version that lost its review still does.
+- The team's "Lives in" has that year's countries in date order, each once.
+- After its columns of days worked, the team's spreadsheet has "Lives in", and then one such as "Against France's limit" for each of the year's limits. A year's spreadsheet ends with "Lives in", for that date.
+- The total of all days abroad is shown, and never warned about.
+- "All days abroad" and the team's "Days abroad" count a day in dispute once if both versions are work abroad, and otherwise leave it out. The days worked in a country leave out every day in dispute.
 - A year can be confirmed from 1 December, by Luxembourg's clock, or sooner if it has no working day still to come, as for someone who has left.
 - A year is never final. She can always reopen it, and payroll then sees it as in progress.
 - If payroll later changes a day that she had no exception for, her confirmation is out of date. The clerk is warned first, whether she's saving a record or clearing one. The employee is shown those days, and confirms again or reopens the year.
@@ -46,14 +62,16 @@
 - A review applies to the two versions that were reviewed, so if either changes, even in its note, the day is open again. If both are put back exactly as they were, the review applies again, and nobody is asked to look.
 - A clerk can change a review, or give it a new reason. That replaces the earlier one, and puts her name on it.
 - A save of a usual week, an exception, a record, a review or a limit from a screen that's out of date is refused, and doesn't replace what its sender hasn't seen. On People, the last change wins.
+- Adding, changing or removing a home is refused if its screen missed any change to her homes, even one in another year, or one that was undone.
 - A Confirm is refused, and changes nothing, if her account has changed since its screen saw the year, or she has confirmed or reopened it since.
 - Inviting an address again, before it has accepted, replaces the name and the role, and keeps payroll's records.
 - An invitation that hasn't been accepted ends when its last sender is disabled, or loses the role that it needed. That's a clerk's to invite an employee, and an admin's for the rest. Restoring the sender doesn't bring it back.
 - If a sender promotes her own invitee before they accept, the invitation needs an admin's role from then on. Lowering their role doesn't undo that.
+- Removing an admin doesn't undo her promotions of people whom someone else invited, even if they haven't accepted yet. An account that accepted her invitation stays too.
 - Someone whose invitation has ended keeps payroll's records, and is marked on People as needing a new one. Their link, or one from a password reset, tells them to ask for it. Only an admin can invite a would-be clerk or admin again.
-- The team's list and its spreadsheet have every employee and clerk. One who's disabled is in them up to and including the year in which she was last disabled, by Luxembourg's clock. Disabling someone who is disabled already doesn't move that. In later years she's listed, as an admin always is, only if the year has entries about her. Anyone's year can be opened from People.
+- The team's list and its spreadsheet have every employee and clerk. One who's disabled is in them up to and including the year in which she was last disabled, by Luxembourg's clock. Disabling someone who is disabled already doesn't move that. In later years she's listed, as an admin always is, only if the year has entries about her, which a home isn't. Anyone's year can be opened from People.
 - Someone who's disabled is marked "Left" in the list, in its spreadsheet and on her year's screen. The spreadsheet has that in a last column, "Employment", which is only there if someone in it has left.
 - A review of a disabled employee's year confirms nothing for her, so the year can stay "In progress" with nothing left to review. If she's enabled again, the mark goes and the reviews stay.
-- Withdrawing an invitation deletes what payroll had recorded for that person.
+- Withdrawing an invitation deletes what payroll had recorded for that person, including their homes.
 - About forty countries are listed. Any other goes under "Another country", which is counted as one.
 - Until the end of March the app opens on last year. It has the years 2000 to 2099.
