@@ -5,13 +5,15 @@ import server/two_worlds
 import ../share/confirming
 import ../share/countries { Limit }
 import ../share/days { Day }
+import ../share/homes { home }
 import ../share/usual_weeks { Stretch }
 import ./folders { Folder, PayrollFile, Statement }
 import ./limits
 import ./account { joined, signed_in }
 import ./main { play }
 import ./office {
-  add_week, confirm, entry, on, reopen, set_exceptions, set_records, stretch, year_of,
+  add_home, add_week, change_home, confirm, entry, on, reopen, set_exceptions, set_records, stretch,
+  year_of,
 }
 import ./people { invited }
 import ./statements
@@ -45,7 +47,7 @@ test "only a clerk can tell what an employee's email address is" with scenarios 
   }, except: only_in_the_scene)
 }
 
-test "no employee can tell where another worked, that she was sick, or how it was reviewed"
+test "no employee can tell where another lives or worked, that she was sick, or how it was reviewed"
     with scenarios {
   set_time_limit(10m)
   two_worlds.run(play, worlds => {
@@ -53,6 +55,7 @@ test "no employee can tell where another worked, that she was sick, or how it wa
     _ = worlds.secretly(owner: copy clerk, outsiders: [copy bo, anonymous()], () => {
       confirm_usual_year(ann)
       clerk.send(recording(ann_id))
+      clerk.send(housing(ann_id))
       clerk.post_call(reviewing(ann_id))
     })
 
@@ -85,6 +88,10 @@ fn recording(employee_id: Str) -> ExportCall<()> {
   Server.payroll.set_records(employee_id, 2026, Seen.of([]), [on("03-02")], entry("Sick"))
 }
 
+fn housing(employee_id: Str) -> ExportCall<()> {
+  Server.payroll.save_home(employee_id, Seen.of(0), none, home(:france, "2026-03-02"))
+}
+
 fn reviewing(employee_id: Str) -> ExportCall<()> {
   disputed = Day {
     date: on("03-02"),
@@ -113,6 +120,8 @@ fn try_each_write(outsider: TestClient, employee_id: Str) {
   for write in [
     recording(employee_id),
     reviewing(employee_id),
+    housing(employee_id),
+    Server.payroll.remove_home(employee_id, Seen.of(1), on("03-02")),
     Server.limits.remove(2026, Seen.of(Limit { country: :france, days: 34 })),
     Server.limits.copy_year_before(2026),
   ] {
@@ -142,6 +151,9 @@ fn set_up_users(name: Str) -> Customer {
   confirm(twin)
   reopen(twin)
   set_records(clerk, year_of(user).employee_id, ["03-02"], entry("DE", "{name} was in Trier"))
+  twin_id = year_of(twin).employee_id
+  add_home(clerk, twin_id, home(:france, "2020-01-01"))
+  change_home(clerk, twin_id, home(:france, "2020-01-01"), home(:belgium, "2020-01-01"))
   Customer {
     people: [user],
     staff: [copy admin, copy clerk],  // They may see every user's data.

@@ -3,6 +3,7 @@ import server/backend { Now, Staff, User }
 import ../share/confirming
 import ../share/confirming { Change, Obstacle, Stage }
 import ../share/days { Day, Side }
+import ../share/homes { Homes }
 import ../share/totals
 import ../share/totals { Total }
 import ../share/usual_weeks { Stretch }
@@ -19,7 +20,9 @@ pub data YearView {
   name: Text,
   has_left: Bool,
   year: Year,
-  side: Side,  // The side that the viewer writes for.
+  side: Side,    // The side that the viewer writes for.
+  homes: Homes,  // Those of every year.
+  homes_revision: Int,
   stretches: List<Stretch>,
   days: List<Day>,
   totals: List<Total>,
@@ -37,6 +40,8 @@ spec fn YearView.is_true_to(self, db: State, employee_id: Text, year: Year) -> B
   @employee_id == employee_id
     and @has_left == db.departures.has(employee_id)
     and @year == year
+    and @homes == db.saved_homes(employee_id).homes
+    and @homes_revision == db.saved_homes(employee_id).revision
     and @stretches == folder.statement.weeks.stretches
     and folder.is_shown_by(@days)
     and totals.are_right(@totals, @days, db.saved_limits(year))
@@ -68,6 +73,7 @@ export query of_employee(
 
 fn view_of(db: State, user: User, employee_id: Str, year: Year, now: Moment) -> YearView {
   folder = access.folder(db, user, employee_id, year)
+  homes_file = access.homes(db, user, employee_id)
   days = folder.calendar()
   YearView {
     employee_id,
@@ -75,6 +81,8 @@ fn view_of(db: State, user: User, employee_id: Str, year: Year, now: Moment) -> 
     has_left: db.departures.has(employee_id),
     year,
     side: access.side_of(user, employee_id),
+    homes: homes_file.homes,
+    homes_revision: homes_file.revision,
     stretches: folder.statement.weeks.stretches,
     totals: totals.by_country(days, limits.in_year(db, year)),
     stage: confirming.stage(days, folder.confirmation),

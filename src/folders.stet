@@ -5,6 +5,7 @@ import time { Date }
 import ../share/confirming { Confirmation }
 import ../share/days { Day, Review }
 import ../share/holidays
+import ../share/homes { Homes }
 import ../share/statuses { DatedEntry, Entry }
 import ../share/usual_weeks { UsualWeeks }
 import ../share/years
@@ -17,6 +18,10 @@ pub data Statement { weeks: UsualWeeks = UsualWeeks {}, exceptions: Entries = Ma
 
 // What the clerks have written.
 pub data PayrollFile { records: Entries = Map(), reviews: Map<Date, Review> = Map() }
+
+// The clerks write this too, but it belongs to no one year. `revision` counts its changes, so that
+// a screen is known to be out of date even if a change was undone.
+pub data HomesFile { homes: Homes = Homes {}, revision: Int = 0 }
 
 pub data Folder {
   year: Year,

@@ -49,7 +49,10 @@ pub fn note_role_given(edit db: State, giver_id: Str, invitee_id: Str, role: Rol
 // Ending the link wouldn't be enough, since a password reset mails an invitee another.
 pub fn accept(edit db: State, invitee_id: Str) {
   claim fails == ((old db).invitations.row(invitee_id)?.has_ended == true)
-  claim if succeeds { db.keeps_limits(old db) and db.keeps_years(old db) }
+  claim if succeeds {
+    db.keeps_limits(old db) and db.keeps_years(old db) and db.keeps_homes(old db)
+  }
+
   claim if succeeds { db.invitations.row(invitee_id) is none }
 
   if has_ended(db, invitee_id) {

@@ -18,8 +18,8 @@ import ./privacy
 import ./routes
 import ./state { database }
 
-// Apart from the rules, only access.folder can look inside an employee's saved rows.
-claim never uses private_rows.read_as except [access.folder, state.State.rules]
+// Apart from the rules, only these two can look inside an employee's saved rows.
+claim never uses private_rows.read_as except [access.folder, access.homes, state.State.rules]
 
 fn main() {
   system.private_file_modes()  // so that this machine's other users can't read what it saves

@@ -5,6 +5,7 @@ import server/scenarios { TestClient }
 import ../share/confirming
 import ../share/days
 import ../share/days { Day, Side }
+import ../share/homes { Home }
 import ../share/statuses
 import ../share/statuses { Entry }
 import ../share/usual_weeks { Stretch }
@@ -75,4 +76,26 @@ pub fn review(clerk: TestClient, employee_id: Str, date: Str, counted: Side) {
   shown = clerk.send(Server.calendars.of_employee(employee_id, 2026))
   seen = Seen.of(shown.days.filter(day => day.date == on(date)))
   clerk.send(Server.payroll.review(employee_id, 2026, seen, counted, ""))
+}
+
+// Gives her homes, as in "FR 2020-01-01, BE 2026-03-04".
+pub fn homes_in(shown: YearView) -> Text {
+  shown.homes.list.map(home => "{home.country.code} {home.first}").join(", ")
+}
+
+// What an up-to-date screen has seen of her homes.
+pub fn homes_seen(clerk: TestClient, employee_id: Str) -> Seen<Int> {
+  Seen.of(clerk.send(Server.calendars.of_employee(employee_id, 2026)).homes_revision)
+}
+
+pub fn add_home(clerk: TestClient, employee_id: Str, home: Home) {
+  clerk.send(Server.payroll.save_home(employee_id, homes_seen(clerk, employee_id), none, home))
+}
+
+pub fn change_home(clerk: TestClient, employee_id: Str, was: Home, now: Home) {
+  clerk.send(Server.payroll.save_home(employee_id, homes_seen(clerk, employee_id), was.first, now))
+}
+
+pub fn remove_home(clerk: TestClient, employee_id: Str, home: Home) {
+  clerk.send(Server.payroll.remove_home(employee_id, homes_seen(clerk, employee_id), home.first))
 }

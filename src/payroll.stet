@@ -1,16 +1,17 @@
-// What a clerk writes about someone else's year.
+// What a clerk writes about someone else's year, and about where they live.
 import calls { Seen }
 import time { Date }
 import server/backend { Staff, Tx }
 import server/private_rows { Private }
 import ../share/confirming
 import ../share/days { Day, Review, Side }
+import ../share/homes { Home }
 import ../share/statuses { DatedEntry, Entry, Note }
 import ../share/years { Year }
 import ./access
 import ./account
 import ./folders
-import ./folders { PayrollFile }
+import ./folders { HomesFile, PayrollFile }
 import ./state { State }
 
 spec fn file_of(db: State, employee_id: Text, year: Year) -> PayrollFile {
@@ -114,4 +115,82 @@ export mutation review(
   }
 
   db.payroll.put((employee_id, year), Private(employee_id, file))
+}
+
+// Whether her homes were at the revision that the clerk saw, and are now at a later one. The one
+// from `removed` is gone, `added` is there, and nothing else has changed for her or anyone.
+spec fn is_home_written(
+  db: State,
+  was: State,
+  employee_id: Text,
+  seen: Int,
+  removed: Date?,
+  added: Home?,
+) -> Bool {
+  (file, file_then) = (db.saved_homes(employee_id), was.saved_homes(employee_id))
+  seen == file_then.revision
+    and file.revision > seen
+    and db.keeps_others_homes(was, employee_id)
+    and every home: Home {
+      file.homes.list.has(home)
+        == (added == home or (file_then.homes.list.has(home) and removed != home.first))
+    }
+}
+
+// `replaces` is the first date of the home that's being changed, if this isn't a new one.
+export mutation save_home(
+  staff: Staff,
+  edit db: State,
+  edit tx: Tx,
+  employee_id: Text,
+  revision: Seen<Int>,
+  replaces: Date?,
+  home: Home,
+) {
+  claim if succeeds { db.keeps_limits(old db) and db.keeps_years(old db) }
+  claim if succeeds {
+    is_home_written(db, old db, employee_id, revision.value, replaces, home)
+  }
+
+  var file = access.homes_for_payroll(db, staff, tx, employee_id)
+  revise(edit file, revision, replaces)
+  if file.homes.has_one_from(home.first) {
+    fail calls.invalid("Another home already begins on that date.")
+  }
+
+  file.homes.add(home)
+  db.homes.put(employee_id, Private(employee_id, file))
+}
+
+export mutation remove_home(
+  staff: Staff,
+  edit db: State,
+  edit tx: Tx,
+  employee_id: Text,
+  revision: Seen<Int>,
+  first: Date,
+) {
+  claim if succeeds { db.keeps_limits(old db) and db.keeps_years(old db) }
+  claim if succeeds {
+    is_home_written(db, old db, employee_id, revision.value, first, none)
+  }
+
+  var file = access.homes_for_payroll(db, staff, tx, employee_id)
+  revise(edit file, revision, first)
+  db.homes.put(employee_id, Private(employee_id, file))
+}
+
+// Begins the revision after the one that the clerk saw, without the home that starts on `removed`.
+fn revise(edit file: HomesFile, seen: Seen<Int>, removed: Date?) {
+  seen.check_unchanged(
+    file.revision,
+    message: "These homes have changed since this screen showed them. Look them over again.",
+  )
+  file.revision += 1
+  first = removed else return
+  if not file.homes.has_one_from(first) {
+    fail calls.invalid("Someone has moved or removed that home.")
+  }
+
+  file.homes.remove(first)
 }

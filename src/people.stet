@@ -68,7 +68,9 @@ data Invitation { name: UserName, email: Text, role: Role }
 
 Invitation is backend.Change {
   fn save(self, staff: Staff, edit db: State, edit tx: Tx) {
-    claim if succeeds { db.keeps_limits(old db) and db.keeps_years(old db) }
+    claim if succeeds {
+      db.keeps_limits(old db) and db.keeps_years(old db) and db.keeps_homes(old db)
+    }
 
     if @role is not :employee { roles.check_at_least(staff.role, :admin) }
     member = password_reset.invite(edit tx, @email, members.as_staff(staff), database)
@@ -82,7 +84,11 @@ Invitation is backend.Change {
 // Removes someone who hasn't accepted, which ends their link and frees their address. They've never
 // signed in, so payroll's records are all that their years can have.
 export mutation withdraw(staff: Staff, edit db: State, edit tx: Tx, id: Text) {
-  claim if succeeds { db.keeps_limits(old db) }
+  claim if succeeds {
+    db.keeps_limits(old db) and db.keeps_others_homes(old db, id)
+  }
+
+  claim if succeeds { not db.homes.has(id) }
   claim if succeeds {
     every other: Text, year: Year {
       other == id or identical(db.saved_folder(other, year), (old db).saved_folder(other, year))
@@ -95,10 +101,14 @@ export mutation withdraw(staff: Staff, edit db: State, edit tx: Tx, id: Text) {
   db.departures.remove(id)
   access.check_not_own_year(tx, id)
   _ = db.payroll.remove_range(:under(id))
+  db.homes.remove(id)
 }
 
 export mutation set_role(staff: Staff, edit db: State, edit tx: Tx, id: Text, role: Role) {
-  claim if succeeds { db.keeps_limits(old db) and db.keeps_years(old db) }
+  claim if succeeds {
+    db.keeps_limits(old db) and db.keeps_years(old db) and db.keeps_homes(old db)
+  }
+
   claim if succeeds { invitations.are_ended_above(db, old db, id, role.rank()) }
 
   roles.check_at_least(staff.role, :admin)
@@ -115,7 +125,10 @@ export mutation set_disabled(
   id: Text,
   is_disabled: Bool,
 ) {
-  claim if succeeds { db.keeps_limits(old db) and db.keeps_years(old db) }
+  claim if succeeds {
+    db.keeps_limits(old db) and db.keeps_years(old db) and db.keeps_homes(old db)
+  }
+
   claim if succeeds and is_disabled {
     invitations.are_ended_above(db, old db, id, Role.employee.rank())
   }

@@ -1,5 +1,5 @@
-// Proves that nothing an employee can ask for depends on what's saved about anyone else's days.
-// Nothing calls this code. Add each new export that takes a `User` and the State.
+// Proves that nothing an employee can ask for depends on what's saved about anyone else's days or
+// homes. Nothing calls this code. Add each new export that takes a `User` and the State.
 import calls { CallError, Seen }
 import error
 import time { Date }
@@ -13,17 +13,19 @@ import ./account
 import ./account { Me }
 import ./calendars
 import ./calendars { YearView }
-import ./folders { PayrollFile, Statement }
+import ./folders { HomesFile, PayrollFile, Statement }
 import ./state { State, YearKey }
 import ./statements
 
-// All the rows of one employee's year, and the day that she left. Each may be there or not.
+// All the rows of one employee's year, her homes, and the day that she left. Each may be there or
+// not.
 pub data Secret {
   key: YearKey,
   statement: Private<Statement>?,
   payroll: Private<PayrollFile>?,
   confirmation: Private<Confirmation>?,
   revision: Private<Int>?,
+  homes: Private<HomesFile>?,
   left_on: Date?,
 }
 
@@ -43,6 +45,7 @@ fn plant(edit db: State, secret: Secret) {
   }
 
   if secret.revision is some(row) { db.revisions.put(key, row) } else { db.revisions.remove(key) }
+  if secret.homes is some(row) { db.homes.put(key.0, row) } else { db.homes.remove(key.0) }
   if secret.left_on is some(day) {
     db.departures.put(key.0, day)
   } else {

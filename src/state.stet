@@ -10,7 +10,7 @@ import ../share/confirming { Confirmation }
 import ../share/countries { Country, DayCount }
 import ../share/days { Versions }
 import ../share/years { Year }
-import ./folders { Folder, PayrollFile, Statement }
+import ./folders { Folder, HomesFile, PayrollFile, Statement }
 import ./invitations { SentInvitation }
 import ./roles { Role }
 
@@ -34,6 +34,7 @@ pub type State {
   pub invitations: store.Table<Text, SentInvitation> = store.Table(),
   // By user id, the day on which someone was disabled, for as long as they are.
   pub departures: store.Table<Text, Date> = store.Table(),
+  pub homes: store.Table<Text, Private<HomesFile>> = store.Table(),  // By the employee's id.
 }
 
 pub State is store.Tables
@@ -48,6 +49,20 @@ pub spec fn State.saved_folder(self, employee_id: Text, year: Year) -> Folder {
     payroll: @payroll.row(key)?.read(reader) else PayrollFile {},
     confirmation: @confirmations.row(key)?.read(reader),
     revision: @revisions.row(key)?.read(reader) else 0,
+  }
+}
+
+pub spec fn State.saved_homes(self, employee_id: Text) -> HomesFile {
+  @homes.row(employee_id)?.read(private_rows.read_as(employee_id)) else HomesFile {}
+}
+
+pub spec fn State.keeps_homes(self, was: State) -> Bool {
+  every id: Text { identical(@saved_homes(id), was.saved_homes(id)) }
+}
+
+pub spec fn State.keeps_others_homes(self, was: State, employee_id: Text) -> Bool {
+  every id: Text {
+    id == employee_id or identical(@saved_homes(id), was.saved_homes(id))
   }
 }
 
@@ -122,6 +137,7 @@ pub State is saved_state.Stored {
       revisions,
       invitations,
       departures,
+      homes,
     } = after
 
     is_clerk = tx.role >= Role.clerk.rank()
@@ -155,6 +171,23 @@ pub State is saved_state.Stored {
       by_another_clerk,
     )
     proved require kept_payroll
+
+    homes_by_another_clerk =
+      homes.all_changes(before.homes, (id, _, _) => is_clerk and id != tx.user_id)
+    kept_homes =
+      tx.keeps_rule("only a clerk changes a home, and never her own", homes_by_another_clerk)
+    proved require kept_homes
+
+    // Withdrawing an invitation deletes both the homes and the records of that person.
+    homes_alone = homes.all_changes(before.homes, (_, _, _) => false)
+      or (limits.all_changes(before.limits, (_, _, _) => false)
+        and statements.all_changes(before.statements, (_, _, _) => false)
+        and payroll.all_changes(before.payroll, (key, _, _) => not names.has(key.0))
+        and confirmations.all_changes(before.confirmations, (_, _, _) => false)
+        and revisions.all_changes(before.revisions, (_, _, _) => false))
+    kept_homes_apart =
+      tx.keeps_rule("a change to someone's homes touches no year and no limit", homes_alone)
+    proved require kept_homes_apart
 
     own_confirmation = confirmations.all_changes(
       before.confirmations,
@@ -252,13 +285,14 @@ pub State is saved_state.Stored {
 
   // These are true of all the rows, so a new release also tests them as it starts.
   fn invariants(before: State, after: State, edit checks: saved_state.Checks) {
-    State { names, statements, payroll, confirmations, revisions, .. } = after
+    State { names, statements, payroll, confirmations, revisions, homes, .. } = after
 
     // A row with another owner would read as blank, and the next save would then replace it.
     are_hers = statements.all_changes(before.statements, (key, _, row) => is_owned(key, row))
       and payroll.all_changes(before.payroll, (key, _, row) => is_owned(key, row))
       and confirmations.all_changes(before.confirmations, (key, _, row) => is_owned(key, row))
       and revisions.all_changes(before.revisions, (key, _, row) => is_owned(key, row))
+      and homes.all_changes(before.homes, (id, _, row) => row is none or row?.owner == id)
     kept_owners = checks.keeps_rule("a private row's owner is the employee in its key", are_hers)
     proved require kept_owners
 
@@ -266,9 +300,10 @@ pub State is saved_state.Stored {
       before.payroll,
       (key, _, row) => row is none or names.has(key.0),
     )
+      and homes.all_changes(before.homes, (id, _, row) => row is none or names.has(id))
       and names.all_changes(
         before.names,
-        (id, _, name) => name is not none or payroll.count_under(id) == 0,
+        (id, _, name) => name is not none or (payroll.count_under(id) == 0 and not homes.has(id)),
       )
     kept_subjects =
       checks.keeps_rule("payroll keeps nothing about someone who has no account", about_someone)

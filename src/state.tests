@@ -250,6 +250,46 @@ test "payroll keeps nothing about someone who has no account" {
   })
 }
 
+fn put_homes(edit db: State, owner: Str = "ann") {
+  db.homes.put("ann", Private(owner, HomesFile {}))
+}
+
+test "only a clerk changes a home, and never her own" {
+  (user_id, role) = (each("ann", "bo"), each(Role.employee, Role.clerk, Role.admin))
+  may_write = user_id == "bo" and role != :employee
+  var housed = with_ann()
+  put_homes(edit housed)
+  expect is_allowed(with_ann(), user_id, role, db => put_homes(edit db)) == may_write
+  expect is_allowed(housed, user_id, role, db => db.homes.remove("ann")) == may_write
+}
+
+// Bo could make each of these changes by itself.
+test "a change to someone's homes touches no year and no limit" {
+  (with_home, part) = (each(true, false), each("limit", "records", "entries", "revision"))
+  expect with_home != is_allowed(with_ann(), "bo", :clerk, db => {
+    if with_home { put_homes(edit db) }
+    match part {
+      "limit" => db.limits.put(2026, Map())
+      "records" => add_record(edit db, "03-02", "Lv")
+      "entries" => db.statements.put(("bo", 2026), Private("bo", Statement {}))
+      else => db.revisions.put(("bo", 2026), Private("bo", 1))
+    }
+  })
+}
+
+test "someone's homes are filed as hers, and only while she has an account" {
+  expect not is_allowed(with_ann(), "bo", :clerk, db => put_homes(edit db, owner: "bo"))
+  expect not is_allowed(State {}, "bo", :clerk, db => put_homes(edit db))
+  var housed = disputed()
+  put_homes(edit housed)
+  with_homes = each(true, false)
+  expect with_homes == is_allowed(housed, "bo", :clerk, db => {
+    db.names.remove("ann")
+    db.payroll.remove(anns_year)
+    if with_homes { db.homes.remove("ann") }
+  })
+}
+
 // Eve has invited Ann.
 fn with_invitation(has_ended: Bool) -> State {
   var db = with_ann()

@@ -80,7 +80,7 @@ view PersonRow(person: Person, year: Year, is_admin: Bool) {
 
 view PersonMenu(person: Person, is_admin: Bool) {
   fn withdraw() {
-    detail = "Any leave and travel that's recorded for them is deleted too."
+    detail = "Any leave, travel and homes that are recorded for them are deleted too."
     if await dialog.confirm(
       "Withdraw {person.name}'s invitation?",
       detail: detail,

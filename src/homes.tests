@@ -1,0 +1,139 @@
+// Scenes about recording where someone lives.
+import calls { Seen }
+import tasks
+import server/scenarios { kill, start, stored_rows }
+import ../share/homes { Home, home }
+import ./account { signed_in }
+import ./calendars
+import ./main { play }
+import ./office { add_home, change_home, homes_in, homes_seen, remove_home, year_of }
+import ./payroll
+import ./people { id_of, invited }
+
+with scenarios
+
+pub fn france() -> Home { home(:france, "2020-01-01") }
+pub fn belgium() -> Home { home(:belgium, "2026-03-04") }
+
+test "a clerk adds, changes and removes homes, and they outlast a restart" {
+  play(() => {
+    ((ann, ann_id), (bob, _), clerk) = (invited("ann"), invited("bob"), signed_in("admin"))
+    for it in [belgium(), home(:spain, "2099-12-31"), france()] { add_home(clerk, ann_id, it) }
+    change_home(clerk, ann_id, belgium(), home(:luxembourg, "2000-01-01"))
+    change_home(clerk, ann_id, france(), home(:germany, "2020-01-01"))
+    kill()
+    start([])
+    expect homes_in(year_of(ann)) == "LU 2000-01-01, DE 2020-01-01, ES 2099-12-31"
+    remove_home(clerk, ann_id, france())
+    expect homes_in(year_of(ann)) == "LU 2000-01-01, ES 2099-12-31"
+    expect homes_in(year_of(bob)) == ""
+  })
+}
+
+test "nobody records their own home, and another employee can't read or change one" {
+  play(() => {
+    ((ann, ann_id), (bob, _), (paul, paul_id)) =
+      (invited("ann"), invited("bob"), invited("paul", :clerk))
+    add_home(paul, ann_id, france())
+    add_home(signed_in("admin"), paul_id, france())
+    for (sender, id) in [
+      (copy ann, copy ann_id),
+      (copy bob, copy ann_id),
+      (copy paul, copy paul_id),
+    ] {
+      for write in [
+        Server.payroll.save_home(id, Seen.of(1), none, belgium()),
+        Server.payroll.save_home(id, Seen.of(1), france().first, belgium()),
+        Server.payroll.remove_home(id, Seen.of(1), france().first),
+      ] {
+        expect sender.send(write) fails e and e.kind is :forbidden
+      }
+    }
+
+    expect bob.send(Server.calendars.of_employee(ann_id, 2026)) fails e and e.kind is :forbidden
+    expect homes_in(year_of(ann)) == "FR 2020-01-01" and homes_in(year_of(paul)) == "FR 2020-01-01"
+  })
+}
+
+test "two homes can't begin on one date, and one that's gone can't be changed" {
+  play(() => {
+    ((ann, ann_id), clerk) = (invited("ann"), signed_in("admin"))
+    for it in [france(), belgium()] { add_home(clerk, ann_id, it) }
+    (before, second, gone) =
+      (year_of(ann), home(:germany, "2020-01-01"), home(:spain, "2021-01-01"))
+    expect add_home(clerk, ann_id, second) fails e and e.message.contains("already begins")
+    expect change_home(clerk, ann_id, belgium(), second) fails e
+      and e.message.contains("already begins")
+    expect change_home(clerk, ann_id, gone, gone) fails e and e.message.contains("removed")
+    expect remove_home(clerk, ann_id, gone) fails e and e.message.contains("removed")
+    expect year_of(ann) == before
+  })
+}
+
+// The page can't build these, so they're sent as text.
+test "a home in \"Another country\", or from before 2000 or after 2099, is refused" {
+  play(() => {
+    ((ann, ann_id), clerk) = (invited("ann"), signed_in("admin"))
+    valid = Server.payroll.save_home(ann_id, Seen.of(0), none, belgium())
+    (part, replacement, is_valid) = each(
+      ("belgium", "germany", true),
+      ("belgium", "elsewhere", false),
+      ("2026-03-04", "1999-12-31", false),
+      ("2026-03-04", "2100-01-01", false),
+    )
+    reply = clerk.post("/_calls/payroll/save_home", valid.body.replace(part, replacement))
+    expect reply.status() == if is_valid { 200 } else { 400 }
+    expect homes_in(year_of(ann)) == if is_valid { "DE 2026-03-04" } else { "" }
+  })
+}
+
+test "a save from a screen that missed a change is refused, even if that was undone" {
+  play(() => {
+    ((ann, ann_id), (paul, _), clerk) =
+      (invited("ann"), invited("paul", :clerk), signed_in("admin"))
+    add_home(clerk, ann_id, france())
+    seen = homes_seen(clerk, ann_id)
+    add_home(paul, ann_id, home(:spain, "2030-01-01"))
+    if each(true, false) { remove_home(paul, ann_id, home(:spain, "2030-01-01")) }
+    before = year_of(ann)
+    for write in [
+      Server.payroll.save_home(ann_id, seen, none, belgium()),
+      Server.payroll.save_home(ann_id, seen, france().first, belgium()),
+      Server.payroll.remove_home(ann_id, seen, france().first),
+    ] {
+      expect clerk.send(write) fails e and e.code == "changed_elsewhere"
+    }
+
+    expect year_of(ann) == before
+  })
+}
+
+test "of two clerks who save a home at the same time, just one succeeds" {
+  play(() => {
+    simulate(only: [], () => {
+      (ann, ann_id) = invited("ann")
+      writes = [(signed_in("admin"), france()), (invited("paul", :clerk).0, belgium())]
+      were_saved = tasks.map_index(2, i => {
+        saving = Server.payroll.save_home(ann_id, Seen.of(0), none, writes[i].1)
+        writes[i].0.post_call(saving).status() == 200
+      })
+
+      expect were_saved[0] != were_saved[1]
+      expect homes_in(year_of(ann)) == if were_saved[0] { "FR 2020-01-01" } else { "BE 2026-03-04" }
+    })
+  })
+}
+
+test "Yan is invited, given a home, withdrawn and invited again, and has none" {
+  play(() => {
+    clerk = signed_in("admin")
+    inviting = Server.people.invite("yan", "yan@example.com", :employee)
+    clerk.send(inviting)
+    add_home(clerk, id_of(clerk, "yan"), france())
+    clerk.send(inviting)
+    expect stored_rows("homes").size == 1
+    clerk.send(Server.people.withdraw(id_of(clerk, "yan")))
+    expect stored_rows("homes").is_empty()
+    expect homes_in(year_of(invited("yan").0)) == ""
+  })
+}
