@@ -1,7 +1,8 @@
 // Scenes about recording where someone lives.
 import calls { Seen }
 import tasks
-import server/scenarios { kill, start, stored_rows }
+import test_tabs { BrowserTab, css }
+import server/scenarios { kill, start, stored_rows, wait }
 import ../share/homes { Home, home }
 import ./account { signed_in }
 import ./calendars
@@ -135,5 +136,72 @@ test "Yan is invited, given a home, withdrawn and invited again, and has none" {
     clerk.send(Server.people.withdraw(id_of(clerk, "yan")))
     expect stored_rows("homes").is_empty()
     expect homes_in(year_of(invited("yan").0)) == ""
+  })
+}
+
+fn listed(tab: BrowserTab) -> List<Text> { tab.texts(css(".homes li")) }
+
+fn save_by_form(tab: BrowserTab, country: Str, first: Str) {
+  tab.type("Country", country)
+  tab.type("First day", first)
+  tab.click("Save home")
+}
+
+test "a clerk keeps her homes from her year, and each year shows its own" with test_tabs {
+  play(() => {
+    ((ann, ann_id), clerk) = (invited("ann"), signed_in("admin"))
+    office = clerk.open_tab("/team/2026/{ann_id}")
+    expect office.is_visible("Payroll has recorded no home for 2026.")
+    for (country, first) in [("Belgium", "2026-03-04"), ("Spain", "2020-01-01")] {
+      office.click("Add a home")
+      expect not office.texts(css("dialog option")).has("Another country")
+      save_by_form(office, country, first)
+    }
+
+    office.click("Change the home in Spain from Jan 1, 2020")
+    expect office.value("Country") == "spain" and office.value("First day") == "2020-01-01"
+    save_by_form(office, "France", "2026-03-04")
+    expect office.is_visible("Another home already begins on that date.")
+    save_by_form(office, "France", "2020-01-01")
+    both: List<Text> = ["France Jan 1, 2020 – Mar 3, 2026", "Belgium From Mar 4, 2026"]
+    expect listed(office) == both
+
+    tab = ann.open_tab("/years/2026")
+    expect listed(tab) == both and tab.count(css(".homes button")) == 0
+    tab.click("Go to 2025")
+    expect listed(tab) == both[..1] and tab.count(css(".homes button")) == 0
+
+    office.click("Go to 2027")
+    expect listed(office) == both[1..]
+    office.click("Show 1 from other years")
+    expect listed(office) == both
+    office.click("Remove the home in Belgium from Mar 4, 2026")
+    office.click("Remove")
+    expect listed(office) == ["France From Jan 1, 2020"]
+  })
+}
+
+test "a form that was open while another clerk changed her homes isn't saved at once"
+    with test_tabs {
+  play(() => {
+    ((ann, ann_id), (paul, _)) = (invited("ann"), invited("paul", :clerk))
+    office = signed_in("admin").open_tab("/team/2026/{ann_id}")
+    office.click("Add a home")
+    add_home(paul, ann_id, france())
+    wait(5s)
+    save_by_form(office, "Belgium", "2026-03-04")
+    expect homes_in(year_of(ann)) == "FR 2020-01-01"
+    expect listed(office) == ["France From Jan 1, 2020"]
+    office.click("Save home")
+    expect homes_in(year_of(ann)) == "FR 2020-01-01, BE 2026-03-04"
+  })
+}
+
+test "a clerk has no buttons for his own homes" with test_tabs {
+  play(() => {
+    (paul, paul_id) = invited("paul", :clerk)
+    add_home(signed_in("admin"), paul_id, france())
+    tab = paul.open_tab("/team/2026/{paul_id}")
+    expect listed(tab) == ["France From Jan 1, 2020"] and tab.count(css(".homes button")) == 0
   })
 }

@@ -10,6 +10,7 @@ import ./disagreements { Disagreements }
 import ./downloads
 import ./downloads { DownloadButton }
 import ./entry_list { EntryList }
+import ./homes_panel { HomesPanel }
 import ./layout { Shell, YearSwitch }
 import ./progress { Progress }
 import ./totals_panel { LimitWarnings, TotalsPanel }
@@ -71,6 +72,7 @@ view YearBody(shown: YearView) {
     <aside class="stack">
       <UsualWeeks shown={shown} may_edit={shown.side is :employee and shown.confirmed_at is none}/>
       <Unexplained days={shown.days} on.choose={@chosen = value}/>
+      <HomesPanel shown={shown}/>
     </aside>
     <div class="stack">
       <Disagreements shown={shown}/>

@@ -1,0 +1,49 @@
+// The form that adds a home or changes one.
+import calls
+import widgets/dialog
+import ../../share/countries { Country }
+import ../../share/homes { Home }
+import ../../src/calendars { YearView }
+import ../../src/payroll
+import ./layout { Field }
+
+pub view HomeDialog(shown: YearView, edited: Home?, on.close) {
+  live decision = calls.deciding_on(shown.homes_revision)
+  live title = if edited is none { "Add a home" } else { "Change this home" }
+
+  fn save(home: Home) {
+    await Server.payroll.save_home(shown.employee_id, @decision.seen, edited?.first, home)
+    await on.close()
+  }
+
+  <dialog.Dialog aria-label={@title} on.close={on.close()}>
+    <form on.submit={await save(form)}>
+      <h2>{@title}</h2>
+      <label>
+        "Country"
+        <select name="country" value={edited?.country.name else ""} required>
+          <option value="">"Choose a country"</option>
+          for country in Country.all if country != :elsewhere key country {
+            <option value={country}>{country.label}</option>
+          }
+        </select>
+      </label>
+      <Field
+        label="First day"
+        name="first"
+        type="date"
+        min="2000-01-01"
+        max="2099-12-31"
+        value={edited.map(home => "{home.first}") else ""}
+        required
+      />
+      <p class="muted">
+        "A home lasts until the next one begins, so this can change the counts of other years too."
+      </p>
+      <footer>
+        <button type="button" on.click={on.close()}>"Cancel"</button>
+        <button class="primary">"Save home"</button>
+      </footer>
+    </form>
+  </dialog.Dialog>
+}
