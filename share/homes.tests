@@ -2,14 +2,17 @@ pub fn home(country: HomeCountry, first: Str) -> Home {
   Home { first: MovingDay.of(Date.parse(first) else never) else panic("out of range"), country }
 }
 
-pub fn homes_of(list: [Home]) -> Homes {
+pub fn france() -> Home { home(:france, "2020-01-01") }
+pub fn belgium() -> Home { home(:belgium, "2026-03-04") }
+
+fn homes_of(list: [Home]) -> Homes {
   var homes = Homes {}
   for it in list { homes.add(it) }
   homes
 }
 
 test "a home lasts, across years, until the next begins" {
-  homes = homes_of([home(:belgium, "2026-03-04"), home(:france, "2020-01-01")])
+  homes = homes_of([belgium(), france()])
   expect homes.country_on(Date { year: 2019, month: 12, day: 31 }) is none
   expect homes.country_on(Date { year: 2026, month: 3, day: 3 }) == Country.france
   expect homes.country_on(Date { year: 2026, month: 3, day: 4 }) == Country.belgium

@@ -1,17 +1,25 @@
-// How many days were worked in each country, and how that stands against its limit.
+// How many days were worked in each country, and how many count against its limit. A day abroad
+// counts against the limit of the country where it was worked, and against that of her home.
 import time { Date }
 import ./countries { Country, DayCount }
 import ./days { Day, Side }
+import ./homes { Homes }
 import ./statuses { Status }
 
-pub data Total {
-  key country: Country,
+pub data Count {
   days: Size,
-  // Days that one of the two puts in this country, and that haven't been reviewed. They aren't in
+  // Days that count if just one of the two is right, and that haven't been reviewed. They aren't in
   // `days`.
   disputed: Size,
   // The days in the employee's own account, whatever the reviews say.
   declared: Size,
+}
+
+pub data Total {
+  key country: Country,
+  worked: Count,
+  // What counts against the limit. Without a limit, it's the same as `worked`.
+  counted: Count,
   limit: DayCount?,
 }
 
@@ -28,13 +36,13 @@ pub table Standing | label: Str {
 const close_margin = 5
 
 pub fn Total.standing(self) -> Standing {
-  claim (result is :over) == (@limit is some(limit) and @days > limit)
-  claim result.is_warning() == (@limit is some(limit) and @days + @disputed > limit)
+  claim (result is :over) == (@limit is some(limit) and @counted.days > limit)
+  claim result.is_warning() == (@limit is some(limit) and @counted.days + @counted.disputed > limit)
 
   limit = @limit else return :unlimited
-  if @days > limit { return :over }
-  if @disputed > limit - @days { return :over_if_disputed }
-  most = @days + @disputed
+  if @counted.days > limit { return :over }
+  if @counted.disputed > limit - @counted.days { return :over_if_disputed }
+  most = @counted.days + @counted.disputed
   if most > 0 and limit - most <= close_margin { :close } else { :within }
 }
 
@@ -51,31 +59,96 @@ pub fn days_with(calendar: [Day], status: Status) -> Size {
   calendar.count(day => day.counted_status() == status)
 }
 
-pub spec fn Total.adds_up(self, calendar: [Day]) -> Bool {
-  @days == calendar.count(day => day.counted_status() == Status.worked(@country))
-    and @disputed == calendar.count(day => day.is_disputed_as(Status.worked(@country)))
-    and @declared == calendar.count(day => day.own_status() == Status.worked(@country))
+pub spec fn Total.adds_up(self, calendar: [Day], homes: Homes) -> Bool {
+  @worked.days == calendar.count(day => day.counted_status() == Status.worked(@country))
+    and @worked.disputed == calendar.count(day => day.is_disputed_as(Status.worked(@country)))
+    and @worked.declared == calendar.count(day => day.own_status() == Status.worked(@country))
+    and if @limit is none {
+      @counted == @worked
+    } else {
+      @counted.is_against(@country, calendar, homes)
+    }
 }
 
-pub fn total_in(calendar: [Day], country: Country, limit: DayCount?) -> Total {
+spec fn Count.is_against(self, country: Country, calendar: [Day], homes: Homes) -> Bool {
+  @days == calendar.count(
+    day => counts_if(day, :employee, country, homes) and counts_if(day, :payroll, country, homes)
+  )
+    and @disputed == calendar.count(
+      day => counts_if(day, :employee, country, homes) != counts_if(day, :payroll, country, homes)
+    )
+    and @declared
+      == calendar.count(day => uses_up(day.own_status(), homes.country_on(day.date), country))
+}
+
+// Whether the day counts against that country's limit, if `side` is right about it.
+spec fn counts_if(day: Day, side: Side, country: Country, homes: Homes) -> Bool {
+  uses_up(outcome(day, side), homes.country_on(day.date), country)
+}
+
+spec fn uses_up(status: Status?, home: Country?, country: Country) -> Bool {
+  status is some(:worked(place))
+    and (place == country
+      or (place != :luxembourg and home == country and home != Country.luxembourg))
+}
+
+pub fn total_in(calendar: [Day], homes: Homes, country: Country, limit: DayCount?) -> Total {
   claim result.country == country and result.limit == limit
-  claim result.adds_up(calendar)
+  claim result.adds_up(calendar, homes)
 
   status = Status.worked(country)
-  Total {
-    country,
+  worked = Count {
     days: days_with(calendar, status),
     disputed: calendar.count(day => day.is_disputed_as(status)),
     declared: calendar.count(day => day.own_status() == status),
-    limit,
   }
+
+  counted = if limit is none { worked } else { count_against(calendar, homes, country) }
+  Total { country, worked, counted, limit }
+}
+
+fn count_against(calendar: [Day], homes: Homes, country: Country) -> Count {
+  claim result.is_against(country, calendar, homes)
+
+  Count {
+    days: calendar.count(day => bearing(day, homes, country) is :counts),
+    disputed: calendar.count(day => bearing(day, homes, country) is :in_dispute),
+    declared: calendar.count(day => would_count(day.own_status(), day.date, homes, country)),
+  }
+}
+
+// What a day does to a country's limit.
+type Bearing = counts | in_dispute | clear
+
+fn bearing(day: Day, homes: Homes, country: Country) -> Bearing {
+  if not day.is_in_dispute() {
+    return if would_count(day.counted_status(), day.date, homes, country) {
+      :counts
+    } else {
+      :clear
+    }
+  }
+
+  by_her = would_count(day.exception?.status, day.date, homes, country)
+  by_payroll = would_count(day.record?.status, day.date, homes, country)
+  if by_her != by_payroll { :in_dispute } else if by_her { :counts } else { :clear }
+}
+
+fn would_count(status: Status?, date: Date, homes: Homes, country: Country) -> Bool {
+  status == Status.worked(country)
+    or (is_abroad(status) and country != :luxembourg and homes.country_on(date) == country)
 }
 
 // Whether each total adds up and has its country's limit, and no country that matters is missing or
 // listed twice.
-pub spec fn are_right(totals: [Total], calendar: [Day], limits: Map<Country, DayCount>) -> Bool {
+pub spec fn are_right(
+  totals: [Total],
+  calendar: [Day],
+  homes: Homes,
+  limits: Map<Country, DayCount>,
+) -> Bool {
   (every total in totals {
-    total.adds_up(calendar) and total.limit == limits.get(total.country)
+    total.adds_up(calendar, homes) and total.limit == limits.get(total.country)
   })
     and (every country: Country {
       if limits.has(country) or any day in calendar { is_put_in(day, country) } {
@@ -91,8 +164,8 @@ pub spec fn is_put_in(day: Day, country: Country) -> Bool {
 }
 
 // Returns a total for each country that has a limit or that anyone has named, in the usual order.
-pub fn by_country(calendar: [Day], limits: Map<Country, DayCount>) -> List<Total> {
-  claim are_right(result, calendar, limits)
+pub fn by_country(calendar: [Day], homes: Homes, limits: Map<Country, DayCount>) -> List<Total> {
+  claim are_right(result, calendar, homes, limits)
 
   var named = Set<Country>()
   for at, day in calendar {
@@ -115,7 +188,7 @@ pub fn by_country(calendar: [Day], limits: Map<Country, DayCount>) -> List<Total
   prove every i in 0..Country.all.size { Int(Country.all[i]) == i }
   proof a_filter_keeps_order(Country.all, country => limits.has(country) or named.has(country))
   prove every i in 0..listed.size, j in 0..i { listed[i] != listed[j] }
-  found = listed.map(country => total_in(calendar, country, limits.get(country)))
+  found = listed.map(country => total_in(calendar, homes, country, limits.get(country)))
   prove every i in 0..listed.size { found[i].country == listed[i] }
   prove every country in listed {
     any total in found { total.country == country }
@@ -160,11 +233,11 @@ spec fn is_abroad_if(day: Day, side: Side) -> Bool {
 }
 
 // Returns the first date that's over the limit. The calendar has to be in order.
-pub fn crossing_date(calendar: [Day], total: Total) -> Date? {
-  claim if total.adds_up(calendar) { (result is not none) == (total.standing() is :over) }
+pub fn crossing_date(calendar: [Day], homes: Homes, total: Total) -> Date? {
+  claim if total.adds_up(calendar, homes) { (result is not none) == (total.standing() is :over) }
 
-  worked_there = calendar.filter(day => day.counted_status() == Status.worked(total.country))
-  worked_there.get(try total.limit)?.date
+  counted = calendar.filter(day => bearing(day, homes, total.country) is :counts)
+  counted.get(try total.limit)?.date
 }
 
 // Where a day turns out to have been spent, if `side` is right about it when it's in dispute.
@@ -172,37 +245,45 @@ spec fn outcome(day: Day, side: Side) -> Status? {
   if day.is_in_dispute() { day.entry_of(side)?.status } else { day.counted_status() }
 }
 
+// The days against a country's limit once every dispute is settled. `upheld` has the dates on which
+// payroll turns out to be right.
+spec fn in_the_end(calendar: [Day], homes: Homes, country: Country, upheld: Set<Date>) -> Int {
+  calendar.count(
+    day => counts_if(day, if upheld.has(day.date) { :payroll } else { :employee }, country, homes)
+  )
+}
+
 // Nobody is told that they're within a limit, and is then put over it by the reviews, however each
-// of those goes. `upheld` has the dates on which payroll turns out to be right.
+// of those goes.
 pub proof fn a_dispute_hides_no_crossing(
   totals: [Total],
   calendar: [Day],
+  homes: Homes,
   limits: Map<Country, DayCount>,
   country: Country,
   upheld: Set<Date>,
 ) {
-  require are_right(totals, calendar, limits)
-
-  spec in_the_end = calendar.count(
-    day => outcome(day, if upheld.has(day.date) { :payroll } else { :employee })
-      == Status.worked(country)
-  )
-  claim if limits.get(country) is some(limit) and in_the_end > limit {
+  require are_right(totals, calendar, homes, limits)
+  claim if limits.get(country) is some(limit)
+      and in_the_end(calendar, homes, country, upheld) > limit {
     any total in totals { total.country == country and total.standing().is_warning() }
   }
 }
 
-// Nobody is called over a limit unless the calendar counts more days there than the clerk allowed.
+// Nobody is called over a limit unless she has more days against it than the clerk allowed, however
+// each review goes.
 pub proof fn nobody_is_wrongly_over(
   totals: [Total],
   calendar: [Day],
+  homes: Homes,
   limits: Map<Country, DayCount>,
+  upheld: Set<Date>,
 ) {
-  require are_right(totals, calendar, limits)
+  require are_right(totals, calendar, homes, limits)
   claim every total in totals {
     if total.standing() is :over {
       limits.get(total.country) is some(limit)
-        and calendar.count(day => day.counted_status() == Status.worked(total.country)) > limit
+        and in_the_end(calendar, homes, total.country, upheld) > limit
     }
   }
 }

@@ -1,7 +1,13 @@
 import ./days { worked }
 
 fn standing_of(counted: Size, disputed: Size, limit: DayCount?) -> Standing {
-  Total { country: :france, days: counted, disputed, declared: 0, limit }.standing()
+  none_there = Count { days: 0, disputed: 0, declared: 0 }
+  Total {
+    country: :france,
+    worked: none_there,
+    counted: Count { days: counted, disputed, declared: 0 },
+    limit,
+  }.standing()
 }
 
 expect standing_of(28, 0, 34) is :within
@@ -28,10 +34,11 @@ test "a day in dispute is held for both countries, and counted for neither" {
   var limits = Map<Country, DayCount>()
   limits[:france] = 1
   limits[:belgium] = 34
-  totals = by_country(calendar, limits)
-  expect totals.map(it => "{it.country.code} {it.days}+{it.disputed} ({it.declared})")
-    == ["LU 1+0 (1)", "BE 0+0 (0)", "FR 3+1 (4)", "ES 0+1 (0)"]
+  totals = by_country(calendar, Homes {}, limits)
+  expect totals.map(
+    it => "{it.country.code} {it.worked.days}+{it.worked.disputed} ({it.worked.declared})"
+  ) == ["LU 1+0 (1)", "BE 0+0 (0)", "FR 3+1 (4)", "ES 0+1 (0)"]
   expect days_abroad(calendar) == 4
-  expect crossing_date(calendar, totals[2]) == march(4)
-  expect crossing_date(calendar, totals[1]) is none
+  expect crossing_date(calendar, Homes {}, totals[2]) == march(4)
+  expect crossing_date(calendar, Homes {}, totals[1]) is none
 }

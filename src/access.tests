@@ -5,7 +5,7 @@ import server/two_worlds
 import ../share/confirming
 import ../share/countries { Limit }
 import ../share/days { Day }
-import ../share/homes { home }
+import ../share/homes { belgium, france }
 import ../share/usual_weeks { Stretch }
 import ./folders { Folder, PayrollFile, Statement }
 import ./limits
@@ -89,7 +89,7 @@ fn recording(employee_id: Str) -> ExportCall<()> {
 }
 
 fn housing(employee_id: Str) -> ExportCall<()> {
-  Server.payroll.save_home(employee_id, Seen.of(0), none, home(:france, "2026-03-02"))
+  Server.payroll.save_home(employee_id, Seen.of(0), none, belgium())
 }
 
 fn reviewing(employee_id: Str) -> ExportCall<()> {
@@ -121,7 +121,7 @@ fn try_each_write(outsider: TestClient, employee_id: Str) {
     recording(employee_id),
     reviewing(employee_id),
     housing(employee_id),
-    Server.payroll.remove_home(employee_id, Seen.of(1), on("03-02")),
+    Server.payroll.remove_home(employee_id, Seen.of(1), belgium().first),
     Server.limits.remove(2026, Seen.of(Limit { country: :france, days: 34 })),
     Server.limits.copy_year_before(2026),
   ] {
@@ -152,8 +152,8 @@ fn set_up_users(name: Str) -> Customer {
   reopen(twin)
   set_records(clerk, year_of(user).employee_id, ["03-02"], entry("DE", "{name} was in Trier"))
   twin_id = year_of(twin).employee_id
-  add_home(clerk, twin_id, home(:france, "2020-01-01"))
-  change_home(clerk, twin_id, home(:france, "2020-01-01"), home(:belgium, "2020-01-01"))
+  add_home(clerk, twin_id, france())
+  change_home(clerk, twin_id, france(), belgium())
   Customer {
     people: [user],
     staff: [copy admin, copy clerk],  // They may see every user's data.

@@ -44,7 +44,7 @@ spec fn YearView.is_true_to(self, db: State, employee_id: Text, year: Year) -> B
     and @homes_revision == db.saved_homes(employee_id).revision
     and @stretches == folder.statement.weeks.stretches
     and folder.is_shown_by(@days)
-    and totals.are_right(@totals, @days, db.saved_limits(year))
+    and totals.are_right(@totals, @days, @homes, db.saved_limits(year))
     and @stage == confirming.stage(@days, folder.confirmation)
     and @confirmed_at == folder.confirmation?.at
     and @revision == folder.revision
@@ -84,7 +84,7 @@ fn view_of(db: State, user: User, employee_id: Str, year: Year, now: Moment) -> 
     homes: homes_file.homes,
     homes_revision: homes_file.revision,
     stretches: folder.statement.weeks.stretches,
-    totals: totals.by_country(days, limits.in_year(db, year)),
+    totals: totals.by_country(days, homes_file.homes, limits.in_year(db, year)),
     stage: confirming.stage(days, folder.confirmation),
     obstacle: confirming.obstacle(days, clock.today(now)),
     confirmed_at: folder.confirmation?.at,

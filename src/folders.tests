@@ -1,7 +1,8 @@
 // Compares the rebuilt calendar's totals with a plain model, after any edits in any order.
-import ../share/countries { Country }
+import ../share/countries { Country, DayCount }
 import ../share/days
 import ../share/days { Side }
+import ../share/homes { HomeCountry, home }
 import ../share/statuses { Status }
 import ../share/totals
 import ../share/usual_weeks { Stretch }
@@ -9,6 +10,7 @@ import ../share/usual_weeks { Stretch }
 // The edits are all in the first two weeks of April 2026, so that they often meet. The 1st is a
 // Wednesday, and the 6th is Easter Monday.
 type April = Int where 1 <= it <= 14
+type FewDays = Int where 0 <= it <= 5
 type Place = luxembourg | france | germany
 
 type Step =
@@ -72,12 +74,48 @@ fn places_on(steps: [Step], date: April) -> Set<Place> {
 }
 
 test "the totals match a plain model" (steps: List<Step>) {
-  by_country = totals.by_country(folder_after(steps).calendar(), Map())
+  by_country = totals.by_country(folder_after(steps).calendar(), Homes {}, Map())
   fortnight = List.filled_by(14, i => places_on(steps, i + 1))
   for place in Place.all {
     total = by_country.first_where(it => it.country == country_of(place))
-    expect (total?.days else 0) == fortnight.count(places => places.has(place) and places.size == 1)
-    expect (total?.disputed else 0)
+    expect (total?.worked.days else 0)
+      == fortnight.count(places => places.has(place) and places.size == 1)
+    expect (total?.worked.disputed else 0)
       == fortnight.count(places => places.has(place) and places.size == 2)
+  }
+}
+
+// From the ticket's words, with no reviews, so each place that has a say is a version of the day.
+test "the days against a limit match a plain model, wherever she lives" (
+  steps: List<Step>,
+  moves: Map<April, Place>,
+  limit: FewDays,
+) {
+  var residence = Homes {}, limits = Map<Country, DayCount>()
+  for day, place in moves {
+    residence.add(home(HomeCountry.of(country_of(place)) else never, "{april(day)}"))
+  }
+
+  limits[:france] = limit
+  var sure = List<Date>(), disputed = 0, lives_in: Place? = none
+  for day in 1..=14 {
+    if moves.get(day) is some(place) { lives_in = place }
+    versions = places_on(steps, day)
+    var against = 0
+    for place in versions {
+      if place is :france or (place is :germany and lives_in == Place.france) { against += 1 }
+    }
+
+    if 0 < against < versions.size { disputed += 1 } else if against > 0 { sure.push(april(day)) }
+  }
+
+  calendar = folder_after(steps).calendar()
+  for total in totals.by_country(calendar, residence, limits) {
+    if total.country == :france {
+      expect total.counted.days == sure.size and total.counted.disputed == disputed
+      expect totals.crossing_date(calendar, residence, total) == sure.get(limit)
+    } else {
+      expect total.counted == total.worked
+    }
   }
 }

@@ -3,7 +3,7 @@ import calls { Seen }
 import tasks
 import test_tabs { BrowserTab, css }
 import server/scenarios { kill, start, stored_rows, wait }
-import ../share/homes { Home, home }
+import ../share/homes { belgium, france, home }
 import ./account { signed_in }
 import ./calendars
 import ./main { play }
@@ -12,9 +12,6 @@ import ./payroll
 import ./people { id_of, invited }
 
 with scenarios
-
-pub fn france() -> Home { home(:france, "2020-01-01") }
-pub fn belgium() -> Home { home(:belgium, "2026-03-04") }
 
 test "a clerk adds, changes and removes homes, and they outlast a restart" {
   play(() => {

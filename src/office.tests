@@ -33,9 +33,9 @@ pub fn day_of(employee: TestClient, date: Str) -> Day {
   copy year_of(employee).days[on(date).day_of_year() - 1]
 }
 
-// Gives the counted days, as in "LU 200, FR 34".
+// Gives the days worked, as in "LU 200, FR 34".
 pub fn totals_of(employee: TestClient) -> Text {
-  year_of(employee).totals.map(total => "{total.country.code} {total.days}").join(", ")
+  year_of(employee).totals.map(total => "{total.country.code} {total.worked.days}").join(", ")
 }
 
 pub fn add_week(employee: TestClient, first: Str, last: Str, codes: Str) {

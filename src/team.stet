@@ -4,6 +4,7 @@ import server/members { Member }
 import ../share/confirming
 import ../share/confirming { Stage }
 import ../share/countries { Country, DayCount }
+import ../share/homes { Homes }
 import ../share/totals
 import ../share/totals { Total }
 import ../share/years { Year }
@@ -26,9 +27,14 @@ pub data Summary {
   totals: List<Total>,
 }
 
-spec fn Summary.is_true_to(self, folder: Folder, year_limits: Map<Country, DayCount>) -> Bool {
+spec fn Summary.is_true_to(
+  self,
+  folder: Folder,
+  homes: Homes,
+  year_limits: Map<Country, DayCount>,
+) -> Bool {
   calendar = folder.calendar()
-  totals.are_right(@totals, calendar, year_limits)
+  totals.are_right(@totals, calendar, homes, year_limits)
     and @stage == confirming.stage(calendar, folder.confirmation)
     and @unexplained == calendar.count(day => day.is_unexplained())
     and @disputed == calendar.count(day => day.is_in_dispute())
@@ -47,8 +53,11 @@ fn summaries(db: State, clerk: User, everyone: [Member], year: Year) -> List<Sum
   claim if clerk.role >= Role.clerk.rank() { succeeds }
   claim if succeeds {
     every it in result {
-      it.is_true_to(db.saved_folder(it.id, year), db.saved_limits(year))
-        and it.has_left == db.departures.has(it.id)
+      it.is_true_to(
+        db.saved_folder(it.id, year),
+        db.saved_homes(it.id).homes,
+        db.saved_limits(year),
+      ) and it.has_left == db.departures.has(it.id)
     }
   }
 
@@ -68,7 +77,8 @@ fn summaries(db: State, clerk: User, everyone: [Member], year: Year) -> List<Sum
   for member in everyone {
     if not db.names.has(member.id) { continue }  // They were invited after `db` was read.
     folder = access.folder(db, clerk, member.id, year)
-    if is_listed(db, member, folder) { employees.push(summarize(db, member, folder)) }
+    if not is_listed(db, member, folder) { continue }
+    employees.push(summarize(db, member, folder, access.homes(db, clerk, member.id).homes))
   }
 
   employees
@@ -81,8 +91,8 @@ fn is_listed(db: State, member: Member, folder: Folder) -> Bool {
   is_expected or not folder.is_blank()
 }
 
-fn summarize(db: State, member: Member, folder: Folder) -> Summary {
-  claim result.id == member.id and result.is_true_to(folder, db.saved_limits(folder.year))
+fn summarize(db: State, member: Member, folder: Folder, homes: Homes) -> Summary {
+  claim result.id == member.id and result.is_true_to(folder, homes, db.saved_limits(folder.year))
   claim result.has_left == db.departures.has(member.id)
 
   calendar = folder.calendar()
@@ -95,6 +105,6 @@ fn summarize(db: State, member: Member, folder: Folder) -> Summary {
     unexplained: calendar.count(day => day.is_unexplained()),
     disputed: calendar.count(day => day.is_in_dispute()),
     abroad: totals.days_abroad(calendar),
-    totals: totals.by_country(calendar, limits.in_year(db, folder.year)),
+    totals: totals.by_country(calendar, homes, limits.in_year(db, folder.year)),
   }
 }

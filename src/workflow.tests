@@ -197,7 +197,7 @@ fn compare_with_model(steps: List<Step>) {
 
       france = hers.totals.first_where(it => it.country == :france) else never
       in_france = model.days.count(day => day.counted() == Place.france)
-      expect france.days == in_france
+      expect france.worked.days == in_france and france.counted == france.worked
       expect france.standing().is_warning() == (in_france + model.disputed() > 1)
     }
   })

@@ -78,7 +78,7 @@ pub fn save_team(year: Year, employees: [Summary]) {
 }
 
 fn days_in(employee: Summary, country: Country) -> Int {
-  employee.totals.first_where(total => total.country == country)?.days else 0
+  employee.totals.first_where(total => total.country == country)?.worked.days else 0
 }
 
 // Excel only reads a file as UTF-8 if it begins with a byte-order mark.

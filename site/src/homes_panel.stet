@@ -47,8 +47,18 @@ pub view HomesPanel(shown: YearView) {
   </section>
   match @editor {
     :closed => {}
-    :adding => <HomeDialog key={shown.year} shown={shown} edited={none} on.close={@editor = :closed}/>
-    :editing(home) => <HomeDialog key={home.first} shown={shown} edited={home} on.close={@editor = :closed}/>
+    :adding => <HomeDialog
+      key={shown.year}
+      shown={shown}
+      edited={none}
+      on.close={@editor = :closed}
+    />
+    :editing(home) => <HomeDialog
+      key={home.first}
+      shown={shown}
+      edited={home}
+      on.close={@editor = :closed}
+    />
   }
 }
 

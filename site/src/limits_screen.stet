@@ -16,7 +16,9 @@ view LimitsScreen(year: Year) at "/limits/{year}" in Shell {
   <header>
     <hgroup>
       <h1>"Limits"</h1>
-      <p>"The most days that an employee may work in each country outside Luxembourg."</p>
+      <p>
+        "The most days that an employee may work in each country outside Luxembourg. If she lives there, her other days abroad count too."
+      </p>
     </hgroup>
     <YearSwitch year={year} earlier="/limits/{year - 1}" later="/limits/{year + 1}"/>
   </header>

@@ -96,9 +96,11 @@ view ConfirmButton(shown: YearView) {
 
 // This goes by her own account, so it includes her version of each day on which payroll disagrees.
 fn declaration(shown: YearView) -> Text {
-  lines = shown.totals.filter(total => total.declared > 0).map(total => {
-    is_over = total.limit is some(limit) and total.declared > limit
-    "{total.country.label}: {wording.days(total.declared)}{if is_over { ", which is over the limit" } else { "" }}."
+  lines = shown.totals.filter(total => total.counted.declared > 0).map(total => {
+    (counted, worked) = (total.counted.declared, total.worked.declared)
+    detail: Text = if counted == worked { "" } else { " against its limit ({worked} worked there)" }
+    is_over = total.limit is some(limit) and counted > limit
+    "{total.country.label}: {wording.days(counted)}{detail}{if is_over { ", which is over the limit" } else { "" }}."
   })
 
   if lines.is_empty() { "No days were worked." } else { lines.join(" ") }

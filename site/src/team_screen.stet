@@ -138,13 +138,14 @@ view Employee(year: Year, row: Row) {
 
 view CountryBadges(by_country: List<Total>) {
   <div class="country-badges">
-    for total in by_country if total.country != :luxembourg and total.days + total.disputed > 0 {
+    for total in by_country
+        if total.country != :luxembourg and total.counted.days + total.counted.disputed > 0 {
       <span
         class="badge"
         class.danger={total.standing() is :over}
         class.warning={total.standing() is :close | :over_if_disputed}
       >
-        "{total.country.label} {total.days}"
+        "{total.country.label} {total.counted.days}"
         if total.limit is some(limit) { "/{limit}" }
         if total.standing().is_warning() { " · {total.standing().label}" }
       </span>

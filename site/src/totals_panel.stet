@@ -1,9 +1,8 @@
 // The days in each country, against its limit.
 import icons { Icon }
-import ../../share/days { Day }
 import ../../share/statuses { Status }
 import ../../share/totals
-import ../../share/totals { Total }
+import ../../share/totals { Count, Total }
 import ../../src/calendars { YearView }
 import ./tones { tone }
 import ./wording
@@ -16,14 +15,14 @@ pub view LimitWarnings(shown: YearView) {
       class.warning={total.standing() is not :over}
     >
       <Icon name={icons.triangle_alert}/>
-      {warning(shown.days, total)}
+      {warning(shown, total)}
     </p>
   }
 }
 
-fn warning(calendar: [Day], total: Total) -> Text {
+fn warning(shown: YearView, total: Total) -> Text {
   (country, limit) = (total.country.label, wording.days(total.limit else 0))
-  if totals.crossing_date(calendar, total) is some(date) {
+  if totals.crossing_date(shown.days, shown.homes, total) is some(date) {
     "{country}: the limit of {limit} is crossed on {wording.date(date)}."
   } else {
     "{country}: the limit of {limit} may be crossed, depending on the days in dispute."
@@ -50,44 +49,47 @@ pub view TotalsPanel(shown: YearView) {
 }
 
 view CountryTile(total: Total) {
+  live counted = total.counted
+
   <li class={tone(Status.worked(total.country))}>
     <h2>{total.country.label}</h2>
     <p>
-      <strong>"{total.days}"</strong>
+      <strong>"{@counted.days}"</strong>
       if total.limit is some(limit) { " of {limit}" }
     </p>
-    if total.limit is some(limit) { <Gauge total={total} limit={limit}/> }
+    if total.limit is some(limit) { <Gauge counted={@counted} limit={limit}/> }
     <small
       class.danger={total.standing() is :over}
       class.warning={total.standing() is :close | :over_if_disputed}
     >
       {remark(total)}
     </small>
-    if total.disputed > 0 {
-      <small>"{total.disputed} more in dispute"</small>
-    } else if total.declared != total.days {
-      <small>"{total.declared} by the employee's account"</small>
+    if total.worked.days != @counted.days { <small>"{total.worked.days} worked there"</small> }
+    if @counted.disputed > 0 {
+      <small>"{@counted.disputed} more in dispute"</small>
+    } else if @counted.declared != @counted.days {
+      <small>"{@counted.declared} by the employee's account"</small>
     }
   </li>
 }
 
 // The bar grows past the limit's mark when that's crossed.
-view Gauge(total: Total, limit: Int) {
-  live whole = F64(max(1, max(limit, total.days + total.disputed)))
+view Gauge(counted: Count, limit: Int) {
+  live whole = F64(max(1, max(limit, counted.days + counted.disputed)))
 
   <div class="gauge" aria-hidden="true">
-    <span class="allowed" style.width="{100.0 * F64(min(total.days, limit)) / @whole}%"></span>
-    <span class="excess" style.width="{100.0 * F64(max(0, total.days - limit)) / @whole}%"></span>
-    <span class="uncertain" style.width="{100.0 * F64(total.disputed) / @whole}%"></span>
+    <span class="allowed" style.width="{100.0 * F64(min(counted.days, limit)) / @whole}%"></span>
+    <span class="excess" style.width="{100.0 * F64(max(0, counted.days - limit)) / @whole}%"></span>
+    <span class="uncertain" style.width="{100.0 * F64(counted.disputed) / @whole}%"></span>
   </div>
 }
 
 fn remark(total: Total) -> Text {
   limit = total.limit
     else return if total.country == :luxembourg { "Days worked" } else { "No limit set" }
-  if total.days > limit {
-    "{wording.days(total.days - limit)} over"
+  if total.counted.days > limit {
+    "{wording.days(total.counted.days - limit)} over"
   } else {
-    "{wording.days(limit - total.days)} left"
+    "{wording.days(limit - total.counted.days)} left"
   }
 }

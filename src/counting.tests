@@ -1,0 +1,161 @@
+// Scenes about counting days abroad against the country where she lives.
+import test_tabs { BrowserTab, css }
+import server/scenarios { TestClient, kill, start }
+import ../share/homes { belgium, france, home }
+import ../share/totals
+import ./account { signed_in }
+import ./calendars { tiles }
+import ./limits
+import ./main { play }
+import ./office {
+  add_home, add_week, change_home, confirm, entry, remove_home, review, set_exceptions, set_records,
+  year_of,
+}
+import ./people { invited }
+import ./team
+
+with scenarios, test_tabs
+
+// France and Belgium each have a limit of 34. Ann has 33 Fridays in France, four days in London and
+// no home. Returns her, her id and a clerk.
+pub fn anns_year() -> (TestClient, Text, TestClient) {
+  ((ann, ann_id), clerk) = (invited("ann"), signed_in("admin"))
+  clerk.send(Server.limits.add(2026, :france, 34))
+  clerk.send(Server.limits.add(2026, :belgium, 34))
+  add_week(ann, "01-01", "08-21", "LU LU LU LU FR")
+  add_week(ann, "08-22", "12-31", "LU LU LU LU LU")
+  set_records(clerk, ann_id, ["03-02", "03-03", "03-04", "03-05"], entry("GB"))
+  (ann, ann_id, clerk)
+}
+
+fn tile(tab: BrowserTab, title: Str) -> Text {
+  tiles(tab).first_where(it => it.starts_with("{title} |")) else "none"
+}
+
+fn warnings(tab: BrowserTab) -> List<Text> { tab.texts(css(".limit-warning")) }
+
+fn badges(office: BrowserTab) -> List<Text> { office.texts(css(".country-badges .badge")) }
+
+fn standing(clerk: TestClient) -> Str {
+  totals.worst_standing(clerk.send(Server.team.overview(2026)).employees[0].totals).label
+}
+
+test "her trips use up the limit of the country where she lives" {
+  play(() => {
+    (ann, ann_id, clerk) = anns_year()
+    tab = ann.open_tab("/years/2026")
+    expect tile(tab, "France") == "France | 33 of 34 | 1 day left" and standing(clerk) == "Close"
+
+    add_home(clerk, ann_id, france())
+    kill()
+    start([])
+    tab.reload()
+    expect tile(tab, "France") == "France | 37 of 34 | 3 days over | 33 worked there"
+    expect warnings(tab) == ["France: the limit of 34 days is crossed on Aug 7."]
+    expect tile(tab, "United Kingdom") == "United Kingdom | 4 | No limit set"
+    expect tile(tab, "All days abroad") == "All days abroad | 37 | Outside Luxembourg"
+    expect (tab.attribute(css(".tone-france .excess"), "style") else "").contains("8.108")
+
+    office = clerk.open_tab("/team/2026")
+    expect badges(office) == ["France 37/34 · Over", "United Kingdom 4"]
+    expect office.texts(css(".stats > div")).last() == "Over a limit 1"
+  })
+}
+
+test "each day counts against the home that she had on its date" {
+  play(() => {
+    (ann, ann_id, clerk) = anns_year()
+    for it in [france(), belgium()] { add_home(clerk, ann_id, it) }
+    tab = ann.open_tab("/years/2026")
+    expect tile(tab, "France") == "France | 35 of 34 | 1 day over | 33 worked there"
+    expect tile(tab, "Belgium") == "Belgium | 26 of 34 | 8 days left | 0 worked there"
+    expect warnings(tab) == ["France: the limit of 34 days is crossed on Aug 21."]
+    expect badges(clerk.open_tab("/team/2026"))
+      == ["Belgium 26/34", "France 35/34 · Over", "United Kingdom 4"]
+
+    tab.click("Confirm 2026")
+    expect tab.is_visible(
+      "Luxembourg: 217 days. Belgium: 26 days against its limit (0 worked there). France: 35 days against its limit (33 worked there), which is over the limit. United Kingdom: 4 days."
+    )
+
+    remove_home(clerk, ann_id, belgium())
+    tab.reload()
+    expect tile(tab, "France") == "France | 37 of 34 | 3 days over | 33 worked there"
+  })
+}
+
+test "a day in dispute counts at once if both versions would, and may count if one would" {
+  play(() => {
+    (ann, ann_id, clerk) = anns_year()
+    add_home(clerk, ann_id, france())
+    set_records(clerk, ann_id, ["03-02", "03-05"], none)
+    set_exceptions(ann, ["03-03"], entry("FR"))
+    set_exceptions(ann, ["03-04"], entry("LU"))
+    tab = ann.open_tab("/years/2026")
+    expect tile(tab, "France")
+      == "France | 34 of 34 | 0 days left | 33 worked there | 1 more in dispute"
+    expect standing(clerk) == "May be over"
+    expect warnings(tab)
+      == ["France: the limit of 34 days may be crossed, depending on the days in dispute."]
+
+    confirm(ann)
+    review(clerk, ann_id, "03-04", :payroll)
+    tab.reload()
+    expect tile(tab, "France")
+      == "France | 35 of 34 | 1 day over | 33 worked there | 34 by the employee's account"
+    expect warnings(tab) == ["France: the limit of 34 days is crossed on Aug 21."]
+    expect standing(clerk) == "Over"
+      and tab.is_visible("Mar 3: France or United Kingdom, in dispute")
+
+    review(clerk, ann_id, "03-04", :employee)
+    tab.reload()
+    expect tile(tab, "France") == "France | 34 of 34 | 0 days left | 33 worked there"
+    expect standing(clerk) == "Close" and warnings(tab).is_empty()
+  })
+}
+
+test "a day counts against two limits, and a home in Luxembourg or without a limit adds nothing" {
+  play(() => {
+    (ann, ann_id, clerk) = anns_year()
+    set_records(clerk, ann_id, ["03-02"], entry("Lv"))
+    set_records(clerk, ann_id, ["03-07"], entry("BE"))
+    add_home(clerk, ann_id, france())
+    tab = ann.open_tab("/years/2026")
+    expect tile(tab, "France") == "France | 37 of 34 | 3 days over | 33 worked there"
+    expect tile(tab, "Belgium") == "Belgium | 1 of 34 | 33 days left"
+
+    for moved in [home(:luxembourg, "2020-01-01"), home(:germany, "2020-01-01")] {
+      change_home(clerk, ann_id, france(), moved)
+      tab.reload()
+      expect tiles(tab)[..5] == [
+        "Luxembourg | 217 | Days worked",
+        "Belgium | 1 of 34 | 33 days left",
+        "France | 33 of 34 | 1 day left",
+        "United Kingdom | 3 | No limit set",
+        "All days abroad | 37 | Outside Luxembourg",
+      ]
+      expect warnings(tab).is_empty()
+    }
+  })
+}
+
+test "a confirmed year stays so when her home changes, even after she has left" {
+  play(() => {
+    (ann, ann_id, clerk) = anns_year()
+    confirm(ann)
+    before = year_of(ann)
+    expect before.stage is :complete
+    add_home(clerk, ann_id, france())
+    after = year_of(ann)
+    expect standing(clerk) == "Over" and after.stage is :complete
+    expect after.confirmed_at == before.confirmed_at and after.days == before.days
+
+    clerk.send(Server.people.set_disabled(ann_id, true))
+    office = clerk.open_tab("/team/2026/{ann_id}")
+    office.click("Change the home in France from Jan 1, 2020")
+    office.type("Country", "Belgium")
+    office.click("Save home")
+    expect tile(office, "Belgium") == "Belgium | 37 of 34 | 3 days over | 0 worked there"
+    expect office.texts(css(".progress .badge")) == ["Complete", "Left"]
+  })
+}
