@@ -5,6 +5,8 @@ import ./countries { Country, DayCount }
 import ./days { Day, Side }
 import ./homes { Homes }
 import ./statuses { Status }
+import ./years
+import ./years { Year }
 
 pub data Count {
   days: Size,
@@ -222,6 +224,29 @@ pub fn days_abroad(calendar: [Day]) -> Size {
     (by_her, by_payroll) = (is_abroad(day.own_status()), is_abroad(day.record?.status))
     if by_her == by_payroll { by_her } else { is_abroad(day.counted_status()) }
   })
+}
+
+// The days that were, or may have been, worked abroad while she had no home.
+pub fn days_without_home(calendar: [Day], homes: Homes) -> Size {
+  claim result == calendar.count(day => (is_abroad_if(day, :employee) or is_abroad_if(day, :payroll)) and homes.country_on(day.date) is none)
+
+  calendar.count(day => {
+    may_be_abroad = if day.is_in_dispute() {
+      is_abroad(day.exception?.status) or is_abroad(day.record?.status)
+    } else {
+      is_abroad(day.counted_status())
+    }
+
+    may_be_abroad and homes.country_on(day.date) is none
+  })
+}
+
+// "Belgium: 34 days left" would mislead someone who is known to live in France all year.
+pub fn concerns_her(country: Country, year: Year, calendar: [Day], homes: Homes) -> Bool {
+  status = Status.worked(country)
+  homes.country_on(years.first_day(year)) is none
+    or homes.in_year(year).any(home => home.country == country)
+    or calendar.any(day => day.own_status() == status or day.record?.status == status)
 }
 
 fn is_abroad(status: Status?) -> Bool {

@@ -34,6 +34,12 @@ fn tile(tab: BrowserTab, title: Str) -> Text {
 
 fn warnings(tab: BrowserTab) -> List<Text> { tab.texts(css(".limit-warning")) }
 
+// Gives the number of days in the notice about a missing home, or 0 if there's no notice.
+fn notice(tab: BrowserTab) -> Int {
+  text = tab.texts(css(".home-notice")).first() else return 0
+  text.words().list().filter_map(word => word.to_int()).first() else panic("it has no number")
+}
+
 fn badges(office: BrowserTab) -> List<Text> { office.texts(css(".country-badges .badge")) }
 
 fn standing(clerk: TestClient) -> Str {
@@ -45,6 +51,9 @@ test "her trips use up the limit of the country where she lives" {
     (ann, ann_id, clerk) = anns_year()
     tab = ann.open_tab("/years/2026")
     expect tile(tab, "France") == "France | 33 of 34 | 1 day left" and standing(clerk) == "Close"
+    expect tab.texts(css(".home-notice")) == [
+      "No home is recorded for 37 days that were or may have been worked abroad, so they count only where they were worked.",
+    ]
 
     add_home(clerk, ann_id, france())
     kill()
@@ -54,6 +63,7 @@ test "her trips use up the limit of the country where she lives" {
     expect warnings(tab) == ["France: the limit of 34 days is crossed on Aug 7."]
     expect tile(tab, "United Kingdom") == "United Kingdom | 4 | No limit set"
     expect tile(tab, "All days abroad") == "All days abroad | 37 | Outside Luxembourg"
+    expect notice(tab) == 0 and tile(tab, "Belgium") == "none"
     expect (tab.attribute(css(".tone-france .excess"), "style") else "").contains("8.108")
 
     office = clerk.open_tab("/team/2026")
@@ -81,6 +91,59 @@ test "each day counts against the home that she had on its date" {
     remove_home(clerk, ann_id, belgium())
     tab.reload()
     expect tile(tab, "France") == "France | 37 of 34 | 3 days over | 33 worked there"
+  })
+}
+
+test "days before her first home count only where they were worked, and she can still confirm" {
+  play(() => {
+    (ann, ann_id, clerk) = anns_year()
+    add_home(clerk, ann_id, home(:france, "2026-03-04"))
+    tab = ann.open_tab("/years/2026")
+    expect tile(tab, "France") == "France | 35 of 34 | 1 day over | 33 worked there"
+    expect notice(tab) == 11 and tile(tab, "Belgium") == "Belgium | 0 of 34 | 34 days left"
+    tab.click("Confirm 2026")
+    tab.click("Yes, confirm")
+    expect year_of(ann).stage is :complete
+  })
+}
+
+test "a day that may have been abroad is in the notice, until a review says that it wasn't" {
+  play(() => {
+    ((ann, ann_id), clerk) = (invited("ann"), signed_in("admin"))
+    add_week(ann, "01-01", "12-31", "LU LU LU LU LU")
+    tab = ann.open_tab("/years/2026")
+    expect notice(tab) == 0
+    (hers, payrolls) = each(("FR", "Lv"), ("LU", "XX"))
+    set_exceptions(ann, ["03-02"], entry(hers))
+    set_records(clerk, ann_id, ["03-02"], entry(payrolls))
+    tab.reload()
+    expect notice(tab) == 1
+    confirm(ann)
+    review(clerk, ann_id, "03-02", :payroll)
+    tab.reload()
+    expect notice(tab) == if payrolls == "XX" { 1 } else { 0 }
+  })
+}
+
+test "a limit has no tile just if she always had a home elsewhere, and no side puts a day there" {
+  play(() => {
+    (ann, ann_id, clerk) = anns_year()
+    add_home(clerk, ann_id, home(:belgium, "2020-01-01"))
+    add_home(clerk, ann_id, home(:france, "2026-01-01"))
+    tab = ann.open_tab("/years/2026")
+    expect tile(tab, "Belgium") == "none"
+
+    if each(true, false) {
+      add_home(clerk, ann_id, home(:belgium, "2026-12-31"))
+    } else {
+      set_exceptions(ann, ["06-01"], entry("LU"))
+      set_records(clerk, ann_id, ["06-01"], entry("BE"))
+      confirm(ann)
+      review(clerk, ann_id, "06-01", :employee)
+    }
+
+    tab.reload()
+    expect tile(tab, "Belgium") == "Belgium | 0 of 34 | 34 days left"
   })
 }
 
@@ -134,7 +197,7 @@ test "a day counts against two limits, and a home in Luxembourg or without a lim
         "United Kingdom | 3 | No limit set",
         "All days abroad | 37 | Outside Luxembourg",
       ]
-      expect warnings(tab).is_empty()
+      expect warnings(tab).is_empty() and notice(tab) == 0
     }
   })
 }

@@ -29,12 +29,27 @@ fn warning(shown: YearView, total: Total) -> Text {
   }
 }
 
+pub view HomeNotice(shown: YearView) {
+  live count = totals.days_without_home(shown.days, shown.homes)
+
+  if @count > 0 {
+    <p class="alert home-notice">
+      <Icon name={icons.house}/>
+      if @count == 1 {
+        "No home is recorded for 1 day that was or may have been worked abroad, so it counts only where it was worked."
+      } else {
+        "No home is recorded for {@count} days that were or may have been worked abroad, so they count only where they were worked."
+      }
+    </p>
+  }
+}
+
 pub view TotalsPanel(shown: YearView) {
   live leave = totals.days_with(shown.days, :away(:leave))
   live sick = totals.days_with(shown.days, :away(:sick))
 
   <ul class="totals" aria-label="Days by country">
-    for total in shown.totals { <CountryTile total={total}/> }
+    for total in shown.totals if totals.concerns_her(total.country, shown.year, shown.days, shown.homes) { <CountryTile total={total}/> }
     <li class="tone-none">
       <h2>"All days abroad"</h2>
       <p><strong>"{totals.days_abroad(shown.days)}"</strong></p>

@@ -13,7 +13,7 @@ import ./entry_list { EntryList }
 import ./homes_panel { HomesPanel }
 import ./layout { Shell, YearSwitch }
 import ./progress { Progress }
-import ./totals_panel { LimitWarnings, TotalsPanel }
+import ./totals_panel { HomeNotice, LimitWarnings, TotalsPanel }
 import ./unexplained { Unexplained }
 import ./weeks_panel { UsualWeeks }
 
@@ -67,6 +67,7 @@ view YearBody(shown: YearView) {
 
   <Progress shown={shown}/>
   <LimitWarnings shown={shown}/>
+  <HomeNotice shown={shown}/>
   <TotalsPanel shown={shown}/>
   <div class="year">
     <aside class="stack">
