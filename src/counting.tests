@@ -42,6 +42,8 @@ fn notice(tab: BrowserTab) -> Int {
 
 fn badges(office: BrowserTab) -> List<Text> { office.texts(css(".country-badges .badge")) }
 
+fn lives_in(office: BrowserTab) -> List<Text> { office.texts(css(".lives-in")) }
+
 fn standing(clerk: TestClient) -> Str {
   totals.worst_standing(clerk.send(Server.team.overview(2026)).employees[0].totals).label
 }
@@ -54,6 +56,7 @@ test "her trips use up the limit of the country where she lives" {
     expect tab.texts(css(".home-notice")) == [
       "No home is recorded for 37 days that were or may have been worked abroad, so they count only where they were worked.",
     ]
+    expect lives_in(clerk.open_tab("/team/2026")) == ["Home missing"]
 
     add_home(clerk, ann_id, france())
     kill()
@@ -69,6 +72,7 @@ test "her trips use up the limit of the country where she lives" {
     office = clerk.open_tab("/team/2026")
     expect badges(office) == ["France 37/34 · Over", "United Kingdom 4"]
     expect office.texts(css(".stats > div")).last() == "Over a limit 1"
+    expect lives_in(office) == ["France"]
   })
 }
 
@@ -82,6 +86,9 @@ test "each day counts against the home that she had on its date" {
     expect warnings(tab) == ["France: the limit of 34 days is crossed on Aug 21."]
     expect badges(clerk.open_tab("/team/2026"))
       == ["Belgium 26/34", "France 35/34 · Over", "United Kingdom 4"]
+    for (year, countries) in [(2025, "France"), (2026, "France, Belgium"), (2027, "Belgium")] {
+      expect lives_in(clerk.open_tab("/team/{year}")) == [countries]
+    }
 
     tab.click("Confirm 2026")
     expect tab.is_visible(
@@ -220,5 +227,26 @@ test "a confirmed year stays so when her home changes, even after she has left" 
     office.click("Save home")
     expect tile(office, "Belgium") == "Belgium | 37 of 34 | 3 days over | 0 worked there"
     expect office.texts(css(".progress .badge")) == ["Complete", "Left"]
+  })
+}
+
+// Bob has no home but no day abroad, and Cy's first home begins after his trip.
+test "the clerk can filter the team for a missing home, and for who is over by the new count" {
+  play(() => {
+    (_, ann_id, clerk) = anns_year()
+    (_, (_, cy_id)) = (invited("bob"), invited("cy"))
+    for it in [france(), belgium(), home(:france, "2026-03-05")] { add_home(clerk, ann_id, it) }
+    set_records(clerk, cy_id, ["03-03"], entry("ES"))
+    add_home(clerk, cy_id, belgium())
+
+    office = clerk.open_tab("/team/2026")
+    expect lives_in(office) == ["France, Belgium", "", "Belgium Home missing"]
+    office.click("Home missing only")
+    expect office.texts(css("tbody .row-link")) == ["cy"]
+    office.click("Reset")
+    expect office.texts(css("tbody .row-link")) == ["ann", "bob", "cy"]
+    office.click(css("button:not(th *)", text: "Limits"))
+    office.click(css("label", text: "Over 1"))
+    expect office.texts(css("tbody .row-link")) == ["ann"]
   })
 }

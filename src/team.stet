@@ -24,6 +24,8 @@ pub data Summary {
   unexplained: Int,
   disputed: Int,
   abroad: Int,
+  lives_in: List<Country>,
+  is_home_missing: Bool,
   totals: List<Total>,
 }
 
@@ -39,6 +41,8 @@ spec fn Summary.is_true_to(
     and @unexplained == calendar.count(day => day.is_unexplained())
     and @disputed == calendar.count(day => day.is_in_dispute())
     and @abroad == totals.days_abroad(calendar)
+    and @lives_in == homes.countries_in(folder.year)
+    and @is_home_missing == (totals.days_without_home(calendar, homes) > 0)
 }
 
 pub data Team { employees: List<Summary>, has_limits: Bool }
@@ -105,6 +109,8 @@ fn summarize(db: State, member: Member, folder: Folder, homes: Homes) -> Summary
     unexplained: calendar.count(day => day.is_unexplained()),
     disputed: calendar.count(day => day.is_in_dispute()),
     abroad: totals.days_abroad(calendar),
+    lives_in: homes.countries_in(folder.year),
+    is_home_missing: totals.days_without_home(calendar, homes) > 0,
     totals: totals.by_country(calendar, homes, limits.in_year(db, folder.year)),
   }
 }

@@ -2,7 +2,7 @@
 import avatar { Avatar }
 import fields
 import extra/data_table
-import extra/data_table { DataTable, FilterOption }
+import extra/data_table { DataTable, FilterOption, Query }
 import ../../share/confirming { Stage }
 import ../../share/totals
 import ../../share/totals { Total }
@@ -13,6 +13,7 @@ import ./downloads
 import ./downloads { DownloadButton }
 import ./layout { Shell, YearSwitch }
 import ./stage_badge { StageBadge }
+import ./wording
 
 view TeamScreen(year: Year) at "/team/{year}" in Shell {
   live everyone = await Server.team.overview(year)
@@ -73,13 +74,15 @@ data Row {
   unexplained: Int,
   disputed: Int,
   abroad: Int,
+  lives_in: Text,
+  is_home_missing: Bool,
   standing: totals.Standing,
 }
 
 Row is fields.Fields
 
 fn Row.new(employee: Summary) -> Row {
-  Summary { id, name, email, has_left, stage, unexplained, disputed, abroad, .. } = employee
+  Summary { id, name, email, has_left, stage, unexplained, disputed, abroad, is_home_missing, .. } = employee
   Row {
     id,
     name,
@@ -89,6 +92,8 @@ fn Row.new(employee: Summary) -> Row {
     unexplained,
     disputed,
     abroad,
+    lives_in: wording.country_list(employee.lives_in),
+    is_home_missing,
     standing: totals.worst_standing(employee.totals),
   }
 }
@@ -103,6 +108,7 @@ view TeamTable(year: Year, employees: List<Summary>) {
     data_table.column("unexplained", "Unexplained"),
     data_table.column("disputed", "In dispute"),
     data_table.column("abroad", "Days abroad"),
+    data_table.column("lives_in", "Lives in", cell_class: "wrap"),
     data_table.column(
       "standing",
       "Limits",
@@ -110,15 +116,35 @@ view TeamTable(year: Year, employees: List<Summary>) {
       cell_class: "wrap",
     ),
   ]
-  live table =
-    data_table.table(employees.map(it => Row(it)), row => row.id, @columns, default_sort: "name")
+  var query = Query {}
+  live only_home_missing = @query.filter_value("home") == "missing"
+  live table = data_table.table(
+    employees.filter(it => it.is_home_missing or not @only_home_missing).map(it => Row(it)),
+    row => row.id,
+    @columns,
+    @query,
+    default_sort: "name",
+    own_filters: ["home"],
+    on.query: @query = value,
+  )
   live totals_by_id = Map.of(employees, it => (it.id, it.totals))
 
   <DataTable table={@table} label="Employees">
+    view filters() {
+      <label>
+        <input
+          type="checkbox"
+          checked={@only_home_missing}
+          on.change={@table.show(@query.with_filter_value("home", if checked { "missing" } else { "" }))}
+        />
+        "Home missing only"
+      </label>
+    }
     view cell(row, field) {
       match field {
         "name" => <Employee year={year} row={row}/>
         "stage" => <StageBadge stage={row.stage} has_left={row.has_left}/>
+        "lives_in" => <LivesIn row={row}/>
         "standing" => <CountryBadges by_country={@totals_by_id.get(row.id) else []}/>
         else => "{@table.cell_text(row, field)}"
       }
@@ -133,6 +159,13 @@ view Employee(year: Year, row: Row) {
       <a class="row-link" href="/team/{year}/{row.id}">{row.name}</a>
       <small class="muted">{row.email}</small>
     </div>
+  </div>
+}
+
+view LivesIn(row: Row) {
+  <div class="lives-in">
+    {row.lives_in}
+    if row.is_home_missing { " " <span class="badge warning">"Home missing"</span> }
   </div>
 }
 

@@ -1,6 +1,7 @@
-// How dates and counts are written.
+// How dates, counts and countries are written.
 import locale
 import time { Date }
+import ../../share/countries { Country }
 
 pub fn date(day: Date) -> Text { locale.date(day, :month_and_day) }
 
@@ -11,5 +12,7 @@ pub fn span(first: Date, last: Date) -> Text {
 }
 
 pub fn days(count: Int) -> Text { count.with_noun("day", "days") }
+
+pub fn country_list(list: [Country]) -> Text { list.map(country => country.label).join(", ") }
 
 pub const weekdays: List<Text> = ["Monday", "Tuesday", "Wednesday", "Thursday", "Friday"]
