@@ -4,9 +4,13 @@ import csv
 import test_tabs { BrowserTab }
 import server/scenarios
 import ../share/days { Day }
+import ../share/homes { belgium, france, home }
 import ./account { signed_in }
+import ./counting { anns_year }
 import ./main { play }
-import ./office { add_week, confirm, day_of, entry, reopen, review, set_exceptions, set_records }
+import ./office {
+  add_home, add_week, confirm, day_of, entry, reopen, review, set_exceptions, set_records,
+}
 import ./people { invited }
 import ./limits
 import ./payroll
@@ -31,10 +35,10 @@ test "a year's spreadsheet has both versions of each day, and can't run a note a
     lines = download(ann.open_tab("/years/2026"))
     expect lines.size == 1 + 261 + 1
     expect lines[1..5] == [
-      "2026-01-01|Public holiday|Luxembourg||||||",
-      "2026-01-02|In dispute|France|Belgium|'=1+1|Germany|Trier, by train||",
-      "2026-01-03|Germany||Belgium|'=1+1|Germany|Trier, by train|Admin|",
-      "2026-01-05|Luxembourg|Luxembourg||||||",
+      "2026-01-01|Public holiday|Luxembourg|||||||",
+      "2026-01-02|In dispute|France|Belgium|'=1+1|Germany|Trier, by train|||",
+      "2026-01-03|Germany||Belgium|'=1+1|Germany|Trier, by train|Admin||",
+      "2026-01-05|Luxembourg|Luxembourg|||||||",
     ]
   })
 }
@@ -47,9 +51,9 @@ test "the team's spreadsheet has a column for each country" {
     confirm(ann)
     add_week(bo, "03-02", "03-06", "BE BE LU LU LU")
     expect download(clerk.open_tab("/team/2026")) == [
-      "Employee|Email|Stage|Limits|Unexplained|In dispute|Luxembourg|Belgium|France",
-      "ann|ann@example.com|Complete|Over|0|0|204|0|50",
-      "bo|bo@example.com|In progress|Within|249|0|3|2|0",
+      "Employee|Email|Stage|Limits|Unexplained|In dispute|Luxembourg|Belgium|France|Lives in|Against France's limit",
+      "ann|ann@example.com|Complete|Over|0|0|204|0|50||50",
+      "bo|bo@example.com|In progress|Within|249|0|3|2|0||0",
     ]
   })
 }
@@ -68,8 +72,8 @@ test "the team's spreadsheet counts a reviewed day as the clerk chose, and a dis
     for date in ["03-02", "03-03"] { review(clerk, ann_id, date, :payroll) }
     review(clerk, ann_id, "03-04", :employee)
     expect download(clerk.open_tab("/team/2026")) == [
-      "Employee|Email|Stage|Limits|Unexplained|In dispute|Luxembourg|France|Germany",
-      "ann|ann@example.com|To review|May be over|0|1|248|2|3",
+      "Employee|Email|Stage|Limits|Unexplained|In dispute|Luxembourg|France|Germany|Lives in|Against France's limit",
+      "ann|ann@example.com|To review|May be over|0|1|248|2|3||2",
     ]
   })
 }
@@ -89,12 +93,42 @@ test "a year's spreadsheet names a reviewer and a reason only while the review a
     add_week(ann, "01-06", "01-06", "? ? ? ? ?")
 
     expect download(ann.open_tab("/years/2026"))[..6] == [
-      "Date|Counted as|Usual week|Exception|Exception's note|Record|Record's note|Reviewed by|Reason",
-      "2026-01-01|Public holiday|Luxembourg||||||",
-      "2026-01-02|France|Luxembourg|France||Germany||Admin|Her ticket",
-      "2026-01-04|Spain||||Spain|||",
-      "2026-01-05|In dispute|Luxembourg|France||Belgium|||",
-      "2026-01-06|Unexplained|||||||",
+      "Date|Counted as|Usual week|Exception|Exception's note|Record|Record's note|Reviewed by|Reason|Lives in",
+      "2026-01-01|Public holiday|Luxembourg|||||||",
+      "2026-01-02|France|Luxembourg|France||Germany||Admin|Her ticket|",
+      "2026-01-04|Spain||||Spain||||",
+      "2026-01-05|In dispute|Luxembourg|France||Belgium||||",
+      "2026-01-06|Unexplained||||||||",
     ]
+  })
+}
+
+test "the team's spreadsheet has the days worked, then her homes, and the days against each limit" {
+  play(() => {
+    (_, ann_id, clerk) = anns_year()
+    for it in [france(), belgium()] { add_home(clerk, ann_id, it) }
+    clerk.send(Server.people.set_disabled(invited("bob").1, true))
+    expect download(clerk.open_tab("/team/2026")) == [
+      "Employee|Email|Stage|Limits|Unexplained|In dispute|Luxembourg|Belgium|France|United Kingdom|Lives in|Against Belgium's limit|Against France's limit|Employment",
+      "ann|ann@example.com|In progress|Over|0|0|217|0|33|4|France, Belgium|26|35|",
+      "bob|bob@example.com|Not started|Within|254|0|0|0|0|0||0|0|Left",
+    ]
+  })
+}
+
+test "a year's spreadsheet ends with where she lived on each date" {
+  play(() => {
+    (ann, ann_id, clerk) = anns_year()
+    (on_the_3rd, on_the_4th) = if each(true, false) {
+      for it in [france(), belgium()] { add_home(clerk, ann_id, it) }
+      ("France", "Belgium")
+    } else {
+      add_home(clerk, ann_id, home(:france, "2026-03-04"))
+      ("", "France")
+    }
+
+    lines = download(ann.open_tab("/years/2026"))
+    expect lines.has("2026-03-03|United Kingdom|Luxembourg|||United Kingdom||||{on_the_3rd}")
+    expect lines.has("2026-03-04|United Kingdom|Luxembourg|||United Kingdom||||{on_the_4th}")
   })
 }

@@ -68,9 +68,9 @@ test "someone who left with a blank year is listed and marked, up to the year th
     expect office.texts(css("tbody td:nth-child(2) .badge"))
       == ["Not started", "Not started", "Left"]
     expect download(office) == [
-      "Employee|Email|Stage|Limits|Unexplained|In dispute|Employment",
-      "ann|ann@example.com|Not started|No limit|{unexplained}|0|",
-      "bob|bob@example.com|Not started|No limit|{unexplained}|0|Left",
+      "Employee|Email|Stage|Limits|Unexplained|In dispute|Lives in|Employment",
+      "ann|ann@example.com|Not started|No limit|{unexplained}|0||",
+      "bob|bob@example.com|Not started|No limit|{unexplained}|0||Left",
     ]
 
     later = clerk.open_tab("/team/2028", browser: "another")

@@ -45,12 +45,14 @@ spec fn Summary.is_true_to(
     and @is_home_missing == (totals.days_without_home(calendar, homes) > 0)
 }
 
-pub data Team { employees: List<Summary>, has_limits: Bool }
+// `limited` has the countries with a limit that year, in the usual order.
+pub data Team { employees: List<Summary>, limited: List<Country> }
 
 export query overview(staff: Staff, year: Year) -> Team {
   db = database.state()
   employees = summaries(db, User.of_staff(staff), database.members().list().items, year)
-  Team { employees, has_limits: not limits.in_year(db, year).is_empty() }
+  year_limits = limits.in_year(db, year)
+  Team { employees, limited: Country.all.filter(country => year_limits.has(country)) }
 }
 
 fn summaries(db: State, clerk: User, everyone: [Member], year: Year) -> List<Summary> {

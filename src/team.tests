@@ -131,7 +131,7 @@ test "a clerk is always listed, and an admin once either side has written about 
     }
 
     expect paul.send(Server.team.overview(2026)).employees.map(it => it.name) == ["paul", "ann"]
-    expect not paul.send(Server.team.overview(2026)).has_limits
+    expect paul.send(Server.team.overview(2026)).limited.is_empty()
   })
 }
 

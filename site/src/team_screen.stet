@@ -24,10 +24,10 @@ view TeamScreen(year: Year) at "/team/{year}" in Shell {
       <h1>"The team in {year}"</h1>
       <p>"Open someone's year to record leave and travel, or to review it."</p>
     </hgroup>
-    <DownloadButton on.click={downloads.save_team(year, @everyone.employees)}/>
+    <DownloadButton on.click={downloads.save_team(year, @everyone)}/>
     <YearSwitch year={year} earlier="/team/{year - 1}" later="/team/{year + 1}"/>
   </header>
-  if not @everyone.has_limits {
+  if @everyone.limited.is_empty() {
     <p class="alert warning">
       <span>
         "{year} has no limits, so nobody is warned. " <a href="/limits/{year}">"Set the limits"</a>
