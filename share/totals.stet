@@ -105,7 +105,14 @@ pub fn total_in(calendar: [Day], homes: Homes, country: Country, limit: DayCount
     declared: calendar.count(day => day.own_status() == status),
   }
 
-  counted = if limit is none { worked } else { count_against(calendar, homes, country) }
+  // Most limits are of countries where she has never lived, and those need no second count.
+  has_lived_there = homes.list.any(home => home.country == country)
+  counted = if limit is not none and has_lived_there {
+    count_against(calendar, homes, country)
+  } else {
+    worked
+  }
+
   Total { country, worked, counted, limit }
 }
 
@@ -228,7 +235,10 @@ pub fn days_abroad(calendar: [Day]) -> Size {
 
 // The days that were, or may have been, worked abroad while she had no home.
 pub fn days_without_home(calendar: [Day], homes: Homes) -> Size {
-  claim result == calendar.count(day => (is_abroad_if(day, :employee) or is_abroad_if(day, :payroll)) and homes.country_on(day.date) is none)
+  claim result == calendar.count(
+    day => (is_abroad_if(day, :employee) or is_abroad_if(day, :payroll))
+      and homes.country_on(day.date) is none
+  )
 
   calendar.count(day => {
     may_be_abroad = if day.is_in_dispute() {

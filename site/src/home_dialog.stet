@@ -17,6 +17,7 @@ pub view HomeDialog(shown: YearView, edited: Home?, on.close) {
   }
 
   <dialog.Dialog aria-label={@title} on.close={on.close()}>
+    // allow(unchecked-edit): the save is refused if any of her homes has changed since it was shown.
     <form on.submit={await save(form)}>
       <h2>{@title}</h2>
       <label>

@@ -82,7 +82,8 @@ data Row {
 Row is fields.Fields
 
 fn Row.new(employee: Summary) -> Row {
-  Summary { id, name, email, has_left, stage, unexplained, disputed, abroad, is_home_missing, .. } = employee
+  Summary { id, name, email, has_left, stage, unexplained, disputed, abroad, is_home_missing, .. } =
+    employee
   Row {
     id,
     name,
@@ -135,7 +136,9 @@ view TeamTable(year: Year, employees: List<Summary>) {
         <input
           type="checkbox"
           checked={@only_home_missing}
-          on.change={@table.show(@query.with_filter_value("home", if checked { "missing" } else { "" }))}
+          on.change={@table.show(
+            @query.with_filter_value("home", if checked { "missing" } else { "" })
+          )}
         />
         "Home missing only"
       </label>

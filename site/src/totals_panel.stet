@@ -49,7 +49,10 @@ pub view TotalsPanel(shown: YearView) {
   live sick = totals.days_with(shown.days, :away(:sick))
 
   <ul class="totals" aria-label="Days by country">
-    for total in shown.totals if totals.concerns_her(total.country, shown.year, shown.days, shown.homes) { <CountryTile total={total}/> }
+    for total in shown.totals
+        if totals.concerns_her(total.country, shown.year, shown.days, shown.homes) {
+      <CountryTile total={total}/>
+    }
     <li class="tone-none">
       <h2>"All days abroad"</h2>
       <p><strong>"{totals.days_abroad(shown.days)}"</strong></p>
