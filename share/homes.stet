@@ -56,6 +56,11 @@ pub fn Homes.country_on(self, date: Date) -> Country? {
 
 // The homes that she has on some date of the year.
 pub fn Homes.in_year(self, year: Year) -> List<Home> {
+  claim every home: Home {
+    result.has(home) == any date: Date { date.year == year and @is_home_on(home, date) }
+  }
+
+  proof order_is_total(@list)
   on_new_years_day = max(0, @begun_by(years.first_day(year)) - 1)
   @list[on_new_years_day..@begun_by(years.last_day(year))]
 }

@@ -253,6 +253,11 @@ pub fn days_without_home(calendar: [Day], homes: Homes) -> Size {
 
 // "Belgium: 34 days left" would mislead someone who is known to live in France all year.
 pub fn concerns_her(country: Country, year: Year, calendar: [Day], homes: Homes) -> Bool {
+  // No limit is hidden while a day of the year could count against it.
+  claim result or every day in calendar {
+    day.date.year != year or every side: Side { not counts_if(day, side, country, homes) }
+  }
+
   status = Status.worked(country)
   homes.country_on(years.first_day(year)) is none
     or homes.in_year(year).any(home => home.country == country)
@@ -321,4 +326,41 @@ pub proof fn nobody_is_wrongly_over(
         and in_the_end(calendar, homes, total.country, upheld) > limit
     }
   }
+}
+
+// While she lives in a country, its limit gets each day abroad just once, wherever that was worked.
+// On other dates, it gets just the days that were worked there.
+pub proof fn a_day_abroad_counts_once(total: Total, calendar: [Day], homes: Homes) {
+  require total.adds_up(calendar, homes)
+  require total.limit is not none and total.country != :luxembourg
+
+  spec while_living_there = calendar.count(day => {
+    homes.country_on(day.date) == total.country
+      and is_abroad_if(day, :employee)
+      and is_abroad_if(day, :payroll)
+  })
+
+  spec on_other_dates = calendar.count(day => {
+    homes.country_on(day.date) != total.country
+      and day.counted_status() == Status.worked(total.country)
+  })
+
+  claim total.counted.days == while_living_there + on_other_dates
+
+  prove every day in calendar {
+    (counts_if(day, :employee, total.country, homes)
+        and counts_if(day, :payroll, total.country, homes))
+      == if homes.country_on(day.date) == total.country {
+        is_abroad_if(day, :employee) and is_abroad_if(day, :payroll)
+      } else {
+        day.counted_status() == Status.worked(total.country)
+      }
+  }
+}
+
+// A country where she has never lived has just the days that were worked there.
+pub proof fn no_home_adds_nothing(total: Total, calendar: [Day], homes: Homes) {
+  require total.adds_up(calendar, homes)
+  require every home in homes.list { home.country != total.country }
+  claim total.counted == total.worked
 }

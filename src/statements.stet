@@ -184,6 +184,7 @@ export mutation reopen(user: User, edit db: State, edit tx: Tx, year: Year, seen
   seen.check_unchanged(confirmation.at)
   db.confirmations.remove((tx.user_id, year))
   revise(edit db, tx, folder)
+  prove db.saved_folder(tx.user_id, year).revision == folder.revision + 1
 }
 
 fn revise(edit db: State, tx: Tx, folder: Folder) {
