@@ -29,6 +29,8 @@ pub spec fn are_ended_above(db: State, was: State, sender_id: Text, rank: Int) -
 }
 
 pub fn end_above(edit db: State, sender_id: Str, rank: Int) {
+  claim are_ended_above(db, old db, sender_id, rank)
+
   for id in db.invitations.keys_in(:all) {
     _ = db.invitations.update(id, sent => {
       if sent.sender_id == sender_id and sent.needed_rank > rank { sent.has_ended = true }
