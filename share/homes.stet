@@ -49,7 +49,6 @@ pub fn Homes.country_on(self, date: Date) -> Country? {
     if @is_home_on(home, date) { result == home.country }
   }
 
-  proof order_is_total(@list)
   begun = @begun_by(date)
   if begun == 0 { none } else { @list[begun - 1].country }
 }
@@ -60,7 +59,6 @@ pub fn Homes.in_year(self, year: Year) -> List<Home> {
     result.has(home) == any date: Date { date.year == year and @is_home_on(home, date) }
   }
 
-  proof order_is_total(@list)
   on_new_years_day = max(0, @begun_by(years.first_day(year)) - 1)
   @list[on_new_years_day..@begun_by(years.last_day(year))]
 }
