@@ -202,3 +202,16 @@ test "a clerk has no buttons for his own homes" with test_tabs {
     expect listed(tab) == ["France From Jan 1, 2020"] and tab.count(css(".homes button")) == 0
   })
 }
+
+test "a printed year has its own homes, and not those of other years" with test_tabs {
+  play(() => {
+    ((_, ann_id), clerk) = (invited("ann"), signed_in("admin"))
+    for it in [france(), belgium()] { add_home(clerk, ann_id, it) }
+    office = clerk.open_tab("/team/2025/{ann_id}")
+    office.click("Show 1 from other years")
+    expect office.is_visible("From Mar 4, 2026")
+    office.set_printing(true)
+    expect office.is_visible("Jan 1, 2020 – Mar 3, 2026")
+    expect not office.is_visible("From Mar 4, 2026") and not office.is_visible("Add a home")
+  })
+}
