@@ -1,7 +1,7 @@
 # Notes
 
 ## Open questions for the owner
-There are none.
+- Should a range that has days off and no working day, such as a Friday off with its weekend, cover them without a tick? A range of nothing but weekends and holidays does. For now this one covers nothing until a box is ticked, since it would otherwise add work or leave on a day off.
 
 ## Rules that always hold
 ### Who sees and does what
@@ -20,6 +20,9 @@ There are none.
 ### The calendar
 - An answer about a date beats a usual week, whichever was entered first.
 - No date has two usual weeks.
+- Unless it's asked to, a range adds no day of work or leave on her usual day off. Ticking the box asks, and so does choosing that date by itself, or opening a line that has it.
+- The number on the Save button is the number of days that get the answer.
+- The rules about days off make no difference to someone whose usual weeks have none.
 - Nobody but the employee changes her usual weeks, her exceptions or her confirmation, even after she has left.
 - Nobody but a clerk changes payroll's records or reviews.
 - Where an exception and a record differ, both are shown, even after the review.
@@ -40,6 +43,11 @@ There are none.
 - Payroll's record on a day that only a usual week covers isn't a disagreement, even if it takes her under a limit. It wins, and she sees it before she confirms. If it's wrong, she adds an exception, and then the two disagree.
 - A weekend needs no status, but one that's worked is counted.
 - A range of dates skips weekends and holidays unless they're asked for, or it has nothing else. Editing days that are already answered keeps the weekend days and holidays that they have, and adds none unless asked.
+- A usual day off is a weekday that her usual week for that date gives as "Day off". A public holiday on it goes with the holidays.
+- A range also skips her usual days off, for an exception or a record of any status. If it skips any, the form has a box such as "Include 2 usual days off", which starts unticked, and is separate from the one for weekends and holidays.
+- In the lists of exceptions, records, disagreements and changed days, a skipped day off doesn't break a line, just as a weekend doesn't. It does break a line of unexplained days.
+- Opening a line of one's own entries edits the days that it has, including any day off. Editing several lines at once keeps a day off only if its entry is work or leave.
+- A range goes by the usual weeks that its screen shows. Changing a week later changes no exception or record.
 - A new usual week takes its dates over from any earlier one, which keeps the rest. Removing it doesn't give them back.
 - A usual week may leave a weekday open. Those days are unexplained until they're answered one by one.
 - A limit of 34 allows 34 days, and the 35th crosses it. With five days or fewer left, the app says that it's close. Crossing a limit doesn't stop a confirmation.
