@@ -1,6 +1,7 @@
 // Groups days into runs, so that a fortnight's leave is one line and not ten.
 import time { Date }
 import ./days { Day, Side }
+import ./statuses { Status }
 import ./years
 
 // The dates from `first` to `last`.
@@ -19,6 +20,9 @@ pub fn Run.span(self) -> Span { Span { first: @first, last: @last } }
 // Nobody is expected at work on a weekend or a holiday.
 pub fn is_free(day: Day) -> Bool { years.is_weekend(day.date) or day.holiday is not none }
 
+// A holiday that falls on her usual day off is a free day, and not one of these.
+pub fn is_day_off(day: Day) -> Bool { day.usual == Status.away(:day_off) and not is_free(day) }
+
 pub fn Span.days_in(self, calendar: [Day]) -> List<Day> {
   calendar.filter(day => @first <= day.date <= @last)
 }
@@ -34,13 +38,26 @@ pub fn Span.dates_edited(self, calendar: [Day], side: Side) -> List<Date> {
   if has_gap { [] } else { days.entries_of(all, side).map(it => it.date) }
 }
 
-// Returns the days that an answer about this span is for, unless more are asked for. A fortnight's
-// leave isn't meant for its weekends, but an edit is meant for every day that's being edited, and
-// an answer about nothing but free days must be meant for those.
-pub fn Span.days_meant(self, calendar: [Day], edited: [Date]) -> List<Day> {
+// The days that a range would skip, but that have been asked for.
+pub data Included { free_days: Bool = false, days_off: Bool = false }
+
+// Returns the days that an answer about this span is for. A fortnight's leave isn't meant for its
+// weekends or her days off, but an edit is meant for every day that's being edited. An answer about
+// nothing but free days must be meant for those, and an answer about one date for that date.
+pub fn Span.days_meant(
+  self,
+  calendar: [Day],
+  edited: [Date],
+  included: Included = Included {},
+) -> List<Day> {
   all = @days_in(calendar)
-  meant = all.filter(day => not is_free(day) or edited.has(day.date))
-  if meant.is_empty() { all } else { meant }
+  has_nothing_else = all.all(day => is_free(day) and not edited.has(day.date))
+  all.filter(day => {
+    if edited.has(day.date) { return true }
+    if is_free(day) { return included.free_days or has_nothing_else }
+    if is_day_off(day) { return included.days_off or @first == @last }
+    true
+  })
 }
 
 // Returns the runs of days for which `value_of` gives the same thing, each with that value. A day

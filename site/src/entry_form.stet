@@ -5,7 +5,7 @@ import widgets/dialog
 import ../../share/days
 import ../../share/days { Day }
 import ../../share/runs
-import ../../share/runs { Span }
+import ../../share/runs { Included, Span }
 import ../../share/statuses { Entry, Note, Status }
 import ../../src/calendars { YearView }
 import ../../src/payroll
@@ -23,12 +23,15 @@ pub view EntryForm(shown: YearView, span: Span, on.close) {
   var last: Date? = span.last
   var status: Status? = @saved?.status
   var note: Text = @saved?.note else ""
-  var includes_free_days = false
+  var included = Included {}
 
   live typed = runs.span_of(@first, @last)
   live spanned = @typed?.days_in(shown.days) else []
-  live meant = @typed?.days_meant(shown.days, span.dates_edited(shown.days, shown.side)) else []
-  live answered = if @includes_free_days { @spanned } else { @meant }
+  live edited = span.dates_edited(shown.days, shown.side)
+  live meant = @typed?.days_meant(shown.days, @edited) else []
+  live free_days_skipped = @spanned.count(runs.is_free) - @meant.count(runs.is_free)
+  live days_off_skipped = @spanned.count(runs.is_day_off) - @meant.count(runs.is_day_off)
+  live answered = @typed?.days_meant(shown.days, @edited, included: @included) else []
   live replaced = @answered.count(day => day.entry_of(shown.side) is not none)
   live removable = days.entries_of(@spanned, shown.side).map(it => it.date)
 
@@ -40,6 +43,10 @@ pub view EntryForm(shown: YearView, span: Span, on.close) {
 
   fn save() {
     if @typed is none { fail calls.invalid(backwards) }
+    if @answered.is_empty() and @days_off_skipped > 0 {
+      fail calls.invalid("This range has no working day. Tick a box to include its days.")
+    }
+
     entry = Entry {
       status: @status else fail calls.invalid("Choose a country, or a reason for not working."),
       note: Note.of(@note.trim()) else fail calls.invalid("Keep the note to 200 characters."),
@@ -86,14 +93,20 @@ pub view EntryForm(shown: YearView, span: Span, on.close) {
       status={edit @status}
     />
     <DateRange year={shown.year} first={edit @first} last={edit @last}/>
-    if @meant.size < @spanned.size {
+    if @free_days_skipped > 0 {
       <label>
-        <input type="checkbox" checked={edit @includes_free_days}/>
+        <input type="checkbox" checked={edit @included.free_days}/>
         if @meant.any(day => runs.is_free(day)) {
           "Include the other weekend days and holidays"
         } else {
           "Include weekends and holidays"
         }
+      </label>
+    }
+    if @days_off_skipped > 0 {
+      <label>
+        <input type="checkbox" checked={edit @included.days_off}/>
+        "Include {@days_off_skipped.with_noun("usual day off", "usual days off")}"
       </label>
     }
     <Field label="Note" placeholder="Optional" autocomplete="off" value={edit @note}/>

@@ -1,0 +1,188 @@
+// Scenes about a part-timer, whose usual days off are left out of a range.
+import test_tabs { BrowserTab, css }
+import server/scenarios { TestClient, becomes_true }
+import ../share/days
+import ../share/days { Side }
+import ../share/homes { france }
+import ./account { signed_in }
+import ./calendars { tiles }
+import ./limits
+import ./main { play }
+import ./office { add_home, add_week, totals_of, year_of }
+import ./people { invited }
+
+with scenarios, test_tabs
+
+const wednesdays_off = "LU LU Off LU LU"
+const fridays_off = "LU LU LU LU Off"
+const weekends_box = "Include weekends and holidays"
+
+// Ann lives in France, which has a limit of 34, and has this week all year. Returns her, her id and
+// a clerk.
+fn ann_with(week: Str) -> (TestClient, Text, TestClient) {
+  ((ann, ann_id), clerk) = (invited("ann"), signed_in("admin"))
+  clerk.send(Server.limits.add(2026, :france, 34))
+  add_home(clerk, ann_id, france())
+  add_week(ann, "01-01", "12-31", week)
+  (ann, ann_id, clerk)
+}
+
+// Drags from one date to another, as in "Mar 2", and picks a status.
+fn choose(tab: BrowserTab, first: Str, last: Str, status: Str) {
+  tab.drag(css(".day[aria-label^='{first}:']"), css(".day[aria-label^='{last}:']"))
+  tab.type("Any status", status)
+}
+
+fn boxes(tab: BrowserTab) -> List<Text> { tab.texts(css("dialog label:has([type=checkbox])")) }
+
+fn save_button(tab: BrowserTab) -> Text { tab.texts(css("dialog .primary")).join(", ") }
+
+// Gives the day of the month of each of that side's entries.
+fn answered(ann: TestClient, side: Side) -> List<Int> {
+  days.entries_of(year_of(ann).days, side).map(it => Int(it.date.day))
+}
+
+test "a fortnight in France leaves out her two Wednesdays" {
+  play(() => {
+    (ann, _, _) = ann_with(wednesdays_off)
+    expect totals_of(ann) == "LU 202, FR 0"
+    tab = ann.open_tab("/years/2026")
+    choose(tab, "Mar 2", "Mar 13", "France")
+    expect boxes(tab) == [weekends_box, "Include 2 usual days off"]
+    expect not tab.is_checked("Include 2 usual days off")
+    tab.click("Save 8 days")
+    expect tiles(tab).has("France | 8 of 34 | 26 days left") and totals_of(ann) == "LU 194, FR 8"
+    expect tab.is_visible("Mar 4: Day off") and tab.is_visible("Mar 11: Day off")
+  })
+}
+
+test "each box adds its own days, and the button counts those that are saved" {
+  set_time_limit(3m)
+  play(() => {
+    (ann, ann_id, clerk) = ann_with(wednesdays_off)
+    side = each(Side.employee, Side.payroll)
+    (ticked, expected): (List<Str>, List<Int>) = each(
+      ([], [2, 3, 5, 6, 9, 10, 12, 13]),
+      ([weekends_box], [2, 3, 5, 6, 7, 8, 9, 10, 12, 13]),
+      (["Include 2 usual days off"], [2, 3, 4, 5, 6, 9, 10, 11, 12, 13]),
+      ([weekends_box, "Include 2 usual days off"], [2, 3, 4, 5, 6, 7, 8, 9, 10, 11, 12, 13]),
+    )
+
+    tab = match side {
+      :employee => ann.open_tab("/years/2026")
+      :payroll => clerk.open_tab("/team/2026/{ann_id}")
+    }
+
+    choose(tab, "Mar 2", "Mar 13", "France")
+    for box in ticked { tab.click(box) }
+    expect boxes(tab) == [weekends_box, "Include 2 usual days off"]
+    tab.click("Save {expected.size} days")
+    expect answered(ann, side) == expected and totals_of(ann) == "LU 194, FR {expected.size}"
+    expect tab.is_visible("Mar 4: Day off") == not expected.has(4)
+    expect tab.is_visible("Mar 11: Day off") == not expected.has(11)
+  })
+}
+
+test "leave over Easter skips her Wednesdays, the weekend and the holiday" {
+  play(() => {
+    (ann, ann_id, clerk) = ann_with(wednesdays_off)
+    office = clerk.open_tab("/team/2026/{ann_id}")
+    choose(office, "Mar 30", "Apr 10", "Leave")
+    office.click("Save 7 days")
+    expect answered(ann, :payroll) == [30, 31, 2, 3, 7, 9, 10]
+    expect tiles(office).has("Leave | 7 | and 0 days sick") and totals_of(ann) == "LU 195, FR 0"
+  })
+}
+
+test "each date goes by the usual week that she has then" {
+  play(() => {
+    (ann, ann_id, clerk) = ann_with(wednesdays_off)
+    add_week(ann, "09-01", "12-31", fridays_off)
+    office = clerk.open_tab("/team/2026/{ann_id}")
+    choose(office, "Aug 24", "Sep 9", "United Kingdom")
+    office.click("Save 11 days")
+    expect answered(ann, :payroll) == [24, 25, 27, 28, 31, 1, 2, 3, 7, 8, 9]
+    expect tiles(office).has("United Kingdom | 11 | No limit set")
+    expect tiles(office).has("France | 11 of 34 | 23 days left | 0 worked there")
+  })
+}
+
+test "a holiday on her day off goes with the holidays" {
+  play(() => {
+    (ann, _, _) = ann_with(fridays_off)
+    tab = ann.open_tab("/years/2026")
+    choose(tab, "Apr 27", "May 8", "France")
+    expect save_button(tab) == "Save 8 days"
+    tab.click("Include 1 usual day off")
+    expect save_button(tab) == "Save 9 days"
+    tab.click(weekends_box)
+    expect save_button(tab) == "Save 12 days"
+    tab.click("Include 1 usual day off")
+    tab.click("Save 11 days")
+    expect answered(ann, :employee) == [27, 28, 29, 30, 1, 2, 3, 4, 5, 6, 7]
+  })
+}
+
+test "a Wednesday that's anything but a day off, or is left open, is covered" {
+  play(() => {
+    (ann, _, _) = ann_with("LU LU {each("Lv", "?", "Sick", "Hol", "–")} LU LU")
+    tab = ann.open_tab("/years/2026")
+    choose(tab, "Mar 2", "Mar 13", "France")
+    expect boxes(tab) == [weekends_box]
+    tab.click("Save 10 days")
+    expect answered(ann, :employee) == [2, 3, 4, 5, 6, 9, 10, 11, 12, 13]
+  })
+}
+
+test "a day off that's chosen by itself gets the answer, until it's made the start of a range" {
+  play(() => {
+    (ann, _, _) = ann_with(wednesdays_off)
+    tab = ann.open_tab("/years/2026")
+    tab.click("Mar 4: Day off")
+    tab.type("Any status", "France")
+    expect boxes(tab).is_empty()
+    tab.type("Last day", "2026-03-06")
+    expect boxes(tab) == ["Include 1 usual day off"] and save_button(tab) == "Save 2 days"
+    tab.type("Last day", "2026-03-04")
+    tab.click("Save 1 day")
+    expect answered(ann, :employee) == [4]
+  })
+}
+
+test "a range with days off and no working day covers nothing until a box is ticked" {
+  play(() => {
+    (ann, _, _) = ann_with("LU LU LU Off Off")
+    tab = ann.open_tab("/years/2026")
+    choose(tab, "Mar 5", each("Mar 6", "Mar 8"), "Leave")
+    tab.click("Save 0 days")
+    expect tab.is_visible("This range has no working day. Tick a box to include its days.")
+    tab.click("Include 2 usual days off")
+    tab.click("Save 2 days")
+    expect answered(ann, :employee) == [5, 6]
+  })
+}
+
+test "the box starts unticked again after a cancel or a save" {
+  play(() => {
+    (ann, _, _) = ann_with(wednesdays_off)
+    tab = ann.open_tab("/years/2026")
+    choose(tab, "Mar 2", "Mar 6", "France")
+    tab.click("Include 1 usual day off")
+    tab.click(each("Cancel", "Save 5 days"))
+    choose(tab, "Mar 9", "Mar 13", "France")
+    expect not tab.is_checked("Include 1 usual day off") and save_button(tab) == "Save 4 days"
+  })
+}
+
+test "the clerk's open form follows a usual week that she changes meanwhile" {
+  play(() => {
+    (ann, ann_id, clerk) = ann_with("LU LU LU LU LU")
+    office = clerk.open_tab("/team/2026/{ann_id}")
+    choose(office, "Mar 2", "Mar 6", "Leave")
+    expect boxes(office).is_empty() and save_button(office) == "Save 5 days"
+    add_week(ann, "01-01", "12-31", wednesdays_off)
+    expect becomes_true(15s, () => boxes(office) == ["Include 1 usual day off"])
+    office.click("Save 4 days")
+    expect answered(ann, :payroll) == [2, 3, 5, 6]
+  })
+}
