@@ -23,19 +23,33 @@ pub fn is_free(day: Day) -> Bool { years.is_weekend(day.date) or day.holiday is 
 // A holiday that falls on her usual day off is a free day, and not one of these.
 pub fn is_day_off(day: Day) -> Bool { day.usual == Status.away(:day_off) and not is_free(day) }
 
+fn is_skipped(day: Day) -> Bool { is_free(day) or is_day_off(day) }
+
 pub fn Span.days_in(self, calendar: [Day]) -> List<Day> {
   calendar.filter(day => @first <= day.date <= @last)
 }
 
 // Choosing days that this side has already answered is editing those answers. Returns their dates,
-// or nothing if the span has a gap other than a free day between two of them.
+// or nothing if the span has a gap other than a skipped day between two of them.
 pub fn Span.dates_edited(self, calendar: [Day], side: Side) -> List<Date> {
   all = @days_in(calendar)
   has_gap = all.any(day => {
-    day.entry_of(side) is none and not (is_free(day) and @first < day.date < @last)
+    day.entry_of(side) is none and not (is_skipped(day) and @first < day.date < @last)
   })
 
-  if has_gap { [] } else { days.entries_of(all, side).map(it => it.date) }
+  if has_gap { return [] }
+
+  // A day off that was set apart from the days around it, say as "Day off", mustn't become a day of
+  // work or leave along with them.
+  answered = all.filter(day => day.entry_of(side) is not none)
+  is_one_run = answered.all(day => day.entry_of(side) == answered[0].entry_of(side))
+  answered
+    .filter(day => is_one_run or not is_day_off(day) or has_work_or_leave(day, side))
+    .map(day => day.date)
+}
+
+fn has_work_or_leave(day: Day, side: Side) -> Bool {
+  day.entry_of(side)?.status is some(:worked(_) | :away(:leave))
 }
 
 // The days that a range would skip, but that have been asked for.
@@ -61,12 +75,26 @@ pub fn Span.days_meant(
 }
 
 // Returns the runs of days for which `value_of` gives the same thing, each with that value. A day
-// that has none is in no run, and ends the one before it unless it's a free day.
+// that has none is in no run, and ends the one before it unless a range would skip it.
 pub fn of<T: Equal + Copy + Owned>(calendar: [Day], value_of: fn(Day) -> T?) -> List<(Run, T)> {
+  going_over(calendar, is_skipped, value_of)
+}
+
+// Returns the runs of wanted days. These go over a free day, but not over a day off.
+pub fn matching(calendar: [Day], is_wanted: fn(Day) -> Bool) -> List<Run> {
+  going_over(calendar, is_free, day => if is_wanted(day) { some(true) } else { none })
+    .map(((run, _)) => run)
+}
+
+fn going_over<T: Equal + Copy + Owned>(
+  calendar: [Day],
+  may_go_over: fn(Day) -> Bool,
+  value_of: fn(Day) -> T?,
+) -> List<(Run, T)> {
   var found = List<(Run, T)>(), is_going_on = false
   for day in calendar {
     value = value_of(day) else {
-      if not is_free(day) { is_going_on = false }
+      if not may_go_over(day) { is_going_on = false }
       continue
     }
 
@@ -82,8 +110,4 @@ pub fn of<T: Equal + Copy + Owned>(calendar: [Day], value_of: fn(Day) -> T?) -> 
   }
 
   found
-}
-
-pub fn matching(calendar: [Day], is_wanted: fn(Day) -> Bool) -> List<Run> {
-  of(calendar, day => if is_wanted(day) { some(true) } else { none }).map(((run, _)) => run)
 }

@@ -8,7 +8,7 @@ import ./account { signed_in }
 import ./calendars { tiles }
 import ./limits
 import ./main { play }
-import ./office { add_home, add_week, totals_of, year_of }
+import ./office { add_home, add_week, confirm, entry, set_exceptions, totals_of, year_of }
 import ./people { invited }
 
 with scenarios, test_tabs
@@ -37,12 +37,14 @@ fn boxes(tab: BrowserTab) -> List<Text> { tab.texts(css("dialog label:has([type=
 
 fn save_button(tab: BrowserTab) -> Text { tab.texts(css("dialog .primary")).join(", ") }
 
+fn lines(tab: BrowserTab) -> List<Text> { tab.texts(css(".entries li")) }
+
 // Gives the day of the month of each of that side's entries.
 fn answered(ann: TestClient, side: Side) -> List<Int> {
   days.entries_of(year_of(ann).days, side).map(it => Int(it.date.day))
 }
 
-test "a fortnight in France leaves out her two Wednesdays" {
+test "a fortnight in France leaves out her two Wednesdays, and is one line to edit" {
   play(() => {
     (ann, _, _) = ann_with(wednesdays_off)
     expect totals_of(ann) == "LU 202, FR 0"
@@ -53,6 +55,13 @@ test "a fortnight in France leaves out her two Wednesdays" {
     tab.click("Save 8 days")
     expect tiles(tab).has("France | 8 of 34 | 26 days left") and totals_of(ann) == "LU 194, FR 8"
     expect tab.is_visible("Mar 4: Day off") and tab.is_visible("Mar 11: Day off")
+    expect lines(tab) == ["Mar 2 – Mar 13 8 days France"]
+
+    tab.click("Mar 2 – Mar 13")
+    tab.type("Any status", "Belgium")
+    tab.click("Save 8 days")
+    expect answered(ann, :employee) == [2, 3, 5, 6, 9, 10, 12, 13]
+    expect lines(tab) == ["Mar 2 – Mar 13 8 days Belgium"]
   })
 }
 
@@ -91,6 +100,7 @@ test "leave over Easter skips her Wednesdays, the weekend and the holiday" {
     office.click("Save 7 days")
     expect answered(ann, :payroll) == [30, 31, 2, 3, 7, 9, 10]
     expect tiles(office).has("Leave | 7 | and 0 days sick") and totals_of(ann) == "LU 195, FR 0"
+    expect lines(office) == ["Mar 30 – Apr 10 7 days Leave"]
   })
 }
 
@@ -184,5 +194,76 @@ test "the clerk's open form follows a usual week that she changes meanwhile" {
     expect becomes_true(15s, () => boxes(office) == ["Include 1 usual day off"])
     office.click("Save 4 days")
     expect answered(ann, :payroll) == [2, 3, 5, 6]
+  })
+}
+
+test "a disagreement goes over her days off, and is reviewed with one click" {
+  play(() => {
+    (ann, ann_id, clerk) = ann_with(wednesdays_off)
+    office = clerk.open_tab("/team/2026/{ann_id}")
+    choose(office, "Mar 2", "Mar 13", "United Kingdom")
+    office.click("Save 8 days")
+    tab = ann.open_tab("/years/2026")
+    choose(tab, "Mar 2", "Mar 13", "France")
+    tab.click("Save 8 days")
+    expect tab.texts(css(".disagreement .when > *")) == ["Mar 2 – Mar 13", "8 days"]
+
+    confirm(ann)
+    office.reload()
+    office.click("Count United Kingdom for Mar 2 – Mar 13")
+    expect office.is_visible("Complete")
+    expect tiles(office).has("United Kingdom | 8 | No limit set | 0 by the employee's account")
+    expect tiles(office).has("France | 8 of 34 | 26 days left | 0 worked there")
+  })
+}
+
+test "the days that changed since she confirmed are on one line" {
+  play(() => {
+    (ann, ann_id, clerk) = ann_with(wednesdays_off)
+    confirm(ann)
+    office = clerk.open_tab("/team/2026/{ann_id}")
+    choose(office, "Mar 2", "Mar 13", "Leave")
+    office.click("Save 8 days")
+    expect ann.open_tab("/years/2026").texts(css(".changes li"))
+      == ["Mar 2 – Mar 13: was Luxembourg, now Leave"]
+  })
+}
+
+test "a line keeps the Wednesday and the Saturday that it has, and offers the other Wednesday" {
+  play(() => {
+    (ann, _, _) = ann_with(wednesdays_off)
+    dates: List<Str> = ["03-04", "03-05", "03-06", "03-07", "03-09", "03-10", "03-12"]
+    set_exceptions(ann, dates, entry(each("FR", "Sick")))
+    tab = ann.open_tab("/years/2026")
+    tab.click("Mar 4 – Mar 12")
+    expect boxes(tab) == ["Include the other weekend days and holidays", "Include 1 usual day off"]
+    tab.type("Any status", "Belgium")
+    tab.click("Save 7 days")
+    expect lines(tab) == ["Mar 4 – Mar 12 7 days Belgium"] and tab.is_visible("Mar 11: Day off")
+  })
+}
+
+test "editing several lines changes a day off only if it has work or leave already" {
+  play(() => {
+    (ann, _, _) = ann_with(wednesdays_off)
+    (code, wednesday, count) =
+      each(("Off", "Day off", 4), ("Sick", "Sick", 4), ("DE", "Belgium", 5), ("Lv", "Belgium", 5))
+
+    set_exceptions(ann, ["03-02", "03-03", "03-05", "03-06"], entry("FR"))
+    set_exceptions(ann, ["03-04"], entry(code))
+    tab = ann.open_tab("/years/2026")
+    expect lines(tab).size == 3
+    choose(tab, "Mar 2", "Mar 6", "Belgium")
+    expect boxes(tab).size == 5 - count
+    tab.click("Save {count} days")
+    expect tab.is_visible("Mar 4: {wednesday}")
+  })
+}
+
+test "a day off still ends a line of unexplained days" {
+  play(() => {
+    (ann, _, _) = ann_with("LU ? Off ? LU")
+    expect ann.open_tab("/years/2026").texts(css(".unexplained-days li button"))[..2]
+      == ["Tue, Jan 6", "Thu, Jan 8"]
   })
 }
