@@ -1,7 +1,7 @@
 // Groups days into runs, so that a fortnight's leave is one line and not ten.
 import time { Date }
 import ./days { Day, Side }
-import ./statuses { Status }
+import ./statuses { Entry, Status }
 import ./years
 
 // The dates from `first` to `last`.
@@ -18,10 +18,19 @@ pub data Run { key first: Date, last: Date, dates: List<Date> }
 pub fn Run.span(self) -> Span { Span { first: @first, last: @last } }
 
 // Nobody is expected at work on a weekend or a holiday.
-pub fn is_free(day: Day) -> Bool { years.is_weekend(day.date) or day.holiday is not none }
+pub fn is_free(day: Day) -> Bool {
+  claim result == (day.date.weekday() > 5 or day.holiday is not none)
+
+  years.is_weekend(day.date) or day.holiday is not none
+}
 
 // A holiday that falls on her usual day off is a free day, and not one of these.
-pub fn is_day_off(day: Day) -> Bool { day.usual == Status.away(:day_off) and not is_free(day) }
+pub fn is_day_off(day: Day) -> Bool {
+  claim result
+    == (day.date.weekday() <= 5 and day.holiday is none and day.usual is some(:away(:day_off)))
+
+  day.usual == Status.away(:day_off) and not is_free(day)
+}
 
 fn is_skipped(day: Day) -> Bool { is_free(day) or is_day_off(day) }
 
@@ -32,6 +41,14 @@ pub fn Span.days_in(self, calendar: [Day]) -> List<Day> {
 // Choosing days that this side has already answered is editing those answers. Returns their dates,
 // or nothing if the span has a gap other than a skipped day between two of them.
 pub fn Span.dates_edited(self, calendar: [Day], side: Side) -> List<Date> {
+  claim every date in result {
+    any day in calendar { day.date == date and @edits(calendar, side, day) }
+  }
+
+  claim every day in calendar {
+    if @edits(calendar, side, day) { result.has(day.date) }
+  }
+
   all = @days_in(calendar)
   has_gap = all.any(day => {
     day.entry_of(side) is none and not (is_skipped(day) and @first < day.date < @last)
@@ -42,10 +59,37 @@ pub fn Span.dates_edited(self, calendar: [Day], side: Side) -> List<Date> {
   // A day off that was set apart from the days around it, say as "Day off", mustn't become a day of
   // work or leave along with them.
   answered = all.filter(day => day.entry_of(side) is not none)
-  is_one_run = answered.all(day => day.entry_of(side) == answered[0].entry_of(side))
-  answered
-    .filter(day => is_one_run or not is_day_off(day) or has_work_or_leave(day, side))
-    .map(day => day.date)
+  has_one_entry = answered.all(day => day.entry_of(side) == answered[0].entry_of(side))
+  prove every day in answered {
+    if day.entry_of(side) is some(was) { has_one_entry == @is_one_line(calendar, side, was) }
+  }
+
+  kept =
+    answered.filter(day => has_one_entry or not is_day_off(day) or has_work_or_leave(day, side))
+  prove every day in kept { answered.has(day) and all.has(day) and calendar.has(day) }
+  kept.map(day => day.date)
+}
+
+spec fn Span.edits(self, calendar: [Day], side: Side, day: Day) -> Bool {
+  @first <= day.date <= @last
+    and day.entry_of(side) is some(was)
+    and (not is_day_off(day)
+      or was.status is :worked(_) | :away(:leave)
+      or @is_one_line(calendar, side, was))
+    and every other in calendar {
+      if @first <= other.date <= @last and other.entry_of(side) is none {
+        is_skipped(other) and @first < other.date < @last
+      }
+    }
+}
+
+// Whether each day of the span has that entry, or else has none and is one that a range skips.
+spec fn Span.is_one_line(self, calendar: [Day], side: Side, entry: Entry) -> Bool {
+  every day in calendar {
+    if @first <= day.date <= @last {
+      day.entry_of(side) == entry or (day.entry_of(side) is none and is_skipped(day))
+    }
+  }
 }
 
 fn has_work_or_leave(day: Day, side: Side) -> Bool {
@@ -64,6 +108,27 @@ pub fn Span.days_meant(
   edited: [Date],
   included: Included = Included {},
 ) -> List<Day> {
+  claim every day in result { calendar.has(day) and @first <= day.date <= @last }
+
+  // Each box stands for its own days, and has no say in any other.
+  spec is_all_free = every day in calendar {
+    if @first <= day.date <= @last { is_free(day) and not edited.has(day.date) }
+  }
+
+  claim every day in calendar {
+    if @first <= day.date <= @last and not result.has(day) {
+      not edited.has(day.date)
+        and ((is_free(day) and not included.free_days and not is_all_free)
+          or (is_day_off(day) and not included.days_off and @first < @last))
+    }
+  }
+
+  claim every day in result {
+    edited.has(day.date)
+      or ((not is_free(day) or included.free_days or is_all_free)
+        and (not is_day_off(day) or included.days_off or @first == @last))
+  }
+
   all = @days_in(calendar)
   has_nothing_else = all.all(day => is_free(day) and not edited.has(day.date))
   all.filter(day => {
@@ -72,6 +137,60 @@ pub fn Span.days_meant(
     if is_day_off(day) { return included.days_off or @first == @last }
     true
   })
+}
+
+// With its box unticked, a range only reaches a day off that has work or leave already, or that's
+// on the line that was opened, whose days all have one answer.
+pub proof fn adds_nothing_on_a_day_off(
+  calendar: [Day],
+  side: Side,
+  opened: Span,
+  typed: Span,
+  free_days: Bool,
+) {
+  require typed.first < typed.last
+  require every one in calendar, other in calendar { one.date != other.date or one == other }
+
+  spec edited = opened.dates_edited(calendar, side)
+  claim every day in typed.days_meant(calendar, edited, included: Included { free_days }) {
+    if is_day_off(day) {
+      opened.first <= day.date <= opened.last
+        and day.entry_of(side) is some(was)
+        and (was.status is :worked(_) | :away(:leave) or opened.is_one_line(calendar, side, was))
+    }
+  }
+}
+
+// For someone with no day off, a range goes by weekends and holidays alone.
+pub proof fn no_day_off_changes_nothing(
+  calendar: [Day],
+  side: Side,
+  opened: Span,
+  typed: Span,
+  included: Included,
+) {
+  require every day in calendar { day.usual is not some(:away(:day_off)) }
+
+  spec edited = opened.dates_edited(calendar, side)
+  spec is_answered = every day in opened.days_in(calendar) {
+    day.entry_of(side) is not none or (is_free(day) and opened.first < day.date < opened.last)
+  }
+
+  claim every date: Date {
+    edited.has(date)
+      == (is_answered and any day in opened.days_in(calendar) {
+        day.date == date and day.entry_of(side) is not none
+      })
+  }
+
+  spec all = typed.days_in(calendar)
+  spec meant = all.filter(day => not is_free(day) or edited.has(day.date))
+  claim every day: Day {
+    typed.days_meant(calendar, edited, included: included).has(day)
+      == if included.free_days or meant.is_empty() { all.has(day) } else { meant.has(day) }
+  }
+
+  prove meant.is_empty() or (meant.has(meant[0]) and all.has(meant[0]) and calendar.has(meant[0]))
 }
 
 // Returns the runs of days for which `value_of` gives the same thing, each with that value. A day

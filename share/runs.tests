@@ -1,5 +1,4 @@
 import ./days { worked }
-import ./statuses { Entry }
 
 test "a run goes over a weekend and a holiday, but not over a working day or another answer" {
   var calendar = years.dates_in(2026).map(date => Day { date })
