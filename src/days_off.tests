@@ -172,13 +172,14 @@ test "a range with days off and no working day covers nothing until a box is tic
   })
 }
 
-test "the box starts unticked again after a cancel or a save" {
+test "the box starts unticked again after a cancel, a save or a reload" {
   play(() => {
     (ann, _, _) = ann_with(wednesdays_off)
     tab = ann.open_tab("/years/2026")
     choose(tab, "Mar 2", "Mar 6", "France")
     tab.click("Include 1 usual day off")
-    tab.click(each("Cancel", "Save 5 days"))
+    way_out: Str? = each("Cancel", "Save 5 days", none)
+    if way_out is some(button) { tab.click(button) } else { tab.reload() }
     choose(tab, "Mar 9", "Mar 13", "France")
     expect not tab.is_checked("Include 1 usual day off") and save_button(tab) == "Save 4 days"
   })
@@ -265,5 +266,23 @@ test "a day off still ends a line of unexplained days" {
     (ann, _, _) = ann_with("LU ? Off ? LU")
     expect ann.open_tab("/years/2026").texts(css(".unexplained-days li button"))[..2]
       == ["Tue, Jan 6", "Thu, Jan 8"]
+  })
+}
+
+test "a range of the whole year has her 202 working days, and can be given all the rest" {
+  play(() => {
+    (ann, _, _) = ann_with(wednesdays_off)
+    tab = ann.open_tab("/years/2026")
+    tab.click("Jan 2: Luxembourg")
+    tab.type("Last day", "2026-12-31")
+    tab.type("Any status", "France")
+    tab.click("Save 202 days")
+    expect lines(tab) == ["Jan 2 – Dec 31 202 days France"]
+
+    tab.click("Jan 2 – Dec 31")
+    tab.type("First day", "2026-01-01")
+    for box in [weekends_box, "Include 52 usual days off"] { tab.click(box) }
+    tab.click("Save 365 days")
+    expect totals_of(ann) == "FR 365"
   })
 }
