@@ -31,3 +31,47 @@ Each of these was seen, and could hurt someone, but is allowed by NOTES.md or ma
 7. **A day off that she worked can become leave with no box.** She has France for 2 to 6 March, with the Wednesday, and drags Leave over those days. That offers only "Save 5 days". Over 2 to 13 March it saves 8, and leaves the Wednesday as France. Should the box always be offered?
 8. **A removed admin's promotion stands.** A clerk invites Zoe as an employee, and an admin makes her an admin and is then disabled. Zoe accepts, and is an admin. Should that invitation end?
 9. **A clerk can review a year that isn't confirmed,** by disabling the employee, reviewing it and enabling her again. The review stays. Should enabling her reopen it?
+
+## 2027-01-09, a second review, of 27ca07d
+Three more bugs were found, by looking where the review above didn't. The code is the same, so its bug is still open too. Ann is as she is there.
+
+### What was tried
+- In Chromium, with a mouse that moves at a person's pace: drags, pauses and double clicks. Also the arrow keys, dates typed key by key, seven languages, time zones from Samoa to Kiribati, printing in dark mode, and the holidays of six other years.
+- Forms that were left open while another tab or person made a change, or another account took over the browser. A clerk who's demoted with a year open, and Back after signing out. Odd limits, and a review that's objected to and then put back.
+- A team of 43 with accents and a shared name: its search, order, filter and spreadsheet.
+- Data saved by the first version (fcb19bb) and by the one before homes (16303b8). Both opened with the same days and totals, and going back was refused without harm. A saved file that was cut short, and a second server on the same data, were refused.
+- Mail through a local SMTP relay, with odd addresses. All of 150 invitations arrived after the relay had put them off and the server was killed, though nine took five minutes. Restarts with ADMIN_EMAIL set to a demoted admin, an employee or an invitee promoted nobody.
+- Not tried: a relay with TLS or a login, restoring a backup, and any browser but Chromium.
+
+### Bug 1: saving an edit of one usual week can delete another
+**Input.** Ann has her year open in two tabs.
+1. In the first, she edits her week for 1 January to 31 December, and sets its first day to 1 July and Friday to France. She doesn't save yet.
+2. In the second, she adds a week for 1 January to 31 March, with Mondays and Tuesdays in France and Wednesdays off. Both tabs now list that, and her old week from 1 April. France is 26 of 34.
+3. In the first, she presses "Save week", and is told to check it and try again. The form's only notice is "This takes over Jul 1 – Dec 31 from another usual week." She presses it again.
+
+**Right answer.** The week for January to March stays, and France is 51 of 34, with a warning. She never opened that week, and the dates that she saved don't touch it. NOTES.md says that a week takes over its own dates, and that an earlier one keeps the rest.
+
+**What it did.** It deleted the week for January to March without saying so, and kept April to June of the one that she was editing. France is 25 of 34, and 63 days are unexplained.
+
+### Bug 2: a drag is lost if she pauses and then moves down a row
+**Input.** With a mouse, Ann presses on 2 March and drags along the row to 6 March. She rests there for a third of a second or more, moves down to 13 March, and lets go.
+
+**Right answer.** The form opens for 2 to 13 March, with "Save 8 days", as it does with no pause. The screen tells her to "drag over several", and the pointer never left the calendar.
+
+**What it did.** During the pause, the tip "Luxembourg" appears over 12 to 14 March. When the pointer reaches it, the chosen days are dropped, and letting go opens nothing. Going on to 20 March does the same, and so does a clerk's screen. It happened in all nine tries with such a pause. Nothing wrong is saved, but this is the ordinary way to enter a fortnight.
+
+### Bug 3: a clerk can undo a confirmation with no warning
+**Input.** The clerk has Ann's year open, clicks 7 April and chooses Sick. His connection drops, and his screen stops following changes. Ann confirms her year. He presses "Save 1 day", and the connection comes back.
+
+**Right answer.** He's warned before it's saved, or the save is refused. NOTES.md says that when payroll changes a confirmed day, "The clerk is warned first, whether she's saving a record or clearing one", and that a record from a screen that's out of date is refused.
+
+**What it did.** It saved the record with no warning, and her year went from confirmed to "To confirm again". "Clear 1 day" does the same, without its question. With a good connection, it happens if he saves within about a second of her Confirm. Both of them are shown the changed day afterwards.
+
+### For the owner to decide
+These were seen too, and follow on from the nine above.
+
+10. **Someone who has left goes on working.** Bo lives in France, and his usual week for all of 2027 has Fridays there. He's disabled on 9 January 2027. The team's list has him as "Left" and "France 52/34 · Over", and his year says that the limit is crossed on 3 September. That stays until a clerk records "Not employed" for the rest of the year, which nothing suggests. Should the days after he left be pointed out?
+11. **A line of disagreement can only be reviewed as a whole.** Ann says France for 2 to 13 March, and payroll says Luxembourg. If she's right about one week and payroll about the other, the clerk has no way to count that, short of changing payroll's records. Should he be able to review part of a line?
+12. **People says "invited" when the link can't work.** That's so once the week is up, if the relay refused the address, or if the invitee was disabled and enabled again. None of them is marked "needs a new invitation". Should they be?
+13. **A mistyped address can't be corrected.** The clerk invites Ann at a wrong address, and records her leave and her home. Inviting the right one gives a second Ann with neither, so they have to be entered again. Should an invitation's address be editable?
+14. **Two things outlast an upgrade.** As README.md warns, an admin's invitation from the first version still works after she's disabled, and its holder became an admin. Also, a form that was open during the upgrade saved leave on Ann's day off, by the old rule. Is either worth closing?
