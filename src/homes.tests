@@ -194,6 +194,31 @@ test "a form that was open while another clerk changed her homes isn't saved at 
   })
 }
 
+test "an edit of a home that has since been moved doesn't delete the one that has its date"
+    with test_tabs {
+  play(() => {
+    ((ann, ann_id), (paul, _)) = (invited("ann"), invited("paul", :clerk))
+    add_home(paul, ann_id, france())
+    office = signed_in("admin").open_tab("/team/2026/{ann_id}")
+    office.click("Change the home in France from Jan 1, 2020")
+    office.type("First day", "2026-07-01")
+    if each(false, true) { office.set_network(:hold_streams) }
+    change_home(paul, ann_id, france(), home(:france, "2026-06-01"))
+    add_home(paul, ann_id, home(:germany, "2020-01-01"))
+    wait(15s)
+    for _ in 0..3 { office.click("Save home") }
+    expect homes_in(year_of(ann)) == "DE 2020-01-01, FR 2026-06-01"
+    expect office.is_visible(
+      "Someone has changed or removed this home since you opened it. Cancel, and open it again."
+    )
+
+    office.click("Cancel")
+    office.click("Change the home in France from Jun 1, 2026")
+    save_by_form(office, "France", "2026-07-01")
+    expect homes_in(year_of(ann)) == "DE 2020-01-01, FR 2026-07-01"
+  })
+}
+
 test "a clerk has no buttons for his own homes" with test_tabs {
   play(() => {
     (paul, paul_id) = invited("paul", :clerk)

@@ -8,7 +8,8 @@ import ./office {
   add_week, day_of, entry, on, set_exceptions, set_records, stretch, totals_of, year_of,
 }
 import ./people { invited }
-import ./calendars
+import ./calendars { tiles }
+import ./limits
 
 with scenarios
 
@@ -138,6 +139,39 @@ test "a week that arrives from another device stops the next save once" with tes
     expect totals_of(ann) == "FR 5"
     tab.click("Save week")
     expect totals_of(ann) == "LU 254"
+  })
+}
+
+const open_it_again =
+  "This week has changed or gone since you opened it. Cancel, and open it again."
+
+// The tab may have heard of the new week by the time that she saves, or not.
+test "an edit of a week that has since been split is refused, however often she presses"
+    with test_tabs {
+  play(() => {
+    ann = joined("ann")
+    signed_in("admin").send(Server.limits.add(2026, :france, 34))
+    add_week(ann, "01-01", "12-31", "LU LU Off LU LU")
+    tab = ann.open_tab("/years/2026")
+    tab.click("Edit the week for Jan 1 – Dec 31")
+    tab.type("First day", "2026-07-01")
+    tab.type("Friday", "France")
+    if each(false, true) { tab.set_network(:hold_streams) }
+    add_week(ann, "01-01", "03-31", "FR FR Off LU LU")
+    wait(15s)
+    for _ in 0..3 { tab.click("Save week") }
+    expect tab.texts(css(".stretch strong")) == ["Jan 1 – Mar 31", "Apr 1 – Dec 31"]
+    expect tiles(tab).has("France | 26 of 34 | 8 days left")
+    expect tab.count(css(".day.unexplained")) == 0 and tab.is_visible(open_it_again)
+
+    tab.click("Cancel")
+    tab.click("Edit the week for Apr 1 – Dec 31")
+    tab.type("First day", "2026-07-01")
+    tab.type("Friday", "France")
+    tab.click("Save week")
+    expect tab.texts(css(".stretch strong")) == ["Jan 1 – Mar 31", "Jul 1 – Dec 31"]
+    expect tiles(tab).has("France | 51 of 34 | 17 days over")
+    expect tab.texts(css(".unexplained-days li > *")) == ["Apr 1 – Jun 30", "60 days"]
   })
 }
 
