@@ -41,7 +41,7 @@ test "nobody records their own home, and another employee can't read or change o
     ] {
       for write in [
         Server.payroll.save_home(id, Seen.of(1), none, belgium()),
-        Server.payroll.save_home(id, Seen.of(1), france().first, belgium()),
+        Server.payroll.save_home(id, Seen.of(1), france(), belgium()),
         Server.payroll.remove_home(id, Seen.of(1), france().first),
       ] {
         expect sender.send(write) fails e and e.kind is :forbidden
@@ -96,7 +96,7 @@ test "a save from a screen that missed a change is refused, even if that was und
     before = year_of(ann)
     for write in [
       Server.payroll.save_home(ann_id, seen, none, belgium()),
-      Server.payroll.save_home(ann_id, seen, france().first, belgium()),
+      Server.payroll.save_home(ann_id, seen, france(), belgium()),
       Server.payroll.remove_home(ann_id, seen, france().first),
     ] {
       expect clerk.send(write) fails e and e.code == "changed_elsewhere"

@@ -93,7 +93,7 @@ pub fn add_home(clerk: TestClient, employee_id: Str, home: Home) {
 }
 
 pub fn change_home(clerk: TestClient, employee_id: Str, was: Home, now: Home) {
-  clerk.send(Server.payroll.save_home(employee_id, homes_seen(clerk, employee_id), was.first, now))
+  clerk.send(Server.payroll.save_home(employee_id, homes_seen(clerk, employee_id), was, now))
 }
 
 pub fn remove_home(clerk: TestClient, employee_id: Str, home: Home) {

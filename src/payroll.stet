@@ -137,23 +137,30 @@ spec fn is_home_written(
     }
 }
 
-// `replaces` is the first date of the home that's being changed, if this isn't a new one.
+// `opened` is the home that's being changed, as it was when it was opened, if this isn't a new one.
 export mutation save_home(
   staff: Staff,
   edit db: State,
   edit tx: Tx,
   employee_id: Text,
   revision: Seen<Int>,
-  replaces: Date?,
+  opened: Home?,
   home: Home,
 ) {
   claim if succeeds { db.keeps_limits(old db) and db.keeps_years(old db) }
   claim if succeeds {
-    is_home_written(db, old db, employee_id, revision.value, replaces, home)
+    is_home_written(db, old db, employee_id, revision.value, opened?.first, home)
+  }
+
+  // The only home that can be lost is the one that the clerk opened.
+  claim if succeeds {
+    every it in (old db).saved_homes(employee_id).homes.list {
+      opened == it or db.saved_homes(employee_id).homes.list.has(it)
+    }
   }
 
   var file = access.homes_for_payroll(db, staff, tx, employee_id)
-  revise(edit file, revision, replaces)
+  revise(edit file, revision, opened?.first)
   if file.homes.has_one_from(home.first) {
     fail calls.invalid("Another home already begins on that date.")
   }

@@ -79,7 +79,7 @@ pub fn no_query_tells(
 }
 
 pub type Write =
-  | save_week(Seen<List<Stretch>>, Date?, Stretch)
+  | save_week(Seen<List<Stretch>>, Stretch?, Stretch)
   | remove_week(Seen<Stretch>)
   | set_exceptions(Seen<List<DatedEntry>>, List<Date>, Entry?)
   | confirm(Seen<Account>, Seen<Int>)
@@ -87,8 +87,8 @@ pub type Write =
 
 fn send(user: User, edit db: State, edit tx: Tx, year: Year, write: Write) {
   match write {
-    :save_week(seen, replaces, stretch) =>
-      statements.save_week(user, edit db, edit tx, year, seen, replaces, stretch)
+    :save_week(seen, opened, stretch) =>
+      statements.save_week(user, edit db, edit tx, year, seen, opened, stretch)
     :remove_week(seen) => statements.remove_week(user, edit db, edit tx, year, seen)
     :set_exceptions(seen, dates, entry) =>
       statements.set_exceptions(user, edit db, edit tx, year, seen, dates, entry)

@@ -20,15 +20,15 @@ spec fn hers(db: State, tx: Tx, year: Year) -> Statement {
   db.saved_folder(tx.user_id, year).statement
 }
 
-// `replaces` is the first day of the stretch that's being edited, if this isn't a new one. Any
-// stretch may lose dates to this one, so she has to have seen them all.
+// `opened` is the stretch that's being edited, as it was when she opened it, if this isn't a new
+// one. Any stretch may lose dates to this one, so she has to have seen them all.
 export mutation save_week(
   user: User,
   edit db: State,
   edit tx: Tx,
   year: Year,
   seen: Seen<List<Stretch>>,
-  replaces: Date?,
+  opened: Stretch?,
   stretch: Stretch,
 ) {
   spec was = hers(old db, old tx, year)
@@ -38,16 +38,15 @@ export mutation save_week(
   }
 
   claim if succeeds { stretch.first.year == year and stretch.last.year == year }
+  claim if succeeds and opened is some(week) { was.weeks.stretches.has(week) }
 
-  // The new week has its dates, and no other date changes unless it was the edited week's.
+  // The new week has its dates, and no other date changes unless the week that she opened had it.
   claim if succeeds {
     every date: Date {
       hers(db, tx, year).weeks.status_on(date)
         == if stretch.first <= date <= stretch.last {
           usual_weeks.status_in(stretch.week, date)
-        } else if was.weeks.stretches.any(
-          it => it.first == replaces and it.first <= date <= it.last
-        ) {
+        } else if opened is some(week) and week.first <= date <= week.last {
           none
         } else {
           was.weeks.status_on(date)
@@ -58,7 +57,7 @@ export mutation save_week(
   var statement = access.own_statement(db, user, tx, year)
   folders.check_in_year(year, [stretch.first, stretch.last])
   seen.check_unchanged(statement.weeks.stretches)
-  if replaces is some(first) { statement.weeks.remove(first) }
+  if opened is some(week) { statement.weeks.remove(week.first) }
   statement.weeks.add(stretch)
   save(edit db, tx, year, statement)
 }

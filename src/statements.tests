@@ -45,9 +45,8 @@ test "an edited week gives up the dates that it no longer has" {
     ann = joined("ann")
     add_week(ann, "03-02", "03-13", "LU LU LU LU FR")
     shorter = stretch("03-09", "03-13", "LU LU ? BE BE")
-    ann.send(
-      Server.statements.save_week(2026, Seen.of(year_of(ann).stretches), on("03-02"), shorter)
-    )
+    listed = year_of(ann).stretches
+    ann.send(Server.statements.save_week(2026, Seen.of(listed), listed[0], shorter))
     expect totals_of(ann) == "LU 2, BE 2"
     ann.send(Server.statements.remove_week(2026, Seen.of(shorter)))
     expect year_of(ann).stretches.is_empty()

@@ -12,7 +12,7 @@ pub view HomeDialog(shown: YearView, edited: Home?, on.close) {
   live title = if edited is none { "Add a home" } else { "Change this home" }
 
   fn save(home: Home) {
-    await Server.payroll.save_home(shown.employee_id, @decision.seen, edited?.first, home)
+    await Server.payroll.save_home(shown.employee_id, @decision.seen, edited, home)
     await on.close()
   }
 

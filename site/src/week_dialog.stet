@@ -25,7 +25,7 @@ pub view WeekDialog(shown: YearView, edited: Stretch?, on.close) {
 
   fn save() {
     stretch = copy (@typed else fail calls.invalid(backwards))
-    await Server.statements.save_week(shown.year, @decision.seen, edited?.first, stretch)
+    await Server.statements.save_week(shown.year, @decision.seen, edited, stretch)
     await on.close()
   }
 
