@@ -20,6 +20,7 @@
 ### The calendar
 - An answer about a date beats a usual week, whichever was entered first.
 - No date has two usual weeks.
+- Saving a usual week changes only the dates that it's saved for, and those of the week that she opened.
 - Unless it's asked to, a range adds no day of work or leave on her usual day off. Ticking the box asks, and so does choosing that date by itself, or opening a line that has it.
 - The number on the Save button is the number of days that get the answer.
 - The rules about days off make no difference to someone whose usual weeks have none.
@@ -70,6 +71,7 @@
 - A review applies to the two versions that were reviewed, so if either changes, even in its note, the day is open again. If both are put back exactly as they were, the review applies again, and nobody is asked to look.
 - A clerk can change a review, or give it a new reason. That replaces the earlier one, and puts her name on it.
 - A save of a usual week, an exception, a record, a review or a limit from a screen that's out of date is refused, and doesn't replace what its sender hasn't seen. On People, the last change wins.
+- An edit of a usual week or a home is refused if that's no longer just as it was opened, however often Save is pressed. The form says to open it again.
 - Adding, changing or removing a home is refused if its screen missed any change to her homes, even one in another year, or one that was undone.
 - A Confirm is refused, and changes nothing, if her account has changed since its screen saw the year, or she has confirmed or reopened it since.
 - Inviting an address again, before it has accepted, replaces the name and the role, and keeps payroll's records.

@@ -1,4 +1,5 @@
 // Where someone lives. A home lasts, across years, until her next one begins.
+import calls
 import time { Date }
 import ./countries { Country }
 import ./years
@@ -79,6 +80,20 @@ pub fn Homes.last_day_of(self, home: Home) -> Date? {
 }
 
 pub fn Homes.has_one_from(self, date: Date) -> Bool { @list.any(home => home.first == date) }
+
+// Refuses an edit of a home that's no longer as it was opened, since its date may be another's.
+pub fn Homes.check_still_there(self, opened: Home?) {
+  claim if succeeds {
+    every home in @list { opened == home or opened?.first != home.first }
+  }
+
+  proof order_is_total(@list)
+  if opened is some(home) and not @list.has(home) {
+    fail calls.invalid(
+      "Someone has changed or removed this home since you opened it. Cancel, and open it again."
+    )
+  }
+}
 
 // allow(slow-guard): the order is checked once for each save.
 pub fn Homes.add(edit self, new: Home) {

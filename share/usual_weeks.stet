@@ -1,4 +1,5 @@
 // An employee's usual week, for each stretch of the year.
+import calls
 import time { Date }
 import ./statuses { Status }
 
@@ -16,6 +17,15 @@ pub fn Stretch.overlaps(self, other: Stretch) -> Bool {
   }
 
   @first <= other.last and other.first <= @last
+}
+
+// Refuses an edit of a stretch that's no longer as she opened it, since its dates may be another's.
+pub fn check_still_there(stretches: [Stretch], opened: Stretch?) {
+  if opened is some(stretch) and not stretches.has(stretch) {
+    fail calls.invalid(
+      "This week has changed or gone since you opened it. Cancel, and open it again."
+    )
+  }
 }
 
 // No date has two usual weeks.

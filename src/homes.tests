@@ -202,10 +202,11 @@ test "an edit of a home that has since been moved doesn't delete the one that ha
     office = signed_in("admin").open_tab("/team/2026/{ann_id}")
     office.click("Change the home in France from Jan 1, 2020")
     office.type("First day", "2026-07-01")
-    if each(false, true) { office.set_network(:hold_streams) }
+    if each(false, true) { office.set_network(:offline) }
     change_home(paul, ann_id, france(), home(:france, "2026-06-01"))
     add_home(paul, ann_id, home(:germany, "2020-01-01"))
     wait(15s)
+    office.set_network(:ok)
     for _ in 0..3 { office.click("Save home") }
     expect homes_in(year_of(ann)) == "DE 2020-01-01, FR 2026-06-01"
     expect office.is_visible(

@@ -160,6 +160,7 @@ export mutation save_home(
   }
 
   var file = access.homes_for_payroll(db, staff, tx, employee_id)
+  file.homes.check_still_there(opened)
   revise(edit file, revision, opened?.first)
   if file.homes.has_one_from(home.first) {
     fail calls.invalid("Another home already begins on that date.")

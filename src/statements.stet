@@ -56,6 +56,7 @@ export mutation save_week(
 
   var statement = access.own_statement(db, user, tx, year)
   folders.check_in_year(year, [stretch.first, stretch.last])
+  usual_weeks.check_still_there(statement.weeks.stretches, opened)
   seen.check_unchanged(statement.weeks.stretches)
   if opened is some(week) { statement.weeks.remove(week.first) }
   statement.weeks.add(stretch)

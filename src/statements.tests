@@ -155,9 +155,10 @@ test "an edit of a week that has since been split is refused, however often she 
     tab.click("Edit the week for Jan 1 – Dec 31")
     tab.type("First day", "2026-07-01")
     tab.type("Friday", "France")
-    if each(false, true) { tab.set_network(:hold_streams) }
+    if each(false, true) { tab.set_network(:offline) }
     add_week(ann, "01-01", "03-31", "FR FR Off LU LU")
     wait(15s)
+    tab.set_network(:ok)
     for _ in 0..3 { tab.click("Save week") }
     expect tab.texts(css(".stretch strong")) == ["Jan 1 – Mar 31", "Apr 1 – Dec 31"]
     expect tiles(tab).has("France | 26 of 34 | 8 days left")
@@ -171,6 +172,39 @@ test "an edit of a week that has since been split is refused, however often she 
     expect tab.texts(css(".stretch strong")) == ["Jan 1 – Mar 31", "Jul 1 – Dec 31"]
     expect tiles(tab).has("France | 51 of 34 | 17 days over")
     expect tab.texts(css(".unexplained-days li > *")) == ["Apr 1 – Jun 30", "60 days"]
+  })
+}
+
+test "an edit is refused at the first press if its week has changed or gone, and not for another's"
+    with test_tabs {
+  play(() => {
+    ann = joined("ann")
+    add_week(ann, "01-01", "06-30", "LU LU LU LU LU")
+    tab = ann.open_tab("/years/2026")
+    tab.click("Edit the week for Jan 1 – Jun 30")
+    tab.type("Friday", "France")
+    (is_touched, meanwhile) = each<(Bool, (Str, Str, Str)?)>(
+      (true, some(("01-01", "06-30", "LU LU LU LU BE"))),
+      (true, some(("06-01", "12-31", "LU LU LU LU LU"))),
+      (true, none),
+      (false, some(("07-01", "12-31", "LU LU LU LU LU"))),
+    )
+
+    match meanwhile {
+      some((first, last, codes)) => add_week(ann, first, last, codes)
+      none => ann.send(Server.statements.remove_week(2026, Seen.of(year_of(ann).stretches[0])))
+    }
+
+    before = year_of(ann).stretches
+    wait(15s)
+    for _ in 0..2 {
+      expect year_of(ann).stretches == before
+      tab.click("Save week")
+      expect tab.is_visible(open_it_again) == is_touched
+    }
+
+    expect year_of(ann).stretches
+      == if is_touched { before } else { [stretch("01-01", "06-30", "LU LU LU LU FR"), before[1]] }
   })
 }
 

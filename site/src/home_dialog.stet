@@ -12,6 +12,8 @@ pub view HomeDialog(shown: YearView, edited: Home?, on.close) {
   live title = if edited is none { "Add a home" } else { "Change this home" }
 
   fn save(home: Home) {
+    // The server checks this too, but the decision would stop the clerk first and say to try again.
+    shown.homes.check_still_there(edited)
     await Server.payroll.save_home(shown.employee_id, @decision.seen, edited, home)
     await on.close()
   }

@@ -4,6 +4,7 @@ import time { Date }
 import widgets/dialog
 import ../../share/runs
 import ../../share/statuses { Status }
+import ../../share/usual_weeks
 import ../../share/usual_weeks { Stretch }
 import ../../share/years
 import ../../src/calendars { YearView }
@@ -24,6 +25,8 @@ pub view WeekDialog(shown: YearView, edited: Stretch?, on.close) {
     .map(span => Stretch { first: span.first, last: span.last, week: @week })
 
   fn save() {
+    // The server checks this too, but the decision would stop her first and say to try again.
+    usual_weeks.check_still_there(shown.stretches, edited)
     stretch = copy (@typed else fail calls.invalid(backwards))
     await Server.statements.save_week(shown.year, @decision.seen, edited, stretch)
     await on.close()
