@@ -8,7 +8,9 @@ import ./account { signed_in }
 import ./calendars { tiles }
 import ./limits
 import ./main { play }
-import ./office { add_home, add_week, confirm, entry, set_exceptions, totals_of, year_of }
+import ./office {
+  add_home, add_week, confirm, entry, set_exceptions, set_records, totals_of, year_of,
+}
 import ./people { invited }
 
 with scenarios, test_tabs
@@ -16,6 +18,7 @@ with scenarios, test_tabs
 const wednesdays_off = "LU LU Off LU LU"
 const fridays_off = "LU LU LU LU Off"
 const weekends_box = "Include weekends and holidays"
+const keeps_its_entry = "1 usual day off is skipped, and keeps its entry."
 
 // Ann lives in France, which has a limit of 34, and has this week all year. Returns her, her id and
 // a clerk.
@@ -258,6 +261,96 @@ test "editing several lines changes a day off only if it has work or leave alrea
     expect boxes(tab).size == 5 - count
     tab.click("Save {count} days")
     expect tab.is_visible("Mar 4: {wednesday}")
+  })
+}
+
+test "a drag over part of a sick fortnight leaves its Wednesday sick, unless the box is ticked" {
+  play(() => {
+    (ann, ann_id, clerk) = ann_with(wednesdays_off)
+    office = clerk.open_tab("/team/2026/{ann_id}")
+    choose(office, "Mar 2", "Mar 13", "Sick")
+    office.click("Include 2 usual days off")
+    office.click("Save 10 days")
+
+    choose(office, "Mar 9", "Mar 13", "France")
+    expect boxes(office) == ["Include 1 usual day off"] and save_button(office) == "Save 4 days"
+    expect office.is_visible(keeps_its_entry)
+    (is_ticked, in_france, sick) = each((false, 4, 6), (true, 5, 5))
+    if is_ticked { office.click("Include 1 usual day off") }
+    expect office.is_visible(keeps_its_entry) == not is_ticked
+    office.click("Save {in_france} days")
+    expect tiles(office).has("France | {in_france} of 34 | {34 - in_france} days left")
+    expect tiles(office).has("Leave | 0 | and {sick} days sick")
+    expect office.is_visible("Mar 11: Sick") == not is_ticked
+    expect answered(ann, :employee).is_empty()
+  })
+}
+
+test "a range that's typed from a day off's square or line leaves that day as it was" {
+  play(() => {
+    (ann, _, _) = ann_with(wednesdays_off)
+    set_exceptions(ann, ["03-04"], entry("Off"))
+    tab = ann.open_tab("/years/2026")
+    tab.click(each("Mar 4: Day off", "Wed, Mar 4"))
+    tab.type("First day", "2026-03-02")
+    tab.type("Last day", "2026-03-13")
+    tab.type("Any status", "France")
+    expect boxes(tab) == [weekends_box, "Include 2 usual days off"]
+    expect tab.is_visible(keeps_its_entry)
+    tab.click("Save 8 days")
+    expect tiles(tab).has("France | 8 of 34 | 26 days left") and tab.is_visible("Mar 4: Day off")
+  })
+}
+
+const first_week: List<Str> = ["03-02", "03-03", "03-04", "03-05", "03-06"]
+
+test "a drag doesn't turn a Wednesday that she worked into leave, and says that it stays" {
+  play(() => {
+    (ann, _, _) = ann_with(wednesdays_off)
+    set_exceptions(ann, first_week, entry("FR"))
+    tab = ann.open_tab("/years/2026")
+    (last, box, leave) =
+      each(("Mar 6", "Include 1 usual day off", 4), ("Mar 13", "Include 2 usual days off", 8))
+    choose(tab, "Mar 2", last, "Leave")
+    expect boxes(tab).has(box) and tab.is_visible(keeps_its_entry)
+    tab.click("Save {leave} days")
+    expect tiles(tab).has("Leave | {leave} | and 0 days sick")
+    expect tiles(tab).has("France | 1 of 34 | 33 days left")
+  })
+}
+
+test "her own line has its Wednesday with no box, while its dates are as they were" {
+  play(() => {
+    (ann, _, _) = ann_with(wednesdays_off)
+    set_exceptions(ann, first_week, entry("FR"))
+    tab = ann.open_tab("/years/2026")
+    tab.click("Mar 2 – Mar 6")
+    tab.type("Any status", "Belgium")
+    expect boxes(tab).is_empty() and save_button(tab) == "Save 5 days"
+    tab.type("Last day", "2026-03-05")
+    expect boxes(tab) == ["Include 1 usual day off"] and save_button(tab) == "Save 3 days"
+    tab.type("Last day", "2026-03-06")
+    expect boxes(tab).is_empty() and not tab.is_visible(keeps_its_entry)
+    tab.click("Save 5 days")
+    expect lines(tab) == ["Mar 2 – Mar 6 5 days Belgium"]
+  })
+}
+
+test "the other side's line is a range like any other, and Clear still has its day off" {
+  play(() => {
+    (ann, ann_id, clerk) = ann_with(wednesdays_off)
+    set_exceptions(ann, first_week, entry("FR"))
+    set_records(clerk, ann_id, first_week, entry("FR"))
+    side = each(Side.employee, Side.payroll)
+    (tab, their_list) = match side {
+      :employee => (ann.open_tab("/years/2026"), ".entries:last-child")
+      :payroll => (clerk.open_tab("/team/2026/{ann_id}"), ".entries:first-child")
+    }
+
+    tab.click(css("{their_list} li button"))
+    expect boxes(tab) == ["Include 1 usual day off"] and save_button(tab) == "Save 4 days"
+    tab.click("Clear 5 days")
+    expect answered(ann, side).is_empty() and answered(ann, side.other()).size == 5
   })
 }
 
