@@ -17,6 +17,12 @@ pub data Run { key first: Date, last: Date, dates: List<Date> }
 
 pub fn Run.span(self) -> Span { Span { first: @first, last: @last } }
 
+// A line of one side's list, as it was when it was opened.
+pub data Line { side: Side, dates: List<Date>, entry: Entry }
+
+// What a form is opened on. A click or a drag on the calendar has no line, whatever its days hold.
+pub data Choice { span: Span, line: Line? = none }
+
 // Nobody is expected at work on a weekend or a holiday.
 pub fn is_free(day: Day) -> Bool {
   claim result == (day.date.weekday() > 5 or day.holiday is not none)
@@ -139,24 +145,28 @@ pub fn Span.days_meant(
   })
 }
 
-// With its box unticked, a range only reaches a day off that has work or leave already, or that's
-// on the line that was opened, whose days all have one answer.
-pub proof fn adds_nothing_on_a_day_off(
+// A range of several dates covers a day off just if its box is ticked, or if the writer opened one
+// of her own lines, that has the day, and she has left its dates alone. No other entry has any say.
+pub proof fn a_day_off_has_to_be_asked_for(
   calendar: [Day],
   side: Side,
-  opened: Span,
+  opened: Choice,
   typed: Span,
-  free_days: Bool,
+  included: Included,
 ) {
   require typed.first < typed.last
   require every one in calendar, other in calendar { one.date != other.date or one == other }
 
-  spec edited = opened.dates_edited(calendar, side)
-  claim every day in typed.days_meant(calendar, edited, included: Included { free_days }) {
-    if is_day_off(day) {
-      opened.first <= day.date <= opened.last
-        and day.entry_of(side) is some(was)
-        and (was.status is :worked(_) | :away(:leave) or opened.is_one_line(calendar, side, was))
+  spec edited = opened.span.dates_edited(calendar, side)
+  claim every day in calendar {
+    if is_day_off(day) and typed.first <= day.date <= typed.last {
+      typed.days_meant(calendar, edited, included: included).has(day)
+        == (included.days_off
+          or (opened.line is some(line)
+            and line.side == side
+            and line.dates.has(day.date)
+            and day.entry_of(side) == line.entry
+            and typed == opened.span))
     }
   }
 }
