@@ -1,7 +1,7 @@
 # Notes
 
 ## Open questions for the owner
-- Should a range that has days off and no working day, such as a Friday off with its weekend, cover them without a tick? A range of nothing but weekends and holidays does. For now this one covers nothing until a box is ticked, since it would otherwise add work or leave on a day off.
+None.
 
 ## Rules that always hold
 ### Who sees and does what
@@ -21,7 +21,7 @@
 - An answer about a date beats a usual week, whichever was entered first.
 - No date has two usual weeks.
 - Saving a usual week changes only the dates that it's saved for, and those of the week that she opened.
-- Unless it's asked to, a range adds no day of work or leave on her usual day off. Ticking the box asks, and so does choosing that date by itself, or opening a line that has it.
+- A range of several dates covers a usual day off only if the box is ticked, or if the writer opened one of her own lines from its list, that line has the day, and she has left its dates alone.
 - The number on the Save button is the number of days that get the answer.
 - The rules about days off make no difference to someone whose usual weeks have none.
 - Nobody but the employee changes her usual weeks, her exceptions or her confirmation, even after she has left.
@@ -45,9 +45,11 @@
 - A weekend needs no status, but one that's worked is counted.
 - A range of dates skips weekends and holidays unless they're asked for, or it has nothing else. Editing days that are already answered keeps the weekend days and holidays that they have, and adds none unless asked.
 - A usual day off is a weekday that her usual week for that date gives as "Day off". A public holiday on it goes with the holidays.
-- A range also skips her usual days off, for an exception or a record of any status. If it skips any, the form has a box such as "Include 2 usual days off", which starts unticked, and is separate from the one for weekends and holidays.
+- A range also skips her usual days off, for an exception or a record of any status. If it skips any, the form has a box such as "Include 2 usual days off", which starts unticked, and is separate from the one for weekends and holidays. If a skipped day off has an entry of the writer's, the form says that it keeps it.
+- A day off that's chosen by itself needs no tick. A range that has days off and no working day, such as a Friday off with its weekend, does.
+- Clear removes all the writer's entries in the range, whatever the boxes say.
 - In the lists of exceptions, records, disagreements and changed days, a skipped day off doesn't break a line, just as a weekend doesn't. It does break a line of unexplained days.
-- Opening a line of one's own entries edits the days that it has, including any day off. Editing several lines at once keeps a day off only if its entry is work or leave.
+- A line's dates count as left alone if they're changed and put back. A day off whose entry is changed elsewhere while the line is open is no longer on it.
 - A range goes by the usual weeks that its screen shows. Changing a week later changes no exception or record.
 - A new usual week takes its dates over from any earlier one, which keeps the rest. Removing it doesn't give them back.
 - A usual week may leave a weekday open. Those days are unexplained until they're answered one by one.

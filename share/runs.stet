@@ -23,6 +23,10 @@ pub data Line { side: Side, dates: List<Date>, entry: Entry }
 // What a form is opened on. A click or a drag on the calendar has no line, whatever its days hold.
 pub data Choice { span: Span, line: Line? = none }
 
+pub fn Run.as_line(self, side: Side, entry: Entry) -> Choice {
+  Choice { span: @span(), line: Line { side, dates: @dates, entry } }
+}
+
 // Nobody is expected at work on a weekend or a holiday.
 pub fn is_free(day: Day) -> Bool {
   claim result == (day.date.weekday() > 5 or day.holiday is not none)
@@ -44,62 +48,50 @@ pub fn Span.days_in(self, calendar: [Day]) -> List<Day> {
   calendar.filter(day => @first <= day.date <= @last)
 }
 
-// Choosing days that this side has already answered is editing those answers. Returns their dates,
-// or nothing if the span has a gap other than a skipped day between two of them.
-pub fn Span.dates_edited(self, calendar: [Day], side: Side) -> List<Date> {
+// Returns the dates whose answers are being edited, once the form's dates are `typed`. Choosing
+// days that this side has already answered is editing them, unless the span has a gap other than a
+// skipped day between two of them. But a day off is only edited as part of its line.
+pub fn Choice.dates_edited(self, calendar: [Day], side: Side, typed: Span) -> List<Date> {
   claim every date in result {
-    any day in calendar { day.date == date and @edits(calendar, side, day) }
+    any day in calendar { day.date == date and @edits(calendar, side, typed, day) }
   }
 
   claim every day in calendar {
-    if @edits(calendar, side, day) { result.has(day.date) }
+    if @edits(calendar, side, typed, day) { result.has(day.date) }
   }
 
-  all = @days_in(calendar)
+  all = @span.days_in(calendar)
   has_gap = all.any(day => {
-    day.entry_of(side) is none and not (is_skipped(day) and @first < day.date < @last)
+    day.entry_of(side) is none and not (is_skipped(day) and @span.first < day.date < @span.last)
   })
 
-  if has_gap { return [] }
+  edited = all.filter(day => {
+    if is_day_off(day) { return typed == @span and @has_on_line(day, side) }
+    not has_gap and day.entry_of(side) is not none
+  })
 
-  // A day off that was set apart from the days around it, say as "Day off", mustn't become a day of
-  // work or leave along with them.
-  answered = all.filter(day => day.entry_of(side) is not none)
-  has_one_entry = answered.all(day => day.entry_of(side) == answered[0].entry_of(side))
-  prove every day in answered {
-    if day.entry_of(side) is some(was) { has_one_entry == @is_one_line(calendar, side, was) }
-  }
-
-  kept =
-    answered.filter(day => has_one_entry or not is_day_off(day) or has_work_or_leave(day, side))
-  prove every day in kept { answered.has(day) and all.has(day) and calendar.has(day) }
-  kept.map(day => day.date)
+  edited.map(day => day.date)
 }
 
-spec fn Span.edits(self, calendar: [Day], side: Side, day: Day) -> Bool {
-  @first <= day.date <= @last
-    and day.entry_of(side) is some(was)
-    and (not is_day_off(day)
-      or was.status is :worked(_) | :away(:leave)
-      or @is_one_line(calendar, side, was))
-    and every other in calendar {
-      if @first <= other.date <= @last and other.entry_of(side) is none {
-        is_skipped(other) and @first < other.date < @last
+// Whether the day was on the writer's own line when she opened that, and still is.
+fn Choice.has_on_line(self, day: Day, side: Side) -> Bool {
+  @line is some(line)
+    and line.side == side
+    and line.dates.has(day.date)
+    and day.entry_of(side) == line.entry
+}
+
+spec fn Choice.edits(self, calendar: [Day], side: Side, typed: Span, day: Day) -> Bool {
+  @span.first <= day.date <= @span.last
+    and if is_day_off(day) {
+      typed == @span and @has_on_line(day, side)
+    } else {
+      day.entry_of(side) is not none and every other in calendar {
+        if @span.first <= other.date <= @span.last and other.entry_of(side) is none {
+          is_skipped(other) and @span.first < other.date < @span.last
+        }
       }
     }
-}
-
-// Whether each day of the span has that entry, or else has none and is one that a range skips.
-spec fn Span.is_one_line(self, calendar: [Day], side: Side, entry: Entry) -> Bool {
-  every day in calendar {
-    if @first <= day.date <= @last {
-      day.entry_of(side) == entry or (day.entry_of(side) is none and is_skipped(day))
-    }
-  }
-}
-
-fn has_work_or_leave(day: Day, side: Side) -> Bool {
-  day.entry_of(side)?.status is some(:worked(_) | :away(:leave))
 }
 
 // The days that a range would skip, but that have been asked for.
@@ -157,7 +149,7 @@ pub proof fn a_day_off_has_to_be_asked_for(
   require typed.first < typed.last
   require every one in calendar, other in calendar { one.date != other.date or one == other }
 
-  spec edited = opened.span.dates_edited(calendar, side)
+  spec edited = opened.dates_edited(calendar, side, typed)
   claim every day in calendar {
     if is_day_off(day) and typed.first <= day.date <= typed.last {
       typed.days_meant(calendar, edited, included: included).has(day)
@@ -175,20 +167,21 @@ pub proof fn a_day_off_has_to_be_asked_for(
 pub proof fn no_day_off_changes_nothing(
   calendar: [Day],
   side: Side,
-  opened: Span,
+  opened: Choice,
   typed: Span,
   included: Included,
 ) {
   require every day in calendar { day.usual is not some(:away(:day_off)) }
 
-  spec edited = opened.dates_edited(calendar, side)
-  spec is_answered = every day in opened.days_in(calendar) {
-    day.entry_of(side) is not none or (is_free(day) and opened.first < day.date < opened.last)
+  spec edited = opened.dates_edited(calendar, side, typed)
+  spec is_answered = every day in opened.span.days_in(calendar) {
+    day.entry_of(side) is not none
+      or (is_free(day) and opened.span.first < day.date < opened.span.last)
   }
 
   claim every date: Date {
     edited.has(date)
-      == (is_answered and any day in opened.days_in(calendar) {
+      == (is_answered and any day in opened.span.days_in(calendar) {
         day.date == date and day.entry_of(side) is not none
       })
   }

@@ -16,7 +16,8 @@ test "a weekend that's chosen by itself is meant in full, even if one of its day
   var calendar = years.dates_in(2026).map(date => Day { date })
   calendar[each(2, 3)].exception = worked(:france)
   weekend = Span { first: calendar[2].date, last: calendar[3].date }
-  expect weekend.days_meant(calendar, weekend.dates_edited(calendar, :employee)).size == 2
+  edited = Choice { span: weekend }.dates_edited(calendar, :employee, weekend)
+  expect weekend.days_meant(calendar, edited).size == 2
 }
 
 // Thursday 30 April to Wednesday 6 May 2026, of which the Friday is a holiday. The bits of
@@ -40,8 +41,8 @@ test "opening any line edits just the days that it has, whichever days she has o
   off = each(0..32)
   for answers in 0..3.pow(7) {
     calendar = around_may_day(off, answers)
-    for (run, _) in of(calendar, day => day.exception) {
-      edited = run.span().dates_edited(calendar, :employee)
+    for (run, entry) in of(calendar, day => day.exception) {
+      edited = run.as_line(:employee, entry).dates_edited(calendar, :employee, run.span())
       expect run.span().days_meant(calendar, edited).map(day => day.date) == run.dates
     }
   }

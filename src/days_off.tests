@@ -247,19 +247,18 @@ test "a line keeps the Wednesday and the Saturday that it has, and offers the ot
   })
 }
 
-test "editing several lines changes a day off only if it has work or leave already" {
+test "a drag over several lines leaves a day off as it was, whatever its entry" {
   play(() => {
     (ann, _, _) = ann_with(wednesdays_off)
-    (code, wednesday, count) =
-      each(("Off", "Day off", 4), ("Sick", "Sick", 4), ("DE", "Belgium", 5), ("Lv", "Belgium", 5))
-
+    (code, wednesday) =
+      each(("Off", "Day off"), ("Sick", "Sick"), ("DE", "Germany"), ("Lv", "Leave"))
     set_exceptions(ann, ["03-02", "03-03", "03-05", "03-06"], entry("FR"))
     set_exceptions(ann, ["03-04"], entry(code))
     tab = ann.open_tab("/years/2026")
     expect lines(tab).size == 3
     choose(tab, "Mar 2", "Mar 6", "Belgium")
-    expect boxes(tab).size == 5 - count
-    tab.click("Save {count} days")
+    expect boxes(tab) == ["Include 1 usual day off"] and tab.is_visible(keeps_its_entry)
+    tab.click("Save 4 days")
     expect tab.is_visible("Mar 4: {wednesday}")
   })
 }
@@ -351,6 +350,21 @@ test "the other side's line is a range like any other, and Clear still has its d
     expect boxes(tab) == ["Include 1 usual day off"] and save_button(tab) == "Save 4 days"
     tab.click("Clear 5 days")
     expect answered(ann, side).is_empty() and answered(ann, side.other()).size == 5
+  })
+}
+
+test "an open line doesn't take in a day off that's answered elsewhere meanwhile" {
+  play(() => {
+    (ann, _, _) = ann_with(wednesdays_off)
+    set_exceptions(ann, first_week + ["03-09", "03-10", "03-12"], entry("FR"))
+    tab = ann.open_tab("/years/2026")
+    tab.click("Mar 2 – Mar 12")
+    expect save_button(tab) == "Save 8 days" and not tab.is_visible(keeps_its_entry)
+    set_exceptions(ann, ["03-04"], entry("Sick"))
+    set_exceptions(ann, ["03-11"], entry("FR"))
+    both_kept = "2 usual days off are skipped, and keep their entries."
+    expect becomes_true(15s, () => tab.is_visible(both_kept))
+    expect boxes(tab).has("Include 2 usual days off") and save_button(tab) == "Save 7 days"
   })
 }
 

@@ -2,32 +2,33 @@
 import locale
 import widgets/dialog
 import ../../share/days { Day, Side }
-import ../../share/runs { Span }
+import ../../share/runs { Choice }
 import ../../share/statuses { Status }
 import ../../src/calendars { YearView }
 import ./entry_form { EntryForm }
 import ./tones { StatusChip }
 import ./wording
 
-pub view DayDialog(shown: YearView, span: Span, on.close) {
-  live is_one_day = span.first == span.last
+pub view DayDialog(shown: YearView, opened: Choice, on.close) {
+  live span = opened.span
+  live is_one_day = @span.first == @span.last
   live title = if @is_one_day {
-    locale.date(span.first, :full)
+    locale.date(@span.first, :full)
   } else {
-    wording.span(span.first, span.last)
+    wording.span(@span.first, @span.last)
   }
 
   <dialog.Dialog aria-label={@title} class="day-dialog" on.close={on.close()}>
     <div class="stack">
       <h2>{@title}</h2>
       if @is_one_day {
-        for day in span.days_in(shown.days) { <Sources day={day}/> }
+        for day in @span.days_in(shown.days) { <Sources day={day}/> }
       }
       if shown.side is :employee and shown.confirmed_at is not none {
         <p class="muted">"You've confirmed {shown.year}. Reopen it to make a change."</p>
         <button class="end" on.click={on.close()}>"Close"</button>
       } else {
-        <EntryForm key={span.first} shown={shown} span={span} on.close={on.close()}/>
+        <EntryForm key={@span.first} shown={shown} opened={opened} on.close={on.close()}/>
       }
     </div>
   </dialog.Dialog>

@@ -5,7 +5,7 @@ import widgets/dialog
 import ../../share/days
 import ../../share/days { Day }
 import ../../share/runs
-import ../../share/runs { Included, Span }
+import ../../share/runs { Choice, Included }
 import ../../share/statuses { Entry, Note, Status }
 import ../../src/calendars { YearView }
 import ../../src/payroll
@@ -15,25 +15,29 @@ import ./layout { Field }
 import ./status_fields { StatusPicker }
 import ./wording
 
-pub view EntryForm(shown: YearView, span: Span, on.close) {
+pub view EntryForm(shown: YearView, opened: Choice, on.close) {
   live entries = days.entries_of(shown.days, shown.side)
   live decision = calls.deciding_on(@entries)
-  var saved = @entries.first_where(it => it.date == span.first)?.entry
-  var first: Date? = span.first
-  var last: Date? = span.last
+  var saved = @entries.first_where(it => it.date == opened.span.first)?.entry
+  var first: Date? = opened.span.first
+  var last: Date? = opened.span.last
   var status: Status? = @saved?.status
   var note: Text = @saved?.note else ""
   var included = Included {}
 
   live typed = runs.span_of(@first, @last)
   live spanned = @typed?.days_in(shown.days) else []
-  live edited = span.dates_edited(shown.days, shown.side)
+  live edited = @typed.map(span => opened.dates_edited(shown.days, shown.side, span)) else []
   live meant = @typed?.days_meant(shown.days, @edited) else []
   live free_days_skipped = @spanned.count(runs.is_free) - @meant.count(runs.is_free)
   live days_off_skipped = @spanned.count(runs.is_day_off) - @meant.count(runs.is_day_off)
   live answered = @typed?.days_meant(shown.days, @edited, included: @included) else []
   live replaced = @answered.count(day => day.entry_of(shown.side) is not none)
   live removable = days.entries_of(@spanned, shown.side).map(it => it.date)
+
+  live days_off_kept = @spanned.count(day => {
+    runs.is_day_off(day) and day.entry_of(shown.side) is not none and not @answered.has(day)
+  })
 
   live contradicted = @answered.count(day => {
     @status is not none
@@ -112,6 +116,15 @@ pub view EntryForm(shown: YearView, span: Span, on.close) {
     <Field label="Note" placeholder="Optional" autocomplete="off" value={edit @note}/>
     if @replaced > 0 and @answered.size > 1 {
       <p class="alert">"This replaces what was entered for {wording.days(@replaced)}."</p>
+    }
+    if @days_off_kept > 0 {
+      <p class="alert">
+        if @days_off_kept == 1 {
+          "1 usual day off is skipped, and keeps its entry."
+        } else {
+          "{@days_off_kept} usual days off are skipped, and keep their entries."
+        }
+      </p>
     }
     if @contradicted > 0 {
       <p class="alert warning">

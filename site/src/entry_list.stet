@@ -1,11 +1,11 @@
 // One side's answers about dates, with a line for each run of them.
 import ../../share/days { Day, Side }
 import ../../share/runs
-import ../../share/runs { Span }
+import ../../share/runs { Choice }
 import ./tones { StatusChip }
 import ./wording
 
-pub view EntryList(days: List<Day>, side: Side, title: Str, on.choose: Span) {
+pub view EntryList(days: List<Day>, side: Side, title: Str, on.choose: Choice) {
   live listed = runs.of(days, day => day.entry_of(side))
 
   <section class="card stack entries" aria-label={title}>
@@ -17,7 +17,7 @@ pub view EntryList(days: List<Day>, side: Side, title: Str, on.choose: Span) {
         for (run, entry) in @listed key run.first {
           <li>
             <div>
-              <button class="link" on.click={on.choose(run.span())}>
+              <button class="link" on.click={on.choose(run.as_line(side, entry))}>
                 {wording.span(run.first, run.last)}
               </button>
               <small>

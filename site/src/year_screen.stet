@@ -1,6 +1,6 @@
 // One employee's year, as she sees it and as a clerk does.
 import icons { Icon }
-import ../../share/runs { Span }
+import ../../share/runs { Choice }
 import ../../share/years { Year }
 import ../../src/calendars
 import ../../src/calendars { YearView }
@@ -63,7 +63,7 @@ view Copies(shown: YearView) {
 }
 
 view YearBody(shown: YearView) {
-  var chosen: Span? = none
+  var chosen: Choice? = none
 
   <Progress shown={shown}/>
   <LimitWarnings shown={shown}/>
@@ -72,13 +72,13 @@ view YearBody(shown: YearView) {
   <div class="year">
     <aside class="stack">
       <UsualWeeks shown={shown} may_edit={shown.side is :employee and shown.confirmed_at is none}/>
-      <Unexplained days={shown.days} on.choose={@chosen = value}/>
+      <Unexplained days={shown.days} on.choose={@chosen = Choice { span: value }}/>
       <HomesPanel shown={shown}/>
     </aside>
     <div class="stack">
       <Disagreements shown={shown}/>
       <section class="card stack" aria-label="Calendar">
-        <Calendar days={shown.days} on.choose={@chosen = value}/>
+        <Calendar days={shown.days} on.choose={@chosen = Choice { span: value }}/>
         <Legend/>
       </section>
       <div class="both-sides">
@@ -98,7 +98,7 @@ view YearBody(shown: YearView) {
       </div>
     </div>
   </div>
-  if @chosen is some(span) {
-    <DayDialog key={span.first} shown={shown} span={span} on.close={@chosen = none}/>
+  if @chosen is some(opened) {
+    <DayDialog key={opened.span.first} shown={shown} opened={opened} on.close={@chosen = none}/>
   }
 }
