@@ -1,7 +1,7 @@
 // Scenes about the spreadsheets that the page saves.
 import calls { Seen }
 import csv
-import test_tabs { BrowserTab }
+import test_tabs { BrowserTab, css }
 import server/scenarios
 import ../share/days { Day }
 import ../share/homes { belgium, france, home }
@@ -113,6 +113,50 @@ test "the team's spreadsheet has the days worked, then her homes, and the days a
       "ann|ann@example.com|In progress|Over|0|0|217|0|33|4|France, Belgium|26|35|",
       "bob|bob@example.com|Not started|Within|254|0|0|0|0|0||0|0|Left",
     ]
+  })
+}
+
+// Gives the "Limits" column of the team's spreadsheet.
+fn limits_column(office: BrowserTab) -> List<Text> {
+  download(office)[1..].map(line => Text(line.split('|').list()[3]))
+}
+
+// Gives those whom the list's "Limits" filter shows for that option, as in "Over 1".
+fn filtered(office: BrowserTab, option: Str) -> List<Text> {
+  office.click(css("button:not(th *)", text: "Limits"))
+  office.click(css("label", text: option))
+  names = office.texts(css("tbody .row-link"))
+  office.press("escape")
+  office.click("Reset")
+  names
+}
+
+test "the spreadsheet and the filter only say \"Within\" where each day abroad has a limit at home" {
+  play(() => {
+    clerk = signed_in("admin")
+    clerk.send(Server.limits.add(2026, :france, 34))
+    ((ann, ann_id), (bo, bo_id), (cy, cy_id), (di, _), (ed, ed_id)) =
+      (invited("ann"), invited("bo"), invited("cy"), invited("di"), invited("ed"))
+    add_week(ann, "01-01", "12-31", "LU LU Off LU LU")
+    set_exceptions(ann, ["03-02", "03-03", "03-05", "03-06"], entry("GB"))
+    add_week(bo, "01-01", "12-31", "LU LU LU LU DE")
+    add_week(cy, "01-01", "12-31", "LU LU LU BE BE")
+    add_week(di, "01-01", "12-31", "LU LU LU LU FR")
+    add_week(ed, "01-01", "12-31", "LU LU LU LU LU")
+    add_home(clerk, ann_id, france())
+    add_home(clerk, bo_id, home(:france, "2026-12-01"))
+    for id in [cy_id, ed_id] { add_home(clerk, id, home(:belgium, "2020-01-01")) }
+
+    office = clerk.open_tab("/team/2026")
+    expect limits_column(office) == ["Within", "Home missing", "No limit", "Over", "Within"]
+    expect filtered(office, "Within 2") == ["ann", "ed"]
+    expect filtered(office, "Home missing 1") == ["bo"] and filtered(office, "No limit 1") == ["cy"]
+    expect office.texts(css(".stats > div")).last() == "Over a limit 1"
+
+    clerk.send(Server.limits.add(2026, :belgium, 34))
+    add_home(clerk, bo_id, home(:germany, "2020-01-01"))
+    expect limits_column(clerk.open_tab("/team/2026"))
+      == ["Within", "No limit", "Over", "Over", "Within"]
   })
 }
 
