@@ -25,10 +25,11 @@ pub data Total {
   limit: DayCount?,
 }
 
-// From best to worst.
+// From best to worst. A missing home is only said of a whole year, and never of one total.
 pub table Standing | label: Str {
   unlimited        | "No limit"
   within           | "Within"
+  home_missing     | "Home missing"
   close            | "Close"
   over_if_disputed | "May be over"
   over             | "Over"
@@ -55,6 +56,34 @@ pub fn worst_standing(totals: [Total]) -> Standing {
   claim result.is_warning() == any total in totals { total.standing().is_warning() }
 
   totals.map(total => total.standing()).max_by(standing => Int(standing)) else :unlimited
+}
+
+// What the team's list and its spreadsheet say of someone's year. Payroll takes "Within" for an
+// all-clear, which the totals alone can't give.
+pub fn standing_of_year(
+  totals: [Total],
+  calendar: [Day],
+  homes: Homes,
+  limits: Map<Country, DayCount>,
+) -> Standing {
+  spec are_homes_limited = every day in calendar, side: Side {
+    if is_abroad_if(day, side) {
+      homes.country_on(day.date) is some(home) and (home == :luxembourg or limits.has(home))
+    }
+  }
+
+  claim (result is :within) == (worst_standing(totals) is :within and are_homes_limited)
+
+  // Nothing but "Within" is replaced.
+  claim if worst_standing(totals) is not :within {
+    result == worst_standing(totals)
+  } else if days_without_home(calendar, homes) > 0 {
+    result is :home_missing
+  } else {
+    result is :within | :unlimited
+  }
+
+  worst_standing(totals)
 }
 
 pub fn days_with(calendar: [Day], status: Status) -> Size {

@@ -2,7 +2,6 @@
 import test_tabs { BrowserTab, css }
 import server/scenarios { TestClient, kill, start }
 import ../share/homes { belgium, france, home }
-import ../share/totals
 import ./account { signed_in }
 import ./calendars { tiles }
 import ./limits
@@ -45,7 +44,7 @@ fn badges(office: BrowserTab) -> List<Text> { office.texts(css(".country-badges 
 fn lives_in(office: BrowserTab) -> List<Text> { office.texts(css(".lives-in")) }
 
 fn standing(clerk: TestClient) -> Str {
-  totals.worst_standing(clerk.send(Server.team.overview(2026)).employees[0].totals).label
+  clerk.send(Server.team.overview(2026)).employees[0].standing.label
 }
 
 test "her trips use up the limit of the country where she lives" {

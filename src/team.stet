@@ -6,7 +6,7 @@ import ../share/confirming { Stage }
 import ../share/countries { Country, DayCount }
 import ../share/homes { Homes }
 import ../share/totals
-import ../share/totals { Total }
+import ../share/totals { Standing, Total }
 import ../share/years { Year }
 import ./access
 import ./account
@@ -27,6 +27,7 @@ pub data Summary {
   lives_in: List<Country>,
   is_home_missing: Bool,
   totals: List<Total>,
+  standing: Standing,
 }
 
 spec fn Summary.is_true_to(
@@ -43,6 +44,7 @@ spec fn Summary.is_true_to(
     and @abroad == totals.days_abroad(calendar)
     and @lives_in == homes.countries_in(folder.year)
     and @is_home_missing == (totals.days_without_home(calendar, homes) > 0)
+    and @standing == totals.standing_of_year(@totals, calendar, homes, year_limits)
 }
 
 // `limited` has the countries with a limit that year, in the usual order.
@@ -102,6 +104,8 @@ fn summarize(db: State, member: Member, folder: Folder, homes: Homes) -> Summary
   claim result.has_left == db.departures.has(member.id)
 
   calendar = folder.calendar()
+  year_limits = limits.in_year(db, folder.year)
+  by_country = totals.by_country(calendar, homes, year_limits)
   Summary {
     id: member.id,
     name: account.name_of(db, member.id),
@@ -113,6 +117,7 @@ fn summarize(db: State, member: Member, folder: Folder, homes: Homes) -> Summary
     abroad: totals.days_abroad(calendar),
     lives_in: homes.countries_in(folder.year),
     is_home_missing: totals.days_without_home(calendar, homes) > 0,
-    totals: totals.by_country(calendar, homes, limits.in_year(db, folder.year)),
+    standing: totals.standing_of_year(by_country, calendar, homes, year_limits),
+    totals: by_country,
   }
 }

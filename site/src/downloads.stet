@@ -5,7 +5,6 @@ import icons { Icon }
 import ../../share/countries { Country }
 import ../../share/days { Day }
 import ../../share/homes { Homes }
-import ../../share/totals
 import ../../share/totals { Total }
 import ../../share/years
 import ../../share/years { Year }
@@ -64,12 +63,11 @@ pub fn save_team(year: Year, everyone: Team) {
   if has_leavers { headings.push("Employment") }
   sheet.write_row(headings)
   for employee in employees.sorted_by(it => copy it.name) {
-    standing = totals.worst_standing(employee.totals)
     var cells: List<Text> = [
       employee.name,
       employee.email,
       employee.stage.label,
-      standing.label,
+      employee.standing.label,
       "{employee.unexplained}",
       "{employee.disputed}",
     ]

@@ -59,7 +59,7 @@ view Counts(employees: List<Summary>) {
     </div>
     <div>
       <dt>"Over a limit"</dt>
-      <dd>"{employees.count(it => totals.worst_standing(it.totals) is :over)}"</dd>
+      <dd>"{employees.count(it => it.standing is :over)}"</dd>
     </div>
   </dl>
 }
@@ -95,7 +95,7 @@ fn Row.new(employee: Summary) -> Row {
     abroad,
     lives_in: wording.country_list(employee.lives_in),
     is_home_missing,
-    standing: totals.worst_standing(employee.totals),
+    standing: employee.standing,
   }
 }
 
