@@ -194,7 +194,7 @@ test "a day counts against two limits, and a home in Luxembourg or without a lim
     expect tile(tab, "Belgium") == "Belgium | 1 of 34 | 33 days left"
 
     for moved in [home(:luxembourg, "2020-01-01"), home(:germany, "2020-01-01")] {
-      change_home(clerk, ann_id, france(), moved)
+      change_home(clerk, ann_id, year_of(ann).homes.list[0], moved)
       tab.reload()
       expect tiles(tab)[..5] == [
         "Luxembourg | 217 | Days worked",
