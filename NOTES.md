@@ -37,6 +37,7 @@ None.
 - Each day worked outside Luxembourg counts exactly once against the limit of her home on that date, if it has one. It also counts against the limit of the country where it was worked, but never twice against one limit.
 - A disagreement never hides a crossed limit: until it's reviewed, the warning allows for either version being right.
 - Nobody is called over a limit unless she is, whichever side is right.
+- Nobody is listed as "Within" if a day that they worked abroad has no home, or a home outside Luxembourg with no limit.
 
 ## Other rules that a user would notice
 - A day has one status: worked in one country, leave, sick, day off, public holiday or not employed. There are no half days.
@@ -61,6 +62,7 @@ None.
 - A day in dispute counts against a limit straight away if both versions would. If just one would, it's in dispute for that limit.
 - Everything about a limit goes by the count against it: the tile, the warnings, the crossing date, the figure by the employee's account, what she's asked to confirm, and the team's badges, filter and "Over a limit". Where the days worked in that country differ, the tile and the question before confirming give those too.
 - If days that were, or may have been, worked abroad have no home, her year has a notice of how many, and the team's list marks her "Home missing". That's so even in a year with no limits, and doesn't stop a confirmation.
+- The team's spreadsheet and the list's "Limits" filter and order go by the worst of someone's totals. In place of "Within" they have "Home missing" if the list marks her so, or else "No limit" if she worked abroad, or may have, while living in a country other than Luxembourg that has no limit that year. "Close" and the warnings are never replaced, and in a year with no limits everyone has "No limit".
 - When every date of her year has a home, a country has no tile unless she lived there that year, or one side puts a day in it. A version that lost its review still does.
 - The team's "Lives in" has that year's countries in date order, each once.
 - After its columns of days worked, the team's spreadsheet has "Lives in", and then one such as "Against France's limit" for each of the year's limits. A year's spreadsheet ends with "Lives in", for that date.

@@ -83,7 +83,17 @@ pub fn standing_of_year(
     result is :within | :unlimited
   }
 
-  worst_standing(totals)
+  worst = worst_standing(totals)
+  if worst is not :within { return worst }
+  if days_without_home(calendar, homes) > 0 { return :home_missing }
+  has_unlimited_home = calendar.any(day => {
+    may_be_abroad(day)
+      and homes.country_on(day.date) is some(home)
+      and home != :luxembourg
+      and not limits.has(home)
+  })
+
+  if has_unlimited_home { :unlimited } else { :within }
 }
 
 pub fn days_with(calendar: [Day], status: Status) -> Size {
@@ -269,15 +279,15 @@ pub fn days_without_home(calendar: [Day], homes: Homes) -> Size {
       and homes.country_on(day.date) is none
   )
 
-  calendar.count(day => {
-    may_be_abroad = if day.is_in_dispute() {
-      is_abroad(day.exception?.status) or is_abroad(day.record?.status)
-    } else {
-      is_abroad(day.counted_status())
-    }
+  calendar.count(day => may_be_abroad(day) and homes.country_on(day.date) is none)
+}
 
-    may_be_abroad and homes.country_on(day.date) is none
-  })
+fn may_be_abroad(day: Day) -> Bool {
+  if day.is_in_dispute() {
+    is_abroad(day.exception?.status) or is_abroad(day.record?.status)
+  } else {
+    is_abroad(day.counted_status())
+  }
 }
 
 // "Belgium: 34 days left" would mislead someone who is known to live in France all year.

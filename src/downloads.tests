@@ -20,7 +20,8 @@ with scenarios, test_tabs
 // Returns the file's lines, with a | between the cells.
 pub fn download(tab: BrowserTab) -> List<Text> {
   tab.click("Download CSV")
-  csv.rows(tab.downloads()[0].text(), ',').map(row => row.join("|"))
+  csv.rows(tab.downloads().last()?.text() else panic("nothing was saved"), ',')
+    .map(row => row.join("|"))
 }
 
 test "a year's spreadsheet has both versions of each day, and can't run a note as a formula" {
@@ -53,7 +54,7 @@ test "the team's spreadsheet has a column for each country" {
     expect download(clerk.open_tab("/team/2026")) == [
       "Employee|Email|Stage|Limits|Unexplained|In dispute|Luxembourg|Belgium|France|Lives in|Against France's limit",
       "ann|ann@example.com|Complete|Over|0|0|204|0|50||50",
-      "bo|bo@example.com|In progress|Within|249|0|3|2|0||0",
+      "bo|bo@example.com|In progress|Home missing|249|0|3|2|0||0",
     ]
   })
 }
