@@ -1,0 +1,52 @@
+// Scenes about choosing days with a mouse. These need Chromium, since a tip has to have a place.
+import test_tabs { BrowserTab, css }
+import server/scenarios { wait }
+import ../share/days { Side }
+import ./account { signed_in }
+import ./main { play }
+import ./office { add_week, on }
+import ./people { invited }
+
+with scenarios, test_tabs
+
+// Ann has Wednesdays off. Returns her year, as that side sees it.
+fn year_for(side: Side) -> BrowserTab {
+  ((ann, ann_id), clerk) = (invited("ann"), signed_in("admin"))
+  add_week(ann, "01-01", "12-31", "LU LU Off LU LU")
+  match side {
+    :employee => ann.open_tab("/years/2026")
+    :payroll => clerk.open_tab("/team/2026/{ann_id}")
+  }
+}
+
+fn move_to(tab: BrowserTab, date: Str) {
+  square = css("#day-{on(date).day_of_year()}")
+  box = tab.bounding_box(square)
+  tab.point_at(square, box.width / 2.0, box.height / 2.0)
+}
+
+test "a drag that rests at the end of each week opens the form for all of them" {
+  play(() => {
+    tab = year_for(each(Side.employee, Side.payroll))
+    (fridays, button): (List<Str>, Str) =
+      each((["03-06", "03-13"], "Save 8 days"), (["03-06", "03-13", "03-20"], "Save 12 days"))
+    move_to(tab, "03-02")
+    tab.pointer_down()
+    for i, friday in fridays {
+      if i > 0 { wait(1s) }
+      move_to(tab, friday)
+    }
+
+    tab.pointer_up()
+    expect tab.texts(css("dialog .primary")) == [button]
+  })
+}
+
+test "with no button held, resting on a day shows its tip" {
+  play(() => {
+    tab = year_for(:employee)
+    move_to(tab, "03-04")
+    wait(1s)
+    expect tab.texts(css("[role=tooltip]")) == ["Day off"]
+  })
+}
