@@ -44,6 +44,7 @@ None.
 - Luxembourg's legal holidays are filled in. They beat a usual week, and an exception or a record beats them.
 - Payroll's record on a day that only a usual week covers isn't a disagreement, even if it takes her under a limit. It wins, and she sees it before she confirms. If it's wrong, she adds an exception, and then the two disagree.
 - A weekend needs no status, but one that's worked is counted.
+- A drag on the calendar chooses the days from the press to the release, however long it rests, unless the pointer leaves the calendar.
 - A range of dates skips weekends and holidays unless they're asked for, or it has nothing else. Editing days that are already answered keeps the weekend days and holidays that they have, and adds none unless asked.
 - A usual day off is a weekday that her usual week for that date gives as "Day off". A public holiday on it goes with the holidays.
 - A range also skips her usual days off, for an exception or a record of any status. If it skips any, the form has a box such as "Include 2 usual days off", which starts unticked, and is separate from the one for weekends and holidays. If a skipped day off has an entry of the writer's, the form says that it keeps it.
