@@ -1,7 +1,7 @@
 // Scenes about confirming a year and reopening it.
 import calls { Seen }
 import tasks
-import test_tabs { css }
+import test_tabs { BrowserTab, css }
 import server/scenarios { kill, start, wait }
 import ../share/confirming
 import ../share/confirming { Stage }
@@ -354,5 +354,70 @@ test "a record that arrives while a clerk is being asked isn't cleared unseen" w
     office.click("Yes, clear")
     expect day_of(ann, "03-02").record == entry("Lv", "Approved")
     expect office.has_text(css("body"), "changed since")
+  })
+}
+
+const outdating_warning =
+  "This changes a year that ann has confirmed, so it will have to be confirmed again."
+
+const missed_her_confirm =
+  "ann has confirmed 2026 since this screen showed it, so nothing was saved. Look it over again."
+
+// The press is sent once the connection is back.
+fn press_offline(office: BrowserTab, button: Str, meanwhile: fn()) {
+  office.set_network(:offline)
+  meanwhile()
+  office.click(button)
+  wait(2s)
+  office.set_network(:ok)
+  wait(20s)
+}
+
+test "a save from a screen that missed her Confirm is refused, and is then warned about"
+    with test_tabs {
+  play(() => {
+    ((ann, ann_id), clerk) = (invited("ann"), signed_in("admin"))
+    add_week(ann, "01-01", "12-31", "LU LU Off LU LU")
+    office = clerk.open_tab("/team/2026/{ann_id}")
+    office.click("Apr 7: Luxembourg")
+    office.type("Any status", "Sick")
+    press_offline(office, "Save 1 day", () => confirm(ann))
+    expect year_of(ann).stage is :complete and office.is_visible("Apr 7: Luxembourg")
+    expect office.is_visible(missed_her_confirm) and office.is_visible(outdating_warning)
+
+    office.click("Save 1 day")
+    expect office.is_visible("To confirm again") and office.is_visible("Apr 7: Sick")
+  })
+}
+
+test "a clear from a screen that missed her Confirm is refused, and the next asks first"
+    with test_tabs {
+  play(() => {
+    ((ann, ann_id), clerk) = (invited("ann"), signed_in("admin"))
+    add_week(ann, "01-01", "12-31", "LU LU Off LU LU")
+    set_records(clerk, ann_id, ["04-07"], entry("Sick"))
+    office = clerk.open_tab("/team/2026/{ann_id}")
+    office.click("Apr 7: Sick")
+    press_offline(office, "Clear 1 day", () => confirm(ann))
+    expect year_of(ann).stage is :complete and office.is_visible(missed_her_confirm)
+
+    office.click("Clear 1 day")
+    expect year_of(ann).stage is :complete and office.is_visible(outdating_warning)
+    office.click("Yes, clear")
+    expect office.is_visible("To confirm again") and office.is_visible("Apr 7: Luxembourg")
+  })
+}
+
+test "a record that undoes no confirmation is saved from a screen that missed it" with test_tabs {
+  play(() => {
+    ((ann, ann_id), clerk) = (invited("ann"), signed_in("admin"))
+    add_week(ann, "01-01", "12-31", "LU LU Off LU LU")
+    set_exceptions(ann, ["04-07"], entry("FR"))
+    office = clerk.open_tab("/team/2026/{ann_id}")
+    office.click("Apr 7: France")
+    office.type("Any status", "Sick")
+    press_offline(office, "Save 1 day", () => confirm(ann))
+    expect office.count(css("dialog")) == 0
+    expect office.is_visible("ann confirmed on Mar 1, 2027. You have 1 day to review.")
   })
 }
