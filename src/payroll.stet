@@ -18,7 +18,14 @@ spec fn file_of(db: State, employee_id: Text, year: Year) -> PayrollFile {
   db.saved_folder(employee_id, year).payroll
 }
 
-// With no entry, this removes the records on those dates.
+// Whether her confirmation stands, and is of her account as it is now.
+spec fn is_confirmed(db: State, employee_id: Text, year: Year) -> Bool {
+  folder = db.saved_folder(employee_id, year)
+  folder.confirmation is some(given) and given.account == confirming.account_of(folder.calendar())
+}
+
+// With no entry, this removes the records on those dates. If the clerk was warned that this undoes
+// her confirmation, `warned_at` is the revision that her year had on his screen.
 export mutation set_records(
   staff: Staff,
   edit db: State,
@@ -28,6 +35,7 @@ export mutation set_records(
   seen: Seen<List<DatedEntry>>,
   dates: List<Date>,
   entry: Entry?,
+  warned_at: Int? = none,
 ) {
   spec was = file_of(old db, employee_id, year)
   claim if succeeds { db.keeps_limits_and_other_years(old db, employee_id, year) }
@@ -37,6 +45,12 @@ export mutation set_records(
 
   claim if succeeds {
     folders.is_written(file_of(db, employee_id, year).records, was.records, dates, entry)
+  }
+
+  // He undoes a confirmation only if he was warned of that very one.
+  claim if succeeds and is_confirmed(old db, employee_id, year) {
+    is_confirmed(db, employee_id, year)
+      or warned_at == (old db).saved_folder(employee_id, year).revision
   }
 
   var file = access.folder_for_payroll(db, staff, tx, employee_id, year).payroll
