@@ -30,6 +30,7 @@ None.
 - A year isn't confirmed until every weekday has exactly one status in the employee's account.
 - Her entries don't change while her confirmation stands.
 - A confirmation holds the account that the calendar had when she gave it.
+- No clerk undoes a confirmation without having been warned.
 - Only a real disagreement is reviewed. Unless the employee is disabled, that's only while her confirmation is up to date.
 
 ### Homes and limits
@@ -78,6 +79,7 @@ None.
 - A save of a usual week, an exception, a record, a review or a limit from a screen that's out of date is refused, and doesn't replace what its sender hasn't seen. On People, the last change wins.
 - An edit of a usual week or a home is refused if that's no longer just as it was opened, however often Save is pressed. The form says to open it again.
 - Adding, changing or removing a home is refused if its screen missed any change to her homes, even one in another year, or one that was undone.
+- A clerk's save or clear is refused if it would undo a confirmation that his screen hadn't seen, even if he was warned of an earlier one. One that undoes no confirmation is saved, whatever Confirm his screen missed.
 - A Confirm is refused, and changes nothing, if her account has changed since its screen saw the year, or she has confirmed or reopened it since.
 - Inviting an address again, before it has accepted, replaces the name and the role, and keeps payroll's records.
 - An invitation that hasn't been accepted ends when its last sender is disabled, or loses the role that it needed. That's a clerk's to invite an employee, and an admin's for the rest. Restoring the sender doesn't bring it back.

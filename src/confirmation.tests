@@ -102,7 +102,7 @@ test "if payroll takes away a day's only status, she can't confirm again until i
   })
 }
 
-test "a record that races with her confirmation is never taken as confirmed" {
+test "of a record and a Confirm that race, just the first is accepted" {
   play(() => {
     simulate(only: [], () => {
       ((ann, ann_id), clerk) = (invited("ann"), signed_in("admin"))
@@ -113,8 +113,8 @@ test "a record that races with her confirmation is never taken as confirmed" {
       ]
 
       were_saved = tasks.map_index(2, i => writes[i].0.post_call(writes[i].1).status() == 200)
-      expect were_saved[1]
-      expect year_of(ann).stage == if were_saved[0] { Stage.out_of_date } else { Stage.in_progress }
+      expect were_saved[0] != were_saved[1]
+      expect year_of(ann).stage == if were_saved[0] { Stage.complete } else { Stage.in_progress }
     })
   })
 }

@@ -48,12 +48,21 @@ pub fn set_exceptions(employee: TestClient, dates: [Str], answer: Entry?) {
   employee.send(Server.statements.set_exceptions(2026, seen, dates.map(date => on(date)), answer))
 }
 
+// The records that a screen sends while it shows this, from a clerk who ignores any warning.
+pub fn records_from(shown: YearView, dates: [Str], answer: Entry?) -> ExportCall<()> {
+  Server.payroll.set_records(
+    shown.employee_id,
+    shown.year,
+    Seen.of(days.entries_of(shown.days, :payroll)),
+    dates.map(date => on(date)),
+    answer,
+    warned_at: if shown.stage.is_confirmed() { shown.revision } else { none },
+  )
+}
+
 pub fn set_records(clerk: TestClient, employee_id: Str, dates: [Str], answer: Entry?) {
   shown = clerk.send(Server.calendars.of_employee(employee_id, 2026))
-  seen = Seen.of(days.entries_of(shown.days, :payroll))
-  clerk.send(
-    Server.payroll.set_records(employee_id, 2026, seen, dates.map(date => on(date)), answer)
-  )
+  clerk.send(records_from(shown, dates, answer))
 }
 
 // The Confirm that a screen sends while it shows this.

@@ -11,7 +11,7 @@ import ../share/years { Year }
 import ./access
 import ./account
 import ./folders
-import ./folders { HomesFile, PayrollFile }
+import ./folders { Folder, HomesFile, PayrollFile }
 import ./state { State }
 
 spec fn file_of(db: State, employee_id: Text, year: Year) -> PayrollFile {
@@ -53,10 +53,24 @@ export mutation set_records(
       or warned_at == (old db).saved_folder(employee_id, year).revision
   }
 
-  var file = access.folder_for_payroll(db, staff, tx, employee_id, year).payroll
+  folder = access.folder_for_payroll(db, staff, tx, employee_id, year)
+  var file = folder.payroll
   folders.check_in_year(year, dates)
   folders.write_entries(edit file.records, seen, dates, entry)
+  if warned_at != folder.revision and undoes_confirmation(folder, file) {
+    name = account.name_of(db, employee_id)
+    fail calls.invalid(
+      "{name} has confirmed {year} since this screen showed it, so nothing was saved. Look it over again."
+    ).with_code("changed_elsewhere")
+  }
+
   db.payroll.put((employee_id, year), Private(employee_id, file))
+}
+
+fn undoes_confirmation(folder: Folder, file: PayrollFile) -> Bool {
+  confirmed = folder.confirmation?.account else return false
+  confirmed == confirming.account_of(folder.calendar())
+    and confirmed != confirming.account_of(Folder { ..folder, payroll: file }.calendar())
 }
 
 // Says whose version counts on each of the days in `seen`.

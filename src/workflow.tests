@@ -7,7 +7,8 @@ import ./account { signed_in }
 import ./limits
 import ./main { play }
 import ./office {
-  add_week, confirm, confirm_from, entry, reopen, review, set_exceptions, set_records, year_of,
+  add_week, confirm, confirm_from, entry, records_from, reopen, review, set_exceptions, set_records,
+  year_of,
 }
 import ./people { invited }
 import ./team
@@ -30,6 +31,8 @@ type Step =
   | confirm
   | refresh_phone
   | confirm_on_phone  // Her phone hears of no changes until it's refreshed.
+  | refresh_office
+  | record_in_office(Weekday, Place?)  // Nor does this screen of the clerk's.
   | reopen
   | review(Weekday, Side)
   | set_disabled(Bool)
@@ -62,9 +65,14 @@ data PlainYear {
   is_disabled: Bool = false,
   // The account on her phone, unless she has confirmed or reopened since it saw that.
   on_phone: List<Place?>? = none,
+  // The records on the clerk's screen, and whether that shows the confirmation that she has now.
+  in_office: List<Place?> = [none, none],
+  is_office_warned: Bool = false,
 }
 
 fn PlainYear.account(self) -> List<Place?> { @days.map(day => day.own()) }
+
+fn PlainYear.records(self) -> List<Place?> { @days.map(day => day.payrolls) }
 
 fn PlainYear.disputed(self) -> Int { @days.count(day => day.differs() and day.counted() is none) }
 
@@ -83,11 +91,22 @@ fn PlainYear.take_step(edit self, step: Step) -> Bool {
     :answer(:employee, day, place) => @days[Int(day)].hers = place
     :answer(:payroll, day, place) => @days[Int(day)].payrolls = place
     :refresh_phone => @on_phone = @account()
+    :refresh_office => {
+      @in_office = @records()
+      @is_office_warned = @confirmed == @account()
+    }
+    :record_in_office(day, place) => {
+      was = @days[Int(day)]
+      undoes = @confirmed == @account() and PlainDay { ..was, payrolls: place }.own() != was.own()
+      if @in_office != @records() or (undoes and not @is_office_warned) { return false }
+      @days[Int(day)].payrolls = place
+    }
     :confirm_on_phone if @on_phone != @account() => return false
     :confirm | :confirm_on_phone => {
       if @account().has(none) { return false }
       @confirmed = @account()
       @on_phone = none
+      @is_office_warned = false
     }
     :reopen => if @confirmed.take() is not none { @on_phone = none }
     :review(day, side) => {
@@ -137,6 +156,22 @@ test "it does so for a Confirm from her phone, whichever two steps that has miss
   compare_with_model(to_a_dispute + [seen, :refresh_phone, first, second, :confirm_on_phone])
 }
 
+test "it does so for a record from a screen that has missed whichever two steps" with scenarios {
+  set_time_limit(5m)
+  choices: List<Step> = [:confirm, :reopen, :answer(:payroll, :monday, :france)]
+  (seen, first, second) = (choices[each(0..3)], choices[each(0..3)], choices[each(0..3)])
+  compare_with_model(
+    to_a_dispute + [
+      seen,
+      :refresh_office,
+      first,
+      second,
+      :record_in_office(:monday, :france),
+      :record_in_office(:monday, :luxembourg),
+    ]
+  )
+}
+
 fn compare_with_model(steps: List<Step>) {
   play(() => {
     ((_, id), clerk) = (invited("ann"), signed_in("admin"))
@@ -145,7 +180,7 @@ fn compare_with_model(steps: List<Step>) {
     add_week(ann, "01-01", "12-31", "Off Off Off Off Off")
     add_week(ann, "03-02", "03-03", "LU ? ? ? ?")
     var model = PlainYear { days: [PlainDay { usual: :luxembourg }, PlainDay { usual: none }] }
-    var phone = year_of(ann)
+    var phone = year_of(ann), office = clerk.send(Server.calendars.of_employee(id, 2026))
     model.on_phone = model.account()
 
     for step in steps {
@@ -158,6 +193,9 @@ fn compare_with_model(steps: List<Step>) {
           :confirm => confirm(ann)
           :refresh_phone => phone = year_of(ann)
           :confirm_on_phone => ann.send(confirm_from(phone))
+          :refresh_office => office = clerk.send(Server.calendars.of_employee(id, 2026))
+          :record_in_office(day, place) =>
+            clerk.send(records_from(office, [day.date], place.map(it => entry(it.code))))
           :reopen => if year_of(ann).confirmed_at is not none { reopen(ann) }
           :review(day, side) => review(clerk, id, day.date, side)
           :set_disabled(is_disabled) => {
@@ -172,10 +210,11 @@ fn compare_with_model(steps: List<Step>) {
 
         true
       } catch refusal {
-        is_shut_out = model.is_disabled and step is not :review(_, _)
+        is_shut_out = model.is_disabled and step is not :review(_, _) | :record_in_office(_, _)
         expect if is_shut_out {
           refusal.kind is :signed_out
-        } else if step is :confirm_on_phone and model.on_phone != model.account() {
+        } else if step is :record_in_office(_, _)
+            or (step is :confirm_on_phone and model.on_phone != model.account()) {
           refusal.code == "changed_elsewhere"
         } else {
           refusal.kind is :invalid

@@ -45,6 +45,9 @@ pub view EntryForm(shown: YearView, opened: Choice, on.close) {
       and theirs.status != @status
   })
 
+  live would_undo =
+    @status is some(chosen) and would_outdate(shown, @answered, Entry { status: chosen })
+
   fn save() {
     if @typed is none { fail calls.invalid(backwards) }
     if @answered.is_empty() and @days_off_skipped > 0 {
@@ -56,11 +59,17 @@ pub view EntryForm(shown: YearView, opened: Choice, on.close) {
       note: Note.of(@note.trim()) else fail calls.invalid("Keep the note to 200 characters."),
     }
 
-    await write(@answered.map(day => day.date), entry)
+    await write(
+      @answered.map(day => day.date),
+      entry,
+      if @would_undo { shown.revision } else { none },
+    )
   }
 
   fn clear() {
+    var warned_at: Int? = none
     if would_outdate(shown, @spanned, none) {
+      warned_at = shown.revision
       is_sure = await dialog.confirm(
         "Clear {wording.days(@removable.size)}?",
         detail: outdating_warning(shown),
@@ -71,14 +80,19 @@ pub view EntryForm(shown: YearView, opened: Choice, on.close) {
       if not is_sure { return }
     }
 
-    await write(@removable, none)
+    await write(@removable, none, warned_at)
   }
 
-  fn write(dates: List<Date>, entry: Entry?) {
+  fn write(dates: List<Date>, entry: Entry?, warned_at: Int?) {
     match shown.side {
       :employee => await Server.statements.set_exceptions(shown.year, @decision.seen, dates, entry)
       :payroll => await Server.payroll.set_records(
-        shown.employee_id, shown.year, @decision.seen, dates, entry,
+        shown.employee_id,
+        shown.year,
+        @decision.seen,
+        dates,
+        entry,
+        warned_at: warned_at,
       )
     }
 
@@ -132,7 +146,7 @@ pub view EntryForm(shown: YearView, opened: Choice, on.close) {
         "{other} says something else about {wording.days(@contradicted)}. Both versions will be kept, for review."
       </p>
     }
-    if @status is some(chosen) and would_outdate(shown, @answered, Entry { status: chosen }) {
+    if @would_undo {
       <p class="alert warning">{outdating_warning(shown)}</p>
     }
     <footer>
