@@ -60,7 +60,7 @@ fieldset[name=code] { display: contents }
 }
 
 /* A day's tip lies over other days. If it caught the pointer, a drag would end there. */
-:root:has(.months:hover) .tip { pointer-events: none }
+.tip { pointer-events: none }
 
 .date-range { display: grid; grid-template-columns: 1fr 1fr; gap: 0.75rem }
 .weekday-fields { display: grid; gap: 0.375rem }
