@@ -154,6 +154,10 @@ fn set_up_users(name: Str) -> Customer {
   twin_id = year_of(twin).employee_id
   add_home(clerk, twin_id, france())
   change_home(clerk, twin_id, france(), belgium())
+  dates = [on("03-03"), on("03-04")]
+  clerk.send(
+    Server.payroll.set_records(twin_id, 2026, Seen.of([]), dates, entry("Lv"), warned_at: 1)
+  )
   Customer {
     people: [user],
     staff: [copy admin, copy clerk],  // They may see every user's data.
