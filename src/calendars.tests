@@ -27,6 +27,15 @@ test "the app opens on last year, which is all unexplained at first" {
   })
 }
 
+test "the first year and the last only link to a year that there is" {
+  play(() => {
+    (year, neighbor) = each((2000, 2001), (2099, 2098))
+    tab = joined("ann").open_tab("/years/{year}")
+    expect tab.count(css(".year-switch a")) == 1
+    expect tab.attribute("Go to {neighbor}", "href") == "/years/{neighbor}"
+  })
+}
+
 test "the calendar, the totals and the warning agree with a count by hand" {
   play(() => {
     (ann, clerk) = (joined("ann"), signed_in("admin"))

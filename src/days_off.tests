@@ -393,3 +393,34 @@ test "a range of the whole year has her 202 working days, and can be given all t
     expect totals_of(ann) == "FR 365"
   })
 }
+
+test "a range that's saved before she has a usual week keeps the days off that it covered" {
+  play(() => {
+    ((ann, ann_id), clerk) = (invited("ann"), signed_in("admin"))
+    clerk.send(Server.limits.add(2026, :france, 34))
+    add_home(clerk, ann_id, france())
+    office = clerk.open_tab("/team/2026/{ann_id}")
+    choose(office, "Sep 1", "Oct 23", "France")
+    office.click("Save 39 days")
+
+    add_week(ann, "01-01", "12-31", wednesdays_off)
+    tab = ann.open_tab("/years/2026")
+    expect tiles(tab)[..2] == ["Luxembourg | 171 | Days worked", "France | 39 of 34 | 5 days over"]
+    expect tab.is_visible("France: the limit of 34 days is crossed on Oct 19.")
+  })
+}
+
+test "typing other dates into a line adds those, and doesn't move it" {
+  play(() => {
+    (ann, _, _) = ann_with(wednesdays_off)
+    tab = ann.open_tab("/years/2026")
+    choose(tab, "Mar 2", "Mar 13", "France")
+    tab.click("Save 8 days")
+    tab.click("Mar 2 – Mar 13")
+    tab.type("First day", "2026-03-16")
+    tab.type("Last day", "2026-03-27")
+    tab.click("Save 8 days")
+    expect tiles(tab).has("France | 16 of 34 | 18 days left")
+    expect lines(tab) == ["Mar 2 – Mar 27 16 days France"]
+  })
+}

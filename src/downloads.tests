@@ -161,6 +161,33 @@ test "the spreadsheet and the filter only say \"Within\" where each day abroad h
   })
 }
 
+test "the team sorts from \"No limit\" to \"Over\", and a missing home only replaces \"Within\"" {
+  play(() => {
+    ((ann, ann_id), clerk) = (invited("ann"), signed_in("admin"))
+    clerk.send(Server.limits.add(2026, :france, 34))
+    add_home(clerk, ann_id, france())
+    add_week(ann, "01-01", "12-31", "LU LU Off LU LU")
+    ((bo, _), (cy, cy_id), (di, _), (ed, _), (flo, flo_id)) =
+      (invited("bo"), invited("cy"), invited("di"), invited("ed"), invited("flo"))
+    add_week(bo, "01-01", "12-31", "LU LU LU LU FR")
+    add_home(clerk, cy_id, home(:belgium, "2020-01-01"))
+    set_exceptions(cy, ["03-02"], entry("BE"))
+    add_week(di, "01-01", "08-31", "LU LU LU LU FR")
+    set_exceptions(ed, ["03-02"], entry("DE"))
+    add_week(flo, "01-01", "08-31", "LU LU LU LU FR")
+    set_exceptions(flo, ["03-02"], entry("FR"))
+    set_records(clerk, flo_id, ["03-02"], entry("LU"))
+
+    office = clerk.open_tab("/team/2026")
+    expect limits_column(office)
+      == ["Within", "Over", "No limit", "Close", "Home missing", "May be over"]
+    office.click(css("th button", text: "Limits"))
+    expect office.texts(css("tbody .row-link")) == ["cy", "ann", "ed", "di", "flo", "bo"]
+    office.click("Home missing only")
+    expect office.texts(css("tbody .row-link")) == ["ed", "di", "flo", "bo"]
+  })
+}
+
 test "a year's spreadsheet ends with where she lived on each date" {
   play(() => {
     (ann, ann_id, clerk) = anns_year()

@@ -69,6 +69,20 @@ test "the days from the press to the release are chosen, wherever the pointer re
   })
 }
 
+test "a drag that leaves the calendar chooses nothing, even if it comes back" {
+  play(() => {
+    tab = year_for(:employee)
+    move_to(tab, on("03-02"))
+    tab.pointer_down()
+    move_to(tab, on("03-06"))
+    expect tab.count(css(".day.dragged")) == 5
+    tab.point_at(css("h1"), 5.0, 5.0)
+    move_to(tab, on("03-13"))
+    tab.pointer_up()
+    expect tab.count(css("dialog")) == 0 and tab.count(css(".day.dragged")) == 0
+  })
+}
+
 test "with no button held, resting on a day shows its tip" {
   play(() => {
     tab = year_for(:employee)

@@ -2,10 +2,11 @@ import test_tabs { css }
 import server/scenarios { anonymous, kill, start, wait }
 import ../share/days
 import ../share/days { Side }
+import ../share/homes { france }
 import ./account { joined, signed_in }
 import ./main { play }
 import ./office {
-  add_week, day_of, entry, on, set_exceptions, set_records, stretch, totals_of, year_of,
+  add_home, add_week, day_of, entry, on, set_exceptions, set_records, stretch, totals_of, year_of,
 }
 import ./people { invited }
 import ./calendars { tiles }
@@ -205,6 +206,49 @@ test "an edit is refused at the first press if its week has changed or gone, and
 
     expect year_of(ann).stretches
       == if is_touched { before } else { [stretch("01-01", "06-30", "LU LU LU LU FR"), before[1]] }
+  })
+}
+
+test "a week that's changed elsewhere and then put back exactly counts as unchanged"
+    with test_tabs {
+  play(() => {
+    ((ann, ann_id), clerk) = (invited("ann"), signed_in("admin"))
+    clerk.send(Server.limits.add(2026, :france, 34))
+    add_home(clerk, ann_id, france())
+    add_week(ann, "01-01", "12-31", "LU LU Off LU LU")
+    tab = ann.open_tab("/years/2026")
+    tab.click("Edit the week for Jan 1 – Dec 31")
+    tab.type("Friday", "France")
+    add_week(ann, "01-01", "12-31", "LU LU Off LU BE")
+    wait(15s)
+    tab.click("Save week")
+    expect tab.is_visible(open_it_again)
+
+    add_week(ann, "01-01", "12-31", "LU LU Off LU LU")
+    wait(15s)
+    tab.click("Save week")
+    expect totals_of(ann) == "LU 202, FR 0" and not tab.is_visible(open_it_again)
+    tab.click("Save week")
+    expect tiles(tab).has("France | 50 of 34 | 16 days over")
+  })
+}
+
+test "a note can have 200 characters, not counting the spaces at its ends" with test_tabs {
+  play(() => {
+    ((ann, ann_id), clerk) = (invited("ann"), signed_in("admin"))
+    clerk.send(Server.limits.add(2026, :france, 34))
+    add_home(clerk, ann_id, france())
+    add_week(ann, "01-01", "12-31", "LU LU Off LU LU")
+    tab = ann.open_tab("/years/2026")
+    tab.click("Mar 2: Luxembourg")
+    tab.type("Any status", "France")
+    tab.type("Note", "é".repeat(201))
+    tab.click("Save 1 day")
+    expect tab.is_visible("Keep the note to 200 characters.") and totals_of(ann) == "LU 202, FR 0"
+
+    tab.type("Note", " {"é".repeat(200)} ")
+    tab.click("Save 1 day")
+    expect day_of(ann, "03-02").exception == entry("FR", "é".repeat(200))
   })
 }
 
