@@ -54,6 +54,23 @@ pub fn Day.is_unexplained(self) -> Bool {
   not years.is_weekend(@date) and @own_status() is none
 }
 
+// Nobody is expected at work on a weekend or a holiday.
+pub fn Day.is_free(self) -> Bool {
+  claim result == (@date.weekday() > 5 or @holiday is not none)
+
+  years.is_weekend(@date) or @holiday is not none
+}
+
+// A holiday that falls on her usual day off is a free day, and not one of these.
+pub fn Day.is_usual_day_off(self) -> Bool {
+  claim result == (@date.weekday() <= 5 and @holiday is none and @usual is some(:away(:day_off)))
+
+  @usual == Status.away(:day_off) and not @is_free()
+}
+
+// A range leaves such a day out unless it's asked for, and a line of a list goes over it.
+pub fn Day.is_skipped(self) -> Bool { @is_free() or @is_usual_day_off() }
+
 // Returns both versions if they differ, whether or not they've been reviewed.
 pub fn Day.disagreement(self) -> Versions? {
   claim if @exception is some(exception)

@@ -2,7 +2,7 @@
 import locale
 import time { Date }
 import ../../share/days { Day }
-import ../../share/runs { Span }
+import ../../share/ranges { Span }
 import ../../share/statuses { Status }
 import ../../share/years
 import ./tones { tone }

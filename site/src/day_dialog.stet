@@ -2,7 +2,7 @@
 import locale
 import widgets/dialog
 import ../../share/days { Day, Side }
-import ../../share/runs { Choice }
+import ../../share/ranges { Choice }
 import ../../share/statuses { Status }
 import ../../src/calendars { YearView }
 import ./entry_form { EntryForm }

@@ -4,8 +4,8 @@ import time { Date }
 import widgets/dialog
 import ../../share/days
 import ../../share/days { Day }
-import ../../share/runs
-import ../../share/runs { Choice, Included }
+import ../../share/ranges
+import ../../share/ranges { Choice, Included }
 import ../../share/statuses { Entry, Note, Status }
 import ../../src/calendars { YearView }
 import ../../src/payroll
@@ -25,18 +25,19 @@ pub view EntryForm(shown: YearView, opened: Choice, on.close) {
   var note: Text = @saved?.note else ""
   var included = Included {}
 
-  live typed = runs.span_of(@first, @last)
+  live typed = ranges.span_of(@first, @last)
   live spanned = @typed?.days_in(shown.days) else []
   live edited = @typed.map(span => opened.dates_edited(shown.days, shown.side, span)) else []
   live meant = @typed?.days_meant(shown.days, @edited) else []
-  live free_days_skipped = @spanned.count(runs.is_free) - @meant.count(runs.is_free)
-  live days_off_skipped = @spanned.count(runs.is_day_off) - @meant.count(runs.is_day_off)
+  live free_days_skipped = @spanned.count(day => day.is_free()) - @meant.count(day => day.is_free())
+  live days_off_skipped =
+    @spanned.count(day => day.is_usual_day_off()) - @meant.count(day => day.is_usual_day_off())
   live answered = @typed?.days_meant(shown.days, @edited, included: @included) else []
   live replaced = @answered.count(day => day.entry_of(shown.side) is not none)
   live removable = days.entries_of(@spanned, shown.side).map(it => it.date)
 
   live days_off_kept = @spanned.count(day => {
-    runs.is_day_off(day) and day.entry_of(shown.side) is not none and not @answered.has(day)
+    day.is_usual_day_off() and day.entry_of(shown.side) is not none and not @answered.has(day)
   })
 
   live contradicted = @answered.count(day => {
@@ -114,7 +115,7 @@ pub view EntryForm(shown: YearView, opened: Choice, on.close) {
     if @free_days_skipped > 0 {
       <label>
         <input type="checkbox" checked={edit @included.free_days}/>
-        if @meant.any(day => runs.is_free(day)) {
+        if @meant.any(day => day.is_free()) {
           "Include the other weekend days and holidays"
         } else {
           "Include weekends and holidays"

@@ -1,7 +1,7 @@
 // One side's answers about dates, with a line for each run of them.
 import ../../share/days { Day, Side }
+import ../../share/ranges { Choice }
 import ../../share/runs
-import ../../share/runs { Choice }
 import ./tones { StatusChip }
 import ./wording
 

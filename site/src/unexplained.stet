@@ -1,7 +1,7 @@
 // The weekdays that have no status yet.
 import ../../share/days { Day }
+import ../../share/ranges { Span }
 import ../../share/runs
-import ../../share/runs { Span }
 import ./wording
 
 // A usual week with an open weekday leaves fifty runs, which would bury the rest of the screen.

@@ -2,7 +2,7 @@
 import calls
 import time { Date }
 import widgets/dialog
-import ../../share/runs
+import ../../share/ranges
 import ../../share/statuses { Status }
 import ../../share/usual_weeks
 import ../../share/usual_weeks { Stretch }
@@ -21,7 +21,7 @@ pub view WeekDialog(shown: YearView, edited: Stretch?, on.close) {
   live decision = calls.deciding_on(shown.stretches)
   live title = if edited is none { "Add a usual week" } else { "Edit this usual week" }
 
-  live typed = runs.span_of(@first, @last)
+  live typed = ranges.span_of(@first, @last)
     .map(span => Stretch { first: span.first, last: span.last, week: @week })
 
   fn save() {

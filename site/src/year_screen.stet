@@ -1,6 +1,6 @@
 // One employee's year, as she sees it and as a clerk does.
 import icons { Icon }
-import ../../share/runs { Choice }
+import ../../share/ranges { Choice }
 import ../../share/years { Year }
 import ../../src/calendars
 import ../../src/calendars { YearView }
