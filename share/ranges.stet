@@ -1,4 +1,4 @@
-// Which days of a range get the answer that's saved for it.
+// Which days of a range get the answer that's saved for it. The form only calls `Choice.plan`.
 import time { Date }
 import ./days { Day, Side }
 import ./statuses { Entry }
@@ -22,10 +22,96 @@ pub data Line { side: Side, dates: List<Date>, entry: Entry }
 // What a form is opened on. A click or a drag on the calendar has no line, whatever its days hold.
 pub data Choice { span: Span, line: Line? = none }
 
-// Returns the dates whose answers are being edited, once the form's dates are `typed`. Choosing
-// days that this side has already answered is editing them, unless the span has a gap other than a
-// skipped day between two of them. But a day off is only edited as part of its line.
-pub fn Choice.dates_edited(self, calendar: [Day], side: Side, typed: Span) -> List<Date> {
+// The form's two boxes, which each ask for days that a range would skip.
+pub data Ticks { free_days: Bool = false, days_off: Bool = false }
+
+// What the form offers, and what its buttons would do.
+pub data Plan {
+  to_save: List<Day> = [],
+  to_clear: List<Day> = [],  // Those with an entry of the writer's, whatever is ticked.
+  // How many days each box adds. One that would add none isn't shown.
+  free_days_offered: Size = 0,
+  days_off_offered: Size = 0,
+  saves_free_day_unticked: Bool = false,
+  // The days off that aren't saved, and so keep the entry that the writer had given them.
+  days_off_kept: Size = 0,
+}
+
+// `typed` has the form's dates, which start as the choice's own. A fortnight's leave isn't meant
+// for its weekends or her days off, but an edit is meant for every day that's being edited. An
+// answer about nothing but free days must be meant for those, and an answer about one date for that
+// date.
+pub fn Choice.plan(
+  self,
+  calendar: [Day],
+  side: Side,
+  typed: Span,
+  ticks: Ticks = Ticks {},
+) -> Plan {
+  spec under_edit = @dates_edited(calendar, side, typed)
+  spec is_all_free = every day in calendar {
+    if typed.first <= day.date <= typed.last { day.is_free() and not under_edit.has(day.date) }
+  }
+
+  claim every day in result.to_save { calendar.has(day) and typed.first <= day.date <= typed.last }
+
+  // Each box stands for its own days, and has no say in any other.
+  claim every day in calendar {
+    if typed.first <= day.date <= typed.last and not result.to_save.has(day) {
+      not under_edit.has(day.date)
+        and ((day.is_free() and not ticks.free_days and not is_all_free)
+          or (day.is_usual_day_off() and not ticks.days_off and typed.first < typed.last))
+    }
+  }
+
+  claim every day in result.to_save {
+    under_edit.has(day.date)
+      or ((not day.is_free() or ticks.free_days or is_all_free)
+        and (not day.is_usual_day_off() or ticks.days_off or typed.first == typed.last))
+  }
+
+  all = typed.days_in(calendar)
+  edited = @dates_edited(calendar, side, typed)
+  exemptions = Exemptions {
+    is_all_free: all.all(day => day.is_free() and not edited.has(day.date)),
+    is_one_date: typed.first == typed.last,
+    edited,
+  }
+
+  offered = all.filter(day => exemptions.needs_tick(day))
+  Plan {
+    to_save: all.filter(day => ticks.ask_for(day) or not exemptions.needs_tick(day)),
+    to_clear: all.filter(day => day.entry_of(side) is not none),
+    free_days_offered: offered.count(day => day.is_free()),
+    days_off_offered: offered.count(day => day.is_usual_day_off()),
+    saves_free_day_unticked: all.any(day => day.is_free() and not exemptions.needs_tick(day)),
+    days_off_kept: offered.count(day => {
+      day.is_usual_day_off() and not ticks.days_off and day.entry_of(side) is not none
+    }),
+  }
+}
+
+fn Ticks.ask_for(self, day: Day) -> Bool {
+  if day.is_free() { @free_days } else { @days_off }
+}
+
+// The three things that get a free day or a day off into a range with no tick.
+data Exemptions { edited: List<Date>, is_all_free: Bool, is_one_date: Bool }
+
+fn Exemptions.needs_tick(self, day: Day) -> Bool {
+  would_be_skipped =
+    (day.is_free() and not @is_all_free) or (day.is_usual_day_off() and not @is_one_date)
+  would_be_skipped and not @edited.has(day.date)
+}
+
+// Returns the dates whose entries are being edited. Choosing days that this side has already
+// answered is editing them, unless the span has a gap other than a skipped day between two of them.
+//
+// That's enough for a Saturday, which only has an entry if someone asked for that. A day off can
+// get one unasked, from a range that was saved before her usual week was, and the entry may just
+// say "Day off". Taking it for a day that she worked would turn it into work or leave that nobody
+// meant. So a day off is only edited as part of its own line, while that has the dates that it had.
+fn Choice.dates_edited(self, calendar: [Day], side: Side, typed: Span) -> List<Date> {
   claim every date in result {
     any day in calendar { day.date == date and @edits(calendar, side, typed, day) }
   }
@@ -55,6 +141,8 @@ fn Choice.has_on_line(self, day: Day, side: Side) -> Bool {
     and day.entry_of(side) == line.entry
 }
 
+// ## Only for the proofs
+
 spec fn Choice.edits(self, calendar: [Day], side: Side, typed: Span, day: Day) -> Bool {
   @span.first <= day.date <= @span.last
     and if day.is_usual_day_off() {
@@ -68,49 +156,6 @@ spec fn Choice.edits(self, calendar: [Day], side: Side, typed: Span, day: Day) -
     }
 }
 
-// The days that a range would skip, but that have been asked for.
-pub data Included { free_days: Bool = false, days_off: Bool = false }
-
-// Returns the days that an answer about this span is for. A fortnight's leave isn't meant for its
-// weekends or her days off, but an edit is meant for every day that's being edited. An answer about
-// nothing but free days must be meant for those, and an answer about one date for that date.
-pub fn Span.days_meant(
-  self,
-  calendar: [Day],
-  edited: [Date],
-  included: Included = Included {},
-) -> List<Day> {
-  claim every day in result { calendar.has(day) and @first <= day.date <= @last }
-
-  // Each box stands for its own days, and has no say in any other.
-  spec is_all_free = every day in calendar {
-    if @first <= day.date <= @last { day.is_free() and not edited.has(day.date) }
-  }
-
-  claim every day in calendar {
-    if @first <= day.date <= @last and not result.has(day) {
-      not edited.has(day.date)
-        and ((day.is_free() and not included.free_days and not is_all_free)
-          or (day.is_usual_day_off() and not included.days_off and @first < @last))
-    }
-  }
-
-  claim every day in result {
-    edited.has(day.date)
-      or ((not day.is_free() or included.free_days or is_all_free)
-        and (not day.is_usual_day_off() or included.days_off or @first == @last))
-  }
-
-  all = @days_in(calendar)
-  has_nothing_else = all.all(day => day.is_free() and not edited.has(day.date))
-  all.filter(day => {
-    if edited.has(day.date) { return true }
-    if day.is_free() { return included.free_days or has_nothing_else }
-    if day.is_usual_day_off() { return included.days_off or @first == @last }
-    true
-  })
-}
-
 // A range of several dates covers a day off just if its box is ticked, or if the writer opened one
 // of her own lines, that has the day, and she has left its dates alone. No other entry has any say.
 pub proof fn a_day_off_has_to_be_asked_for(
@@ -118,16 +163,15 @@ pub proof fn a_day_off_has_to_be_asked_for(
   side: Side,
   opened: Choice,
   typed: Span,
-  included: Included,
+  ticks: Ticks,
 ) {
   require typed.first < typed.last
   require every one in calendar, other in calendar { one.date != other.date or one == other }
 
-  spec edited = opened.dates_edited(calendar, side, typed)
   claim every day in calendar {
     if day.is_usual_day_off() and typed.first <= day.date <= typed.last {
-      typed.days_meant(calendar, edited, included: included).has(day)
-        == (included.days_off
+      opened.plan(calendar, side, typed, ticks: ticks).to_save.has(day)
+        == (ticks.days_off
           or (opened.line is some(line)
             and line.side == side
             and line.dates.has(day.date)
@@ -143,7 +187,7 @@ pub proof fn no_day_off_changes_nothing(
   side: Side,
   opened: Choice,
   typed: Span,
-  included: Included,
+  ticks: Ticks,
 ) {
   require every day in calendar { day.usual is not some(:away(:day_off)) }
 
@@ -163,8 +207,8 @@ pub proof fn no_day_off_changes_nothing(
   spec all = typed.days_in(calendar)
   spec meant = all.filter(day => not day.is_free() or edited.has(day.date))
   claim every day: Day {
-    typed.days_meant(calendar, edited, included: included).has(day)
-      == if included.free_days or meant.is_empty() { all.has(day) } else { meant.has(day) }
+    opened.plan(calendar, side, typed, ticks: ticks).to_save.has(day)
+      == if ticks.free_days or meant.is_empty() { all.has(day) } else { meant.has(day) }
   }
 
   prove meant.is_empty() or (meant.has(meant[0]) and all.has(meant[0]) and calendar.has(meant[0]))

@@ -8,8 +8,7 @@ test "a weekend that's chosen by itself is meant in full, even if one of its day
   var calendar = years.dates_in(2026).map(date => Day { date })
   calendar[each(2, 3)].exception = worked(:france)
   weekend = Span { first: calendar[2].date, last: calendar[3].date }
-  edited = Choice { span: weekend }.dates_edited(calendar, :employee, weekend)
-  expect weekend.days_meant(calendar, edited).size == 2
+  expect Choice { span: weekend }.plan(calendar, :employee, weekend).to_save.size == 2
 }
 
 // Thursday 30 April to Wednesday 6 May 2026, of which the Friday is a holiday. The bits of
@@ -34,19 +33,20 @@ test "opening any line edits just the days that it has, whichever days she has o
   for answers in 0..3.pow(7) {
     calendar = around_may_day(off, answers)
     for (run, entry) in runs.of(calendar, day => day.exception) {
-      edited = run.as_line(:employee, entry).dates_edited(calendar, :employee, run.span())
-      expect run.span().days_meant(calendar, edited).map(day => day.date) == run.dates
+      plan = run.as_line(:employee, entry).plan(calendar, :employee, run.span())
+      expect plan.to_save.map(day => day.date) == run.dates
     }
   }
 }
 
 test "a range that's saved is one line, whatever it skips" {
   blank = around_may_day(each(0..32), 0)
-  included = Included { free_days: each(false, true), days_off: each(false, true) }
+  ticks = Ticks { free_days: each(false, true), days_off: each(false, true) }
   for i, first in blank {
     for last in blank[i..] {
       span = Span { first: first.date, last: last.date }
-      dates = span.days_meant(blank, [], included: included).map(day => day.date)
+      dates =
+        Choice { span }.plan(blank, :employee, span, ticks: ticks).to_save.map(day => day.date)
       expect runs.of(blank, day => if dates.has(day.date) { some(true) } else { none }).size
         == min(dates.size, 1)
     }

@@ -5,7 +5,7 @@ import widgets/dialog
 import ../../share/days
 import ../../share/days { Day }
 import ../../share/ranges
-import ../../share/ranges { Choice, Included }
+import ../../share/ranges { Choice, Plan, Ticks }
 import ../../share/statuses { Entry, Note, Status }
 import ../../src/calendars { YearView }
 import ../../src/payroll
@@ -23,35 +23,18 @@ pub view EntryForm(shown: YearView, opened: Choice, on.close) {
   var last: Date? = opened.span.last
   var status: Status? = @saved?.status
   var note: Text = @saved?.note else ""
-  var included = Included {}
+  var ticks = Ticks {}
 
   live typed = ranges.span_of(@first, @last)
-  live spanned = @typed?.days_in(shown.days) else []
-  live edited = @typed.map(span => opened.dates_edited(shown.days, shown.side, span)) else []
-  live meant = @typed?.days_meant(shown.days, @edited) else []
-  live free_days_skipped = @spanned.count(day => day.is_free()) - @meant.count(day => day.is_free())
-  live days_off_skipped =
-    @spanned.count(day => day.is_usual_day_off()) - @meant.count(day => day.is_usual_day_off())
-  live answered = @typed?.days_meant(shown.days, @edited, included: @included) else []
-  live replaced = @answered.count(day => day.entry_of(shown.side) is not none)
-  live removable = days.entries_of(@spanned, shown.side).map(it => it.date)
-
-  live days_off_kept = @spanned.count(day => {
-    day.is_usual_day_off() and day.entry_of(shown.side) is not none and not @answered.has(day)
-  })
-
-  live contradicted = @answered.count(day => {
-    @status is not none
-      and day.entry_of(shown.side.other()) is some(theirs)
-      and theirs.status != @status
-  })
+  live plan = @typed.map(span => opened.plan(shown.days, shown.side, span, ticks: @ticks))
+    else Plan {}
 
   live would_undo =
-    @status is some(chosen) and would_outdate(shown, @answered, Entry { status: chosen })
+    @status is some(chosen) and would_outdate(shown, @plan.to_save, Entry { status: chosen })
 
   fn save() {
     if @typed is none { fail calls.invalid(backwards) }
-    if @answered.is_empty() and @days_off_skipped > 0 {
+    if @plan.to_save.is_empty() and @plan.days_off_offered > 0 {
       fail calls.invalid("This range has no working day. Tick a box to include its days.")
     }
 
@@ -60,19 +43,15 @@ pub view EntryForm(shown: YearView, opened: Choice, on.close) {
       note: Note.of(@note.trim()) else fail calls.invalid("Keep the note to 200 characters."),
     }
 
-    await write(
-      @answered.map(day => day.date),
-      entry,
-      if @would_undo { shown.revision } else { none },
-    )
+    await write(@plan.to_save, entry, if @would_undo { shown.revision } else { none })
   }
 
   fn clear() {
     var warned_at: Int? = none
-    if would_outdate(shown, @spanned, none) {
+    if would_outdate(shown, @plan.to_clear, none) {
       warned_at = shown.revision
       is_sure = await dialog.confirm(
-        "Clear {wording.days(@removable.size)}?",
+        "Clear {wording.days(@plan.to_clear.size)}?",
         detail: outdating_warning(shown),
         accept: "Yes, clear",
         decline: "Keep",
@@ -81,10 +60,11 @@ pub view EntryForm(shown: YearView, opened: Choice, on.close) {
       if not is_sure { return }
     }
 
-    await write(@removable, none, warned_at)
+    await write(@plan.to_clear, none, warned_at)
   }
 
-  fn write(dates: List<Date>, entry: Entry?, warned_at: Int?) {
+  fn write(changed: List<Day>, entry: Entry?, warned_at: Int?) {
+    dates = changed.map(day => day.date)
     match shown.side {
       :employee => await Server.statements.set_exceptions(shown.year, @decision.seen, dates, entry)
       :payroll => await Server.payroll.set_records(
@@ -112,54 +92,70 @@ pub view EntryForm(shown: YearView, opened: Choice, on.close) {
       status={edit @status}
     />
     <DateRange year={shown.year} first={edit @first} last={edit @last}/>
-    if @free_days_skipped > 0 {
-      <label>
-        <input type="checkbox" checked={edit @included.free_days}/>
-        if @meant.any(day => day.is_free()) {
-          "Include the other weekend days and holidays"
-        } else {
-          "Include weekends and holidays"
-        }
-      </label>
-    }
-    if @days_off_skipped > 0 {
-      <label>
-        <input type="checkbox" checked={edit @included.days_off}/>
-        "Include {@days_off_skipped.with_noun("usual day off", "usual days off")}"
-      </label>
-    }
+    <Boxes plan={@plan} ticks={edit @ticks}/>
     <Field label="Note" placeholder="Optional" autocomplete="off" value={edit @note}/>
-    if @replaced > 0 and @answered.size > 1 {
-      <p class="alert">"This replaces what was entered for {wording.days(@replaced)}."</p>
-    }
-    if @days_off_kept > 0 {
-      <p class="alert">
-        if @days_off_kept == 1 {
-          "1 usual day off is skipped, and keeps its entry."
-        } else {
-          "{@days_off_kept} usual days off are skipped, and keep their entries."
-        }
-      </p>
-    }
-    if @contradicted > 0 {
-      <p class="alert warning">
-        other = if shown.side is :employee { "Payroll" } else { shown.name }
-        "{other} says something else about {wording.days(@contradicted)}. Both versions will be kept, for review."
-      </p>
-    }
+    <Notices shown={shown} plan={@plan} status={@status}/>
     if @would_undo {
       <p class="alert warning">{outdating_warning(shown)}</p>
     }
     <footer>
-      if not @removable.is_empty() {
+      if not @plan.to_clear.is_empty() {
         <button type="button" class="ghost danger remove" on.click={await clear()}>
-          "Clear {wording.days(@removable.size)}"
+          "Clear {wording.days(@plan.to_clear.size)}"
         </button>
       }
       <button type="button" on.click={on.close()}>"Cancel"</button>
-      <button class="primary">"Save {wording.days(@answered.size)}"</button>
+      <button class="primary">"Save {wording.days(@plan.to_save.size)}"</button>
     </footer>
   </form>
+}
+
+view Boxes(plan: Plan, edit ticks: Ticks) {
+  if plan.free_days_offered > 0 {
+    <label>
+      <input type="checkbox" checked={edit @ticks.free_days}/>
+      if plan.saves_free_day_unticked {
+        "Include the other weekend days and holidays"
+      } else {
+        "Include weekends and holidays"
+      }
+    </label>
+  }
+  if plan.days_off_offered > 0 {
+    <label>
+      <input type="checkbox" checked={edit @ticks.days_off}/>
+      "Include {plan.days_off_offered.with_noun("usual day off", "usual days off")}"
+    </label>
+  }
+}
+
+// Says what saving would do to the entries that are there, on either side.
+view Notices(shown: YearView, plan: Plan, status: Status?) {
+  live replaced = plan.to_save.count(day => day.entry_of(shown.side) is not none)
+  live contradicted = plan.to_save.count(day => {
+    status is not none
+      and day.entry_of(shown.side.other()) is some(theirs)
+      and theirs.status != status
+  })
+
+  if @replaced > 0 and plan.to_save.size > 1 {
+    <p class="alert">"This replaces what was entered for {wording.days(@replaced)}."</p>
+  }
+  if plan.days_off_kept > 0 {
+    <p class="alert">
+      if plan.days_off_kept == 1 {
+        "1 usual day off is skipped, and keeps its entry."
+      } else {
+        "{plan.days_off_kept} usual days off are skipped, and keep their entries."
+      }
+    </p>
+  }
+  if @contradicted > 0 {
+    <p class="alert warning">
+      other = if shown.side is :employee { "Payroll" } else { shown.name }
+      "{other} says something else about {wording.days(@contradicted)}. Both versions will be kept, for review."
+    </p>
+  }
 }
 
 // Whether a clerk would undo the year's confirmation by giving these days that record.
