@@ -7,18 +7,18 @@ import ../share/countries { Limit }
 import ../share/days { Day }
 import ../share/homes { belgium, france }
 import ../share/usual_weeks { Stretch }
-import ./folders { Folder, PayrollFile, Statement }
-import ./limits
-import ./account { joined, signed_in }
-import ./main { play }
-import ./office {
-  add_home, add_week, change_home, confirm, entry, on, reopen, set_exceptions, set_records, stretch,
-  year_of,
-}
-import ./people { invited }
-import ./statements
-import ./payroll
+import ./account { joined }
 import ./calendars
+import ./folders { Folder, PayrollFile, Statement }
+import ./helpers {
+  add_home, add_week, change_home, confirm, entry, invited, on, reopen, set_exceptions, set_records,
+  signed_in, stretch, year_of,
+}
+import ./limits
+import ./main { play }
+import ./payroll
+import ./people
+import ./statements
 
 // This fails if a user can see or change what's another's, or use what's only for staff. It finds
 // each export by itself.

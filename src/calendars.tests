@@ -1,18 +1,10 @@
 import test_tabs { BrowserTab, css }
 import server/scenarios
-import ./account { joined, signed_in }
+import ./account { joined }
+import ./helpers { add_week, entry, set_exceptions, signed_in, tiles }
 import ./main { play }
-import ./office { add_week, entry, set_exceptions }
 
 with scenarios, test_tabs
-
-// Gives each tile as in "France | 34 of 34 | 0 days left".
-pub fn tiles(tab: BrowserTab) -> List<Text> {
-  List.filled_by(
-    tab.count(css(".totals li")),
-    i => tab.texts(css(".totals li:nth-child({i + 1}) > :not(.gauge)")).join(" | "),
-  )
-}
 
 test "the app opens on last year, which is all unexplained at first" {
   play(() => {

@@ -7,17 +7,16 @@ import ../share/confirming
 import ../share/confirming { Stage }
 import ../share/usual_weeks { Stretch }
 import ../share/years
+import ./account { joined }
 import ./calendars
-import ./account { joined, signed_in }
-import ./main { play }
-import ./office {
-  add_week, confirm, confirm_from, day_of, entry, on, reopen, set_exceptions, set_records, stretch,
-  year_of,
+import ./helpers {
+  add_week, confirm, confirm_from, day_of, entry, invited, on, pick, reopen, set_exceptions,
+  set_records, signed_in, stretch, year_of,
 }
-import ./payroll
-import ./people { invited }
-import ./statements
 import ./limits
+import ./main { play }
+import ./payroll
+import ./statements
 
 with scenarios
 
@@ -219,9 +218,9 @@ test "a clerk is only warned of a record that would contradict her, or outdate h
     confirm(ann)
     office = clerk.open_tab("/team/2026/{ann_id}")
     office.click("Mar 2: Belgium")
-    office.click(css(".status-picker button", text: "Belgium"))
+    pick(office, "Belgium")
     expect office.count(css("dialog .alert")) == 0
-    office.click(css(".status-picker button", text: "Germany"))
+    pick(office, "Germany")
     expect office.texts(css("dialog .alert"))
       == ["ann says something else about 1 day. Both versions will be kept, for review."]
   })
@@ -235,7 +234,7 @@ test "a record that changes a confirmed year warns the clerk, and is shown to he
     office = clerk.open_tab("/team/2026/{ann_id}")
     expect not office.is_visible("Reopen")
     office.click("Mar 6: France")
-    office.click(css(".status-picker button", text: "Leave"))
+    pick(office, "Leave")
     expect office.has_text(css("dialog"), "it will have to be confirmed again")
     office.click("Save 1 day")
 
@@ -320,11 +319,7 @@ test "a clerk is warned first of every change that would outdate a year, and of 
     office = clerk.open_tab("/team/2026/{ann_id}")
     office.click(css("#day-{on(date).day_of_year()}"))
     is_clearing = each(true, false)
-    if is_clearing {
-      office.click("Clear 1 day")
-    } else {
-      office.click(css(".status-picker button", text: "France"))
-    }
+    if is_clearing { office.click("Clear 1 day") } else { pick(office, "France") }
 
     was_warned = office.has_text(css("body"), "so it will have to be confirmed again")
     if was_warned { expect year_of(ann).stage.is_confirmed() }

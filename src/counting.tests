@@ -2,30 +2,15 @@
 import test_tabs { BrowserTab, css }
 import server/scenarios { TestClient, kill, start }
 import ../share/homes { belgium, france, home }
-import ./account { signed_in }
-import ./calendars { tiles }
-import ./limits
-import ./main { play }
-import ./office {
-  add_home, add_week, change_home, confirm, entry, remove_home, review, set_exceptions, set_records,
-  year_of,
+import ./helpers {
+  add_home, add_week, anns_year, change_home, confirm, entry, invited, remove_home, review,
+  set_exceptions, set_records, signed_in, tiles, year_of,
 }
-import ./people { invited }
+import ./main { play }
+import ./people
 import ./team
 
 with scenarios, test_tabs
-
-// France and Belgium each have a limit of 34. Ann has 33 Fridays in France, four days in London and
-// no home. Returns her, her id and a clerk.
-pub fn anns_year() -> (TestClient, Text, TestClient) {
-  ((ann, ann_id), clerk) = (invited("ann"), signed_in("admin"))
-  clerk.send(Server.limits.add(2026, :france, 34))
-  clerk.send(Server.limits.add(2026, :belgium, 34))
-  add_week(ann, "01-01", "08-21", "LU LU LU LU FR")
-  add_week(ann, "08-22", "12-31", "LU LU LU LU LU")
-  set_records(clerk, ann_id, ["03-02", "03-03", "03-04", "03-05"], entry("GB"))
-  (ann, ann_id, clerk)
-}
 
 fn tile(tab: BrowserTab, title: Str) -> Text {
   tiles(tab).first_where(it => it.starts_with("{title} |")) else "none"
@@ -230,7 +215,7 @@ test "a confirmed year stays so when her home changes, even after she has left" 
 }
 
 // Bob has no home but no day abroad, and Cy's first home begins after his trip.
-test "the clerk can filter the team for a missing home, and for who is over by the new count" {
+test "the clerk can filter the team for a missing home, and for who is over their home's limit" {
   play(() => {
     (_, ann_id, clerk) = anns_year()
     (_, (_, cy_id)) = (invited("bob"), invited("cy"))

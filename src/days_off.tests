@@ -4,14 +4,12 @@ import server/scenarios { TestClient, becomes_true }
 import ../share/days
 import ../share/days { Side }
 import ../share/homes { france }
-import ./account { signed_in }
-import ./calendars { tiles }
+import ./helpers {
+  add_home, add_week, confirm, entry, invited, set_exceptions, set_records, signed_in, tiles,
+  totals_of, year_of,
+}
 import ./limits
 import ./main { play }
-import ./office {
-  add_home, add_week, confirm, entry, set_exceptions, set_records, totals_of, year_of,
-}
-import ./people { invited }
 
 with scenarios, test_tabs
 

@@ -1,28 +1,19 @@
 // Scenes about the spreadsheets that the page saves.
 import calls { Seen }
-import csv
 import test_tabs { BrowserTab, css }
 import server/scenarios
 import ../share/days { Day }
 import ../share/homes { belgium, france, home }
-import ./account { signed_in }
-import ./counting { anns_year }
-import ./main { play }
-import ./office {
-  add_home, add_week, confirm, day_of, entry, reopen, review, set_exceptions, set_records,
+import ./helpers {
+  add_home, add_week, anns_year, confirm, day_of, download, entry, invited, reopen, review,
+  set_exceptions, set_records, signed_in,
 }
-import ./people { invited }
 import ./limits
+import ./main { play }
 import ./payroll
+import ./people
 
 with scenarios, test_tabs
-
-// Returns the file's lines, with a | between the cells.
-pub fn download(tab: BrowserTab) -> List<Text> {
-  tab.click("Download CSV")
-  csv.rows(tab.downloads().last()?.text() else panic("nothing was saved"), ',')
-    .map(row => row.join("|"))
-}
 
 test "a year's spreadsheet has both versions of each day, and can't run a note as a formula" {
   play(() => {

@@ -3,10 +3,8 @@ import test_tabs { BrowserTab, css }
 import time { Date }
 import server/scenarios { wait }
 import ../share/days { Side }
-import ./account { signed_in }
+import ./helpers { add_week, invited, on, signed_in }
 import ./main { play }
-import ./office { add_week, on }
-import ./people { invited }
 
 with scenarios, test_tabs
 

@@ -85,7 +85,8 @@ test "the totals match a plain model" (steps: List<Step>) {
   }
 }
 
-// From the ticket's words, with no reviews, so each place that has a say is a version of the day.
+// The model follows NOTES.md. It has no reviews, so each place that has a say is a version of the
+// day.
 test "the days against a limit match a plain model, wherever she lives" (
   steps: List<Step>,
   moves: Map<April, Place>,

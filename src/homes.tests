@@ -4,12 +4,13 @@ import tasks
 import test_tabs { BrowserTab, css }
 import server/scenarios { kill, start, stored_rows, wait }
 import ../share/homes { belgium, france, home }
-import ./account { signed_in }
 import ./calendars
+import ./helpers {
+  add_home, change_home, homes_in, homes_seen, id_of, invited, remove_home, signed_in, year_of,
+}
 import ./main { play }
-import ./office { add_home, change_home, homes_in, homes_seen, remove_home, year_of }
 import ./payroll
-import ./people { id_of, invited }
+import ./people
 
 with scenarios
 

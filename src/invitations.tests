@@ -3,10 +3,10 @@ import calls { ExportCall }
 import tasks
 import test_tabs { css, open_tab }
 import server/scenarios { TestClient, anonymous, as_user, checkpoint, kill, start, wait }
-import ./account { mailed_code, signed_in }
+import ./account
+import ./helpers { day_of, entry, id_of, invited, mailed_code, set_records, signed_in }
 import ./main { play }
-import ./office { day_of, entry, set_records }
-import ./people { id_of, invited }
+import ./people
 import ./reset
 import ./roles { Role }
 

@@ -2,12 +2,12 @@
 import test_tabs { css }
 import time
 import server/scenarios { TestClient, kill, move_clock, start }
-import ./account { signed_in }
-import ./calendars { tiles }
-import ./downloads { download }
+import ./helpers {
+  add_week, confirm, download, entry, invited, review, set_exceptions, set_records, signed_in,
+  tiles, totals_of,
+}
 import ./main { play }
-import ./office { add_week, confirm, entry, review, set_exceptions, set_records, totals_of }
-import ./people { invited }
+import ./people
 import ./roles { Role }
 import ./team
 

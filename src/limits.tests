@@ -3,12 +3,11 @@ import time { Date }
 import server/scenarios { TestClient }
 import ../share/days { entries_of }
 import ../share/statuses { DatedEntry }
-import ./account { joined, signed_in }
-import ./main { play }
-import ./office { entry, on, set_records }
-import ./people { invited }
-import ./payroll
+import ./account { joined }
 import ./calendars
+import ./helpers { entry, invited, on, set_records, signed_in }
+import ./main { play }
+import ./payroll
 
 with scenarios
 

@@ -1,13 +1,14 @@
 import tasks
 import test_tabs { css }
 import server/scenarios { becomes_true }
-import ./account { signed_in }
-import ./calendars { tiles }
-import ./main { play }
-import ./office { add_week, day_of, entry, on, set_exceptions, set_records, totals_of }
-import ./people { invited }
-import ./statements
+import ./calendars
+import ./helpers {
+  add_week, day_of, entry, invited, on, pick, set_exceptions, set_records, signed_in, tiles,
+  totals_of,
+}
 import ./limits
+import ./main { play }
+import ./statements
 
 with scenarios
 
@@ -79,7 +80,7 @@ test "a clerk records a trip, and the employee's open page shows both versions" 
     (hers, office) = (ann.open_tab("/years/2026"), clerk.open_tab("/team/2026/{ann_id}"))
     expect not office.is_visible("Add a usual week")
     office.click("Mar 3: France")
-    office.click(css(".status-picker button", text: "Germany"))
+    pick(office, "Germany")
     office.type("Note", "Trier")
     expect office.is_visible(
       "ann says something else about 1 day. Both versions will be kept, for review."

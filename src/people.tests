@@ -1,25 +1,11 @@
 import test_tabs { css, open_tab }
 import server/scenarios { TestClient, anonymous, checkpoint, stored_rows }
-import ./account { mailed_code, signed_in }
+import ./helpers { day_of, entry, id_of, invited, mailed_code, pick, set_records, signed_in }
 import ./main { play }
-import ./office { day_of, entry, set_records }
 import ./people
 import ./reset
 import ./roles { Role }
 import ./team
-
-// Returns someone whom the admin has invited, and their account's id.
-pub fn invited(name: Str, role: Role = :employee) -> (TestClient, Text) {
-  (admin, since) = (signed_in("admin"), checkpoint())
-  admin.send(Server.people.invite(name, "{name}@example.com", role))
-  anonymous().send(Server.reset.set_password(mailed_code(name, since), "a-password"))
-  (signed_in(name), id_of(admin, name))
-}
-
-pub fn id_of(staff: TestClient, name: Str) -> Text {
-  everyone = staff.send(Server.people.list())
-  copy (everyone.first_where(it => it.email == "{name}@example.com") else panic("not listed")).id
-}
 
 test "an admin invites someone as a clerk, demotes them, and disables them"
     with scenarios, test_tabs {
@@ -119,7 +105,7 @@ test "a clerk can record leave for someone who left before anything was entered"
     tab = clerk.open_tab("/people")
     tab.click("ann")
     tab.click("Mar 2: Unexplained")
-    tab.click(css(".status-picker button", text: "Leave"))
+    pick(tab, "Leave")
     tab.click("Save 1 day")
     expect clerk.send(Server.team.overview(2026)).employees.map(it => it.name) == ["ann"]
     expect tab.is_visible("Mar 2: Leave")

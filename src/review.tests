@@ -4,14 +4,12 @@ import test_tabs { css }
 import server/scenarios { TestClient, wait }
 import ../share/days { Day, Side }
 import ../share/years
-import ./account { signed_in }
-import ./calendars { tiles }
-import ./main { play }
-import ./office {
-  add_week, confirm, day_of, entry, reopen, review, set_exceptions, set_records, totals_of, year_of,
+import ./helpers {
+  add_week, confirm, day_of, entry, invited, reopen, review, set_exceptions, set_records, signed_in,
+  tiles, totals_of, year_of,
 }
+import ./main { play }
 import ./payroll
-import ./people { invited }
 import ./roles { Role }
 
 with scenarios

@@ -2,7 +2,7 @@
 // would notice if a rule were weakened or removed.
 import ../share/days { Review }
 import ../share/statuses { Entry }
-import ./office { entry, on, stretch }
+import ./helpers { entry, on, stretch }
 
 // Returns whether the rules let someone make this edit to `before`.
 fn is_allowed(before: State, user_id: Str, role: Role, make_edit: fn(edit State)) -> Bool {

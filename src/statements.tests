@@ -3,14 +3,14 @@ import server/scenarios { anonymous, kill, start, wait }
 import ../share/days
 import ../share/days { Side }
 import ../share/homes { france }
-import ./account { joined, signed_in }
-import ./main { play }
-import ./office {
-  add_home, add_week, day_of, entry, on, set_exceptions, set_records, stretch, totals_of, year_of,
+import ./account { joined }
+import ./calendars
+import ./helpers {
+  add_home, add_week, day_of, entry, invited, on, pick, set_exceptions, set_records, signed_in,
+  stretch, tiles, totals_of, year_of,
 }
-import ./people { invited }
-import ./calendars { tiles }
 import ./limits
+import ./main { play }
 
 with scenarios
 
@@ -260,7 +260,7 @@ test "an employee gives one day an exception, changes it and clears it" with tes
     tab.click("Mar 3: Luxembourg")
     tab.click("Save 1 day")
     expect tab.is_visible("Choose a country, or a reason for not working.")
-    tab.click(css(".status-picker button", text: "Belgium"))
+    pick(tab, "Belgium")
     tab.type("Note", "Train strike")
     tab.click("Save 1 day")
     expect tab.texts(css(".entries li")) == ["Tue, Mar 3 1 day · Train strike Belgium"]
@@ -284,7 +284,7 @@ test "a drag over Easter skips the weekend and the holiday, unless they're asked
     ann = joined("ann")
     tab = ann.open_tab("/years/2026")
     tab.drag("Apr 8: Unexplained", "Apr 2: Unexplained")
-    tab.click(css(".status-picker button", text: "Germany"))
+    pick(tab, "Germany")
     tab.click("Save 4 days")
     expect totals_of(ann) == "DE 4"
 
@@ -295,7 +295,7 @@ test "a drag over Easter skips the weekend and the holiday, unless they're asked
     expect totals_of(ann) == "DE 7"
 
     tab.click("Apr 2 – Apr 8")
-    tab.click(css(".status-picker button", text: "Belgium"))
+    pick(tab, "Belgium")
     tab.click("Save 7 days")
     expect totals_of(ann) == "BE 7"
   })
@@ -306,7 +306,7 @@ test "an exception is saved once, whatever the network does" with test_tabs {
     ann = joined("ann")
     tab = ann.open_tab("/years/2026")
     tab.click("Mar 7: Weekend")
-    tab.click(css(".status-picker button", text: "France"))
+    pick(tab, "France")
     tab.set_network(each(:lost_request(1), :lost_reply(1), :repeat(5s)))
     tab.click("Save 1 day")
     wait(45s)
@@ -346,7 +346,7 @@ test "editing a trip that has a Saturday but no Sunday changes its Saturday too"
     set_exceptions(ann, ["03-06", "03-07", "03-09"], entry("FR"))
     tab = ann.open_tab("/years/2026")
     tab.click("Mar 6 – Mar 9")
-    tab.click(css(".status-picker button", text: "Belgium"))
+    pick(tab, "Belgium")
     tab.click(css("dialog .primary"))
     expect totals_of(ann) == "BE 3"
   })
@@ -387,7 +387,7 @@ test "editing a line of either side's list changes each of its days, and no othe
     }
 
     tab.click(css(".entries li button"))
-    tab.click(css(".status-picker button", text: "Belgium"))
+    pick(tab, "Belgium")
     tab.click(css("dialog .primary"))
     expect days.entries_of(year_of(ann).days, side)
       == dates.map(date => DatedEntry { date: on(date), entry: entry("BE") })
@@ -413,7 +413,7 @@ test "a new answer for the days around a Saturday that she worked leaves that al
     set_exceptions(ann, ["03-07"], entry("FR"))
     tab = ann.open_tab("/years/2026")
     tab.click("Jan 2 – Dec 31")
-    tab.click(css(".status-picker button", text: "Luxembourg"))
+    pick(tab, "Luxembourg")
     tab.click("Save 254 days")
     expect totals_of(ann) == "LU 254, FR 1"
   })

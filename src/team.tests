@@ -3,12 +3,14 @@ import test_tabs { css }
 import server/scenarios
 import ../share/days { Side }
 import ../share/years
-import ./account { joined, signed_in }
+import ./account { joined }
+import ./calendars
+import ./helpers {
+  add_week, confirm, entry, invited, review, set_exceptions, set_records, signed_in, tiles,
+}
 import ./main { play }
-import ./office { add_week, confirm, entry, review, set_exceptions, set_records }
-import ./people { invited }
-import ./calendars { tiles }
 import ./payroll
+import ./people
 
 with scenarios
 

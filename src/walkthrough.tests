@@ -1,9 +1,7 @@
 // The walk-through in README.md, step by step. If a step changes here, change it there too.
 import test_tabs { css, open_tab }
 import server/scenarios { checkpoint }
-import ./account { mailed_code, sign_in_by_form }
-import ./calendars { tiles }
-import ./downloads { download }
+import ./helpers { download, mailed_code, pick, sign_in_by_form, tiles }
 import ./main { play }
 
 test "Ann's year goes from her invitation to the team's spreadsheet" with scenarios, test_tabs {
@@ -47,7 +45,7 @@ test "Ann's year goes from her invitation to the team's spreadsheet" with scenar
 
     tab.reload()
     tab.click("Mar 5: United Kingdom")
-    tab.click(css(".status-picker button", text: "Luxembourg"))
+    pick(tab, "Luxembourg")
     tab.click("Save 1 day")
     tab.click("Confirm 2026")
     tab.click("Yes, confirm")

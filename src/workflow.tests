@@ -3,16 +3,15 @@
 import server/scenarios { kill, start }
 import ../share/confirming { Stage }
 import ../share/days { Side }
-import ./account { signed_in }
+import ./calendars
+import ./helpers {
+  add_week, confirm, confirm_from, entry, invited, records_from, reopen, review, set_exceptions,
+  set_records, signed_in, year_of,
+}
 import ./limits
 import ./main { play }
-import ./office {
-  add_week, confirm, confirm_from, entry, records_from, reopen, review, set_exceptions, set_records,
-  year_of,
-}
-import ./people { invited }
+import ./people
 import ./team
-import ./calendars
 
 // With two days and two places, the steps often meet. Her usual week has Luxembourg for the Monday,
 // and leaves the Tuesday open.

@@ -1,7 +1,16 @@
-// Helpers for scenes about 2026. A date is written as "03-02", for 2 March.
+// What the scenes share. They're about 2026, and a date is written as "03-02", for 2 March.
+//
+// `Server.FILE.NAME(…)` makes the call that the page would. A client's `send` sends it and returns
+// the result, or fails as it would on the page. `post_call` returns the whole reply.
+//
+// In a scene, `ann` and `clerk` are such clients, `tab` is Ann's tab and `office` is the clerk's.
 import calls { ExportCall, Seen }
+import csv
+import test_tabs { BrowserTab, css }
 import time { Date }
-import server/scenarios { TestClient }
+import server/scenarios {
+  Checkpoint, TestClient, anonymous, as_user, becomes_true, checkpoint, last_as_reply,
+}
 import ../share/confirming
 import ../share/days
 import ../share/days { Day, Side }
@@ -9,9 +18,16 @@ import ../share/homes { Home }
 import ../share/statuses
 import ../share/statuses { Entry }
 import ../share/usual_weeks { Stretch }
+import ./account
 import ./calendars { YearView }
+import ./limits
 import ./payroll
+import ./people
+import ./reset
+import ./roles { Role }
 import ./statements
+
+// ## Values
 
 pub fn on(month_and_day: Str) -> Date {
   Date.parse("2026-{month_and_day}") else panic("not a date")
@@ -26,6 +42,50 @@ pub fn stretch(first: Str, last: Str, codes: Str) -> Stretch {
 pub fn entry(code: Str, note: Str = "") -> Entry {
   Entry { status: statuses.with_code(code) else panic("not a status"), note }
 }
+
+// ## People
+
+// Returns someone whom the admin has invited, and their account's id.
+pub fn invited(name: Str, role: Role = :employee) -> (TestClient, Text) {
+  (admin, since) = (signed_in("admin"), checkpoint())
+  admin.send(Server.people.invite(name, "{name}@example.com", role))
+  anonymous().send(Server.reset.set_password(mailed_code(name, since), "a-password"))
+  (signed_in(name), id_of(admin, name))
+}
+
+pub fn id_of(staff: TestClient, name: Str) -> Text {
+  everyone = staff.send(Server.people.list())
+  copy (everyone.first_where(it => it.email == "{name}@example.com") else panic("not listed")).id
+}
+
+// Returns the code in the newest mail to them, which starts with that or with a link that ends in
+// it.
+pub fn mailed_code(name: Str, since: Checkpoint) -> Text {
+  to_them: Text = "MAIL {name.lower_ascii()}@example.com"
+  expect becomes_true(20s, () => not since.outgoing_calls(to_them).is_empty())
+  line = copy last_as_reply(since.outgoing_calls(to_them)).body.lines()[0]
+  Text(line.cut('#').1 else line)
+}
+
+// The settings in `play` add an admin, who is `signed_in("admin")`.
+pub fn signed_in(name: Str) -> TestClient {
+  signing_in = Server.account.sign_in("{name}@example.com", "a-password")
+  as_user(name).with_login(anonymous().post_call(signing_in))
+}
+
+// France and Belgium each have a limit of 34. Ann has 33 Fridays in France, four days in London and
+// no home. Returns her, her id and a clerk.
+pub fn anns_year() -> (TestClient, Text, TestClient) {
+  ((ann, ann_id), clerk) = (invited("ann"), signed_in("admin"))
+  clerk.send(Server.limits.add(2026, :france, 34))
+  clerk.send(Server.limits.add(2026, :belgium, 34))
+  add_week(ann, "01-01", "08-21", "LU LU LU LU FR")
+  add_week(ann, "08-22", "12-31", "LU LU LU LU LU")
+  set_records(clerk, ann_id, ["03-02", "03-03", "03-04", "03-05"], entry("GB"))
+  (ann, ann_id, clerk)
+}
+
+// ## Requests, as an up-to-date screen would send them
 
 pub fn year_of(employee: TestClient) -> YearView { employee.send(Server.calendars.mine(2026)) }
 
@@ -107,4 +167,30 @@ pub fn change_home(clerk: TestClient, employee_id: Str, was: Home, now: Home) {
 
 pub fn remove_home(clerk: TestClient, employee_id: Str, home: Home) {
   clerk.send(Server.payroll.remove_home(employee_id, homes_seen(clerk, employee_id), home.first))
+}
+
+// ## The page
+
+pub fn sign_in_by_form(tab: BrowserTab, name: Str, password: Str) {
+  tab.type("Email", "{name}@example.com")
+  tab.type("Password", password)
+  tab.click("Sign in")
+}
+
+// Presses one of the buttons that the form has for the common statuses.
+pub fn pick(tab: BrowserTab, status: Str) { tab.click(css(".status-picker button", text: status)) }
+
+// Gives each tile as in "France | 34 of 34 | 0 days left".
+pub fn tiles(tab: BrowserTab) -> List<Text> {
+  List.filled_by(
+    tab.count(css(".totals li")),
+    i => tab.texts(css(".totals li:nth-child({i + 1}) > :not(.gauge)")).join(" | "),
+  )
+}
+
+// Returns the file's lines, with a | between the cells.
+pub fn download(tab: BrowserTab) -> List<Text> {
+  tab.click("Download CSV")
+  csv.rows(tab.downloads().last()?.text() else panic("nothing was saved"), ',')
+    .map(row => row.join("|"))
 }
