@@ -10,8 +10,8 @@ import ../share/years
 import ./account { joined }
 import ./calendars
 import ./helpers {
-  add_week, confirm, confirm_from, day_of, entry, invited, on, pick, reopen, set_exceptions,
-  set_records, signed_in, stretch, year_of,
+  add_week, ann_with, confirm, confirm_from, day_of, entry, invited, on, pick, reopen,
+  set_exceptions, set_records, signed_in, stretch, wednesdays_off, year_of,
 }
 import ./limits
 import ./main { play }
@@ -177,8 +177,7 @@ test "as she confirms, she's called over a limit only if her own account has mor
 
 test "she's asked to confirm a country even if all its days are in dispute" with test_tabs {
   play(() => {
-    ((ann, ann_id), clerk) = (invited("ann"), signed_in("admin"))
-    add_week(ann, "01-01", "12-31", "LU LU LU LU LU")
+    (ann, ann_id, clerk) = ann_with("LU LU LU LU LU")
     set_exceptions(ann, ["03-02"], entry("BE"))
     set_records(clerk, ann_id, ["03-02"], entry("DE"))
     tab = ann.open_tab("/years/2026")
@@ -212,8 +211,7 @@ test "an out-of-date year stays locked, and says whether she can just confirm ag
 test "a clerk is only warned of a record that would contradict her, or outdate her year"
     with test_tabs {
   play(() => {
-    ((ann, ann_id), clerk) = (invited("ann"), signed_in("admin"))
-    add_week(ann, "01-01", "12-31", "LU LU LU LU FR")
+    (ann, ann_id, clerk) = ann_with("LU LU LU LU FR")
     set_exceptions(ann, ["03-02"], entry("BE"))
     confirm(ann)
     office = clerk.open_tab("/team/2026/{ann_id}")
@@ -228,8 +226,7 @@ test "a clerk is only warned of a record that would contradict her, or outdate h
 
 test "a record that changes a confirmed year warns the clerk, and is shown to her" with test_tabs {
   play(() => {
-    ((ann, ann_id), clerk) = (invited("ann"), signed_in("admin"))
-    add_week(ann, "01-01", "12-31", "LU LU LU LU FR")
+    (ann, ann_id, clerk) = ann_with("LU LU LU LU FR")
     confirm(ann)
     office = clerk.open_tab("/team/2026/{ann_id}")
     expect not office.is_visible("Reopen")
@@ -248,8 +245,7 @@ test "a record that changes a confirmed year warns the clerk, and is shown to he
 
 test "a record that arrives while she's being asked stops the confirmation" with test_tabs {
   play(() => {
-    ((ann, ann_id), clerk) = (invited("ann"), signed_in("admin"))
-    add_week(ann, "01-01", "12-31", "LU LU LU LU FR")
+    (ann, ann_id, clerk) = ann_with("LU LU LU LU FR")
     tab = ann.open_tab("/years/2026")
     tab.click("Confirm 2026")
     set_records(clerk, ann_id, ["03-02"], entry("DE"))
@@ -290,8 +286,7 @@ test "a Confirm that was asked before she reopened elsewhere is refused, and the
 test "a clerk is warned before she clears a record that was confirmed, and can keep it"
     with test_tabs {
   play(() => {
-    ((ann, ann_id), clerk) = (invited("ann"), signed_in("admin"))
-    add_week(ann, "01-01", "12-31", "LU LU LU LU FR")
+    (ann, ann_id, clerk) = ann_with("LU LU LU LU FR")
     set_records(clerk, ann_id, ["03-02"], entry("Lv"))
     confirm(ann)
     office = clerk.open_tab("/team/2026/{ann_id}")
@@ -371,8 +366,7 @@ fn press_offline(office: BrowserTab, button: Str, meanwhile: fn()) {
 test "a save from a screen that missed her Confirm is refused, and is then warned about"
     with test_tabs {
   play(() => {
-    ((ann, ann_id), clerk) = (invited("ann"), signed_in("admin"))
-    add_week(ann, "01-01", "12-31", "LU LU Off LU LU")
+    (ann, ann_id, clerk) = ann_with(wednesdays_off)
     office = clerk.open_tab("/team/2026/{ann_id}")
     office.click("Apr 7: Luxembourg")
     office.type("Any status", "Sick")
@@ -388,8 +382,7 @@ test "a save from a screen that missed her Confirm is refused, and is then warne
 test "a clear from a screen that missed her Confirm is refused, and the next asks first"
     with test_tabs {
   play(() => {
-    ((ann, ann_id), clerk) = (invited("ann"), signed_in("admin"))
-    add_week(ann, "01-01", "12-31", "LU LU Off LU LU")
+    (ann, ann_id, clerk) = ann_with(wednesdays_off)
     set_records(clerk, ann_id, ["04-07"], entry("Sick"))
     office = clerk.open_tab("/team/2026/{ann_id}")
     office.click("Apr 7: Sick")
@@ -405,8 +398,7 @@ test "a clear from a screen that missed her Confirm is refused, and the next ask
 
 test "a record that undoes no confirmation is saved from a screen that missed it" with test_tabs {
   play(() => {
-    ((ann, ann_id), clerk) = (invited("ann"), signed_in("admin"))
-    add_week(ann, "01-01", "12-31", "LU LU Off LU LU")
+    (ann, ann_id, clerk) = ann_with(wednesdays_off)
     set_exceptions(ann, ["04-07"], entry("FR"))
     office = clerk.open_tab("/team/2026/{ann_id}")
     office.click("Apr 7: France")

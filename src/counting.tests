@@ -3,8 +3,8 @@ import test_tabs { BrowserTab, css }
 import server/scenarios { TestClient, kill, start }
 import ../share/homes { belgium, france, home }
 import ./helpers {
-  add_home, add_week, anns_year, change_home, confirm, entry, invited, remove_home, review,
-  set_exceptions, set_records, signed_in, tiles, year_of,
+  add_home, ann_with, ann_with_a_trip, change_home, confirm, entry, invited, remove_home, review,
+  set_exceptions, set_records, tiles, year_of,
 }
 import ./main { play }
 import ./people
@@ -34,7 +34,7 @@ fn standing(clerk: TestClient) -> Str {
 
 test "her trips use up the limit of the country where she lives" {
   play(() => {
-    (ann, ann_id, clerk) = anns_year()
+    (ann, ann_id, clerk) = ann_with_a_trip()
     tab = ann.open_tab("/years/2026")
     expect tile(tab, "France") == "France | 33 of 34 | 1 day left" and standing(clerk) == "Close"
     expect tab.texts(css(".home-notice")) == [
@@ -62,7 +62,7 @@ test "her trips use up the limit of the country where she lives" {
 
 test "each day counts against the home that she had on its date" {
   play(() => {
-    (ann, ann_id, clerk) = anns_year()
+    (ann, ann_id, clerk) = ann_with_a_trip()
     for it in [france(), belgium()] { add_home(clerk, ann_id, it) }
     tab = ann.open_tab("/years/2026")
     expect tile(tab, "France") == "France | 35 of 34 | 1 day over | 33 worked there"
@@ -87,7 +87,7 @@ test "each day counts against the home that she had on its date" {
 
 test "days before her first home count only where they were worked, and she can still confirm" {
   play(() => {
-    (ann, ann_id, clerk) = anns_year()
+    (ann, ann_id, clerk) = ann_with_a_trip()
     add_home(clerk, ann_id, home(:france, "2026-03-04"))
     tab = ann.open_tab("/years/2026")
     expect tile(tab, "France") == "France | 35 of 34 | 1 day over | 33 worked there"
@@ -100,8 +100,7 @@ test "days before her first home count only where they were worked, and she can 
 
 test "a day that may have been abroad is in the notice, until a review says that it wasn't" {
   play(() => {
-    ((ann, ann_id), clerk) = (invited("ann"), signed_in("admin"))
-    add_week(ann, "01-01", "12-31", "LU LU LU LU LU")
+    (ann, ann_id, clerk) = ann_with("LU LU LU LU LU")
     tab = ann.open_tab("/years/2026")
     expect notice(tab) == 0
     (hers, payrolls) = each(("FR", "Lv"), ("LU", "XX"))
@@ -118,7 +117,7 @@ test "a day that may have been abroad is in the notice, until a review says that
 
 test "a limit has no tile just if she always had a home elsewhere, and no side puts a day there" {
   play(() => {
-    (ann, ann_id, clerk) = anns_year()
+    (ann, ann_id, clerk) = ann_with_a_trip()
     add_home(clerk, ann_id, home(:belgium, "2020-01-01"))
     add_home(clerk, ann_id, home(:france, "2026-01-01"))
     tab = ann.open_tab("/years/2026")
@@ -140,7 +139,7 @@ test "a limit has no tile just if she always had a home elsewhere, and no side p
 
 test "a day in dispute counts at once if both versions would, and may count if one would" {
   play(() => {
-    (ann, ann_id, clerk) = anns_year()
+    (ann, ann_id, clerk) = ann_with_a_trip()
     add_home(clerk, ann_id, france())
     set_records(clerk, ann_id, ["03-02", "03-05"], none)
     set_exceptions(ann, ["03-03"], entry("FR"))
@@ -170,7 +169,7 @@ test "a day in dispute counts at once if both versions would, and may count if o
 
 test "a day counts against two limits, and a home in Luxembourg or without a limit adds nothing" {
   play(() => {
-    (ann, ann_id, clerk) = anns_year()
+    (ann, ann_id, clerk) = ann_with_a_trip()
     set_records(clerk, ann_id, ["03-02"], entry("Lv"))
     set_records(clerk, ann_id, ["03-07"], entry("BE"))
     add_home(clerk, ann_id, france())
@@ -195,7 +194,7 @@ test "a day counts against two limits, and a home in Luxembourg or without a lim
 
 test "a confirmed year stays so when her home changes, even after she has left" {
   play(() => {
-    (ann, ann_id, clerk) = anns_year()
+    (ann, ann_id, clerk) = ann_with_a_trip()
     confirm(ann)
     before = year_of(ann)
     expect before.stage is :complete
@@ -217,7 +216,7 @@ test "a confirmed year stays so when her home changes, even after she has left" 
 // Bob has no home but no day abroad, and Cy's first home begins after his trip.
 test "the clerk can filter the team for a missing home, and for who is over their home's limit" {
   play(() => {
-    (_, ann_id, clerk) = anns_year()
+    (_, ann_id, clerk) = ann_with_a_trip()
     (_, (_, cy_id)) = (invited("bob"), invited("cy"))
     for it in [france(), belgium(), home(:france, "2026-03-05")] { add_home(clerk, ann_id, it) }
     set_records(clerk, cy_id, ["03-03"], entry("ES"))

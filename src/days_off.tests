@@ -3,30 +3,17 @@ import test_tabs { BrowserTab, css }
 import server/scenarios { TestClient, becomes_true }
 import ../share/days
 import ../share/days { Side }
-import ../share/homes { france }
 import ./helpers {
-  add_home, add_week, confirm, entry, invited, set_exceptions, set_records, signed_in, tiles,
-  totals_of, year_of,
+  add_week, ann_in_france, confirm, entry, open_year, set_exceptions, set_records, tiles, totals_of,
+  wednesdays_off, year_of,
 }
-import ./limits
 import ./main { play }
 
 with scenarios, test_tabs
 
-const wednesdays_off = "LU LU Off LU LU"
 const fridays_off = "LU LU LU LU Off"
 const weekends_box = "Include weekends and holidays"
 const keeps_its_entry = "1 usual day off is skipped, and keeps its entry."
-
-// Ann lives in France, which has a limit of 34, and has this week all year. Returns her, her id and
-// a clerk.
-fn ann_with(week: Str) -> (TestClient, Text, TestClient) {
-  ((ann, ann_id), clerk) = (invited("ann"), signed_in("admin"))
-  clerk.send(Server.limits.add(2026, :france, 34))
-  add_home(clerk, ann_id, france())
-  add_week(ann, "01-01", "12-31", week)
-  (ann, ann_id, clerk)
-}
 
 // Drags from one date to another, as in "Mar 2", and picks a status.
 fn choose(tab: BrowserTab, first: Str, last: Str, status: Str) {
@@ -47,7 +34,7 @@ fn answered(ann: TestClient, side: Side) -> List<Int> {
 
 test "a fortnight in France leaves out her two Wednesdays, and is one line to edit" {
   play(() => {
-    (ann, _, _) = ann_with(wednesdays_off)
+    (ann, _, _) = ann_in_france(wednesdays_off)
     expect totals_of(ann) == "LU 202, FR 0"
     tab = ann.open_tab("/years/2026")
     choose(tab, "Mar 2", "Mar 13", "France")
@@ -69,7 +56,7 @@ test "a fortnight in France leaves out her two Wednesdays, and is one line to ed
 test "each box adds its own days, and the button counts those that are saved" {
   set_time_limit(3m)
   play(() => {
-    (ann, ann_id, clerk) = ann_with(wednesdays_off)
+    (ann, ann_id, clerk) = ann_in_france(wednesdays_off)
     side = each(Side.employee, Side.payroll)
     (ticked, expected): (List<Str>, List<Int>) = each(
       ([], [2, 3, 5, 6, 9, 10, 12, 13]),
@@ -78,11 +65,7 @@ test "each box adds its own days, and the button counts those that are saved" {
       ([weekends_box, "Include 2 usual days off"], [2, 3, 4, 5, 6, 7, 8, 9, 10, 11, 12, 13]),
     )
 
-    tab = match side {
-      :employee => ann.open_tab("/years/2026")
-      :payroll => clerk.open_tab("/team/2026/{ann_id}")
-    }
-
+    tab = open_year(side, ann, ann_id, clerk)
     choose(tab, "Mar 2", "Mar 13", "France")
     for box in ticked { tab.click(box) }
     expect boxes(tab) == [weekends_box, "Include 2 usual days off"]
@@ -95,7 +78,7 @@ test "each box adds its own days, and the button counts those that are saved" {
 
 test "leave over Easter skips her Wednesdays, the weekend and the holiday" {
   play(() => {
-    (ann, ann_id, clerk) = ann_with(wednesdays_off)
+    (ann, ann_id, clerk) = ann_in_france(wednesdays_off)
     office = clerk.open_tab("/team/2026/{ann_id}")
     choose(office, "Mar 30", "Apr 10", "Leave")
     office.click("Save 7 days")
@@ -107,7 +90,7 @@ test "leave over Easter skips her Wednesdays, the weekend and the holiday" {
 
 test "each date goes by the usual week that she has then" {
   play(() => {
-    (ann, ann_id, clerk) = ann_with(wednesdays_off)
+    (ann, ann_id, clerk) = ann_in_france(wednesdays_off)
     add_week(ann, "09-01", "12-31", fridays_off)
     office = clerk.open_tab("/team/2026/{ann_id}")
     choose(office, "Aug 24", "Sep 9", "United Kingdom")
@@ -120,7 +103,7 @@ test "each date goes by the usual week that she has then" {
 
 test "a holiday on her day off goes with the holidays" {
   play(() => {
-    (ann, _, _) = ann_with(fridays_off)
+    (ann, _, _) = ann_in_france(fridays_off)
     tab = ann.open_tab("/years/2026")
     choose(tab, "Apr 27", "May 8", "France")
     expect save_button(tab) == "Save 8 days"
@@ -136,7 +119,7 @@ test "a holiday on her day off goes with the holidays" {
 
 test "a Wednesday that's anything but a day off, or is left open, is covered" {
   play(() => {
-    (ann, _, _) = ann_with("LU LU {each("Lv", "?", "Sick", "Hol", "–")} LU LU")
+    (ann, _, _) = ann_in_france("LU LU {each("Lv", "?", "Sick", "Hol", "–")} LU LU")
     tab = ann.open_tab("/years/2026")
     choose(tab, "Mar 2", "Mar 13", "France")
     expect boxes(tab) == [weekends_box]
@@ -147,7 +130,7 @@ test "a Wednesday that's anything but a day off, or is left open, is covered" {
 
 test "a day off that's chosen by itself gets the answer, until it's made the start of a range" {
   play(() => {
-    (ann, _, _) = ann_with(wednesdays_off)
+    (ann, _, _) = ann_in_france(wednesdays_off)
     tab = ann.open_tab("/years/2026")
     tab.click("Mar 4: Day off")
     tab.type("Any status", "France")
@@ -162,7 +145,7 @@ test "a day off that's chosen by itself gets the answer, until it's made the sta
 
 test "a range with days off and no working day covers nothing until a box is ticked" {
   play(() => {
-    (ann, _, _) = ann_with("LU LU LU Off Off")
+    (ann, _, _) = ann_in_france("LU LU LU Off Off")
     tab = ann.open_tab("/years/2026")
     choose(tab, "Mar 5", each("Mar 6", "Mar 8"), "Leave")
     tab.click("Save 0 days")
@@ -175,7 +158,7 @@ test "a range with days off and no working day covers nothing until a box is tic
 
 test "the box starts unticked again after a cancel, a save or a reload" {
   play(() => {
-    (ann, _, _) = ann_with(wednesdays_off)
+    (ann, _, _) = ann_in_france(wednesdays_off)
     tab = ann.open_tab("/years/2026")
     choose(tab, "Mar 2", "Mar 6", "France")
     tab.click("Include 1 usual day off")
@@ -188,7 +171,7 @@ test "the box starts unticked again after a cancel, a save or a reload" {
 
 test "the clerk's open form follows a usual week that she changes meanwhile" {
   play(() => {
-    (ann, ann_id, clerk) = ann_with("LU LU LU LU LU")
+    (ann, ann_id, clerk) = ann_in_france("LU LU LU LU LU")
     office = clerk.open_tab("/team/2026/{ann_id}")
     choose(office, "Mar 2", "Mar 6", "Leave")
     expect boxes(office).is_empty() and save_button(office) == "Save 5 days"
@@ -201,7 +184,7 @@ test "the clerk's open form follows a usual week that she changes meanwhile" {
 
 test "a disagreement goes over her days off, and is reviewed with one click" {
   play(() => {
-    (ann, ann_id, clerk) = ann_with(wednesdays_off)
+    (ann, ann_id, clerk) = ann_in_france(wednesdays_off)
     office = clerk.open_tab("/team/2026/{ann_id}")
     choose(office, "Mar 2", "Mar 13", "United Kingdom")
     office.click("Save 8 days")
@@ -221,7 +204,7 @@ test "a disagreement goes over her days off, and is reviewed with one click" {
 
 test "the days that changed since she confirmed are on one line" {
   play(() => {
-    (ann, ann_id, clerk) = ann_with(wednesdays_off)
+    (ann, ann_id, clerk) = ann_in_france(wednesdays_off)
     confirm(ann)
     office = clerk.open_tab("/team/2026/{ann_id}")
     choose(office, "Mar 2", "Mar 13", "Leave")
@@ -233,7 +216,7 @@ test "the days that changed since she confirmed are on one line" {
 
 test "a line keeps the Wednesday and the Saturday that it has, and offers the other Wednesday" {
   play(() => {
-    (ann, _, _) = ann_with(wednesdays_off)
+    (ann, _, _) = ann_in_france(wednesdays_off)
     dates: List<Str> = ["03-04", "03-05", "03-06", "03-07", "03-09", "03-10", "03-12"]
     set_exceptions(ann, dates, entry(each("FR", "Sick")))
     tab = ann.open_tab("/years/2026")
@@ -247,7 +230,7 @@ test "a line keeps the Wednesday and the Saturday that it has, and offers the ot
 
 test "a drag over several lines leaves a day off as it was, whatever its entry" {
   play(() => {
-    (ann, _, _) = ann_with(wednesdays_off)
+    (ann, _, _) = ann_in_france(wednesdays_off)
     (code, wednesday) =
       each(("Off", "Day off"), ("Sick", "Sick"), ("DE", "Germany"), ("Lv", "Leave"))
     set_exceptions(ann, ["03-02", "03-03", "03-05", "03-06"], entry("FR"))
@@ -263,7 +246,7 @@ test "a drag over several lines leaves a day off as it was, whatever its entry" 
 
 test "a drag over part of a sick fortnight leaves its Wednesday sick, unless the box is ticked" {
   play(() => {
-    (ann, ann_id, clerk) = ann_with(wednesdays_off)
+    (ann, ann_id, clerk) = ann_in_france(wednesdays_off)
     office = clerk.open_tab("/team/2026/{ann_id}")
     choose(office, "Mar 2", "Mar 13", "Sick")
     office.click("Include 2 usual days off")
@@ -285,7 +268,7 @@ test "a drag over part of a sick fortnight leaves its Wednesday sick, unless the
 
 test "a range that's typed from a day off's square or line leaves that day as it was" {
   play(() => {
-    (ann, _, _) = ann_with(wednesdays_off)
+    (ann, _, _) = ann_in_france(wednesdays_off)
     set_exceptions(ann, ["03-04"], entry("Off"))
     tab = ann.open_tab("/years/2026")
     tab.click(each("Mar 4: Day off", "Wed, Mar 4"))
@@ -303,7 +286,7 @@ const first_week: List<Str> = ["03-02", "03-03", "03-04", "03-05", "03-06"]
 
 test "a drag doesn't turn a Wednesday that she worked into leave, and says that it stays" {
   play(() => {
-    (ann, _, _) = ann_with(wednesdays_off)
+    (ann, _, _) = ann_in_france(wednesdays_off)
     set_exceptions(ann, first_week, entry("FR"))
     tab = ann.open_tab("/years/2026")
     (last, box, leave) =
@@ -318,7 +301,7 @@ test "a drag doesn't turn a Wednesday that she worked into leave, and says that 
 
 test "her own line has its Wednesday with no box, while its dates are as they were" {
   play(() => {
-    (ann, _, _) = ann_with(wednesdays_off)
+    (ann, _, _) = ann_in_france(wednesdays_off)
     set_exceptions(ann, first_week, entry("FR"))
     tab = ann.open_tab("/years/2026")
     tab.click("Mar 2 – Mar 6")
@@ -335,15 +318,12 @@ test "her own line has its Wednesday with no box, while its dates are as they we
 
 test "the other side's line is a range like any other, and Clear still has its day off" {
   play(() => {
-    (ann, ann_id, clerk) = ann_with(wednesdays_off)
+    (ann, ann_id, clerk) = ann_in_france(wednesdays_off)
     set_exceptions(ann, first_week, entry("FR"))
     set_records(clerk, ann_id, first_week, entry("FR"))
     side = each(Side.employee, Side.payroll)
-    (tab, their_list) = match side {
-      :employee => (ann.open_tab("/years/2026"), ".entries:last-child")
-      :payroll => (clerk.open_tab("/team/2026/{ann_id}"), ".entries:first-child")
-    }
-
+    tab = open_year(side, ann, ann_id, clerk)
+    their_list = if side is :employee { ".entries:last-child" } else { ".entries:first-child" }
     tab.click(css("{their_list} li button"))
     expect boxes(tab) == ["Include 1 usual day off"] and save_button(tab) == "Save 4 days"
     tab.click("Clear 5 days")
@@ -353,7 +333,7 @@ test "the other side's line is a range like any other, and Clear still has its d
 
 test "an open line doesn't take in a day off that's answered elsewhere meanwhile" {
   play(() => {
-    (ann, _, _) = ann_with(wednesdays_off)
+    (ann, _, _) = ann_in_france(wednesdays_off)
     set_exceptions(ann, first_week + ["03-09", "03-10", "03-12"], entry("FR"))
     tab = ann.open_tab("/years/2026")
     tab.click("Mar 2 – Mar 12")
@@ -368,7 +348,7 @@ test "an open line doesn't take in a day off that's answered elsewhere meanwhile
 
 test "a day off still ends a line of unexplained days" {
   play(() => {
-    (ann, _, _) = ann_with("LU ? Off ? LU")
+    (ann, _, _) = ann_in_france("LU ? Off ? LU")
     expect ann.open_tab("/years/2026").texts(css(".unexplained-days li button"))[..2]
       == ["Tue, Jan 6", "Thu, Jan 8"]
   })
@@ -376,7 +356,7 @@ test "a day off still ends a line of unexplained days" {
 
 test "a range of the whole year has her 202 working days, and can be given all the rest" {
   play(() => {
-    (ann, _, _) = ann_with(wednesdays_off)
+    (ann, _, _) = ann_in_france(wednesdays_off)
     tab = ann.open_tab("/years/2026")
     tab.click("Jan 2: Luxembourg")
     tab.type("Last day", "2026-12-31")
@@ -394,9 +374,7 @@ test "a range of the whole year has her 202 working days, and can be given all t
 
 test "a range that's saved before she has a usual week keeps the days off that it covered" {
   play(() => {
-    ((ann, ann_id), clerk) = (invited("ann"), signed_in("admin"))
-    clerk.send(Server.limits.add(2026, :france, 34))
-    add_home(clerk, ann_id, france())
+    (ann, ann_id, clerk) = ann_in_france(none)
     office = clerk.open_tab("/team/2026/{ann_id}")
     choose(office, "Sep 1", "Oct 23", "France")
     office.click("Save 39 days")
@@ -410,7 +388,7 @@ test "a range that's saved before she has a usual week keeps the days off that i
 
 test "typing other dates into a line adds those, and doesn't move it" {
   play(() => {
-    (ann, _, _) = ann_with(wednesdays_off)
+    (ann, _, _) = ann_in_france(wednesdays_off)
     tab = ann.open_tab("/years/2026")
     choose(tab, "Mar 2", "Mar 13", "France")
     tab.click("Save 8 days")

@@ -5,8 +5,8 @@ import server/scenarios
 import ../share/days { Day }
 import ../share/homes { belgium, france, home }
 import ./helpers {
-  add_home, add_week, anns_year, confirm, day_of, download, entry, invited, reopen, review,
-  set_exceptions, set_records, signed_in,
+  add_home, add_week, ann_in_france, ann_with, ann_with_a_trip, confirm, day_of, download, entry,
+  invited, reopen, review, set_exceptions, set_records, signed_in, wednesdays_off,
 }
 import ./limits
 import ./main { play }
@@ -17,8 +17,7 @@ with scenarios, test_tabs
 
 test "a year's spreadsheet has both versions of each day, and can't run a note as a formula" {
   play(() => {
-    ((ann, ann_id), clerk) = (invited("ann"), signed_in("admin"))
-    add_week(ann, "01-01", "12-31", "LU LU LU LU FR")
+    (ann, ann_id, clerk) = ann_with("LU LU LU LU FR")
     set_exceptions(ann, ["01-02", "01-03"], entry("BE", "=1+1"))
     set_records(clerk, ann_id, ["01-02", "01-03"], entry("DE", "Trier, by train"))
     confirm(ann)
@@ -72,8 +71,7 @@ test "the team's spreadsheet counts a reviewed day as the clerk chose, and a dis
 
 test "a year's spreadsheet names a reviewer and a reason only while the review applies" {
   play(() => {
-    ((ann, ann_id), clerk) = (invited("ann"), signed_in("admin"))
-    add_week(ann, "01-01", "12-31", "LU LU LU LU LU")
+    (ann, ann_id, clerk) = ann_with("LU LU LU LU LU")
     set_exceptions(ann, ["01-02", "01-05"], entry("FR"))
     set_records(clerk, ann_id, ["01-02", "01-05"], entry("DE"))
     confirm(ann)
@@ -97,7 +95,7 @@ test "a year's spreadsheet names a reviewer and a reason only while the review a
 
 test "the team's spreadsheet has the days worked, then her homes, and the days against each limit" {
   play(() => {
-    (_, ann_id, clerk) = anns_year()
+    (_, ann_id, clerk) = ann_with_a_trip()
     for it in [france(), belgium()] { add_home(clerk, ann_id, it) }
     clerk.send(Server.people.set_disabled(invited("bob").1, true))
     expect download(clerk.open_tab("/team/2026")) == [
@@ -154,10 +152,7 @@ test "the spreadsheet and the filter only say \"Within\" where each day abroad h
 
 test "the team sorts from \"No limit\" to \"Over\", and a missing home only replaces \"Within\"" {
   play(() => {
-    ((ann, ann_id), clerk) = (invited("ann"), signed_in("admin"))
-    clerk.send(Server.limits.add(2026, :france, 34))
-    add_home(clerk, ann_id, france())
-    add_week(ann, "01-01", "12-31", "LU LU Off LU LU")
+    (_, _, clerk) = ann_in_france(wednesdays_off)
     ((bo, _), (cy, cy_id), (di, _), (ed, _), (flo, flo_id)) =
       (invited("bo"), invited("cy"), invited("di"), invited("ed"), invited("flo"))
     add_week(bo, "01-01", "12-31", "LU LU LU LU FR")
@@ -181,7 +176,7 @@ test "the team sorts from \"No limit\" to \"Over\", and a missing home only repl
 
 test "a year's spreadsheet ends with where she lived on each date" {
   play(() => {
-    (ann, ann_id, clerk) = anns_year()
+    (ann, ann_id, clerk) = ann_with_a_trip()
     (on_the_3rd, on_the_4th) = if each(true, false) {
       for it in [france(), belgium()] { add_home(clerk, ann_id, it) }
       ("France", "Belgium")

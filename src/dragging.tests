@@ -3,20 +3,10 @@ import test_tabs { BrowserTab, css }
 import time { Date }
 import server/scenarios { wait }
 import ../share/days { Side }
-import ./helpers { add_week, invited, on, signed_in }
+import ./helpers { ann_with, on, open_year, wednesdays_off }
 import ./main { play }
 
 with scenarios, test_tabs
-
-// Ann has Wednesdays off. Returns her year, as that side sees it.
-fn year_for(side: Side) -> BrowserTab {
-  ((ann, ann_id), clerk) = (invited("ann"), signed_in("admin"))
-  add_week(ann, "01-01", "12-31", "LU LU Off LU LU")
-  match side {
-    :employee => ann.open_tab("/years/2026")
-    :payroll => clerk.open_tab("/team/2026/{ann_id}")
-  }
-}
 
 fn move_to(tab: BrowserTab, date: Date) {
   square = css("#day-{date.day_of_year()}")
@@ -26,7 +16,8 @@ fn move_to(tab: BrowserTab, date: Date) {
 
 test "a drag that rests at the end of each week opens the form for all of them" {
   play(() => {
-    tab = year_for(each(Side.employee, Side.payroll))
+    (ann, ann_id, clerk) = ann_with(wednesdays_off)
+    tab = open_year(each(Side.employee, Side.payroll), ann, ann_id, clerk)
     (fridays, button): (List<Str>, Str) =
       each((["03-06", "03-13"], "Save 8 days"), (["03-06", "03-13", "03-20"], "Save 12 days"))
     move_to(tab, on("03-02"))
@@ -47,7 +38,7 @@ type Pause = nowhere | before_pressing | while_dragging
 test "the days from the press to the release are chosen, wherever the pointer rests and goes next" {
   set_time_limit(3m)
   play(() => {
-    tab = year_for(:employee)
+    tab = ann_with(wednesdays_off).0.open_tab("/years/2026")
     (pause, middle, far) =
       (each(Pause.nowhere, Pause.before_pressing, Pause.while_dragging), on("03-18"), on("03-02"))
     for step in [-8, -7, -6, -1, 1, 6, 7, 8] {
@@ -69,7 +60,7 @@ test "the days from the press to the release are chosen, wherever the pointer re
 
 test "a drag that leaves the calendar chooses nothing, even if it comes back" {
   play(() => {
-    tab = year_for(:employee)
+    tab = ann_with(wednesdays_off).0.open_tab("/years/2026")
     move_to(tab, on("03-02"))
     tab.pointer_down()
     move_to(tab, on("03-06"))
@@ -83,7 +74,7 @@ test "a drag that leaves the calendar chooses nothing, even if it comes back" {
 
 test "with no button held, resting on a day shows its tip" {
   play(() => {
-    tab = year_for(:employee)
+    tab = ann_with(wednesdays_off).0.open_tab("/years/2026")
     move_to(tab, on("03-04"))
     wait(1s)
     expect tab.texts(css("[role=tooltip]")) == ["Day off"]

@@ -14,7 +14,7 @@ import server/scenarios {
 import ../share/confirming
 import ../share/days
 import ../share/days { Day, Side }
-import ../share/homes { Home }
+import ../share/homes { Home, france }
 import ../share/statuses
 import ../share/statuses { Entry }
 import ../share/usual_weeks { Stretch }
@@ -73,10 +73,29 @@ pub fn signed_in(name: Str) -> TestClient {
   as_user(name).with_login(anonymous().post_call(signing_in))
 }
 
-// France and Belgium each have a limit of 34. Ann has 33 Fridays in France, four days in London and
-// no home. Returns her, her id and a clerk.
-pub fn anns_year() -> (TestClient, Text, TestClient) {
-  ((ann, ann_id), clerk) = (invited("ann"), signed_in("admin"))
+// ## Ann, whom most scenes are about. Each of these returns her, her id and a clerk.
+
+pub const wednesdays_off = "LU LU Off LU LU"
+
+// She has this usual week all year, if there is one. She has no home, and there are no limits.
+pub fn ann_with(week: Str?, role: Role = :employee) -> (TestClient, Text, TestClient) {
+  ((ann, ann_id), clerk) = (invited("ann", role), signed_in("admin"))
+  if week is some(codes) { add_week(ann, "01-01", "12-31", codes) }
+  (ann, ann_id, clerk)
+}
+
+// She has also lived in France since 2020, and its limit of 34 is the only one.
+pub fn ann_in_france(week: Str?) -> (TestClient, Text, TestClient) {
+  (ann, ann_id, clerk) = ann_with(week)
+  clerk.send(Server.limits.add(2026, :france, 34))
+  add_home(clerk, ann_id, france())
+  (ann, ann_id, clerk)
+}
+
+// She has 33 Fridays in France, four days in London and no home. France and Belgium each have a
+// limit of 34.
+pub fn ann_with_a_trip() -> (TestClient, Text, TestClient) {
+  (ann, ann_id, clerk) = ann_with(none)
   clerk.send(Server.limits.add(2026, :france, 34))
   clerk.send(Server.limits.add(2026, :belgium, 34))
   add_week(ann, "01-01", "08-21", "LU LU LU LU FR")
@@ -175,6 +194,14 @@ pub fn sign_in_by_form(tab: BrowserTab, name: Str, password: Str) {
   tab.type("Email", "{name}@example.com")
   tab.type("Password", password)
   tab.click("Sign in")
+}
+
+// Opens her year, as that side sees it.
+pub fn open_year(side: Side, ann: TestClient, ann_id: Str, clerk: TestClient) -> BrowserTab {
+  match side {
+    :employee => ann.open_tab("/years/2026")
+    :payroll => clerk.open_tab("/team/2026/{ann_id}")
+  }
 }
 
 // Presses one of the buttons that the form has for the common statuses.

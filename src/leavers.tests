@@ -3,7 +3,7 @@ import test_tabs { css }
 import time
 import server/scenarios { TestClient, kill, move_clock, start }
 import ./helpers {
-  add_week, confirm, download, entry, invited, review, set_exceptions, set_records, signed_in,
+  ann_with, confirm, download, entry, invited, review, set_exceptions, set_records, signed_in,
   tiles, totals_of,
 }
 import ./main { play }
@@ -13,19 +13,11 @@ import ./team
 
 with scenarios
 
-// For 2 March, Ann says Luxembourg and payroll says France. She hasn't confirmed.
-fn disputed_year(clerk: TestClient) -> (TestClient, Text) {
-  (ann, ann_id) = invited("ann")
-  add_week(ann, "01-01", "12-31", "LU LU LU LU LU")
-  set_exceptions(ann, ["03-02"], entry("LU"))
-  set_records(clerk, ann_id, ["03-02"], entry("FR"))
-  (ann, ann_id)
-}
-
 test "a clerk reviews an unconfirmed year just while its employee is disabled" with test_tabs {
   play(() => {
-    (clerk, _) = invited("paul", :clerk)
-    (_, ann_id) = disputed_year(clerk)
+    ((ann, ann_id, _), (clerk, _)) = (ann_with("LU LU LU LU LU"), invited("paul", :clerk))
+    set_exceptions(ann, ["03-02"], entry("LU"))
+    set_records(clerk, ann_id, ["03-02"], entry("FR"))
     expect review(clerk, ann_id, "03-02", :payroll) fails e and e.message.contains("has to confirm")
 
     clerk.send(Server.people.set_disabled(ann_id, true))
@@ -43,13 +35,13 @@ test "a clerk reviews an unconfirmed year just while its employee is disabled" w
     clerk.send(Server.people.set_disabled(ann_id, false))
     office.reload()
     expect not office.is_visible("Left") and office.count(css(".disagreement button")) == 0
-    ann = signed_in("ann")
-    expect totals_of(ann) == "LU 253, FR 1"
+    back_again = signed_in("ann")
+    expect totals_of(back_again) == "LU 253, FR 1"
     expect review(clerk, ann_id, "03-02", :employee) fails e
       and e.message.contains("has to confirm")
-    confirm(ann)
+    confirm(back_again)
     review(clerk, ann_id, "03-02", :employee)
-    expect totals_of(ann) == "LU 254, FR 0"
+    expect totals_of(back_again) == "LU 254, FR 0"
   })
 }
 

@@ -5,8 +5,8 @@ import server/scenarios { TestClient, wait }
 import ../share/days { Day, Side }
 import ../share/years
 import ./helpers {
-  add_week, confirm, day_of, entry, invited, reopen, review, set_exceptions, set_records, signed_in,
-  tiles, totals_of, year_of,
+  ann_with, confirm, day_of, entry, invited, open_year, reopen, review, set_exceptions, set_records,
+  signed_in, tiles, totals_of, year_of,
 }
 import ./main { play }
 import ./payroll
@@ -15,21 +15,19 @@ import ./roles { Role }
 with scenarios
 
 // Ann says France for 2, 3 and 10 March. Payroll says Germany for the first two, and leave for the
-// last.
-fn disputed_year(clerk: TestClient, role: Role = :employee) -> (TestClient, Text) {
-  (ann, ann_id) = invited("ann", role)
-  add_week(ann, "01-01", "12-31", "LU LU LU LU LU")
+// last. She has confirmed.
+fn ann_in_dispute(role: Role = :employee) -> (TestClient, Text, TestClient) {
+  (ann, ann_id, clerk) = ann_with("LU LU LU LU LU", role)
   set_exceptions(ann, ["03-02", "03-03", "03-10"], entry("FR", "At home"))
   set_records(clerk, ann_id, ["03-02", "03-03"], entry("DE", "Trier"))
   set_records(clerk, ann_id, ["03-10"], entry("Lv"))
   confirm(ann)
-  (ann, ann_id)
+  (ann, ann_id, clerk)
 }
 
 test "a clerk reviews each run of days, and both versions stay on show" with test_tabs {
   play(() => {
-    clerk = signed_in("admin")
-    (ann, ann_id) = disputed_year(clerk)
+    (ann, ann_id, clerk) = ann_in_dispute()
     office = clerk.open_tab("/team/2026/{ann_id}")
     expect office.texts(css(".when")) == ["Mar 2 – Mar 3 2 days", "Tue, Mar 10 1 day"]
     office.type("Reason for Mar 2 – Mar 3", "Hotel bill")
@@ -58,8 +56,7 @@ test "a clerk reviews each run of days, and both versions stay on show" with tes
 
 test "she can object to a review by changing her note, which leaves the others standing" {
   play(() => {
-    clerk = signed_in("admin")
-    (ann, ann_id) = disputed_year(clerk)
+    (ann, ann_id, clerk) = ann_in_dispute()
     for date in ["03-02", "03-03", "03-10"] { review(clerk, ann_id, date, :payroll) }
     expect totals_of(ann) == "LU 251, FR 0, DE 2"
     reopen(ann)
@@ -71,8 +68,7 @@ test "she can object to a review by changing her note, which leaves the others s
 
 test "a square shows what's counted, and its dialog dims each source that lost" with test_tabs {
   play(() => {
-    clerk = signed_in("admin")
-    (ann, ann_id) = disputed_year(clerk)
+    (ann, ann_id, clerk) = ann_in_dispute()
     review(clerk, ann_id, "03-02", :payroll)
     review(clerk, ann_id, "03-03", :employee)
     set_records(clerk, ann_id, ["05-01"], entry("ES"))
@@ -95,8 +91,7 @@ test "a square shows what's counted, and its dialog dims each source that lost" 
 
 test "a review that no longer applies isn't shown as the answer" with test_tabs {
   play(() => {
-    clerk = signed_in("admin")
-    (ann, ann_id) = disputed_year(clerk)
+    (ann, ann_id, clerk) = ann_in_dispute()
     review(clerk, ann_id, "03-10", :payroll)
     set_records(clerk, ann_id, ["03-10"], entry("Sick"))
     tab = ann.open_tab("/years/2026")
@@ -110,8 +105,7 @@ test "a review that no longer applies isn't shown as the answer" with test_tabs 
 test "a clerk sees both versions of an open year, and reviews over a weekend once it's confirmed"
     with test_tabs {
   play(() => {
-    ((ann, ann_id), clerk) = (invited("ann"), signed_in("admin"))
-    add_week(ann, "01-01", "12-31", "LU LU LU LU LU")
+    (ann, ann_id, clerk) = ann_with("LU LU LU LU LU")
     set_exceptions(ann, ["03-06", "03-09"], entry("FR"))
     set_records(clerk, ann_id, ["03-06", "03-09"], entry("DE"))
     office = clerk.open_tab("/team/2026/{ann_id}")
@@ -126,8 +120,7 @@ test "a clerk sees both versions of an open year, and reviews over a weekend onc
 
 test "a review needs another clerk, a confirmed year and a disagreement that was seen" {
   play(() => {
-    clerk = signed_in("admin")
-    (ann, ann_id) = disputed_year(clerk, :clerk)
+    (ann, ann_id, clerk) = ann_in_dispute(:clerk)
     as_it_was = Seen<List<Day>>.of([day_of(ann, "03-02")])
     deciding = Server.payroll.review(ann_id, 2026, as_it_was, :employee, "")
     expect ann.send(deciding) fails e and e.message.contains("Another clerk")
@@ -148,8 +141,7 @@ test "a review needs another clerk, a confirmed year and a disagreement that was
 
 test "a clerk doesn't overturn another's review without noticing it" with test_tabs {
   play(() => {
-    (clerk, (paul, _)) = (signed_in("admin"), invited("paul", :clerk))
-    (ann, ann_id) = disputed_year(clerk)
+    ((ann, ann_id, clerk), (paul, _)) = (ann_in_dispute(), invited("paul", :clerk))
     office = clerk.open_tab("/team/2026/{ann_id}")
     review(paul, ann_id, "03-10", :employee)
     wait(15s)
@@ -180,22 +172,14 @@ test "a year in which every day is disputed, with the longest notes, can be revi
 test "random clicks and typing break neither side's screen" with test_tabs {
   set_time_limit(3m)
   play(() => {
-    clerk = signed_in("admin")
-    (ann, ann_id) = disputed_year(clerk)
-    tab = if each(true, false) {
-      ann.open_tab("/years/2026")
-    } else {
-      clerk.open_tab("/team/2026/{ann_id}")
-    }
-
-    tab.run_random_steps(60)
+    (ann, ann_id, clerk) = ann_in_dispute()
+    open_year(each(Side.employee, Side.payroll), ann, ann_id, clerk).run_random_steps(60)
   })
 }
 
 test "a clerk can give her reason after she has chosen" with test_tabs {
   play(() => {
-    clerk = signed_in("admin")
-    (ann, ann_id) = disputed_year(clerk)
+    (ann, ann_id, clerk) = ann_in_dispute()
     office = clerk.open_tab("/team/2026/{ann_id}")
     office.click("Count Leave for Tue, Mar 10")
     office.type("Reason for Tue, Mar 10", "Signed leave form")
@@ -209,8 +193,7 @@ test "a clerk can give her reason after she has chosen" with test_tabs {
 test "a reason that's typed can be saved with either version, whichever is counted so far"
     with test_tabs {
   play(() => {
-    clerk = signed_in("admin")
-    (ann, ann_id) = disputed_year(clerk)
+    (ann, ann_id, clerk) = ann_in_dispute()
     if each(none, some(Side.employee), some(Side.payroll)) is some(so_far) {
       review(clerk, ann_id, "03-10", so_far)
     }

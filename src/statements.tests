@@ -2,12 +2,11 @@ import test_tabs { css }
 import server/scenarios { anonymous, kill, start, wait }
 import ../share/days
 import ../share/days { Side }
-import ../share/homes { france }
 import ./account { joined }
 import ./calendars
 import ./helpers {
-  add_home, add_week, day_of, entry, invited, on, pick, set_exceptions, set_records, signed_in,
-  stretch, tiles, totals_of, year_of,
+  add_week, ann_in_france, day_of, entry, invited, on, open_year, pick, set_exceptions, set_records,
+  signed_in, stretch, tiles, totals_of, wednesdays_off, year_of,
 }
 import ./limits
 import ./main { play }
@@ -212,10 +211,7 @@ test "an edit is refused at the first press if its week has changed or gone, and
 test "a week that's changed elsewhere and then put back exactly counts as unchanged"
     with test_tabs {
   play(() => {
-    ((ann, ann_id), clerk) = (invited("ann"), signed_in("admin"))
-    clerk.send(Server.limits.add(2026, :france, 34))
-    add_home(clerk, ann_id, france())
-    add_week(ann, "01-01", "12-31", "LU LU Off LU LU")
+    (ann, _, _) = ann_in_france(wednesdays_off)
     tab = ann.open_tab("/years/2026")
     tab.click("Edit the week for Jan 1 – Dec 31")
     tab.type("Friday", "France")
@@ -235,10 +231,7 @@ test "a week that's changed elsewhere and then put back exactly counts as unchan
 
 test "a note can have 200 characters, not counting the spaces at its ends" with test_tabs {
   play(() => {
-    ((ann, ann_id), clerk) = (invited("ann"), signed_in("admin"))
-    clerk.send(Server.limits.add(2026, :france, 34))
-    add_home(clerk, ann_id, france())
-    add_week(ann, "01-01", "12-31", "LU LU Off LU LU")
+    (ann, _, _) = ann_in_france(wednesdays_off)
     tab = ann.open_tab("/years/2026")
     tab.click("Mar 2: Luxembourg")
     tab.type("Any status", "France")
@@ -378,14 +371,12 @@ test "editing a line of either side's list changes each of its days, and no othe
       if (chosen >> i) % 2 == 1 { dates.push(date) }
     }
 
-    tab = if side is :employee {
-      set_exceptions(ann, dates, entry("FR"))
-      ann.open_tab("/years/2026")
-    } else {
-      set_records(clerk, id, dates, entry("FR"))
-      clerk.open_tab("/team/2026/{id}")
+    match side {
+      :employee => set_exceptions(ann, dates, entry("FR"))
+      :payroll => set_records(clerk, id, dates, entry("FR"))
     }
 
+    tab = open_year(side, ann, id, clerk)
     tab.click(css(".entries li button"))
     pick(tab, "Belgium")
     tab.click(css("dialog .primary"))

@@ -6,7 +6,8 @@ import ../share/years
 import ./account { joined }
 import ./calendars
 import ./helpers {
-  add_week, confirm, entry, invited, review, set_exceptions, set_records, signed_in, tiles,
+  add_week, ann_with, confirm, entry, invited, review, set_exceptions, set_records, signed_in,
+  tiles,
 }
 import ./main { play }
 import ./payroll
@@ -73,8 +74,7 @@ test "a country whose days are all in dispute keeps its badge and its warning" w
 test "a day that both sides put abroad is one day abroad, even while they disagree where"
     with test_tabs {
   play(() => {
-    ((ann, ann_id), clerk) = (invited("ann"), signed_in("admin"))
-    add_week(ann, "01-01", "12-31", "LU LU LU LU LU")
+    (ann, ann_id, clerk) = ann_with("LU LU LU LU LU")
     for (date, hers, payrolls) in [("03-03", "FR", "GB"), ("03-04", "LU", "FR")] {
       set_exceptions(ann, [date], entry(hers))
       set_records(clerk, ann_id, [date], entry(payrolls))
