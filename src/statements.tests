@@ -1,12 +1,10 @@
 import test_tabs { css }
 import server/scenarios { anonymous, kill, start, wait }
-import ../share/days
-import ../share/days { Side }
 import ./account { joined }
 import ./calendars
 import ./helpers {
-  add_week, ann_in_france, day_of, entry, invited, on, open_year, pick, set_exceptions, set_records,
-  signed_in, stretch, tiles, totals_of, wednesdays_off, year_of,
+  add_week, ann_in_france, day_of, entry, on, pick, set_exceptions, signed_in, stretch, tiles,
+  totals_of, wednesdays_off, year_of,
 }
 import ./limits
 import ./main { play }
@@ -271,29 +269,6 @@ test "an employee gives one day an exception, changes it and clears it" with tes
   })
 }
 
-test "a drag over Easter skips the weekend and the holiday, unless they're asked for"
-    with test_tabs {
-  play(() => {
-    ann = joined("ann")
-    tab = ann.open_tab("/years/2026")
-    tab.drag("Apr 8: Unexplained", "Apr 2: Unexplained")
-    pick(tab, "Germany")
-    tab.click("Save 4 days")
-    expect totals_of(ann) == "DE 4"
-
-    tab.click("Apr 2 – Apr 8")
-    tab.click("Include weekends and holidays")
-    expect tab.is_visible("This replaces what was entered for 4 days.")
-    tab.click("Save 7 days")
-    expect totals_of(ann) == "DE 7"
-
-    tab.click("Apr 2 – Apr 8")
-    pick(tab, "Belgium")
-    tab.click("Save 7 days")
-    expect totals_of(ann) == "BE 7"
-  })
-}
-
 test "an exception is saved once, whatever the network does" with test_tabs {
   play(() => {
     ann = joined("ann")
@@ -319,93 +294,5 @@ test "clearing a day or shortening a week leaves the rest of the year as it was"
     tab.type("Last day", "2026-03-06")
     tab.click("Save week")
     expect totals_of(ann) == "LU 4, FR 1"
-  })
-}
-
-test "clearing a range clears its weekend too" with test_tabs {
-  play(() => {
-    ann = joined("ann")
-    set_exceptions(ann, ["03-06", "03-07", "03-09"], entry("FR"))
-    tab = ann.open_tab("/years/2026")
-    tab.click("Mar 6 – Mar 9")
-    tab.click("Clear 3 days")
-    expect totals_of(ann) == ""
-  })
-}
-
-test "editing a trip that has a Saturday but no Sunday changes its Saturday too" with test_tabs {
-  play(() => {
-    ann = joined("ann")
-    set_exceptions(ann, ["03-06", "03-07", "03-09"], entry("FR"))
-    tab = ann.open_tab("/years/2026")
-    tab.click("Mar 6 – Mar 9")
-    pick(tab, "Belgium")
-    tab.click(css("dialog .primary"))
-    expect totals_of(ann) == "BE 3"
-  })
-}
-
-test "editing a trip that has a holiday and a Sunday doesn't add the Saturday between them"
-    with test_tabs {
-  play(() => {
-    ann = joined("ann")
-    set_exceptions(ann, ["05-01", "05-03"], entry("FR"))
-    tab = ann.open_tab("/years/2026")
-    tab.click("May 1 – May 3")
-    tab.type("Note", "Trade fair")
-    tab.click(css("dialog .primary"))
-    expect totals_of(ann) == "FR 2"
-  })
-}
-
-// These are a Thursday, a holiday, a weekend and a Monday.
-const around_may_day: List<Text> = ["04-30", "05-01", "05-02", "05-03", "05-04"]
-
-test "editing a line of either side's list changes each of its days, and no other" with test_tabs {
-  set_time_limit(5m)
-  play(() => {
-    ((ann, id), clerk) = (invited("ann"), signed_in("admin"))
-    (side, chosen) = (each(Side.employee, Side.payroll), each(1..32))
-    var dates = List<Str>()
-    for i, date in around_may_day {
-      if (chosen >> i) % 2 == 1 { dates.push(date) }
-    }
-
-    match side {
-      :employee => set_exceptions(ann, dates, entry("FR"))
-      :payroll => set_records(clerk, id, dates, entry("FR"))
-    }
-
-    tab = open_year(side, ann, id, clerk)
-    tab.click(css(".entries li button"))
-    pick(tab, "Belgium")
-    tab.click(css("dialog .primary"))
-    expect days.entries_of(year_of(ann).days, side)
-      == dates.map(date => DatedEntry { date: on(date), entry: entry("BE") })
-  })
-}
-
-test "a trip that's edited can be given the rest of its weekend" with test_tabs {
-  play(() => {
-    ann = joined("ann")
-    set_exceptions(ann, ["03-06", "03-07", "03-09"], entry("FR"))
-    tab = ann.open_tab("/years/2026")
-    tab.click("Mar 6 – Mar 9")
-    tab.click("Include the other weekend days and holidays")
-    tab.click("Save 4 days")
-    expect totals_of(ann) == "FR 4"
-  })
-}
-
-test "a new answer for the days around a Saturday that she worked leaves that alone"
-    with test_tabs {
-  play(() => {
-    ann = joined("ann")
-    set_exceptions(ann, ["03-07"], entry("FR"))
-    tab = ann.open_tab("/years/2026")
-    tab.click("Jan 2 – Dec 31")
-    pick(tab, "Luxembourg")
-    tab.click("Save 254 days")
-    expect totals_of(ann) == "LU 254, FR 1"
   })
 }

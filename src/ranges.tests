@@ -1,11 +1,13 @@
-// Scenes about a part-timer, whose usual days off are left out of a range.
+// Scenes about which days of a range get its answer, and about editing a line of a list.
 import test_tabs { BrowserTab, css }
 import server/scenarios { TestClient, becomes_true }
 import ../share/days
 import ../share/days { Side }
+import ../share/statuses { DatedEntry }
+import ./account { joined }
 import ./helpers {
-  add_week, ann_in_france, confirm, entry, open_year, set_exceptions, set_records, tiles, totals_of,
-  wednesdays_off, year_of,
+  add_week, ann_in_france, confirm, entry, invited, on, open_year, pick, set_exceptions,
+  set_records, signed_in, tiles, totals_of, wednesdays_off, year_of,
 }
 import ./main { play }
 
@@ -28,9 +30,121 @@ fn save_button(tab: BrowserTab) -> Text { tab.texts(css("dialog .primary")).join
 fn lines(tab: BrowserTab) -> List<Text> { tab.texts(css(".entries li")) }
 
 // Gives the day of the month of each of that side's entries.
-fn answered(ann: TestClient, side: Side) -> List<Int> {
+fn answered_days(ann: TestClient, side: Side) -> List<Int> {
   days.entries_of(year_of(ann).days, side).map(it => Int(it.date.day))
 }
+
+// ## Weekends and holidays
+
+test "a drag over Easter skips the weekend and the holiday, unless they're asked for" {
+  play(() => {
+    ann = joined("ann")
+    tab = ann.open_tab("/years/2026")
+    tab.drag("Apr 8: Unexplained", "Apr 2: Unexplained")
+    pick(tab, "Germany")
+    tab.click("Save 4 days")
+    expect totals_of(ann) == "DE 4"
+
+    tab.click("Apr 2 – Apr 8")
+    tab.click("Include weekends and holidays")
+    expect tab.is_visible("This replaces what was entered for 4 days.")
+    tab.click("Save 7 days")
+    expect totals_of(ann) == "DE 7"
+
+    tab.click("Apr 2 – Apr 8")
+    pick(tab, "Belgium")
+    tab.click("Save 7 days")
+    expect totals_of(ann) == "BE 7"
+  })
+}
+
+test "clearing a range clears its weekend too" {
+  play(() => {
+    ann = joined("ann")
+    set_exceptions(ann, ["03-06", "03-07", "03-09"], entry("FR"))
+    tab = ann.open_tab("/years/2026")
+    tab.click("Mar 6 – Mar 9")
+    tab.click("Clear 3 days")
+    expect totals_of(ann) == ""
+  })
+}
+
+test "editing a trip that has a Saturday but no Sunday changes its Saturday too" {
+  play(() => {
+    ann = joined("ann")
+    set_exceptions(ann, ["03-06", "03-07", "03-09"], entry("FR"))
+    tab = ann.open_tab("/years/2026")
+    tab.click("Mar 6 – Mar 9")
+    pick(tab, "Belgium")
+    tab.click(css("dialog .primary"))
+    expect totals_of(ann) == "BE 3"
+  })
+}
+
+test "editing a trip that has a holiday and a Sunday doesn't add the Saturday between them" {
+  play(() => {
+    ann = joined("ann")
+    set_exceptions(ann, ["05-01", "05-03"], entry("FR"))
+    tab = ann.open_tab("/years/2026")
+    tab.click("May 1 – May 3")
+    tab.type("Note", "Trade fair")
+    tab.click(css("dialog .primary"))
+    expect totals_of(ann) == "FR 2"
+  })
+}
+
+// These are a Thursday, a holiday, a weekend and a Monday.
+const around_may_day: List<Text> = ["04-30", "05-01", "05-02", "05-03", "05-04"]
+
+test "editing a line of either side's list changes each of its days, and no other" {
+  set_time_limit(5m)
+  play(() => {
+    ((ann, id), clerk) = (invited("ann"), signed_in("admin"))
+    (side, chosen) = (each(Side.employee, Side.payroll), each(1..32))
+    var dates = List<Str>()
+    for i, date in around_may_day {
+      if (chosen >> i) % 2 == 1 { dates.push(date) }
+    }
+
+    match side {
+      :employee => set_exceptions(ann, dates, entry("FR"))
+      :payroll => set_records(clerk, id, dates, entry("FR"))
+    }
+
+    tab = open_year(side, ann, id, clerk)
+    tab.click(css(".entries li button"))
+    pick(tab, "Belgium")
+    tab.click(css("dialog .primary"))
+    expect days.entries_of(year_of(ann).days, side)
+      == dates.map(date => DatedEntry { date: on(date), entry: entry("BE") })
+  })
+}
+
+test "a trip that's edited can be given the rest of its weekend" {
+  play(() => {
+    ann = joined("ann")
+    set_exceptions(ann, ["03-06", "03-07", "03-09"], entry("FR"))
+    tab = ann.open_tab("/years/2026")
+    tab.click("Mar 6 – Mar 9")
+    tab.click("Include the other weekend days and holidays")
+    tab.click("Save 4 days")
+    expect totals_of(ann) == "FR 4"
+  })
+}
+
+test "a new answer for the days around a Saturday that she worked leaves that alone" {
+  play(() => {
+    ann = joined("ann")
+    set_exceptions(ann, ["03-07"], entry("FR"))
+    tab = ann.open_tab("/years/2026")
+    tab.click("Jan 2 – Dec 31")
+    pick(tab, "Luxembourg")
+    tab.click("Save 254 days")
+    expect totals_of(ann) == "LU 254, FR 1"
+  })
+}
+
+// ## Usual days off
 
 test "a fortnight in France leaves out her two Wednesdays, and is one line to edit" {
   play(() => {
@@ -48,7 +162,7 @@ test "a fortnight in France leaves out her two Wednesdays, and is one line to ed
     tab.click("Mar 2 – Mar 13")
     tab.type("Any status", "Belgium")
     tab.click("Save 8 days")
-    expect answered(ann, :employee) == [2, 3, 5, 6, 9, 10, 12, 13]
+    expect answered_days(ann, :employee) == [2, 3, 5, 6, 9, 10, 12, 13]
     expect lines(tab) == ["Mar 2 – Mar 13 8 days Belgium"]
   })
 }
@@ -70,7 +184,7 @@ test "each box adds its own days, and the button counts those that are saved" {
     for box in ticked { tab.click(box) }
     expect boxes(tab) == [weekends_box, "Include 2 usual days off"]
     tab.click("Save {expected.size} days")
-    expect answered(ann, side) == expected and totals_of(ann) == "LU 194, FR {expected.size}"
+    expect answered_days(ann, side) == expected and totals_of(ann) == "LU 194, FR {expected.size}"
     expect tab.is_visible("Mar 4: Day off") == not expected.has(4)
     expect tab.is_visible("Mar 11: Day off") == not expected.has(11)
   })
@@ -82,7 +196,7 @@ test "leave over Easter skips her Wednesdays, the weekend and the holiday" {
     office = clerk.open_tab("/team/2026/{ann_id}")
     choose(office, "Mar 30", "Apr 10", "Leave")
     office.click("Save 7 days")
-    expect answered(ann, :payroll) == [30, 31, 2, 3, 7, 9, 10]
+    expect answered_days(ann, :payroll) == [30, 31, 2, 3, 7, 9, 10]
     expect tiles(office).has("Leave | 7 | and 0 days sick") and totals_of(ann) == "LU 195, FR 0"
     expect lines(office) == ["Mar 30 – Apr 10 7 days Leave"]
   })
@@ -95,7 +209,7 @@ test "each date goes by the usual week that she has then" {
     office = clerk.open_tab("/team/2026/{ann_id}")
     choose(office, "Aug 24", "Sep 9", "United Kingdom")
     office.click("Save 11 days")
-    expect answered(ann, :payroll) == [24, 25, 27, 28, 31, 1, 2, 3, 7, 8, 9]
+    expect answered_days(ann, :payroll) == [24, 25, 27, 28, 31, 1, 2, 3, 7, 8, 9]
     expect tiles(office).has("United Kingdom | 11 | No limit set")
     expect tiles(office).has("France | 11 of 34 | 23 days left | 0 worked there")
   })
@@ -113,7 +227,7 @@ test "a holiday on her day off goes with the holidays" {
     expect save_button(tab) == "Save 12 days"
     tab.click("Include 1 usual day off")
     tab.click("Save 11 days")
-    expect answered(ann, :employee) == [27, 28, 29, 30, 1, 2, 3, 4, 5, 6, 7]
+    expect answered_days(ann, :employee) == [27, 28, 29, 30, 1, 2, 3, 4, 5, 6, 7]
   })
 }
 
@@ -124,7 +238,7 @@ test "a Wednesday that's anything but a day off, or is left open, is covered" {
     choose(tab, "Mar 2", "Mar 13", "France")
     expect boxes(tab) == [weekends_box]
     tab.click("Save 10 days")
-    expect answered(ann, :employee) == [2, 3, 4, 5, 6, 9, 10, 11, 12, 13]
+    expect answered_days(ann, :employee) == [2, 3, 4, 5, 6, 9, 10, 11, 12, 13]
   })
 }
 
@@ -139,7 +253,7 @@ test "a day off that's chosen by itself gets the answer, until it's made the sta
     expect boxes(tab) == ["Include 1 usual day off"] and save_button(tab) == "Save 2 days"
     tab.type("Last day", "2026-03-04")
     tab.click("Save 1 day")
-    expect answered(ann, :employee) == [4]
+    expect answered_days(ann, :employee) == [4]
   })
 }
 
@@ -152,7 +266,7 @@ test "a range with days off and no working day covers nothing until a box is tic
     expect tab.is_visible("This range has no working day. Tick a box to include its days.")
     tab.click("Include 2 usual days off")
     tab.click("Save 2 days")
-    expect answered(ann, :employee) == [5, 6]
+    expect answered_days(ann, :employee) == [5, 6]
   })
 }
 
@@ -178,7 +292,7 @@ test "the clerk's open form follows a usual week that she changes meanwhile" {
     add_week(ann, "01-01", "12-31", wednesdays_off)
     expect becomes_true(15s, () => boxes(office) == ["Include 1 usual day off"])
     office.click("Save 4 days")
-    expect answered(ann, :payroll) == [2, 3, 5, 6]
+    expect answered_days(ann, :payroll) == [2, 3, 5, 6]
   })
 }
 
@@ -262,7 +376,7 @@ test "a drag over part of a sick fortnight leaves its Wednesday sick, unless the
     expect tiles(office).has("France | {in_france} of 34 | {34 - in_france} days left")
     expect tiles(office).has("Leave | 0 | and {sick} days sick")
     expect office.is_visible("Mar 11: Sick") == not is_ticked
-    expect answered(ann, :employee).is_empty()
+    expect answered_days(ann, :employee).is_empty()
   })
 }
 
@@ -327,7 +441,7 @@ test "the other side's line is a range like any other, and Clear still has its d
     tab.click(css("{their_list} li button"))
     expect boxes(tab) == ["Include 1 usual day off"] and save_button(tab) == "Save 4 days"
     tab.click("Clear 5 days")
-    expect answered(ann, side).is_empty() and answered(ann, side.other()).size == 5
+    expect answered_days(ann, side).is_empty() and answered_days(ann, side.other()).size == 5
   })
 }
 
