@@ -114,6 +114,25 @@ pub fn Day.counted_status(self) -> Status? {
   if @is_in_dispute() { none } else { @own_status() }
 }
 
+// It's `:in_dispute` if the day is, and just one of its two versions would make the answer yes.
+pub type Verdict = yes | in_dispute | no
+
+// Asks something of the status that's counted, or of both versions while the day is in dispute.
+pub fn Day.verdict(self, is_true_of: fn(Status) -> Bool) -> Verdict {
+  if @counted_status() is some(status) {
+    return if is_true_of(status) { :yes } else { :no }
+  }
+
+  versions = @disagreement() else return :no
+  match (is_true_of(versions.exception.status), is_true_of(versions.record.status)) {
+    (true, true) => :yes
+    (false, false) => :no
+    else => :in_dispute
+  }
+}
+
+pub fn Day.was_abroad(self) -> Verdict { @verdict(status => status.is_abroad()) }
+
 // Whether the day is in dispute, and would count as `status` if one of the two is right.
 pub fn Day.is_disputed_as(self, status: Status) -> Bool {
   claim result == (@is_in_dispute() and any side: Side { @entry_of(side)?.status == status })

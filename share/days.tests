@@ -39,4 +39,18 @@ test "a review stops applying when a version changes" {
   expect day.current_review() is none and day.counted_status() == Status.worked(:germany)
 }
 
+test "a question about a day in dispute is only left open if its versions answer it differently" {
+  var day = Day { date: tuesday }
+  expect day.was_abroad() is :no
+  day.exception = worked(:france)
+  expect day.was_abroad() is :yes
+  day.record = worked(:germany)
+  expect day.was_abroad() is :yes and day.verdict(status => status is :away(_)) is :no
+  day.record = worked(:luxembourg)
+  expect day.was_abroad() is :in_dispute
+  versions = day.disagreement() else never
+  day.review = Review { versions, counted: :payroll, reason: "", clerk_name: "Paul" }
+  expect day.was_abroad() is :no
+}
+
 expect not Day { date: Date { year: 2026, month: 3, day: 7 } }.is_unexplained()

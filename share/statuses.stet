@@ -13,6 +13,8 @@ pub table Absence | code: Str | label: Str {
 
 pub type Status = worked(Country) | away(Absence)
 
+pub fn Status.is_abroad(self) -> Bool { self is :worked(country) and country != :luxembourg }
+
 pub fn Status.label(self) -> Text {
   match self {
     :worked(country) => country.label

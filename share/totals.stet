@@ -2,7 +2,7 @@
 // counts against the limit of the country where it was worked, and against that of her home.
 import time { Date }
 import ./countries { Country, DayCount }
-import ./days { Day, Side }
+import ./days { Day, Side, Verdict }
 import ./homes { Homes }
 import ./statuses { Status }
 import ./years
@@ -87,7 +87,7 @@ pub fn standing_of_year(
   if worst is not :within { return worst }
   if days_without_home(calendar, homes) > 0 { return :home_missing }
   has_unlimited_home = calendar.any(day => {
-    may_be_abroad(day)
+    day.was_abroad() is not :no
       and homes.country_on(day.date) is some(home)
       and home != :luxembourg
       and not limits.has(home)
@@ -159,32 +159,21 @@ fn count_against(calendar: [Day], homes: Homes, country: Country) -> Count {
   claim result.is_against(country, calendar, homes)
 
   Count {
-    days: calendar.count(day => bearing(day, homes, country) is :counts),
-    disputed: calendar.count(day => bearing(day, homes, country) is :in_dispute),
-    declared: calendar.count(day => would_count(day.own_status(), day.date, homes, country)),
+    days: calendar.count(day => counts_against(day, homes, country) is :yes),
+    disputed: calendar.count(day => counts_against(day, homes, country) is :in_dispute),
+    declared: calendar.count(day => {
+      day.own_status() is some(status) and would_count(status, day.date, homes, country)
+    }),
   }
 }
 
-// What a day does to a country's limit.
-type Bearing = counts | in_dispute | clear
-
-fn bearing(day: Day, homes: Homes, country: Country) -> Bearing {
-  if not day.is_in_dispute() {
-    return if would_count(day.counted_status(), day.date, homes, country) {
-      :counts
-    } else {
-      :clear
-    }
-  }
-
-  by_her = would_count(day.exception?.status, day.date, homes, country)
-  by_payroll = would_count(day.record?.status, day.date, homes, country)
-  if by_her != by_payroll { :in_dispute } else if by_her { :counts } else { :clear }
+fn counts_against(day: Day, homes: Homes, country: Country) -> Verdict {
+  day.verdict(status => would_count(status, day.date, homes, country))
 }
 
-fn would_count(status: Status?, date: Date, homes: Homes, country: Country) -> Bool {
+fn would_count(status: Status, date: Date, homes: Homes, country: Country) -> Bool {
   status == Status.worked(country)
-    or (is_abroad(status) and country != :luxembourg and homes.country_on(date) == country)
+    or (status.is_abroad() and country != :luxembourg and homes.country_on(date) == country)
 }
 
 // Whether each total adds up and has its country's limit, and no country that matters is missing or
@@ -266,10 +255,7 @@ pub fn days_abroad(calendar: [Day]) -> Size {
   claim result
     == calendar.count(day => is_abroad_if(day, :employee) and is_abroad_if(day, :payroll))
 
-  calendar.count(day => {
-    (by_her, by_payroll) = (is_abroad(day.own_status()), is_abroad(day.record?.status))
-    if by_her == by_payroll { by_her } else { is_abroad(day.counted_status()) }
-  })
+  calendar.count(day => day.was_abroad() is :yes)
 }
 
 // The days that were, or may have been, worked abroad while she had no home.
@@ -279,15 +265,7 @@ pub fn days_without_home(calendar: [Day], homes: Homes) -> Size {
       and homes.country_on(day.date) is none
   )
 
-  calendar.count(day => may_be_abroad(day) and homes.country_on(day.date) is none)
-}
-
-fn may_be_abroad(day: Day) -> Bool {
-  if day.is_in_dispute() {
-    is_abroad(day.exception?.status) or is_abroad(day.record?.status)
-  } else {
-    is_abroad(day.counted_status())
-  }
+  calendar.count(day => day.was_abroad() is not :no and homes.country_on(day.date) is none)
 }
 
 // "Belgium: 34 days left" would mislead someone who is known to live in France all year.
@@ -303,10 +281,6 @@ pub fn concerns_her(country: Country, year: Year, calendar: [Day], homes: Homes)
     or calendar.any(day => day.own_status() == status or day.record?.status == status)
 }
 
-fn is_abroad(status: Status?) -> Bool {
-  status is some(:worked(country)) and country != :luxembourg
-}
-
 spec fn is_abroad_if(day: Day, side: Side) -> Bool {
   outcome(day, side) is some(:worked(country)) and country != :luxembourg
 }
@@ -315,7 +289,7 @@ spec fn is_abroad_if(day: Day, side: Side) -> Bool {
 pub fn crossing_date(calendar: [Day], homes: Homes, total: Total) -> Date? {
   claim if total.adds_up(calendar, homes) { (result is not none) == (total.standing() is :over) }
 
-  counted = calendar.filter(day => bearing(day, homes, total.country) is :counts)
+  counted = calendar.filter(day => counts_against(day, homes, total.country) is :yes)
   counted.get(try total.limit)?.date
 }
 
