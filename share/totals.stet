@@ -1,12 +1,13 @@
 // How many days were worked in each country, and how many count against its limit. A day abroad
 // counts against the limit of the country where it was worked, and against that of her home.
+// The claims here go by totals_spec.stet.
 import time { Date }
 import ./countries { Country, DayCount }
 import ./days { Day, Side, Verdict }
 import ./homes { Homes }
 import ./statuses { Status }
-import ./years
-import ./years { Year }
+import ./totals_lemmas
+import ./totals_spec { adds_up, are_right, is_abroad_if, is_against, is_put_in }
 
 pub data Count {
   days: Size,
@@ -100,42 +101,9 @@ pub fn days_with(calendar: [Day], status: Status) -> Size {
   calendar.count(day => day.counted_status() == status)
 }
 
-pub spec fn Total.adds_up(self, calendar: [Day], homes: Homes) -> Bool {
-  @worked.days == calendar.count(day => day.counted_status() == Status.worked(@country))
-    and @worked.disputed == calendar.count(day => day.is_disputed_as(Status.worked(@country)))
-    and @worked.declared == calendar.count(day => day.own_status() == Status.worked(@country))
-    and if @limit is none {
-      @counted == @worked
-    } else {
-      @counted.is_against(@country, calendar, homes)
-    }
-}
-
-spec fn Count.is_against(self, country: Country, calendar: [Day], homes: Homes) -> Bool {
-  @days == calendar.count(
-    day => counts_if(day, :employee, country, homes) and counts_if(day, :payroll, country, homes)
-  )
-    and @disputed == calendar.count(
-      day => counts_if(day, :employee, country, homes) != counts_if(day, :payroll, country, homes)
-    )
-    and @declared
-      == calendar.count(day => uses_up(day.own_status(), homes.country_on(day.date), country))
-}
-
-// Whether the day counts against that country's limit, if `side` is right about it.
-spec fn counts_if(day: Day, side: Side, country: Country, homes: Homes) -> Bool {
-  uses_up(outcome(day, side), homes.country_on(day.date), country)
-}
-
-spec fn uses_up(status: Status?, home: Country?, country: Country) -> Bool {
-  status is some(:worked(place))
-    and (place == country
-      or (place != :luxembourg and home == country and home != Country.luxembourg))
-}
-
 pub fn total_in(calendar: [Day], homes: Homes, country: Country, limit: DayCount?) -> Total {
   claim result.country == country and result.limit == limit
-  claim result.adds_up(calendar, homes)
+  claim adds_up(result, calendar, homes)
 
   status = Status.worked(country)
   worked = Count {
@@ -156,7 +124,7 @@ pub fn total_in(calendar: [Day], homes: Homes, country: Country, limit: DayCount
 }
 
 fn count_against(calendar: [Day], homes: Homes, country: Country) -> Count {
-  claim result.is_against(country, calendar, homes)
+  claim is_against(result, country, calendar, homes)
 
   Count {
     days: calendar.count(day => counts_against(day, homes, country) is :yes),
@@ -174,30 +142,6 @@ fn counts_against(day: Day, homes: Homes, country: Country) -> Verdict {
 fn would_count(status: Status, date: Date, homes: Homes, country: Country) -> Bool {
   status == Status.worked(country)
     or (status.is_abroad() and country != :luxembourg and homes.country_on(date) == country)
-}
-
-// Whether each total adds up and has its country's limit, and no country that matters is missing or
-// listed twice.
-pub spec fn are_right(
-  totals: [Total],
-  calendar: [Day],
-  homes: Homes,
-  limits: Map<Country, DayCount>,
-) -> Bool {
-  (every total in totals {
-    total.adds_up(calendar, homes) and total.limit == limits.get(total.country)
-  })
-    and (every country: Country {
-      if limits.has(country) or any day in calendar { is_put_in(day, country) } {
-        any total in totals { total.country == country }
-      }
-    })
-    and every i in 0..totals.size, j in 0..i { totals[i].country != totals[j].country }
-}
-
-// Whether either side puts the day in that country.
-pub spec fn is_put_in(day: Day, country: Country) -> Bool {
-  day.own_status() == Status.worked(country) or day.record?.status == Status.worked(country)
 }
 
 // Returns a total for each country that has a limit or that anyone has named, in the usual order.
@@ -223,7 +167,10 @@ pub fn by_country(calendar: [Day], homes: Homes, limits: Map<Country, DayCount>)
   }
 
   prove every i in 0..Country.all.size { Int(Country.all[i]) == i }
-  proof a_filter_keeps_order(Country.all, country => limits.has(country) or named.has(country))
+  proof totals_lemmas.a_filter_keeps_order(
+    Country.all,
+    country => limits.has(country) or named.has(country),
+  )
   prove every i in 0..listed.size, j in 0..i { listed[i] != listed[j] }
   found = listed.map(country => total_in(calendar, homes, country, limits.get(country)))
   prove every i in 0..listed.size { found[i].country == listed[i] }
@@ -236,17 +183,6 @@ pub fn by_country(calendar: [Day], homes: Homes, limits: Map<Country, DayCount>)
   }
 
   found
-}
-
-proof fn a_filter_keeps_order(countries: [Country], is_kept: fn(Country) -> Bool) {
-  require every i in 0..countries.size, j in 0..i { Int(countries[j]) < Int(countries[i]) }
-
-  spec kept = countries.filter(is_kept)
-  claim every i in 0..kept.size, j in 0..i { Int(kept[j]) < Int(kept[i]) }
-
-  if countries.size > 0 {
-    a_filter_keeps_order(countries[..countries.size - 1], is_kept)
-  }
 }
 
 // This can be more than the countries' totals add up to, since those leave out a day in dispute.
@@ -268,112 +204,10 @@ pub fn days_without_home(calendar: [Day], homes: Homes) -> Size {
   calendar.count(day => day.was_abroad() is not :no and homes.country_on(day.date) is none)
 }
 
-// "Belgium: 34 days left" would mislead someone who is known to live in France all year.
-pub fn concerns_her(country: Country, year: Year, calendar: [Day], homes: Homes) -> Bool {
-  // No limit is hidden while a day of the year could count against it.
-  claim result or every day in calendar {
-    day.date.year != year or every side: Side { not counts_if(day, side, country, homes) }
-  }
-
-  status = Status.worked(country)
-  homes.country_on(years.first_day(year)) is none
-    or homes.in_year(year).any(home => home.country == country)
-    or calendar.any(day => day.own_status() == status or day.record?.status == status)
-}
-
-spec fn is_abroad_if(day: Day, side: Side) -> Bool {
-  outcome(day, side) is some(:worked(country)) and country != :luxembourg
-}
-
 // Returns the first date that's over the limit. The calendar has to be in order.
 pub fn crossing_date(calendar: [Day], homes: Homes, total: Total) -> Date? {
-  claim if total.adds_up(calendar, homes) { (result is not none) == (total.standing() is :over) }
+  claim if adds_up(total, calendar, homes) { (result is not none) == (total.standing() is :over) }
 
   counted = calendar.filter(day => counts_against(day, homes, total.country) is :yes)
   counted.get(try total.limit)?.date
-}
-
-// Where a day turns out to have been spent, if `side` is right about it when it's in dispute.
-spec fn outcome(day: Day, side: Side) -> Status? {
-  if day.is_in_dispute() { day.entry_of(side)?.status } else { day.counted_status() }
-}
-
-// The days against a country's limit once every dispute is settled. `upheld` has the dates on which
-// payroll turns out to be right.
-spec fn in_the_end(calendar: [Day], homes: Homes, country: Country, upheld: Set<Date>) -> Int {
-  calendar.count(
-    day => counts_if(day, if upheld.has(day.date) { :payroll } else { :employee }, country, homes)
-  )
-}
-
-// Nobody is told that they're within a limit, and is then put over it by the reviews, however each
-// of those goes.
-pub proof fn a_dispute_hides_no_crossing(
-  totals: [Total],
-  calendar: [Day],
-  homes: Homes,
-  limits: Map<Country, DayCount>,
-  country: Country,
-  upheld: Set<Date>,
-) {
-  require are_right(totals, calendar, homes, limits)
-  claim if limits.get(country) is some(limit)
-      and in_the_end(calendar, homes, country, upheld) > limit {
-    any total in totals { total.country == country and total.standing().is_warning() }
-  }
-}
-
-// Nobody is called over a limit unless she has more days against it than the clerk allowed, however
-// each review goes.
-pub proof fn nobody_is_wrongly_over(
-  totals: [Total],
-  calendar: [Day],
-  homes: Homes,
-  limits: Map<Country, DayCount>,
-  upheld: Set<Date>,
-) {
-  require are_right(totals, calendar, homes, limits)
-  claim every total in totals {
-    if total.standing() is :over {
-      limits.get(total.country) is some(limit)
-        and in_the_end(calendar, homes, total.country, upheld) > limit
-    }
-  }
-}
-
-// While she lives in a country, its limit gets each day abroad just once, wherever that was worked.
-// On other dates, it gets just the days that were worked there.
-pub proof fn a_day_abroad_counts_once(total: Total, calendar: [Day], homes: Homes) {
-  require total.adds_up(calendar, homes)
-  require total.limit is not none and total.country != :luxembourg
-
-  spec while_living_there = calendar.count(day => {
-    homes.country_on(day.date) == total.country
-      and is_abroad_if(day, :employee)
-      and is_abroad_if(day, :payroll)
-  })
-
-  spec on_other_dates = calendar.count(day => {
-    homes.country_on(day.date) != total.country
-      and day.counted_status() == Status.worked(total.country)
-  })
-
-  claim total.counted.days == while_living_there + on_other_dates
-
-  prove every day in calendar {
-    (counts_if(day, :employee, total.country, homes)
-        and counts_if(day, :payroll, total.country, homes))
-      == if homes.country_on(day.date) == total.country {
-        is_abroad_if(day, :employee) and is_abroad_if(day, :payroll)
-      } else {
-        day.counted_status() == Status.worked(total.country)
-      }
-  }
-}
-
-// A country where she has never lived has just the days that were worked there.
-pub proof fn no_home_adds_nothing(total: Total, calendar: [Day], homes: Homes) {
-  require total.adds_up(calendar, homes)
-  require every home in homes.list { home.country != total.country }
-  claim total.counted == total.worked
 }

@@ -6,6 +6,7 @@ import ../share/days { Day, Side }
 import ../share/homes { Homes }
 import ../share/totals
 import ../share/totals { Total }
+import ../share/totals_spec
 import ../share/usual_weeks { Stretch }
 import ../share/years { Year }
 import ./access
@@ -34,7 +35,7 @@ pub data YearView {
 }
 
 // Whether this is the employee's year as it's saved, counted against that year's limits. What
-// follows from that is in `folders.an_answer_wins` and the lemmas of share/totals.stet.
+// follows from that is in `folders.an_answer_wins` and share/totals_lemmas.stet.
 spec fn YearView.is_true_to(self, db: State, employee_id: Text, year: Year) -> Bool {
   folder = db.saved_folder(employee_id, year)
   @employee_id == employee_id
@@ -44,7 +45,7 @@ spec fn YearView.is_true_to(self, db: State, employee_id: Text, year: Year) -> B
     and @homes_revision == db.saved_homes(employee_id).revision
     and @stretches == folder.statement.weeks.stretches
     and folder.is_shown_by(@days)
-    and totals.are_right(@totals, @days, @homes, db.saved_limits(year))
+    and totals_spec.are_right(@totals, @days, @homes, db.saved_limits(year))
     and @stage == confirming.stage(@days, folder.confirmation)
     and @confirmed_at == folder.confirmation?.at
     and @revision == folder.revision

@@ -7,6 +7,7 @@ import ../share/countries { Country, DayCount }
 import ../share/homes { Homes }
 import ../share/totals
 import ../share/totals { Standing, Total }
+import ../share/totals_spec
 import ../share/years { Year }
 import ./access
 import ./account
@@ -37,7 +38,7 @@ spec fn Summary.is_true_to(
   year_limits: Map<Country, DayCount>,
 ) -> Bool {
   calendar = folder.calendar()
-  totals.are_right(@totals, calendar, homes, year_limits)
+  totals_spec.are_right(@totals, calendar, homes, year_limits)
     and @stage == confirming.stage(calendar, folder.confirmation)
     and @unexplained == calendar.count(day => day.is_unexplained())
     and @disputed == calendar.count(day => day.is_in_dispute())

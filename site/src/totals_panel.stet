@@ -1,6 +1,7 @@
 // The days in each country, against its limit.
 import icons { Icon }
 import ../../share/statuses { Status }
+import ../../share/tiles
 import ../../share/totals
 import ../../share/totals { Count, Total }
 import ../../src/calendars { YearView }
@@ -50,7 +51,7 @@ pub view TotalsPanel(shown: YearView) {
 
   <ul class="totals" aria-label="Days by country">
     for total in shown.totals
-        if totals.concerns_her(total.country, shown.year, shown.days, shown.homes) {
+        if tiles.concerns_her(total.country, shown.year, shown.days, shown.homes) {
       <CountryTile total={total}/>
     }
     <li class="tone-none">
