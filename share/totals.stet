@@ -26,15 +26,8 @@ pub data Total {
   limit: DayCount?,
 }
 
-// From best to worst. A missing home is only said of a whole year, and never of one total.
-pub table Standing | label: Str {
-  unlimited        | "No limit"
-  within           | "Within"
-  home_missing     | "Home missing"
-  close            | "Close"
-  over_if_disputed | "May be over"
-  over             | "Over"
-}
+// How one total stands against its limit, from best to worst.
+pub type Standing = unlimited | within | close | over_if_disputed | over
 
 // With this many days left or fewer, a total is close to its limit.
 const close_margin = 5
@@ -51,51 +44,6 @@ pub fn Total.standing(self) -> Standing {
 }
 
 pub fn Standing.is_warning(self) -> Bool { self is :over | :over_if_disputed }
-
-pub fn worst_standing(totals: [Total]) -> Standing {
-  claim (result is :over) == any total in totals { total.standing() is :over }
-  claim result.is_warning() == any total in totals { total.standing().is_warning() }
-
-  totals.map(total => total.standing()).max_by(standing => Int(standing)) else :unlimited
-}
-
-// What the team's list and its spreadsheet say of someone's year. Payroll takes "Within" for an
-// all-clear, which the totals alone can't give.
-pub fn standing_of_year(
-  totals: [Total],
-  calendar: [Day],
-  homes: Homes,
-  limits: Map<Country, DayCount>,
-) -> Standing {
-  spec are_homes_limited = every day in calendar, side: Side {
-    if is_abroad_if(day, side) {
-      homes.country_on(day.date) is some(home) and (home == :luxembourg or limits.has(home))
-    }
-  }
-
-  claim (result is :within) == (worst_standing(totals) is :within and are_homes_limited)
-
-  // Nothing but "Within" is replaced.
-  claim if worst_standing(totals) is not :within {
-    result == worst_standing(totals)
-  } else if days_without_home(calendar, homes) > 0 {
-    result is :home_missing
-  } else {
-    result is :within | :unlimited
-  }
-
-  worst = worst_standing(totals)
-  if worst is not :within { return worst }
-  if days_without_home(calendar, homes) > 0 { return :home_missing }
-  has_unlimited_home = calendar.any(day => {
-    day.was_abroad() is not :no
-      and homes.country_on(day.date) is some(home)
-      and home != :luxembourg
-      and not limits.has(home)
-  })
-
-  if has_unlimited_home { :unlimited } else { :within }
-}
 
 pub fn days_with(calendar: [Day], status: Status) -> Size {
   calendar.count(day => day.counted_status() == status)

@@ -1,5 +1,4 @@
 import ./days { worked }
-import ./homes { HomeCountry, home }
 
 fn standing_of(counted: Size, disputed: Size, limit: DayCount?) -> Standing {
   none_there = Count { days: 0, disputed: 0, declared: 0 }
@@ -42,23 +41,4 @@ test "a day in dispute is held for both countries, and counted for neither" {
   expect days_abroad(calendar) == 4
   expect crossing_date(calendar, Homes {}, totals[2]) == march(4)
   expect crossing_date(calendar, Homes {}, totals[1]) is none
-}
-
-// She says Luxembourg for 3 March, and payroll says Spain. Only France can have a limit.
-test "a day that may have been abroad goes by the home that she had on that date" {
-  calendar = [Day { date: march(3), exception: worked(:luxembourg), record: worked(:spain) }]
-  (moves, limit, label) = each<(List<(HomeCountry, Str)>, DayCount?, Str)>(
-    ([(:france, "2026-03-03")], 34, "Within"),
-    ([(:luxembourg, "2020-01-01"), (:belgium, "2026-03-04")], 34, "Within"),
-    ([(:belgium, "2020-01-01"), (:france, "2026-03-04")], 34, "No limit"),
-    ([(:france, "2026-03-04")], 34, "Home missing"),
-    ([(:france, "2020-01-01")], 2, "Close"),
-    ([], none, "No limit"),
-  )
-
-  homes = Homes { list: moves.map(((country, first)) => home(country, first)) }
-  var limits = Map<Country, DayCount>()
-  if limit is some(days) { limits[:france] = days }
-  totals = by_country(calendar, homes, limits)
-  expect standing_of_year(totals, calendar, homes, limits).label == label
 }

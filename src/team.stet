@@ -6,8 +6,10 @@ import ../share/confirming { Stage }
 import ../share/countries { Country, DayCount }
 import ../share/homes { Homes }
 import ../share/totals
-import ../share/totals { Standing, Total }
+import ../share/totals { Total }
 import ../share/totals_spec
+import ../share/year_standing
+import ../share/year_standing { YearStanding }
 import ../share/years { Year }
 import ./access
 import ./account
@@ -28,7 +30,7 @@ pub data Summary {
   lives_in: List<Country>,
   is_home_missing: Bool,
   totals: List<Total>,
-  standing: Standing,
+  standing: YearStanding,
 }
 
 spec fn Summary.is_true_to(
@@ -45,7 +47,7 @@ spec fn Summary.is_true_to(
     and @abroad == totals.days_abroad(calendar)
     and @lives_in == homes.countries_in(folder.year)
     and @is_home_missing == (totals.days_without_home(calendar, homes) > 0)
-    and @standing == totals.standing_of_year(@totals, calendar, homes, year_limits)
+    and @standing == year_standing.of(@totals, calendar, homes, year_limits)
 }
 
 // `limited` has the countries with a limit that year, in the usual order.
@@ -118,7 +120,7 @@ fn summarize(db: State, member: Member, folder: Folder, homes: Homes) -> Summary
     abroad: totals.days_abroad(calendar),
     lives_in: homes.countries_in(folder.year),
     is_home_missing: totals.days_without_home(calendar, homes) > 0,
-    standing: totals.standing_of_year(by_country, calendar, homes, year_limits),
+    standing: year_standing.of(by_country, calendar, homes, year_limits),
     totals: by_country,
   }
 }

@@ -4,8 +4,8 @@ import fields
 import extra/data_table
 import extra/data_table { DataTable, FilterOption, Query }
 import ../../share/confirming { Stage }
-import ../../share/totals
 import ../../share/totals { Total }
+import ../../share/year_standing { YearStanding }
 import ../../share/years { Year }
 import ../../src/team
 import ../../src/team { Summary }
@@ -76,7 +76,7 @@ data Row {
   abroad: Int,
   lives_in: Text,
   is_home_missing: Bool,
-  standing: totals.Standing,
+  standing: YearStanding,
 }
 
 Row is fields.Fields
@@ -113,7 +113,7 @@ view TeamTable(year: Year, employees: List<Summary>) {
     data_table.column(
       "standing",
       "Limits",
-      options: totals.Standing.all.map(it => FilterOption { value: it.name, label: it.label }),
+      options: YearStanding.all.map(it => FilterOption { value: it.name, label: it.label }),
       cell_class: "wrap",
     ),
   ]
@@ -183,7 +183,7 @@ view CountryBadges(by_country: List<Total>) {
       >
         "{total.country.label} {total.counted.days}"
         if total.limit is some(limit) { "/{limit}" }
-        if total.standing().is_warning() { " · {total.standing().label}" }
+        if total.standing().is_warning() { " · {YearStanding(total.standing()).label}" }
       </span>
     }
   </div>
