@@ -1,7 +1,7 @@
 // When a year can be confirmed, and how far along it is.
 import time { Date }
 import ./days { Day }
-import ./statuses { Status }
+import ./statuses { Entry, Status }
 
 // The status of each day of the year in the employee's account, from 1 January on.
 pub type Account = List<Status?>
@@ -101,4 +101,10 @@ pub fn stage(calendar: [Day], confirmation: Confirmation?) -> Stage {
 
   if confirmed.account != account_of(calendar) { return :out_of_date }
   if calendar.any(day => day.is_in_dispute()) { :to_review } else { :complete }
+}
+
+// Whether a clerk would undo her confirmation by giving these days that record, or by clearing
+// theirs if it's none. The form warns him by this, and the server asks that it has.
+pub fn undoes_confirmation(now: Stage, changed: [Day], record: Entry?) -> Bool {
+  now.is_confirmed() and changed.any(day => Day { ..day, record }.own_status() != day.own_status())
 }

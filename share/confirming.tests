@@ -31,7 +31,7 @@ test "the year's last weekday counts too" {
   expect obstacle(calendar, date("2027-01-08")) is some(:unexplained(1))
 }
 
-test "a record only outdates a confirmation if it changes her account" {
+test "a record only undoes a confirmation if it changes her account" {
   var calendar = full_year()
   calendar[0].exception = worked(:france)
   confirmation = Confirmation { at: Moment.epoch(), account: account_of(calendar) }

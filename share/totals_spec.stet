@@ -17,8 +17,10 @@ pub spec fn is_abroad_if(day: Day, side: Side) -> Bool {
 
 pub spec fn adds_up(total: Total, calendar: [Day], homes: Homes) -> Bool {
   total.worked.days == calendar.count(day => day.counted_status() == Status.worked(total.country))
-    and total.worked.disputed == calendar.count(day => day.is_disputed_as(Status.worked(total.country)))
-    and total.worked.declared == calendar.count(day => day.own_status() == Status.worked(total.country))
+    and total.worked.disputed
+      == calendar.count(day => day.is_disputed_as(Status.worked(total.country)))
+    and total.worked.declared
+      == calendar.count(day => day.own_status() == Status.worked(total.country))
     and if total.limit is none {
       total.counted == total.worked
     } else {

@@ -156,7 +156,7 @@ fn set_up_users(name: Str) -> Customer {
   change_home(clerk, twin_id, france(), belgium())
   dates = [on("03-03"), on("03-04")]
   clerk.send(
-    Server.payroll.set_records(twin_id, 2026, Seen.of([]), dates, entry("Lv"), warned_at: 1)
+    Server.payroll.set_records(twin_id, 2026, Seen.of([]), dates, entry("Lv"), warned_revision: 1)
   )
   Customer {
     people: [user],

@@ -208,7 +208,7 @@ test "an out-of-date year stays locked, and says whether she can just confirm ag
   })
 }
 
-test "a clerk is only warned of a record that would contradict her, or outdate her year"
+test "a clerk is only warned of a record that would contradict her, or undo her confirmation"
     with test_tabs {
   play(() => {
     (ann, ann_id, clerk) = ann_with("LU LU LU LU FR")
@@ -300,7 +300,7 @@ test "a clerk is warned before she clears a record that was confirmed, and can k
 }
 
 // The Monday has a usual week, the Saturday has none, and 1 May is a holiday.
-test "a clerk is warned first of every change that would outdate a year, and of no other"
+test "a clerk is warned first of every change that would undo a confirmation, and of no other"
     with test_tabs {
   set_time_limit(5m)
   play(() => {
@@ -347,7 +347,7 @@ test "a record that arrives while a clerk is being asked isn't cleared unseen" w
   })
 }
 
-const outdating_warning =
+const confirmation_warning =
   "This changes a year that ann has confirmed, so it will have to be confirmed again."
 
 const missed_her_confirm =
@@ -372,7 +372,7 @@ test "a save from a screen that missed her Confirm is refused, and is then warne
     office.type("Any status", "Sick")
     press_offline(office, "Save 1 day", () => confirm(ann))
     expect year_of(ann).stage is :complete and office.is_visible("Apr 7: Luxembourg")
-    expect office.is_visible(missed_her_confirm) and office.is_visible(outdating_warning)
+    expect office.is_visible(missed_her_confirm) and office.is_visible(confirmation_warning)
 
     office.click("Save 1 day")
     expect office.is_visible("To confirm again") and office.is_visible("Apr 7: Sick")
@@ -390,7 +390,7 @@ test "a clear from a screen that missed her Confirm is refused, and the next ask
     expect year_of(ann).stage is :complete and office.is_visible(missed_her_confirm)
 
     office.click("Clear 1 day")
-    expect year_of(ann).stage is :complete and office.is_visible(outdating_warning)
+    expect year_of(ann).stage is :complete and office.is_visible(confirmation_warning)
     office.click("Yes, clear")
     expect office.is_visible("To confirm again") and office.is_visible("Apr 7: Luxembourg")
   })

@@ -135,7 +135,7 @@ pub fn records_from(shown: YearView, dates: [Str], answer: Entry?) -> ExportCall
     Seen.of(days.entries_of(shown.days, :payroll)),
     dates.map(date => on(date)),
     answer,
-    warned_at: if shown.stage.is_confirmed() { shown.revision } else { none },
+    warned_revision: if shown.stage.is_confirmed() { shown.revision } else { none },
   )
 }
 

@@ -14,18 +14,8 @@ import ./folders
 import ./folders { Folder, HomesFile, PayrollFile }
 import ./state { State }
 
-spec fn file_of(db: State, employee_id: Text, year: Year) -> PayrollFile {
-  db.saved_folder(employee_id, year).payroll
-}
-
-// Whether her confirmation stands, and is of her account as it is now.
-spec fn is_confirmed(db: State, employee_id: Text, year: Year) -> Bool {
-  folder = db.saved_folder(employee_id, year)
-  folder.confirmation is some(given) and given.account == confirming.account_of(folder.calendar())
-}
-
 // With no entry, this removes the records on those dates. If the clerk was warned that this undoes
-// her confirmation, `warned_at` is the revision that her year had on his screen.
+// her confirmation, `warned_revision` is the revision that her year had on his screen.
 export mutation set_records(
   staff: Staff,
   edit db: State,
@@ -35,7 +25,7 @@ export mutation set_records(
   seen: Seen<List<DatedEntry>>,
   dates: List<Date>,
   entry: Entry?,
-  warned_at: Int? = none,
+  warned_revision: Int? = none,
 ) {
   spec was = file_of(old db, employee_id, year)
   claim if succeeds { db.keeps_limits_and_other_years(old db, employee_id, year) }
@@ -48,29 +38,34 @@ export mutation set_records(
   }
 
   // He undoes a confirmation only if he was warned of that very one.
-  claim if succeeds and is_confirmed(old db, employee_id, year) {
-    is_confirmed(db, employee_id, year)
-      or warned_at == (old db).saved_folder(employee_id, year).revision
+  claim if succeeds and is_confirmed((old db).saved_folder(employee_id, year)) {
+    is_confirmed(db.saved_folder(employee_id, year))
+      or warned_revision == (old db).saved_folder(employee_id, year).revision
   }
 
   folder = access.folder_for_payroll(db, staff, tx, employee_id, year)
   var file = folder.payroll
   folders.check_in_year(year, dates)
   folders.write_entries(edit file.records, seen, dates, entry)
-  if warned_at != folder.revision and undoes_confirmation(folder, file) {
+  if warned_revision != folder.revision and undoes_confirmation(folder, dates, entry) {
     name = account.name_of(db, employee_id)
     fail calls.invalid(
       "{name} has confirmed {year} since this screen showed it, so nothing was saved. Look it over again."
     ).with_code("changed_elsewhere")
   }
 
+  proof other_days_keep_their_status(folder, file, dates, entry)
   db.payroll.put((employee_id, year), Private(employee_id, file))
 }
 
-fn undoes_confirmation(folder: Folder, file: PayrollFile) -> Bool {
-  confirmed = folder.confirmation?.account else return false
-  confirmed == confirming.account_of(folder.calendar())
-    and confirmed != confirming.account_of(Folder { ..folder, payroll: file }.calendar())
+// Asks of her saved year what the form asked of the one on the clerk's screen.
+fn undoes_confirmation(folder: Folder, dates: [Date], record: Entry?) -> Bool {
+  claim result == (is_confirmed(folder) and changes_a_status(folder, dates, record))
+
+  if folder.confirmation is none { return false }
+  (calendar, chosen) = (folder.calendar(), Set.of(dates))
+  changed = calendar.filter(day => chosen.has(day.date))
+  confirming.undoes_confirmation(confirming.stage(calendar, folder.confirmation), changed, record)
 }
 
 // Says whose version counts on each of the days in `seen`.
@@ -229,4 +224,47 @@ fn revise(edit file: HomesFile, seen: Seen<Int>, removed: Date?) {
   }
 
   file.homes.remove(first)
+}
+
+// ## Only for the proofs
+
+spec fn file_of(db: State, employee_id: Text, year: Year) -> PayrollFile {
+  db.saved_folder(employee_id, year).payroll
+}
+
+// Whether her confirmation stands, and is of her account as it is now.
+spec fn is_confirmed(folder: Folder) -> Bool {
+  folder.confirmation is some(given) and given.account == confirming.account_of(folder.calendar())
+}
+
+spec fn changes_a_status(folder: Folder, dates: [Date], record: Entry?) -> Bool {
+  any day in folder.calendar() {
+    dates.has(day.date) and Day { ..day, record }.own_status() != day.own_status()
+  }
+}
+
+// So it's enough to look at the days that get the record, to know that her account is as it was.
+proof fn other_days_keep_their_status(
+  folder: Folder,
+  file: PayrollFile,
+  dates: [Date],
+  record: Entry?,
+) {
+  require folders.is_written(file.records, folder.payroll.records, dates, record)
+
+  spec before = folder.calendar()
+  spec after = Folder { ..folder, payroll: file }.calendar()
+  claim changes_a_status(folder, dates, record)
+    or confirming.account_of(after) == confirming.account_of(before)
+
+  prove after.size == before.size
+  prove every i in 0..before.size { after[i].date == before[i].date }
+  prove every i in 0..before.size {
+    after[i].own_status()
+      == if dates.has(before[i].date) {
+        Day { ..before[i], record }.own_status()
+      } else {
+        before[i].own_status()
+      }
+  }
 }

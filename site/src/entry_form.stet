@@ -2,6 +2,7 @@
 import calls
 import time { Date }
 import widgets/dialog
+import ../../share/confirming
 import ../../share/days
 import ../../share/days { Day }
 import ../../share/ranges
@@ -29,8 +30,9 @@ pub view EntryForm(shown: YearView, opened: Choice, on.close) {
   live plan = @typed.map(span => opened.plan(shown.days, shown.side, span, ticks: @ticks))
     else Plan {}
 
-  live would_undo =
-    @status is some(chosen) and would_outdate(shown, @plan.to_save, Entry { status: chosen })
+  live undoes_confirmation = shown.side is :payroll
+    and @status is some(chosen)
+    and confirming.undoes_confirmation(shown.stage, @plan.to_save, Entry { status: chosen })
 
   fn save() {
     if @typed is none { fail calls.invalid(backwards) }
@@ -43,16 +45,17 @@ pub view EntryForm(shown: YearView, opened: Choice, on.close) {
       note: Note.of(@note.trim()) else fail calls.invalid("Keep the note to 200 characters."),
     }
 
-    await write(@plan.to_save, entry, if @would_undo { shown.revision } else { none })
+    await write(@plan.to_save, entry, if @undoes_confirmation { shown.revision } else { none })
   }
 
   fn clear() {
-    var warned_at: Int? = none
-    if would_outdate(shown, @plan.to_clear, none) {
-      warned_at = shown.revision
+    var warned_revision: Int? = none
+    if shown.side is :payroll
+        and confirming.undoes_confirmation(shown.stage, @plan.to_clear, none) {
+      warned_revision = shown.revision
       is_sure = await dialog.confirm(
         "Clear {wording.days(@plan.to_clear.size)}?",
-        detail: outdating_warning(shown),
+        detail: confirmation_warning(shown),
         accept: "Yes, clear",
         decline: "Keep",
         is_destructive: true,
@@ -60,10 +63,10 @@ pub view EntryForm(shown: YearView, opened: Choice, on.close) {
       if not is_sure { return }
     }
 
-    await write(@plan.to_clear, none, warned_at)
+    await write(@plan.to_clear, none, warned_revision)
   }
 
-  fn write(changed: List<Day>, entry: Entry?, warned_at: Int?) {
+  fn write(changed: List<Day>, entry: Entry?, warned_revision: Int?) {
     dates = changed.map(day => day.date)
     match shown.side {
       :employee => await Server.statements.set_exceptions(shown.year, @decision.seen, dates, entry)
@@ -73,7 +76,7 @@ pub view EntryForm(shown: YearView, opened: Choice, on.close) {
         @decision.seen,
         dates,
         entry,
-        warned_at: warned_at,
+        warned_revision: warned_revision,
       )
     }
 
@@ -95,8 +98,8 @@ pub view EntryForm(shown: YearView, opened: Choice, on.close) {
     <Boxes plan={@plan} ticks={edit @ticks}/>
     <Field label="Note" placeholder="Optional" autocomplete="off" value={edit @note}/>
     <Notices shown={shown} plan={@plan} status={@status}/>
-    if @would_undo {
-      <p class="alert warning">{outdating_warning(shown)}</p>
+    if @undoes_confirmation {
+      <p class="alert warning">{confirmation_warning(shown)}</p>
     }
     <footer>
       if not @plan.to_clear.is_empty() {
@@ -158,13 +161,6 @@ view Notices(shown: YearView, plan: Plan, status: Status?) {
   }
 }
 
-// Whether a clerk would undo the year's confirmation by giving these days that record.
-fn would_outdate(shown: YearView, changed: [Day], record: Entry?) -> Bool {
-  shown.side is :payroll
-    and shown.stage.is_confirmed()
-    and changed.any(day => Day { ..day, record }.own_status() != day.own_status())
-}
-
-fn outdating_warning(shown: YearView) -> Text {
+fn confirmation_warning(shown: YearView) -> Text {
   "This changes a year that {shown.name} has confirmed, so it will have to be confirmed again."
 }
