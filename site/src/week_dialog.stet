@@ -13,22 +13,22 @@ import ./date_fields { DateRange, backwards }
 import ./status_fields { StatusSelect }
 import ./wording
 
-pub view WeekDialog(shown: YearView, edited: Stretch?, on.close) {
-  var start = edited else suggestion(shown)
+pub view WeekDialog(shown: YearView, opened: Stretch?, on.close) {
+  var start = opened else suggestion(shown)
   var first: Date? = @start.first
   var last: Date? = @start.last
   var week = @start.week
   live decision = calls.deciding_on(shown.stretches)
-  live title = if edited is none { "Add a usual week" } else { "Edit this usual week" }
+  live title = if opened is none { "Add a usual week" } else { "Edit this usual week" }
 
   live typed = ranges.span_of(@first, @last)
     .map(span => Stretch { first: span.first, last: span.last, week: @week })
 
   fn save() {
     // The server checks this too, but the decision would stop her first and say to try again.
-    usual_weeks.check_still_there(shown.stretches, edited)
+    usual_weeks.check_still_there(shown.stretches, opened)
     stretch = copy (@typed else fail calls.invalid(backwards))
-    await Server.statements.save_week(shown.year, @decision.seen, edited, stretch)
+    await Server.statements.save_week(shown.year, @decision.seen, opened, stretch)
     await on.close()
   }
 
@@ -42,7 +42,7 @@ pub view WeekDialog(shown: YearView, edited: Stretch?, on.close) {
         }
       </div>
       if @typed is some(stretch) {
-        for other in shown.stretches if other.overlaps(stretch) and other.first != edited?.first {
+        for other in shown.stretches if other.overlaps(stretch) and other.first != opened?.first {
           <p class="alert">
             "This takes over {wording.span(max(other.first, stretch.first), min(other.last, stretch.last))} from another usual week."
           </p>

@@ -45,13 +45,13 @@ pub view UsualWeeks(shown: YearView, may_edit: Bool) {
     :adding => <WeekDialog
       key={shown.year}
       shown={shown}
-      edited={none}
+      opened={none}
       on.close={@editor = :closed}
     />
     :editing(stretch) => <WeekDialog
       key={stretch.first}
       shown={shown}
-      edited={stretch}
+      opened={stretch}
       on.close={@editor = :closed}
     />
   }
