@@ -14,6 +14,7 @@ import ./helpers {
   add_home, add_week, change_home, confirm, entry, invited, on, reopen, set_exceptions, set_records,
   signed_in, stretch, year_of,
 }
+import ./housing
 import ./limits
 import ./main { play }
 import ./payroll
@@ -55,7 +56,7 @@ test "no employee can tell where another lives or worked, that she was sick, or 
     _ = worlds.secretly(owner: copy clerk, outsiders: [copy bo, anonymous()], () => {
       confirm_usual_year(ann)
       clerk.send(recording(ann_id))
-      clerk.send(housing(ann_id))
+      clerk.send(adding_home(ann_id))
       clerk.post_call(reviewing(ann_id))
     })
 
@@ -88,8 +89,8 @@ fn recording(employee_id: Str) -> ExportCall<()> {
   Server.payroll.set_records(employee_id, 2026, Seen.of([]), [on("03-02")], entry("Sick"))
 }
 
-fn housing(employee_id: Str) -> ExportCall<()> {
-  Server.payroll.save_home(employee_id, Seen.of(0), none, belgium())
+fn adding_home(employee_id: Str) -> ExportCall<()> {
+  Server.housing.save_home(employee_id, Seen.of(0), none, belgium())
 }
 
 fn reviewing(employee_id: Str) -> ExportCall<()> {
@@ -120,8 +121,8 @@ fn try_each_write(outsider: TestClient, employee_id: Str) {
   for write in [
     recording(employee_id),
     reviewing(employee_id),
-    housing(employee_id),
-    Server.payroll.remove_home(employee_id, Seen.of(1), belgium().first),
+    adding_home(employee_id),
+    Server.housing.remove_home(employee_id, Seen.of(1), belgium().first),
     Server.limits.remove(2026, Seen.of(Limit { country: :france, days: 34 })),
     Server.limits.copy_year_before(2026),
   ] {
@@ -162,8 +163,8 @@ fn set_up_users(name: Str) -> Customer {
     people: [user],
     staff: [copy admin, copy clerk],  // They may see every user's data.
     staff_only: [
-      "/_calls/people/*", "/_calls/limits/*", "/_calls/payroll/*", "/_calls/team/*",
-      "/_calls/calendars/of_employee",
+      "/_calls/people/*", "/_calls/limits/*", "/_calls/payroll/*", "/_calls/housing/*",
+      "/_calls/team/*", "/_calls/calendars/of_employee",
     ],
     refused: [(signed_out, "/_calls/account/me"), (clerk, only_for_admins)],
     leavers: [(leaver, admin.new_call(Server.people.set_disabled(leaver_id, true)))],

@@ -20,6 +20,7 @@ import ../share/statuses { Entry }
 import ../share/usual_weeks { Stretch }
 import ./account
 import ./calendars { YearView }
+import ./housing
 import ./limits
 import ./payroll
 import ./people
@@ -177,15 +178,15 @@ pub fn homes_seen(clerk: TestClient, employee_id: Str) -> Seen<Int> {
 }
 
 pub fn add_home(clerk: TestClient, employee_id: Str, home: Home) {
-  clerk.send(Server.payroll.save_home(employee_id, homes_seen(clerk, employee_id), none, home))
+  clerk.send(Server.housing.save_home(employee_id, homes_seen(clerk, employee_id), none, home))
 }
 
 pub fn change_home(clerk: TestClient, employee_id: Str, was: Home, now: Home) {
-  clerk.send(Server.payroll.save_home(employee_id, homes_seen(clerk, employee_id), was, now))
+  clerk.send(Server.housing.save_home(employee_id, homes_seen(clerk, employee_id), was, now))
 }
 
 pub fn remove_home(clerk: TestClient, employee_id: Str, home: Home) {
-  clerk.send(Server.payroll.remove_home(employee_id, homes_seen(clerk, employee_id), home.first))
+  clerk.send(Server.housing.remove_home(employee_id, homes_seen(clerk, employee_id), home.first))
 }
 
 // ## The page

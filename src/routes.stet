@@ -4,6 +4,7 @@ import server/http
 import ./account
 import ./account_mail
 import ./calendars
+import ./housing
 import ./limits
 import ./payroll
 import ./people
@@ -23,6 +24,7 @@ pub fn config() -> http.Config {
 pub fn add(edit router: backend.Router) {
   account.add_routes(edit router)
   calendars.add_routes(edit router)
+  housing.add_routes(edit router)
   limits.add_routes(edit router)
   payroll.add_routes(edit router)
   people.add_routes(edit router)

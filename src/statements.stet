@@ -167,7 +167,7 @@ export mutation confirm(
     account,
   }))
 
-  revise(edit db, tx, folder)
+  raise_revision(edit db, tx, folder)
 }
 
 // `seen` is when she confirmed, so that a late request can't undo a newer confirmation.
@@ -183,10 +183,10 @@ export mutation reopen(user: User, edit db: State, edit tx: Tx, year: Year, seen
   confirmation = folder.confirmation else return
   seen.check_unchanged(confirmation.at)
   db.confirmations.remove((tx.user_id, year))
-  revise(edit db, tx, folder)
+  raise_revision(edit db, tx, folder)
   prove db.saved_folder(tx.user_id, year).revision == folder.revision + 1
 }
 
-fn revise(edit db: State, tx: Tx, folder: Folder) {
+fn raise_revision(edit db: State, tx: Tx, folder: Folder) {
   db.revisions.put((tx.user_id, folder.year), Private(tx.user_id, folder.revision + 1))
 }

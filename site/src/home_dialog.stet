@@ -4,17 +4,17 @@ import widgets/dialog
 import ../../share/countries { Country }
 import ../../share/homes { Home }
 import ../../src/calendars { YearView }
-import ../../src/payroll
+import ../../src/housing
 import ./layout { Field }
 
-pub view HomeDialog(shown: YearView, edited: Home?, on.close) {
+pub view HomeDialog(shown: YearView, opened: Home?, on.close) {
   live decision = calls.deciding_on(shown.homes_revision)
-  live title = if edited is none { "Add a home" } else { "Change this home" }
+  live title = if opened is none { "Add a home" } else { "Change this home" }
 
   fn save(home: Home) {
     // The server checks this too, but the decision would stop the clerk first and say to try again.
-    shown.homes.check_still_there(edited)
-    await Server.payroll.save_home(shown.employee_id, @decision.seen, edited, home)
+    shown.homes.check_still_there(opened)
+    await Server.housing.save_home(shown.employee_id, @decision.seen, opened, home)
     await on.close()
   }
 
@@ -24,7 +24,7 @@ pub view HomeDialog(shown: YearView, edited: Home?, on.close) {
       <h2>{@title}</h2>
       <label>
         "Country"
-        <select name="country" value={edited?.country.name else ""} required>
+        <select name="country" value={opened?.country.name else ""} required>
           <option value="">"Choose a country"</option>
           for country in Country.all if country != :elsewhere key country {
             <option value={country}>{country.label}</option>
@@ -37,7 +37,7 @@ pub view HomeDialog(shown: YearView, edited: Home?, on.close) {
         type="date"
         min="2000-01-01"
         max="2099-12-31"
-        value={edited.map(home => "{home.first}") else ""}
+        value={opened.map(home => "{home.first}") else ""}
         required
       />
       <p class="muted">

@@ -5,7 +5,7 @@ import locale
 import widgets/dialog
 import ../../share/homes { Home }
 import ../../src/calendars { YearView }
-import ../../src/payroll
+import ../../src/housing
 import ./home_dialog { HomeDialog }
 
 type Editor = closed | adding | editing(Home)
@@ -50,13 +50,13 @@ pub view HomesPanel(shown: YearView) {
     :adding => <HomeDialog
       key={shown.year}
       shown={shown}
-      edited={none}
+      opened={none}
       on.close={@editor = :closed}
     />
     :editing(home) => <HomeDialog
       key={home.first}
       shown={shown}
-      edited={home}
+      opened={home}
       on.close={@editor = :closed}
     />
   }
@@ -74,7 +74,7 @@ view HomeRow(shown: YearView, home: Home, is_this_year: Bool, on.edit) {
       accept: "Remove",
       is_destructive: true,
     ) {
-      await Server.payroll.remove_home(shown.employee_id, @decision.seen, home.first)
+      await Server.housing.remove_home(shown.employee_id, @decision.seen, home.first)
     }
   }
 

@@ -9,7 +9,6 @@ import ./helpers {
   add_home, change_home, homes_in, homes_seen, id_of, invited, remove_home, signed_in, year_of,
 }
 import ./main { play }
-import ./payroll
 import ./people
 
 with scenarios
@@ -41,9 +40,9 @@ test "nobody records their own home, and another employee can't read or change o
       (copy paul, copy paul_id),
     ] {
       for write in [
-        Server.payroll.save_home(id, Seen.of(1), none, belgium()),
-        Server.payroll.save_home(id, Seen.of(1), france(), belgium()),
-        Server.payroll.remove_home(id, Seen.of(1), france().first),
+        Server.housing.save_home(id, Seen.of(1), none, belgium()),
+        Server.housing.save_home(id, Seen.of(1), france(), belgium()),
+        Server.housing.remove_home(id, Seen.of(1), france().first),
       ] {
         expect sender.send(write) fails e and e.kind is :forbidden
       }
@@ -73,14 +72,14 @@ test "two homes can't begin on one date, and one that's gone can't be changed" {
 test "a home in \"Another country\", or from before 2000 or after 2099, is refused" {
   play(() => {
     ((ann, ann_id), clerk) = (invited("ann"), signed_in("admin"))
-    valid = Server.payroll.save_home(ann_id, Seen.of(0), none, belgium())
+    valid = Server.housing.save_home(ann_id, Seen.of(0), none, belgium())
     (part, replacement, is_valid) = each(
       ("belgium", "germany", true),
       ("belgium", "elsewhere", false),
       ("2026-03-04", "1999-12-31", false),
       ("2026-03-04", "2100-01-01", false),
     )
-    reply = clerk.post("/_calls/payroll/save_home", valid.body.replace(part, replacement))
+    reply = clerk.post("/_calls/housing/save_home", valid.body.replace(part, replacement))
     expect reply.status() == if is_valid { 200 } else { 400 }
     expect homes_in(year_of(ann)) == if is_valid { "DE 2026-03-04" } else { "" }
   })
@@ -96,9 +95,9 @@ test "a save from a screen that missed a change is refused, even if that was und
     if each(true, false) { remove_home(paul, ann_id, home(:spain, "2030-01-01")) }
     before = year_of(ann)
     for write in [
-      Server.payroll.save_home(ann_id, seen, none, belgium()),
-      Server.payroll.save_home(ann_id, seen, france(), belgium()),
-      Server.payroll.remove_home(ann_id, seen, france().first),
+      Server.housing.save_home(ann_id, seen, none, belgium()),
+      Server.housing.save_home(ann_id, seen, france(), belgium()),
+      Server.housing.remove_home(ann_id, seen, france().first),
     ] {
       expect clerk.send(write) fails e and e.code == "changed_elsewhere"
     }
@@ -113,7 +112,7 @@ test "of two clerks who save a home at the same time, just one succeeds" {
       (ann, ann_id) = invited("ann")
       writes = [(signed_in("admin"), france()), (invited("paul", :clerk).0, belgium())]
       were_saved = tasks.map_index(2, i => {
-        saving = Server.payroll.save_home(ann_id, Seen.of(0), none, writes[i].1)
+        saving = Server.housing.save_home(ann_id, Seen.of(0), none, writes[i].1)
         writes[i].0.post_call(saving).status() == 200
       })
 
