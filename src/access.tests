@@ -7,7 +7,6 @@ import ../share/countries { Limit }
 import ../share/days { Day }
 import ../share/homes { belgium, france }
 import ../share/usual_weeks { Stretch }
-import ./account { joined }
 import ./calendars
 import ./folders { Folder, PayrollFile, Statement }
 import ./helpers {
@@ -139,7 +138,7 @@ const only_for_admins = """
 // This is called for each of two users, on one server. If the test can't make an export work, it
 // prints a line to add here, and a release waits for that.
 fn set_up_users(name: Str) -> Customer {
-  (user, signed_out, admin) = (joined(name), joined("old-{name}"), signed_in("admin"))
+  (user, signed_out, admin) = (invited(name).0, invited("old-{name}").0, signed_in("admin"))
   expect signed_out.post("/_calls/sign_out", "").status() == 204
   ((clerk, _), (leaver, leaver_id)) =
     (invited("clerk-{name}", :clerk), invited("left-{name}", :clerk))
@@ -147,7 +146,7 @@ fn set_up_users(name: Str) -> Customer {
 
   // A Confirm only works once for each person, and a search of its 365 inputs for another takes
   // 10 GB. So the test copies it from someone whose year is the same as the user's.
-  twin = joined("twin-{name}")
+  (twin, _) = invited("twin-{name}")
   fill_in_year(twin, name)
   confirm(twin)
   reopen(twin)

@@ -1,11 +1,9 @@
-// Joining, signing in, and a user's own account.
+// Signing in, and a user's own account. People get one by an invitation, from people.stet.
 import calls
 import server/backend { Now, Password, Session, User }
-import ../share/joining { anyone_may_join }
 import ../share/years
 import ../share/years { Year }
 import ./access
-import ./account_mail
 import ./clock
 import ./roles { Role }
 import ./state { database, State }
@@ -26,24 +24,13 @@ export query me(user: User, db: State, now: Now) -> Me {
   }
 }
 
-// The page calls this twice: the first call mails a code, and the second brings it. Without that, a
-// stranger could take someone's address, and be given their records by staff who go by it. The
-// function that's passed last runs in the transaction that adds the user. It can refuse them or
-// save rows.
-export mutation join(
-  edit session: Session,
-  name: UserName,
-  email: Text,
-  password: Password,
-  code: Text?,
-) by anyone {
+// Nobody creates their own account, since a stranger could join under an employee's name, and be
+// shown the leave that payroll then records for her. No page calls this, and it only refuses.
+// allow(unread): without these names, a request to join would be refused as out of date instead.
+export mutation join(name: UserName, email: Text, password: Password, code: Text?) by anyone {
   safe to repeat
 
-  if not anyone_may_join { fail calls.forbidden("You need an invitation to join.") }
-  account_mail.check_can_send()
-  backend.sign_up_with_code(edit session, email, password, code, database, (draft, user) => {
-    draft.state.names.insert(user.id, name)
-  })
+  fail calls.forbidden("You need an invitation to join.")
 }
 
 export mutation sign_in(edit session: Session, email: Text, password: Password) by anyone {

@@ -1,14 +1,13 @@
 import test_tabs { BrowserTab, css }
 import server/scenarios
-import ./account { joined }
-import ./helpers { add_week, entry, set_exceptions, signed_in, tiles }
+import ./helpers { add_week, entry, invited, set_exceptions, signed_in, tiles }
 import ./main { play }
 
 with scenarios, test_tabs
 
 test "the app opens on last year, which is all unexplained at first" {
   play(() => {
-    tab = joined("ann").open_tab("/")
+    tab = invited("ann").0.open_tab("/")
     expect tab.address() == "/years/2026"
     expect tab.count(css(".day")) == 365 and tab.count(css(".day.unexplained")) == 254
     expect tab.texts(css(".unexplained-days li > *")) == ["Jan 2 – Dec 31", "254 days"]
@@ -22,7 +21,7 @@ test "the app opens on last year, which is all unexplained at first" {
 test "the first year and the last only link to a year that there is" {
   play(() => {
     (year, neighbor) = each((2000, 2001), (2099, 2098))
-    tab = joined("ann").open_tab("/years/{year}")
+    tab = invited("ann").0.open_tab("/years/{year}")
     expect tab.count(css(".year-switch a")) == 1
     expect tab.attribute("Go to {neighbor}", "href") == "/years/{neighbor}"
   })
@@ -30,7 +29,7 @@ test "the first year and the last only link to a year that there is" {
 
 test "the calendar, the totals and the warning agree with a count by hand" {
   play(() => {
-    (ann, clerk) = (joined("ann"), signed_in("admin"))
+    (ann, clerk) = (invited("ann").0, signed_in("admin"))
     clerk.send(Server.limits.add(2026, :france, 3))
     clerk.send(Server.limits.add(2026, :germany, 1))
     add_week(ann, "03-01", "03-31", "LU LU LU FR FR")
@@ -71,7 +70,7 @@ test "the calendar, the totals and the warning agree with a count by hand" {
 // March has four Fridays.
 test "a tile says how far a total is from its limit, and only a crossed one is warned about" {
   play(() => {
-    (ann, clerk) = (joined("ann"), signed_in("admin"))
+    (ann, clerk) = (invited("ann").0, signed_in("admin"))
     (limit, remark, marked) = each(
       (10, "6 days left", ""),
       (9, "5 days left", "warning"),
@@ -93,7 +92,7 @@ test "a tile says how far a total is from its limit, and only a crossed one is w
 
 test "the arrow keys move through the calendar, and stop at its ends" {
   play(() => {
-    tab = joined("ann").open_tab("/years/2026")
+    tab = invited("ann").0.open_tab("/years/2026")
     tab.focus("Jan 30: Unexplained")
     tab.press("down")
     tab.press("left")
@@ -106,7 +105,7 @@ test "the arrow keys move through the calendar, and stop at its ends" {
 
 test "a long list of unexplained days shows six runs, until the rest are asked for" {
   play(() => {
-    ann = joined("ann")
+    (ann, _) = invited("ann")
     add_week(ann, "01-01", "12-31", "LU LU ? LU LU")
     tab = ann.open_tab("/years/2026")
     expect tab.count(css(".unexplained-days li")) == 6

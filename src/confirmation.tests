@@ -7,7 +7,6 @@ import ../share/confirming
 import ../share/confirming { Stage }
 import ../share/usual_weeks { Stretch }
 import ../share/years
-import ./account { joined }
 import ./calendars
 import ./helpers {
   add_week, ann_with, confirm, confirm_from, day_of, entry, invited, on, pick, reopen,
@@ -22,7 +21,7 @@ with scenarios
 
 test "a year is confirmed once its last weekday is explained, and is then locked" {
   play(() => {
-    ann = joined("ann")
+    (ann, _) = invited("ann")
     add_week(ann, "01-01", "12-30", "LU LU LU LU FR")
     expect confirm(ann) fails e
       and e.message == "Every weekday needs a status before you confirm, and 1 day has none."
@@ -45,7 +44,7 @@ test "a year is confirmed once its last weekday is explained, and is then locked
 
 test "a year that's still going can't be confirmed" {
   play(() => {
-    ann = joined("ann")
+    (ann, _) = invited("ann")
     week = stretch("01-01", "12-31", "LU LU LU LU FR")
     this_year = Stretch { ..week, first: years.first_day(2027), last: years.last_day(2027) }
     ann.send(Server.statements.save_week(2027, Seen.of([]), none, this_year))
@@ -57,7 +56,7 @@ test "a year that's still going can't be confirmed" {
 
 test "a late Reopen doesn't undo a newer confirmation" {
   play(() => {
-    ann = joined("ann")
+    (ann, _) = invited("ann")
     add_week(ann, "01-01", "12-31", "LU LU LU LU FR")
     confirm(ann)
     late = Server.statements.reopen(2026, Seen.of(year_of(ann).confirmed_at else never))
@@ -70,7 +69,7 @@ test "a late Reopen doesn't undo a newer confirmation" {
 
 test "a late Confirm doesn't move the time of her confirmation, or undo a Reopen" {
   play(() => {
-    ann = joined("ann")
+    (ann, _) = invited("ann")
     add_week(ann, "01-01", "12-31", "LU LU LU LU LU")
     late = confirm_from(year_of(ann))
     confirm(ann)
@@ -121,7 +120,7 @@ test "of a record and a Confirm that race, just the first is accepted" {
 test "if two of her screens confirm at once, just one is accepted" {
   play(() => {
     simulate(only: [], () => {
-      ann = joined("ann")
+      (ann, _) = invited("ann")
       add_week(ann, "01-01", "12-31", "LU LU LU LU FR")
       call = confirm_from(year_of(ann))
       were_saved = tasks.map_index(2, _ => ann.post_call(call).status() == 200)
@@ -260,7 +259,7 @@ test "a record that arrives while she's being asked stops the confirmation" with
 test "a Confirm that was asked before she reopened elsewhere is refused, and the next one isn't"
     with test_tabs {
   play(() => {
-    ann = joined("ann")
+    (ann, _) = invited("ann")
     add_week(ann, "01-01", "12-31", "LU LU LU LU LU")
     phone = ann.open_tab("/years/2026")
     (is_offline, pause) = (each(true, false), each(0s, 15s))

@@ -3,7 +3,6 @@ import time { Date }
 import server/scenarios { TestClient }
 import ../share/days { entries_of }
 import ../share/statuses { DatedEntry }
-import ./account { joined }
 import ./calendars
 import ./helpers { entry, invited, on, set_records, signed_in }
 import ./main { play }
@@ -64,7 +63,7 @@ test "a clerk whose screen is out of date doesn't undo another's limit" {
 
 test "an employee can't set a limit" {
   play(() => {
-    expect joined("ann").send(Server.limits.add(2026, :france, 366)) fails e
+    expect invited("ann").0.send(Server.limits.add(2026, :france, 366)) fails e
       and e.kind is :forbidden
   })
 }

@@ -4,7 +4,6 @@ import server/scenarios { TestClient, becomes_true }
 import ../share/days
 import ../share/days { Side }
 import ../share/statuses { DatedEntry }
-import ./account { joined }
 import ./helpers {
   add_week, ann_in_france, confirm, entry, invited, on, open_year, pick, set_exceptions,
   set_records, signed_in, tiles, totals_of, wednesdays_off, year_of,
@@ -38,7 +37,7 @@ fn answered_days(ann: TestClient, side: Side) -> List<Int> {
 
 test "a drag over Easter skips the weekend and the holiday, unless they're asked for" {
   play(() => {
-    ann = joined("ann")
+    (ann, _) = invited("ann")
     tab = ann.open_tab("/years/2026")
     tab.drag("Apr 8: Unexplained", "Apr 2: Unexplained")
     pick(tab, "Germany")
@@ -60,7 +59,7 @@ test "a drag over Easter skips the weekend and the holiday, unless they're asked
 
 test "clearing a range clears its weekend too" {
   play(() => {
-    ann = joined("ann")
+    (ann, _) = invited("ann")
     set_exceptions(ann, ["03-06", "03-07", "03-09"], entry("FR"))
     tab = ann.open_tab("/years/2026")
     tab.click("Mar 6 – Mar 9")
@@ -71,7 +70,7 @@ test "clearing a range clears its weekend too" {
 
 test "editing a trip that has a Saturday but no Sunday changes its Saturday too" {
   play(() => {
-    ann = joined("ann")
+    (ann, _) = invited("ann")
     set_exceptions(ann, ["03-06", "03-07", "03-09"], entry("FR"))
     tab = ann.open_tab("/years/2026")
     tab.click("Mar 6 – Mar 9")
@@ -83,7 +82,7 @@ test "editing a trip that has a Saturday but no Sunday changes its Saturday too"
 
 test "editing a trip that has a holiday and a Sunday doesn't add the Saturday between them" {
   play(() => {
-    ann = joined("ann")
+    (ann, _) = invited("ann")
     set_exceptions(ann, ["05-01", "05-03"], entry("FR"))
     tab = ann.open_tab("/years/2026")
     tab.click("May 1 – May 3")
@@ -122,7 +121,7 @@ test "editing a line of either side's list changes each of its days, and no othe
 
 test "a trip that's edited can be given the rest of its weekend" {
   play(() => {
-    ann = joined("ann")
+    (ann, _) = invited("ann")
     set_exceptions(ann, ["03-06", "03-07", "03-09"], entry("FR"))
     tab = ann.open_tab("/years/2026")
     tab.click("Mar 6 – Mar 9")
@@ -134,7 +133,7 @@ test "a trip that's edited can be given the rest of its weekend" {
 
 test "a new answer for the days around a Saturday that she worked leaves that alone" {
   play(() => {
-    ann = joined("ann")
+    (ann, _) = invited("ann")
     set_exceptions(ann, ["03-07"], entry("FR"))
     tab = ann.open_tab("/years/2026")
     tab.click("Jan 2 – Dec 31")

@@ -1,10 +1,9 @@
 import test_tabs { css }
 import server/scenarios { anonymous, kill, start, wait }
-import ./account { joined }
 import ./calendars
 import ./helpers {
-  add_week, ann_in_france, day_of, entry, on, pick, set_exceptions, signed_in, stretch, tiles,
-  totals_of, wednesdays_off, year_of,
+  add_week, ann_in_france, day_of, entry, invited, on, pick, set_exceptions, signed_in, stretch,
+  tiles, totals_of, wednesdays_off, year_of,
 }
 import ./limits
 import ./main { play }
@@ -14,7 +13,7 @@ with scenarios
 // 2026 has 261 weekdays, of which 7 are holidays. Of its 52 Fridays, 2 are holidays.
 test "a usual week fills the year, apart from its holidays" {
   play(() => {
-    ann = joined("ann")
+    (ann, _) = invited("ann")
     expect year_of(ann).days.count(day => day.is_unexplained()) == 254
     add_week(ann, "01-01", "12-31", "LU LU LU LU FR")
     expect totals_of(ann) == "LU 204, FR 50"
@@ -25,7 +24,7 @@ test "a usual week fills the year, apart from its holidays" {
 
 test "an exception beats a usual week, whichever came first, and lasts through a restart" {
   play(() => {
-    ann = joined("ann")
+    (ann, _) = invited("ann")
     set_exceptions(ann, ["03-06"], entry("DE"))
     add_week(ann, "01-01", "12-31", "LU LU LU LU FR")
     set_exceptions(ann, ["03-13", "03-14", "05-01"], entry("DE"))  // with a Saturday and a holiday
@@ -40,7 +39,7 @@ test "an exception beats a usual week, whichever came first, and lasts through a
 
 test "an edited week gives up the dates that it no longer has" {
   play(() => {
-    ann = joined("ann")
+    (ann, _) = invited("ann")
     add_week(ann, "03-02", "03-13", "LU LU LU LU FR")
     shorter = stretch("03-09", "03-13", "LU LU ? BE BE")
     listed = year_of(ann).stretches
@@ -53,7 +52,7 @@ test "an edited week gives up the dates that it no longer has" {
 
 test "a screen that's out of date can't replace what it hasn't seen" {
   play(() => {
-    ann = joined("ann")
+    (ann, _) = invited("ann")
     add_week(ann, "01-01", "12-31", "LU LU LU LU FR")
     set_exceptions(ann, ["03-02"], entry("BE"))
     other = stretch("01-01", "12-31", "DE DE DE DE DE")
@@ -70,7 +69,7 @@ test "a screen that's out of date can't replace what it hasn't seen" {
 
 test "dates have to be in the year, and a visitor sees nothing" {
   play(() => {
-    ann = joined("ann")
+    (ann, _) = invited("ann")
     week = stretch("01-01", "12-31", "LU LU LU LU FR")
     expect ann.send(Server.statements.save_week(2025, Seen.of([]), none, week)) fails e
       and e.message == "Choose dates in 2025."
@@ -90,7 +89,7 @@ test "dates have to be in the year, and a visitor sees nothing" {
 test "an employee describes her year, splits off the summer, and edits and removes weeks"
     with test_tabs {
   play(() => {
-    ann = joined("ann")
+    (ann, _) = invited("ann")
     tab = ann.open_tab("/years/2026")
     tab.click("Add a usual week")
     tab.type("Friday", "France")
@@ -127,7 +126,7 @@ test "an employee describes her year, splits off the summer, and edits and remov
 
 test "a week that arrives from another device stops the next save once" with test_tabs {
   play(() => {
-    ann = joined("ann")
+    (ann, _) = invited("ann")
     tab = ann.open_tab("/years/2026")
     tab.click("Add a usual week")
     add_week(ann, "03-02", "03-06", "FR FR FR FR FR")
@@ -146,7 +145,7 @@ const open_it_again =
 test "an edit of a week that has since been split is refused, however often she presses"
     with test_tabs {
   play(() => {
-    ann = joined("ann")
+    (ann, _) = invited("ann")
     signed_in("admin").send(Server.limits.add(2026, :france, 34))
     add_week(ann, "01-01", "12-31", "LU LU Off LU LU")
     tab = ann.open_tab("/years/2026")
@@ -176,7 +175,7 @@ test "an edit of a week that has since been split is refused, however often she 
 test "an edit is refused at the first press if its week has changed or gone, and not for another's"
     with test_tabs {
   play(() => {
-    ann = joined("ann")
+    (ann, _) = invited("ann")
     add_week(ann, "01-01", "06-30", "LU LU LU LU LU")
     tab = ann.open_tab("/years/2026")
     tab.click("Edit the week for Jan 1 – Jun 30")
@@ -245,7 +244,7 @@ test "a note can have 200 characters, not counting the spaces at its ends" with 
 
 test "an employee gives one day an exception, changes it and clears it" with test_tabs {
   play(() => {
-    ann = joined("ann")
+    (ann, _) = invited("ann")
     add_week(ann, "01-01", "12-31", "LU LU LU LU FR")
     tab = ann.open_tab("/years/2026")
     tab.click("Mar 3: Luxembourg")
@@ -271,7 +270,7 @@ test "an employee gives one day an exception, changes it and clears it" with tes
 
 test "an exception is saved once, whatever the network does" with test_tabs {
   play(() => {
-    ann = joined("ann")
+    (ann, _) = invited("ann")
     tab = ann.open_tab("/years/2026")
     tab.click("Mar 7: Weekend")
     pick(tab, "France")
@@ -284,7 +283,7 @@ test "an exception is saved once, whatever the network does" with test_tabs {
 
 test "clearing a day or shortening a week leaves the rest of the year as it was" with test_tabs {
   play(() => {
-    ann = joined("ann")
+    (ann, _) = invited("ann")
     add_week(ann, "03-02", "03-13", "LU LU LU LU LU")
     set_exceptions(ann, ["03-02", "03-03"], entry("FR"))
     tab = ann.open_tab("/years/2026")

@@ -3,7 +3,6 @@ import test_tabs { css }
 import server/scenarios
 import ../share/days { Side }
 import ../share/years
-import ./account { joined }
 import ./calendars
 import ./helpers {
   add_week, ann_with, confirm, entry, invited, review, set_exceptions, set_records, signed_in,
@@ -102,7 +101,7 @@ test "a new server tells the clerk what to do first" with test_tabs {
   play(() => {
     tab = signed_in("admin").open_tab("/")
     expect tab.is_visible("Set the limits") and tab.is_visible("Invite an employee")
-    expect joined("ann").open_tab("/team/2026").count(css("table")) == 0
+    expect invited("ann").0.open_tab("/team/2026").count(css("table")) == 0
     tab.reload()
     expect tab.is_visible("Set the limits") and not tab.is_visible("Invite an employee")
   })
@@ -139,7 +138,7 @@ test "a clerk is always listed, and an admin once either side has written about 
 
 test "each year is counted against its own limits" {
   play(() => {
-    (ann, clerk) = (joined("ann"), signed_in("admin"))
+    (ann, clerk) = (invited("ann").0, signed_in("admin"))
     clerk.send(Server.limits.add(2025, :france, 29))
     clerk.send(Server.limits.add(2026, :france, 34))
     (year, limit) = each((2025, 29), (2026, 34))
