@@ -3,7 +3,7 @@
 import time { Date }
 import server/members
 import server/private_rows { Private, Reader }
-import server/saved_state
+import server/saved_state { Tx }
 import server/store
 import ../share/confirming
 import ../share/confirming { Confirmation }
@@ -126,161 +126,116 @@ pub State is saved_state.Stored {
   staff_role = Role.clerk.rank()  // The lowest rank for an export that takes `Staff`.
 
   // This runs after every change, whichever mutation made it. If a rule is broken, nothing is
-  // saved. `stet prove` shows that no mutation breaks one that's followed by `proved require`.
-  fn rules(before: State, after: State, edit tx: saved_state.Tx) {
+  // saved. `stet prove` shows that no mutation breaks one that's followed by `proved require`. Each
+  // is worked out by a function below, under the same heading.
+  fn rules(before: State, after: State, edit tx: Tx) {
+    // A new table won't compile until it's listed here, so that it isn't left without a rule.
     State {
-      names,
-      limits,
-      statements,
-      payroll,
-      confirmations,
-      revisions,
-      invitations,
-      departures,
-      homes,
+      names: _,
+      limits: _,
+      statements: _,
+      payroll: _,
+      confirmations: _,
+      revisions: _,
+      invitations: _,
+      departures: _,
+      homes: _,
     } = after
 
-    is_clerk = tx.role >= Role.clerk.rank()
-
-    only_own_name = names.all_changes(before.names, (member_id, _, _) => member_id == tx.user_id)
-    kept_names =
-      tx.keeps_rule("only a clerk can set someone else's name", only_own_name or is_clerk)
+    // Names, leavers and invitations
+    kept_names = tx.keeps_rule(
+      "only a clerk can set someone else's name",
+      names_by_owner_or_clerk(before, after, tx),
+    )
     proved require kept_names
 
-    clerk_sets_limits = limits.all_changes(before.limits, (_, _, _) => is_clerk)
-    kept_limits = tx.keeps_rule("only a clerk sets a limit", clerk_sets_limits)
+    tx.guard_rule(
+      "someone is marked as having left just while they're disabled",
+      departures_match_accounts(before, after, tx),
+    )
+
+    kept_ended = tx.keeps_rule(
+      "an invitation stays ended until it's withdrawn or sent again",
+      invitations_stay_ended(before, after, tx),
+    )
+    proved require kept_ended
+
+    tx.guard_rule(
+      "nobody gets in by an invitation that has ended",
+      not is_by_ended_invitee(before, tx),
+    )
+
+    // Limits
+    kept_limits = tx.keeps_rule("only a clerk sets a limit", limits_by_clerk(before, after, tx))
     proved require kept_limits
 
-    one_or_the_other = limits.all_changes(before.limits, (_, _, _) => false)
-      or (statements.all_changes(before.statements, (_, _, _) => false)
-        and payroll.all_changes(before.payroll, (_, _, _) => false)
-        and confirmations.all_changes(before.confirmations, (_, _, _) => false)
-        and revisions.all_changes(before.revisions, (_, _, _) => false))
-    kept_apart =
-      tx.keeps_rule("no change touches both a limit and someone's year", one_or_the_other)
+    kept_apart = tx.keeps_rule(
+      "no change touches both a limit and someone's year",
+      limits_or_years(before, after),
+    )
     proved require kept_apart
 
-    only_own_entries = statements.all_changes(before.statements, (key, _, _) => key.0 == tx.user_id)
-    kept_entries = tx.keeps_rule("only the employee changes her own entries", only_own_entries)
-    proved require kept_entries
-
-    by_another_clerk =
-      payroll.all_changes(before.payroll, (key, _, _) => is_clerk and key.0 != tx.user_id)
-    kept_payroll = tx.keeps_rule(
-      "only a clerk changes payroll's side, and never in her own year",
-      by_another_clerk,
+    // Homes
+    kept_homes = tx.keeps_rule(
+      "only a clerk changes a home, and never her own",
+      homes_by_another_clerk(before, after, tx),
     )
-    proved require kept_payroll
-
-    homes_by_another_clerk =
-      homes.all_changes(before.homes, (id, _, _) => is_clerk and id != tx.user_id)
-    kept_homes =
-      tx.keeps_rule("only a clerk changes a home, and never her own", homes_by_another_clerk)
     proved require kept_homes
 
-    // Withdrawing an invitation deletes both the homes and the records of that person.
-    homes_alone = homes.all_changes(before.homes, (_, _, _) => false)
-      or (limits.all_changes(before.limits, (_, _, _) => false)
-        and statements.all_changes(before.statements, (_, _, _) => false)
-        and payroll.all_changes(before.payroll, (key, _, _) => not names.has(key.0))
-        and confirmations.all_changes(before.confirmations, (_, _, _) => false)
-        and revisions.all_changes(before.revisions, (_, _, _) => false))
-    kept_homes_apart =
-      tx.keeps_rule("a change to someone's homes touches no year and no limit", homes_alone)
+    kept_homes_apart = tx.keeps_rule(
+      "a change to someone's homes touches no year and no limit",
+      homes_alone(before, after),
+    )
     proved require kept_homes_apart
 
-    own_confirmation = confirmations.all_changes(
-      before.confirmations,
-      (key, _, _) => key.0 == tx.user_id,
-    ) and revisions.all_changes(before.revisions, (key, _, _) => key.0 == tx.user_id)
-    kept_confirmations =
-      tx.keeps_rule("only the employee confirms or reopens her year", own_confirmation)
+    // The employee's entries
+    kept_entries = tx.keeps_rule(
+      "only the employee changes her own entries",
+      entries_by_owner(before, after, tx),
+    )
+    proved require kept_entries
+
+    kept_while_open =
+      tx.keeps_rule("a confirmed year's entries don't change", entries_while_open(before, after))
+    proved require kept_while_open
+
+    // Confirmations
+    kept_confirmations = tx.keeps_rule(
+      "only the employee confirms or reopens her year",
+      confirmations_by_owner(before, after, tx),
+    )
     proved require kept_confirmations
 
-    is_counted = confirmations.all_changes(
-      before.confirmations,
-      (key, _, _) => is_revised(before, after, key),
-    ) and revisions.all_changes(before.revisions, (key, _, _) => is_revised(before, after, key))
     kept_revisions = tx.keeps_rule(
       "a year's revision rises with each Confirm and Reopen, and never falls",
-      is_counted,
+      revisions_rise(before, after),
     )
     proved require kept_revisions
 
-    only_while_open = statements.all_changes(before.statements, (key, _, _) => {
-      not before.confirmations.has(key) and not confirmations.has(key)
-    })
-
-    kept_while_open = tx.keeps_rule("a confirmed year's entries don't change", only_while_open)
-    proved require kept_while_open
-
-    // This can go by the year as it was before, since the rules above stop a change that confirms
-    // it from editing it too.
-    only_if_explained = confirmations.all_changes(before.confirmations, (key, _, row) => {
-      row is none
-        or before.folder(private_rows.read_as(key.0), key.1)
-          .calendar()
-          .all(day => not day.is_unexplained())
-    })
-
-    kept_explained =
-      tx.keeps_rule("a year with an unexplained day isn't confirmed", only_if_explained)
+    kept_explained = tx.keeps_rule(
+      "a year with an unexplained day isn't confirmed",
+      confirmed_if_explained(before, after),
+    )
     proved require kept_explained
-
-    holds_her_account = confirmations.all_changes(before.confirmations, (key, _, row) => {
-      reader = private_rows.read_as(key.0)
-      row is none
-        or row?.read(reader) == Confirmation {
-          at: tx.now,
-          account: confirming.account_of(before.folder(reader, key.1).calendar()),
-        }
-    })
 
     kept_account = tx.keeps_rule(
       "a confirmation holds the time, and the account as it was then",
-      holds_her_account,
+      confirmations_hold_account(before, after, tx),
     )
     proved require kept_account
 
-    only_real_reviews = payroll.all_changes(before.payroll, (key, _, row) => {
-      reader = private_rows.read_as(key.0)
-      file = row?.read(reader) else return true
-      folder = before.folder(reader, key.1)
-      was = folder.payroll.reviews
-      may_review = is_confirmed_as_it_is(folder) or before.departures.has(key.0)
-      file.reviews.all((date, review) => was.get(date) == review)
-        or (may_review and file.reviews.all((date, review) => {
-          was.get(date) == review or disagrees_as(folder, date, review.versions)
-        }))
-    })
+    // Payroll's records and reviews
+    kept_payroll = tx.keeps_rule(
+      "only a clerk changes payroll's side, and never in her own year",
+      payroll_by_another_clerk(before, after, tx),
+    )
+    proved require kept_payroll
 
     kept_reviews = tx.keeps_rule(
       "a review is of a real disagreement, in a confirmed year or a leaver's",
-      only_real_reviews,
+      reviews_are_real(before, after),
     )
     proved require kept_reviews
-
-    matches_account = departures.all_changes(before.departures, (id, _, left_on) => {
-      (left_on is not none) == (tx.members.get(id)?.disabled == true)
-    })
-
-    tx.guard_rule("someone is marked as having left just while they're disabled", matches_account)
-
-    stays_ended = invitations.all_changes(before.invitations, (id, was, row) => {
-      if was?.has_ended != true { return true }
-      sent = row else return not names.has(id)
-      sent.has_ended or (is_clerk and sent.sender_id == tx.user_id)
-    })
-
-    kept_ended =
-      tx.keeps_rule("an invitation stays ended until it's withdrawn or sent again", stays_ended)
-    proved require kept_ended
-
-    // Whoever is choosing a password or signing in is that change's user.
-    tx.guard_rule(
-      "nobody gets in by an invitation that has ended",
-      before.invitations.get(tx.user_id)?.has_ended != true,
-    )
   }
 
   // These are true of all the rows, so a new release also tests them as it starts.
@@ -311,12 +266,149 @@ pub State is saved_state.Stored {
   }
 }
 
+// ## What the rules are written with
+
+fn is_by_clerk(tx: Tx) -> Bool { tx.role >= Role.clerk.rank() }
+
+// `all_changes` tests each row that was added, edited or removed. So a test that no row can pass
+// holds just if there's no such row.
+fn is_unchanged<K: store.SavedKey, V: Equal + Copy + Owned>(
+  before: store.Table<K, V>,
+  after: store.Table<K, V>,
+) -> Bool {
+  after.all_changes(before, (_, _, _) => false)
+}
+
+// Whether all that employees write about their years is as it was.
+fn is_employees_side_unchanged(before: State, after: State) -> Bool {
+  is_unchanged(before.statements, after.statements)
+    and is_unchanged(before.confirmations, after.confirmations)
+    and is_unchanged(before.revisions, after.revisions)
+}
+
+fn is_owned<T>(key: YearKey, row: Private<T>?) -> Bool { row is none or row?.owner == key.0 }
+
+// ## Names, leavers and invitations
+
+fn names_by_owner_or_clerk(before: State, after: State, tx: Tx) -> Bool {
+  is_by_clerk(tx) or after.names.all_changes(before.names, (id, _, _) => id == tx.user_id)
+}
+
+fn departures_match_accounts(before: State, after: State, tx: Tx) -> Bool {
+  after.departures.all_changes(before.departures, (id, _, left_on) => {
+    (left_on is not none) == (tx.members.get(id)?.disabled == true)
+  })
+}
+
+fn invitations_stay_ended(before: State, after: State, tx: Tx) -> Bool {
+  after.invitations.all_changes(before.invitations, (id, was, row) => {
+    if was?.has_ended != true { return true }
+    sent = row else return not after.names.has(id)
+    sent.has_ended or (is_by_clerk(tx) and sent.sender_id == tx.user_id)
+  })
+}
+
+// Whoever is choosing a password or signing in is that change's user.
+fn is_by_ended_invitee(before: State, tx: Tx) -> Bool {
+  before.invitations.get(tx.user_id)?.has_ended == true
+}
+
+// ## Limits
+
+fn limits_by_clerk(before: State, after: State, tx: Tx) -> Bool {
+  is_by_clerk(tx) or is_unchanged(before.limits, after.limits)
+}
+
+fn limits_or_years(before: State, after: State) -> Bool {
+  is_unchanged(before.limits, after.limits)
+    or (is_employees_side_unchanged(before, after) and is_unchanged(before.payroll, after.payroll))
+}
+
+// ## Homes
+
+fn homes_by_another_clerk(before: State, after: State, tx: Tx) -> Bool {
+  after.homes.all_changes(before.homes, (id, _, _) => is_by_clerk(tx) and id != tx.user_id)
+}
+
+// Withdrawing an invitation deletes both the homes and the records of that person.
+fn homes_alone(before: State, after: State) -> Bool {
+  is_unchanged(before.homes, after.homes)
+    or (is_unchanged(before.limits, after.limits)
+      and is_employees_side_unchanged(before, after)
+      and after.payroll.all_changes(before.payroll, (key, _, _) => not after.names.has(key.0)))
+}
+
+// ## The employee's entries
+
+fn entries_by_owner(before: State, after: State, tx: Tx) -> Bool {
+  after.statements.all_changes(before.statements, (key, _, _) => key.0 == tx.user_id)
+}
+
+fn entries_while_open(before: State, after: State) -> Bool {
+  after.statements.all_changes(before.statements, (key, _, _) => {
+    not before.confirmations.has(key) and not after.confirmations.has(key)
+  })
+}
+
+// ## Confirmations
+
+fn confirmations_by_owner(before: State, after: State, tx: Tx) -> Bool {
+  after.confirmations.all_changes(before.confirmations, (key, _, _) => key.0 == tx.user_id)
+    and after.revisions.all_changes(before.revisions, (key, _, _) => key.0 == tx.user_id)
+}
+
+fn revisions_rise(before: State, after: State) -> Bool {
+  State { confirmations, revisions, .. } = after
+  confirmations.all_changes(before.confirmations, (key, _, _) => is_revised(before, after, key))
+    and revisions.all_changes(before.revisions, (key, _, _) => is_revised(before, after, key))
+}
+
 fn is_revised(before: State, after: State, key: YearKey) -> Bool {
   reader = private_rows.read_as(key.0)
   after.folder(reader, key.1).revision > before.folder(reader, key.1).revision
 }
 
-fn is_owned<T>(key: YearKey, row: Private<T>?) -> Bool { row is none or row?.owner == key.0 }
+// This can go by the year as it was before, since the other rules stop a change that confirms it
+// from editing it too.
+fn confirmed_if_explained(before: State, after: State) -> Bool {
+  after.confirmations.all_changes(before.confirmations, (key, _, row) => {
+    row is none
+      or before.folder(private_rows.read_as(key.0), key.1)
+        .calendar()
+        .all(day => not day.is_unexplained())
+  })
+}
+
+fn confirmations_hold_account(before: State, after: State, tx: Tx) -> Bool {
+  after.confirmations.all_changes(before.confirmations, (key, _, row) => {
+    reader = private_rows.read_as(key.0)
+    row is none
+      or row?.read(reader) == Confirmation {
+        at: tx.now,
+        account: confirming.account_of(before.folder(reader, key.1).calendar()),
+      }
+  })
+}
+
+// ## Payroll's records and reviews
+
+fn payroll_by_another_clerk(before: State, after: State, tx: Tx) -> Bool {
+  after.payroll.all_changes(before.payroll, (key, _, _) => is_by_clerk(tx) and key.0 != tx.user_id)
+}
+
+fn reviews_are_real(before: State, after: State) -> Bool {
+  after.payroll.all_changes(before.payroll, (key, _, row) => {
+    reader = private_rows.read_as(key.0)
+    file = row?.read(reader) else return true
+    folder = before.folder(reader, key.1)
+    was = folder.payroll.reviews
+    may_review = is_confirmed_as_it_is(folder) or before.departures.has(key.0)
+    file.reviews.all((date, review) => was.get(date) == review)
+      or (may_review and file.reviews.all((date, review) => {
+        was.get(date) == review or disagrees_as(folder, date, review.versions)
+      }))
+  })
+}
 
 // These two don't use the helpers that payroll.review does, so that a slip in one isn't in both.
 fn is_confirmed_as_it_is(folder: Folder) -> Bool {
