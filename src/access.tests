@@ -3,15 +3,15 @@ import server/access_test { Customer }
 import server/scenarios { TestClient, anonymous }
 import server/two_worlds
 import ../share/confirming
-import ../share/countries { Limit }
+import ../share/countries { Country, Limit }
 import ../share/days { Day }
-import ../share/homes { belgium, france }
+import ../share/homes { Home, HomeCountry, belgium, home }
 import ../share/usual_weeks { Stretch }
 import ./calendars
 import ./folders { Folder, PayrollFile, Statement }
 import ./helpers {
-  add_home, add_week, change_home, confirm, entry, invited, on, reopen, set_exceptions, set_records,
-  signed_in, stretch, year_of,
+  add_week, confirm, entry, invited, on, reopen, set_exceptions, set_records, signed_in, stretch,
+  year_of,
 }
 import ./housing
 import ./limits
@@ -152,8 +152,7 @@ fn set_up_users(name: Str) -> Customer {
   reopen(twin)
   set_records(clerk, year_of(user).employee_id, ["03-02"], entry("DE", "{name} was in Trier"))
   twin_id = year_of(twin).employee_id
-  add_home(clerk, twin_id, france())
-  change_home(clerk, twin_id, france(), belgium())
+  move_from_country_to_country(clerk, twin_id)
   dates = [on("03-03"), on("03-04")]
   clerk.send(
     Server.payroll.set_records(twin_id, 2026, Seen.of([]), dates, entry("Lv"), warned_revision: 1)
@@ -167,6 +166,19 @@ fn set_up_users(name: Str) -> Customer {
     ],
     refused: [(signed_out, "/_calls/account/me"), (clerk, only_for_admins)],
     leavers: [(leaver, admin.new_call(Server.people.set_disabled(leaver_id, true)))],
+  }
+}
+
+// An edit only works if it names the home that's saved, so the test can't try another country in it
+// just by changing that word. This gives it an edit that works from each of the first twelve
+// countries, which are those that it tries. With all of them, its search ends before it reaches
+// other routes.
+fn move_from_country_to_country(clerk: TestClient, employee_id: Str) {
+  var opened: Home? = none
+  for revision, country in Country.all[..13].filter_map(it => HomeCountry.of(it)) {
+    moved = home(country, "2020-01-01")
+    clerk.send(Server.housing.save_home(employee_id, Seen.of(revision), opened, moved))
+    opened = moved
   }
 }
 
