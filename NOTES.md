@@ -37,17 +37,15 @@ None.
 - A day has one status: worked in one country, leave, sick, day off, public holiday or not employed. There are no half days. A weekend needs no status, but one that's worked is counted.
 - About forty countries are listed. Any other goes under "Another country", which is counted as one.
 - Luxembourg's legal holidays are filled in. They beat a usual week, and an exception or a record beats them.
-- A new usual week takes its dates over from any earlier one, which keeps the rest. Removing it doesn't give them back.
+- Adding, changing or removing a usual week changes no exception or record, and removing one doesn't give its dates back to an earlier one.
 - A usual week may leave a weekday open. Those days are unexplained until they're answered one by one.
 
 ### Ranges and lines
 - A drag on the calendar chooses the days from the press to the release, however long it rests, unless the pointer leaves the calendar.
-- A range skips weekends and holidays, and also her usual days off, whoever enters it and whatever its status. Each of the two kinds that it skips has its own box, which starts unticked. A usual day off is a weekday that her usual week for that date gives as "Day off", and a holiday on one goes with the holidays.
-- No tick is needed for a single date, or for a range that has only weekend days and holidays. One that has days off and no working day, such as a Friday off with its weekend, does need one.
-- Choosing days that the writer has already answered, by a line, a click or a drag, is editing them. That keeps the weekend days and holidays that they have, and adds none unless asked.
+- A usual day off is a weekday that her usual week for that date gives as "Day off". A range skips those whoever enters it, and whatever its status. Their box is separate from the one for weekends and holidays, and each starts unticked and is only there if it would add a day.
+- A range that has days off and no working day, such as a Friday off with its weekend, covers nothing until a box is ticked.
 - If a skipped day off has an entry of the writer's, the form says that it keeps it. A line's dates count as left alone if they're changed and put back, and a day off whose entry is changed elsewhere while the line is open is no longer on it.
 - Clear removes all the writer's entries in the range, whatever the boxes say.
-- A range goes by the usual weeks that its screen shows. Changing a week later changes no exception or record.
 - In the lists of exceptions, records, disagreements and changed days, a skipped day off doesn't break a line, just as a weekend doesn't. It does break a line of unexplained days.
 
 ### Confirming and reviewing
@@ -66,14 +64,13 @@ None.
 - An edit of a usual week or a home that's no longer just as it was opened is refused however often Save is pressed, and the form says to open it again. One that's put back exactly counts as unchanged.
 
 ### Homes
-- A home is any listed country, including Luxembourg but not "Another country", and a first date from 2000 to 2099. It lasts, across years, until her next one begins. Before the first, she has none.
+- A home can be in Luxembourg, and lasts, across years, until her next one begins.
 - A clerk keeps someone's homes from any of her years, even if that's confirmed, or she's only invited or has left. A year shows the homes that she had in it, also in print, and the clerk can ask for the others.
 - If days that were, or may have been, worked abroad have no home, her year has a notice of how many, and the team's list marks her "Home missing". That's so even in a year with no limits.
 
 ### Limits and totals
 - A limit of 34 allows 34 days, and the 35th crosses it. With five days or fewer left, the app says that it's close.
 - Limits belong to one year, and aren't reduced for part of it. A country without one is counted, and never warned about, and nor is the total of all days abroad. A home in Luxembourg, or without a limit that year, adds nothing.
-- A day in dispute counts straight away against a limit, or among the days abroad, if both versions would. If just one would, it's in dispute for that limit, and left out of the days abroad. The days worked in a country leave out every day in dispute.
 - Everything about a limit goes by the count against it: the tile, the warnings, the crossing date, the figure by the employee's account, what she's asked to confirm, and the team's badges, filter and "Over a limit". Where the days worked in that country differ, the tile and the question before confirming give those too.
 - When every date of her year has a home, a country has no tile unless she lived there that year, or one side puts a day in it. A version that lost its review still does.
 
@@ -84,7 +81,7 @@ None.
 - After its columns of days worked, the team's spreadsheet has "Lives in", and then one such as "Against France's limit" for each of the year's limits. A year's spreadsheet ends with "Lives in", for that date.
 
 ### Invitations and leavers
-- Inviting an address again, before it has accepted, replaces the name and the role, and keeps payroll's records. Withdrawing an invitation deletes those records, and the person's homes.
+- Inviting an address again, before it has accepted, replaces the name and the role.
 - An invitation that hasn't been accepted ends when its last sender is disabled, or loses the role that it needed. That's a clerk's to invite an employee, and an admin's for the rest. Restoring the sender doesn't bring it back.
 - If a sender promotes her own invitee before they accept, the invitation needs an admin's role from then on. Lowering their role doesn't undo that.
 - Removing an admin doesn't undo her promotions of people whom someone else invited, even if they haven't accepted yet. An account that accepted her invitation stays too.

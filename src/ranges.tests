@@ -496,6 +496,14 @@ test "a range that's saved before she has a usual week keeps the days off that i
     tab = ann.open_tab("/years/2026")
     expect tiles(tab)[..2] == ["Luxembourg | 171 | Days worked", "France | 39 of 34 | 5 days over"]
     expect tab.is_visible("France: the limit of 34 days is crossed on Oct 19.")
+
+    // README.md says to clear such a line, and enter it again.
+    office.reload()
+    office.click("Sep 1 – Oct 23")
+    office.click("Clear 39 days")
+    choose(office, "Sep 1", "Oct 23", "France")
+    office.click("Save 31 days")
+    expect totals_of(ann) == "LU 171, FR 31"
   })
 }
 

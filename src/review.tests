@@ -54,6 +54,20 @@ test "a clerk reviews each run of days, and both versions stay on show" with tes
   })
 }
 
+test "a clerk can split a line by giving part of it another note, and review each part"
+    with test_tabs {
+  play(() => {
+    (ann, ann_id, clerk) = ann_in_dispute()
+    office = clerk.open_tab("/team/2026/{ann_id}")
+    office.click("Mar 3: France or Germany, in dispute")
+    office.type("Note", "Trier, second day")
+    office.click("Save 1 day")
+    office.click("Count Germany for Mon, Mar 2")
+    office.click("Count France for Tue, Mar 3")
+    expect totals_of(ann) == "LU 251, FR 1, DE 1" and year_of(ann).stage is :to_review
+  })
+}
+
 test "she can object to a review by changing her note, which leaves the others standing" {
   play(() => {
     (ann, ann_id, clerk) = ann_in_dispute()
