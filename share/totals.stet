@@ -157,5 +157,9 @@ pub fn crossing_date(calendar: [Day], homes: Homes, total: Total) -> Date? {
   claim if adds_up(total, calendar, homes) { (result is not none) == (total.standing() is :over) }
 
   counted = calendar.filter(day => counts_against(day, homes, total.country) is :yes)
+  prove if is_against(total.counted, total.country, calendar, homes) {
+    counted.size == total.counted.days
+  }
+
   counted.get(try total.limit)?.date
 }
