@@ -1,6 +1,6 @@
 // The walk-through in README.md, step by step. If a step changes here, change it there too.
 import test_tabs { css, open_tab }
-import server/scenarios { checkpoint }
+import server/scenarios { checkpoint, wait }
 import ./helpers { download, mailed_code, pick, sign_in_by_form, tiles }
 import ./main { play }
 
@@ -38,12 +38,12 @@ test "Ann's year goes from her invitation to the team's spreadsheet" with scenar
     expect tiles(tab).has("France | 50 of 34 | 16 days over")
     expect tab.is_visible("France: the limit of 34 days is crossed on Sep 4.")
 
-    office.reload()
+    wait(5s)
     office.drag("Mar 2: Luxembourg", "Mar 5: Luxembourg")
     office.type("Any status", "United Kingdom")
     office.click("Save 4 days")
 
-    tab.reload()
+    wait(5s)
     tab.click("Mar 5: United Kingdom")
     pick(tab, "Luxembourg")
     tab.click("Save 1 day")
@@ -52,7 +52,7 @@ test "Ann's year goes from her invitation to the team's spreadsheet" with scenar
     expect tab.is_visible("To review")
     expect tiles(tab).has("France | 53 of 34 | 19 days over | 50 worked there | 1 more in dispute")
 
-    office.reload()
+    wait(5s)
     office.click("Count Luxembourg for Thu, Mar 5")
     expect office.is_visible("Complete")
     expect office.is_visible("France: the limit of 34 days is crossed on Aug 14.")
