@@ -216,9 +216,13 @@ pub fn tiles(tab: BrowserTab) -> List<Text> {
   )
 }
 
-// Returns the file's lines, with a | between the cells.
 pub fn download(tab: BrowserTab) -> List<Text> {
   tab.click("Download CSV")
+  downloaded(tab)
+}
+
+// Returns the last file's lines, with a | between the cells.
+pub fn downloaded(tab: BrowserTab) -> List<Text> {
   csv.rows(tab.downloads().last()?.text() else panic("nothing was saved"), ',')
     .map(row => row.join("|"))
 }
