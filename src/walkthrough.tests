@@ -108,6 +108,8 @@ fn follow(sentence: Str, window: BrowserTab, start: Checkpoint) {
       window.type(css("select", showing: "Something else…"), "United Kingdom")
       window.click("Save 4 days")
     }
+    "Reload her page first, since the app can stop a Confirm once if payroll changed her days while the page was open" =>
+      window.reload()
     `Click 5 March, choose Luxembourg, and press "Save 1 day"` => {
       window.click("Mar 5: United Kingdom")
       pick(window, "Luxembourg")
