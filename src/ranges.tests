@@ -1,6 +1,6 @@
 // Scenes about which days of a range get its answer, and about editing a line of a list.
 import test_tabs { BrowserTab, css }
-import server/scenarios { TestClient, becomes_true }
+import server/scenarios { TestClient, becomes_true, wait }
 import ../share/days
 import ../share/days { Side }
 import ../share/statuses { DatedEntry }
@@ -498,7 +498,7 @@ test "a range that's saved before she has a usual week keeps the days off that i
     expect tab.is_visible("France: the limit of 34 days is crossed on Oct 19.")
 
     // README.md says to clear such a line, and enter it again.
-    office.reload()
+    wait(5s)
     office.click("Sep 1 – Oct 23")
     office.click("Clear 39 days")
     choose(office, "Sep 1", "Oct 23", "France")
