@@ -9,8 +9,8 @@ import ../share/usual_weeks { Stretch }
 import ../share/years
 import ./calendars
 import ./helpers {
-  add_week, ann_with, confirm, confirm_from, day_of, entry, invited, on, pick, reopen,
-  set_exceptions, set_records, signed_in, stretch, wednesdays_off, year_of,
+  add_week, ann_in_france, ann_with, confirm, confirm_from, day_of, entry, invited, on, pick,
+  reopen, set_exceptions, set_records, signed_in, stretch, wednesdays_off, year_of,
 }
 import ./limits
 import ./main { play }
@@ -405,5 +405,117 @@ test "a record that undoes no confirmation is saved from a screen that missed it
     press_offline(office, "Save 1 day", () => confirm(ann))
     expect office.count(css("dialog")) == 0
     expect office.is_visible("ann confirmed on Mar 1, 2027. You have 1 day to review.")
+  })
+}
+
+// ## A change while her year is open in her window
+
+const trip: [Str] = ["03-02", "03-03", "03-04", "03-05"]
+
+const stopped =
+  "That wasn't saved, because this has changed since you opened it. Please check it and try again."
+
+fn press_confirm(tab: BrowserTab) {
+  tab.click("Confirm 2026")
+  tab.click("Yes, confirm")
+}
+
+fn answer(tab: BrowserTab, square: Str, status: Str) {
+  tab.click(square)
+  pick(tab, status)
+  tab.click("Save 1 day")
+}
+
+// Her page shows the trip a moment after it's saved, so 10m is as late as she's still stopped.
+test "a trip that her page shows stops one Confirm after her answer, unless she has reloaded"
+    with test_tabs {
+  play(() => {
+    (ann, ann_id, clerk) = ann_in_france("LU LU LU LU FR")
+    tab = ann.open_tab("/years/2026")
+    set_records(clerk, ann_id, trip, entry("GB"))
+    wait(each(5s, 10m))
+    expect tab.is_visible("Mar 2: United Kingdom")
+    reloads = each(false, true)
+    if reloads { tab.reload() }
+    answer(tab, "Mar 5: United Kingdom", "Luxembourg")
+    press_confirm(tab)
+    if not reloads {
+      expect tab.is_visible(stopped) and tab.is_visible("In progress")
+      press_confirm(tab)
+    }
+
+    expect tab.is_visible("To review") and not tab.is_visible(stopped)
+  })
+}
+
+test "if she answers nothing, a trip stops one Confirm however long ago it came" with test_tabs {
+  play(() => {
+    (ann, ann_id, clerk) = ann_in_france("LU LU LU LU FR")
+    tab = ann.open_tab("/years/2026")
+    set_records(clerk, ann_id, trip, entry("GB"))
+    wait(each(10m, 1h))
+    expect tab.is_visible("Mar 2: United Kingdom")
+    press_confirm(tab)
+    expect tab.is_visible(stopped) and tab.is_visible("In progress")
+    press_confirm(tab)
+    expect tab.is_visible("Complete")
+  })
+}
+
+test "the stop lapses if she saves something once her page has shown the trip for ten minutes"
+    with test_tabs {
+  play(() => {
+    (ann, ann_id, clerk) = ann_in_france("LU LU LU LU FR")
+    tab = ann.open_tab("/years/2026")
+    set_records(clerk, ann_id, trip, entry("GB"))
+    wait(5s)
+    expect tab.is_visible("Mar 2: United Kingdom")
+    wait(10m)
+    answer(tab, "Mar 5: United Kingdom", "Luxembourg")
+    press_confirm(tab)
+    expect tab.is_visible("To review")
+  })
+}
+
+test "her own answer stops a Confirm only if she gave it in another window" with test_tabs {
+  play(() => {
+    (ann, _, _) = ann_in_france("LU LU LU LU FR")
+    tab = ann.open_tab("/years/2026")
+    is_elsewhere = each(false, true)
+    window = if is_elsewhere { ann.open_tab("/years/2026") } else { tab }
+    answer(window, "Mar 5: Luxembourg", "Leave")
+    wait(5s)
+    press_confirm(tab)
+    expect tab.is_visible(stopped) == is_elsewhere
+    expect tab.is_visible(if is_elsewhere { "In progress" } else { "Complete" })
+  })
+}
+
+test "a trip that's recorded while she's being asked leaves the year in progress" with test_tabs {
+  play(() => {
+    (ann, ann_id, clerk) = ann_in_france("LU LU LU LU FR")
+    tab = ann.open_tab("/years/2026")
+    tab.click("Confirm 2026")
+    set_records(clerk, ann_id, trip, entry("GB"))
+    wait(1m)
+    tab.click("Yes, confirm")
+    expect tab.is_visible(stopped) and tab.is_visible("In progress")
+  })
+}
+
+test "she isn't stopped for the record that undid her confirmation, but is for a later one"
+    with test_tabs {
+  play(() => {
+    (ann, ann_id, clerk) = ann_in_france("LU LU LU LU FR")
+    confirm(ann)
+    tab = ann.open_tab("/years/2026")
+    records = each(1, 2)
+    for date in trip[..records] {
+      set_records(clerk, ann_id, [date], entry("GB"))
+      wait(5s)
+    }
+
+    press_confirm(tab)
+    expect tab.is_visible(if records == 1 { "Complete" } else { stopped })
   })
 }
