@@ -1,7 +1,7 @@
 # Notes
 
 ## Open questions for the owner
-None.
+- Should the stop before a Confirm lapse? You want her stopped once after payroll has changed her account while her year was open. Today she isn't if she saves an exception or a usual week once her page has shown the change for ten minutes. That comes from Stet's `deciding_on`, and is left as it is, since no behavior was to change.
 
 ## Rules that always hold
 ### Who sees and does what
@@ -61,6 +61,10 @@ None.
   - for a Confirm, if her account has changed since, or she has confirmed or reopened the year;
   - for a record that undoes a confirmation, if it hadn't seen that one. A record that undoes none is saved, whatever Confirm its screen missed;
   - for a home, if it missed any change to her homes, even one in another year, or one that was undone.
+- Her next Confirm is also stopped, once, if her account changed while the year was open in that window, even if the page already shows the change. That goes for payroll's records, and for her own entries in another window. She isn't stopped for a change:
+  - from before she reloaded the page, or left the year and came back;
+  - that the page had shown for ten minutes or more when she saved an exception or a usual week there. Waiting alone doesn't end the stop;
+  - that took her year from confirmed to "To confirm again".
 - An edit of a usual week or a home that's no longer just as it was opened is refused however often Save is pressed, and the form says to open it again. One that's put back exactly counts as unchanged.
 
 ### Homes
